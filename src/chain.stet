@@ -1,0 +1,26 @@
+// The systems that entries are copied through, in order.
+
+pub type SystemName = Text where 1 <= it.size <= 64 and it.bytes.all(byte => is_name_byte(byte))
+
+fn is_name_byte(byte: u8) -> Bool {
+  byte.is_letter() or byte.is_digit() or byte is '-' | '_' | '.'
+}
+
+pub type Chain { systems: List<SystemName> }
+
+// Reads two or more different names, with commas between them.
+pub fn parse(text: Str) -> Chain? {
+  var systems = List<SystemName>()
+  for word in text.split(',') {
+    name = try SystemName.of(word)
+    if systems.has(name) { return none }
+    systems.push(name)
+  }
+
+  if systems.size >= 2 { Chain { systems } } else { none }
+}
+
+pub fn Chain.has(self, name: Str) -> Bool { @systems.any(system => system == name) }
+
+expect parse("branch,core-2") is some(chain) and chain.has("core-2") and not chain.has("core")
+expect parse(each("", "core", "core,", "core,core", "branch,core,branch", "a b,core")) is none

@@ -1,0 +1,44 @@
+// Collects hourly summaries from a chain of systems, and names the journal entries that went astray
+// between them. README.md describes the protocol.
+import cli
+import net
+import system
+import tasks
+import server/config
+import server/listener
+import server/saved_state
+import server/saved_state_disk
+import ./chain { Chain }
+import ./state { database }
+import ./talk
+
+data Options is cli.Cli {
+  listen: net.Address,  // where systems and auditors connect
+  chain: Text,          // the systems that entries pass through, in order, as in branch,core,ledger
+  data: cli.File?,      // the folder that holds the tables (data by default)
+}
+
+// The exit code is 2 for a bad setting, 3 if the data is in use, 4 if it's damaged, and 1 for any
+// other failure.
+fn main() {
+  system.private_file_modes()  // so that this machine's other users can't read what it saves
+  options = cli.read<Options>("finder")
+  systems = chain.parse(options.chain)
+    else fail config.exit_error(2, "--chain needs two or more different names, as in branch,core")
+  data: Path = options.data?.path() else "data"
+  with saved_state.Store = saved_state_disk.open_in(database, data) {
+    database.upkeep().run(() => listen(options.listen, systems))
+  }
+}
+
+fn listen(address: net.Address, systems: Chain) {
+  has_listened = listener.serve(
+    address.host,
+    address.port,
+    talk.options,
+    port => Console.line("listening on {address.line_with_port(port)}"),
+    connection => talk.handle_connection(edit connection, systems),
+    talk.send_goodbye,
+  )
+  if not has_listened { tasks.quit(1) }
+}

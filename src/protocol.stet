@@ -1,0 +1,20 @@
+// Parses the line that begins a request.
+import ./hours { Hour }
+import ./iblt { TableSize }
+import ./rejection { Rejection }
+
+pub type Request = table(system: Text, hour: Hour, size: TableSize)
+
+pub fn parse(line: [u8]) -> Request {
+  text = line.utf8() else fail Rejection.command
+  match text.words().list() {
+    ["TABLE", system, hour, size] => :table(system, parse_hour(hour), parse_size(size))
+    else => fail Rejection.command
+  }
+}
+
+fn parse_hour(word: Str) -> Hour { hours.parse(word) else fail Rejection.hour }
+
+fn parse_size(word: Str) -> TableSize {
+  TableSize.of(word.parse_digits(10) else fail Rejection.size) else fail Rejection.size
+}

@@ -1,0 +1,64 @@
+// Handles one connection. A table gets its reply only once it's safely on disk.
+import error
+import net
+import server/listener
+import server/rules
+import ./chain { Chain }
+import ./hours { Hour }
+import ./iblt { TableSize }
+import ./protocol
+import ./rejection { Rejection }
+import ./state { database }
+
+const max_line_size = 1_024
+
+pub const options: listener.Options = listener.Options {
+  idle_timeout: 5m,
+  read_timeout: 30s,
+  request_read_timeout: 2m,
+  shutdown_timeout: 4s,
+}
+
+// Any error closes the connection. What follows a rejected line may be a table's cells, and those
+// mustn't be read as commands.
+pub fn handle_connection(edit connection: listener.Connection, chain: Chain) {
+  loop {
+    connection.mark_idle()  // A shutdown doesn't wait for a connection that is between requests.
+    reply = respond(edit connection, chain) catch e {
+      match e {
+        Rejection(reason) => return connection.send("ERR {reason.name}\n")
+        listener.EndReason(reason) => fail reason
+        error.Error(failure) => {
+          Log.line("can't answer a request: {failure}")
+          return connection.send("ERR down\n")
+        }
+      }
+    }
+
+    connection.send(reply)
+  }
+}
+
+fn respond(edit connection: listener.Connection, chain: Chain) -> Text {
+  match protocol.parse(connection.read_line(max_line_size)) {
+    :table(system, hour, size) => {
+      if not chain.has(system) { fail Rejection.system }
+      receive_table(edit connection, system, hour, size)
+      "OK\n"
+    }
+  }
+}
+
+fn receive_table(edit connection: listener.Connection, system: Str, hour: Hour, size: TableSize) {
+  bytes = connection.read_exact(size * iblt.bytes_per_cell)
+  table = iblt.decode(hour, bytes) else panic("exactly one table was read")
+  database.change(rules.no_caller(), (state, tx) => state.accept(system, table, tx.now))
+}
+
+pub fn send_goodbye(socket: net.Conn, reason: listener.EndReason) {
+  match reason {
+    :full => _ = Net.write(socket, "ERR busy\n")
+    :too_long => _ = Net.write(socket, "ERR command\n")
+    :draining | :idle | :stopped(_) | :closed | :aborted => {}
+  }
+}
