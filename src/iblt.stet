@@ -1,5 +1,10 @@
 // Invertible Bloom lookup tables, and the form in which they're sent.
+//
+// A table is split into four quarters, and an entry is added to one cell in each. So its four cells
+// are always different ones.
+import sha256
 import ./hours { Hour }
+import ./ids { Id }
 
 const words_per_cell = 7
 pub const bytes_per_cell = 8 * words_per_cell
@@ -12,13 +17,55 @@ pub type TableSize = Int
 // A count, five words of identifiers and a checksum. Each is a sum modulo 2^64.
 pub type Cell = [u64; words_per_cell]
 
+const empty_cell: Cell = [0; words_per_cell]
+
+fn plus(a: Cell, b: Cell) -> Cell {
+  var sum = a
+  for word in 0..words_per_cell { sum[word] = a[word] +% b[word] }
+  sum
+}
+
+// What one entry adds to a table, and the cells that it's added to.
+data Mark { value: Cell, places: [Int; 4] }
+
+fn mark_of(id: Id, size: TableSize) -> Mark {
+  digest = sha256.sha256(id)
+  words = ids.to_words(id)
+  checksum = digest.be64(16) else panic("a digest has 32 bytes")
+  var places = [0; 4]
+  for quarter in 0..4 {
+    hash = digest.be32(4 * quarter) else panic("a digest has 32 bytes")
+    places[quarter] = quarter * (size / 4) + Int(hash) % (size / 4)
+  }
+
+  Mark { value: [1, words[0], words[1], words[2], words[3], words[4], checksum], places }
+}
+
 // One system's summary of the entries that it recorded in one hour.
 pub data Table { hour: Hour, cells: List<Cell> } where TableSize.of(cells.size) is not none
+
+pub fn Table.empty(hour: Hour, size: TableSize) -> Table {
+  Table { hour, cells: List.filled(size, empty_cell) }
+}
+
+pub fn Table.add(edit self, id: Id) {
+  mark = mark_of(id, @cells.size)
+  for place in mark.places { @cells[place] = plus(@cells[place], mark.value) }
+}
+
+pub fn Table.encode(self) -> List<u8> {
+  var bytes = List<u8>()
+  for cell in @cells {
+    for word in cell { bytes.put_be64(word) }
+  }
+
+  bytes
+}
 
 pub fn decode(hour: Hour, bytes: [u8]) -> Table? {
   size = try TableSize.of(bytes.size / bytes_per_cell)
   if bytes.size != size * bytes_per_cell { return none }
-  var cells = List<Cell>.filled(size, [0; words_per_cell])
+  var cells = List.filled(size, empty_cell)
   for index, edit cell in cells {
     for word in 0..words_per_cell {
       cell[word] = try bytes.be64(index * bytes_per_cell + 8 * word)

@@ -8,21 +8,47 @@ import server/config
 import server/listener
 import server/saved_state
 import server/saved_state_disk
-import ./chain { Chain }
+import ./chain { Chain, SystemName }
+import ./hours
+import ./iblt { TableSize }
 import ./state { database }
+import ./summarize
 import ./talk
 
-data Options is cli.Cli {
+// Names the journal entries that went astray between systems.
+type Command =
+  | serve(Serve)          // run the collector
+  | summarize(Summarize)  // read identifiers, one to a line, and print the request for their table
+
+Command is cli.Cli
+
+data Serve {
   listen: net.Address,  // where systems and auditors connect
   chain: Text,          // the systems that entries pass through, in order, as in branch,core,ledger
   data: cli.File?,      // the folder that holds the tables (data by default)
 }
 
+data Summarize {
+  system: SystemName,        // the system that recorded the entries
+  hour: Text,                // the hour in which it did, as in 2027-01-06T05:00Z
+  cells: TableSize = 1_024,  // the table's size, which has to match its neighbors'
+}
+
 // The exit code is 2 for a bad setting, 3 if the data is in use, 4 if it's damaged, and 1 for any
 // other failure.
 fn main() {
+  match cli.read<Command>("finder") {
+    :serve(options) => serve(options)
+    :summarize(options) => {
+      hour = hours.parse(options.hour)
+        else fail config.exit_error(2, "--hour needs a whole UTC hour, as in 2027-01-06T05:00Z")
+      summarize.run(options.system, hour, options.cells)
+    }
+  }
+}
+
+fn serve(options: Serve) {
   system.private_file_modes()  // so that this machine's other users can't read what it saves
-  options = cli.read<Options>("finder")
   systems = chain.parse(options.chain)
     else fail config.exit_error(2, "--chain needs two or more different names, as in branch,core")
   data: Path = options.data?.path() else "data"

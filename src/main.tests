@@ -7,7 +7,7 @@ with scenarios
 fn with_server(scenario: fn()) {
   scenarios.run(
     main,
-    settings: ["--listen", "127.0.0.1:8090", "--chain", "branch,core,ledger"],
+    settings: ["serve", "--listen", "127.0.0.1:8090", "--chain", "branch,core,ledger"],
     () => {
       move_clock(Moment.from_seconds(1_799_238_600) - Clock.now())
       scenario()

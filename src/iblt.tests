@@ -1,0 +1,10 @@
+test "a table reads back as it was sent" (numbers: List<u16>) {
+  var table = Table.empty(Hour(9), 32)
+  for number in numbers { table.add("JE-{number}") }
+  expect decode(Hour(9), table.encode()) == table
+}
+
+test "only a whole table of an allowed size is read" {
+  expect decode(Hour(9), List.filled(each(0, 8 * 56, 16 * 56 - 1, 16 * 56 + 1, 24 * 56), u8(0)))
+    is none
+}

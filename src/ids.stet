@@ -1,0 +1,19 @@
+// The identifiers of journal entries.
+
+pub const max_size = 40
+
+// Long enough for a UUID. There's no room for a space or a line break, so an identifier that's
+// peeled out of a table can't forge a line of a report.
+pub type Id = Text where 1 <= it.size <= max_size and it.bytes.all(byte => '!' <= byte <= '~')
+
+// An identifier padded with zeros to its full size, as big-endian words.
+pub type Words = [u64; 5]
+
+pub fn to_words(id: Id) -> Words {
+  var words: Words = [0; 5]
+  for index, byte in id.bytes { words[index / 8] |= u64(byte) << (56 - 8 * (index % 8)) }
+  words
+}
+
+expect to_words("ABCDEFGHI") == [0x4142_4344_4546_4748, 0x4900_0000_0000_0000, 0, 0, 0]
+expect Id.of(each("", "a b", "a\n", "é", "x".repeat(41))) is none

@@ -1,0 +1,14 @@
+"""A sender that shares no code with the program, for the scripts beside it."""
+import hashlib
+import struct
+
+
+def table_request(system, hour, size, ids):
+    cells = [[0] * 7 for _ in range(size)]
+    for entry in set(ids):
+        digest = hashlib.sha256(entry.encode()).digest()
+        value = struct.unpack(">7Q", (1).to_bytes(8, "big") + entry.encode().ljust(40, b"\0") + digest[16:24])
+        for quarter, hashed in enumerate(struct.unpack(">4I", digest[:16])):
+            place = quarter * (size // 4) + hashed % (size // 4)
+            cells[place] = [(a + b) % 2**64 for a, b in zip(cells[place], value)]
+    return f"TABLE {system} {hour} {size}\n".encode() + b"".join(struct.pack(">7Q", *cell) for cell in cells)

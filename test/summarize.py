@@ -1,0 +1,31 @@
+#!/usr/bin/env python3
+"""Checks that `summarize` writes the same bytes as a sender in another language."""
+import os
+import subprocess
+
+from sender import table_request
+
+HOUR = "2027-01-05T09:00Z"
+
+
+def summarize(text, hour=HOUR, cells=16):
+    command = [os.environ["PROGRAM"], "summarize", "--system", "core", "--hour", hour, "--cells", str(cells)]
+    return subprocess.run(command, input=text.encode(), capture_output=True, timeout=30)
+
+
+ids = [f"JE-{n}" for n in range(5000)] + ["~" * size for size in range(1, 41)]
+for cells in (16, 1024, 65536):
+    assert summarize("\n".join(ids), cells=cells).stdout == table_request("core", HOUR, cells, ids), cells
+
+assert summarize("").stdout == table_request("core", HOUR, 16, [])
+
+untidy = summarize("a\r\n\r\nb\na\n")
+assert untidy.stdout == table_request("core", HOUR, 16, ["a", "b"])
+assert b"repeated identifiers left out: 1\n" in untidy.stderr, untidy.stderr
+
+for bad in ("a b", "x" * 41, "é"):
+    refused = summarize(f"a\n{bad}\n")
+    assert (refused.returncode, refused.stdout) == (1, b"") and b"line 2" in refused.stderr, refused
+
+assert summarize("a", hour="2027-01-05T09:30Z").returncode == 2
+assert summarize("a", cells=100).returncode == 2
