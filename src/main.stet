@@ -8,7 +8,8 @@ import server/config
 import server/listener
 import server/saved_state
 import server/saved_state_disk
-import ./chain { Chain, SystemName }
+import ./access { Tokens }
+import ./chain { SystemName }
 import ./hours
 import ./iblt { TableSize }
 import ./state { database }
@@ -51,19 +52,20 @@ fn serve(options: Serve) {
   system.private_file_modes()  // so that this machine's other users can't read what it saves
   systems = chain.parse(options.chain)
     else fail config.exit_error(2, "--chain needs two or more different names, as in branch,core")
+  tokens = access.tokens_from_env(systems)
   data: Path = options.data?.path() else "data"
   with saved_state.Store = saved_state_disk.open_in(database, data) {
-    database.upkeep().run(() => listen(options.listen, systems))
+    database.upkeep().run(() => listen(options.listen, tokens))
   }
 }
 
-fn listen(address: net.Address, systems: Chain) {
+fn listen(address: net.Address, tokens: Tokens) {
   has_listened = listener.serve(
     address.host,
     address.port,
     talk.options,
     port => Console.line("listening on {address.line_with_port(port)}"),
-    connection => talk.handle_connection(edit connection, systems),
+    connection => talk.handle_connection(edit connection, tokens),
     talk.send_goodbye,
   )
   if not has_listened { tasks.quit(1) }

@@ -1,13 +1,18 @@
 // Parses the line that begins a request.
+import ./access { Role }
 import ./hours { Hour }
 import ./iblt { TableSize }
 import ./rejection { Rejection }
 
-pub type Request = table(system: Text, hour: Hour, size: TableSize)
+pub type Request =
+  | sign_in(role: Role, token: Text)
+  | table(system: Text, hour: Hour, size: TableSize)
 
 pub fn parse(line: [u8]) -> Request {
   text = line.utf8() else fail Rejection.command
   match text.words().list() {
+    ["SYSTEM", token] => :sign_in(:system, token)
+    ["AUDITOR", token] => :sign_in(:auditor, token)
     ["TABLE", system, hour, size] => :table(system, parse_hour(hour), parse_size(size))
     else => fail Rejection.command
   }

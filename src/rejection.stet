@@ -3,6 +3,7 @@ pub type Rejection =
   | command   // There's no such command, or it has the wrong number of arguments.
   | hour      // An hour isn't written as 2027-01-06T05:00Z is.
   | size      // The number of cells isn't a power of two from 16 to 65536.
-  | system    // The system isn't in the chain.
+  | denied    // The token is wrong, or the caller isn't signed in as someone who may do this.
   | early     // The hour hasn't ended, so its table can't be complete.
   | conflict  // The table contradicts one that the system sent before.
+  | busy      // The server can't take this now, but may later.

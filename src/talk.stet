@@ -3,7 +3,7 @@ import error
 import net
 import server/listener
 import server/rules
-import ./chain { Chain }
+import ./access { Caller, Tokens }
 import ./hours { Hour }
 import ./iblt { TableSize }
 import ./protocol
@@ -21,10 +21,11 @@ pub const options: listener.Options = listener.Options {
 
 // Any error closes the connection. What follows a rejected line may be a table's cells, and those
 // mustn't be read as commands.
-pub fn handle_connection(edit connection: listener.Connection, chain: Chain) {
+pub fn handle_connection(edit connection: listener.Connection, tokens: Tokens) {
+  var caller = access.stranger()
   loop {
     connection.mark_idle()  // A shutdown doesn't wait for a connection that is between requests.
-    reply = respond(edit connection, chain) catch e {
+    reply = respond(edit connection, edit caller, tokens) catch e {
       match e {
         Rejection(reason) => return connection.send("ERR {reason.name}\n")
         listener.EndReason(reason) => fail reason
@@ -39,10 +40,14 @@ pub fn handle_connection(edit connection: listener.Connection, chain: Chain) {
   }
 }
 
-fn respond(edit connection: listener.Connection, chain: Chain) -> Text {
+fn respond(edit connection: listener.Connection, edit caller: Caller, tokens: Tokens) -> Text {
   match protocol.parse(connection.read_line(max_line_size)) {
+    :sign_in(role, token) => {
+      caller = tokens.sign_in(connection.socket, role, token)
+      "OK\n"
+    }
     :table(system, hour, size) => {
-      if not chain.has(system) { fail Rejection.system }
+      if not caller.may_send_for(system) { fail Rejection.denied }
       receive_table(edit connection, system, hour, size)
       "OK\n"
     }
