@@ -17,7 +17,7 @@ pub type TableSize = Int
 // A count, five words of identifiers and a checksum. Each is a sum modulo 2^64.
 pub type Cell = [u64; words_per_cell]
 
-const empty_cell: Cell = [0; words_per_cell]
+pub const empty_cell: Cell = [0; words_per_cell]
 
 fn plus(a: Cell, b: Cell) -> Cell {
   var sum = a
@@ -25,10 +25,16 @@ fn plus(a: Cell, b: Cell) -> Cell {
   sum
 }
 
-// What one entry adds to a table, and the cells that it's added to.
-data Mark { value: Cell, places: [Int; 4] }
+pub fn minus(a: Cell, b: Cell) -> Cell {
+  var rest = a
+  for word in 0..words_per_cell { rest[word] = a[word] -% b[word] }
+  rest
+}
 
-fn mark_of(id: Id, size: TableSize) -> Mark {
+// What one entry adds to a table, and the cells that it's added to.
+pub data Mark { value: Cell, places: [Int; 4] }
+
+pub fn mark_of(id: Id, size: TableSize) -> Mark {
   digest = sha256.sha256(id)
   words = ids.to_words(id)
   checksum = digest.be64(16) else panic("a digest has 32 bytes")

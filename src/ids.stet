@@ -15,5 +15,19 @@ pub fn to_words(id: Id) -> Words {
   words
 }
 
+// Returns none unless the words are some identifier's.
+pub fn from_words(words: Words) -> Id? {
+  var bytes = List<u8>()
+  for word in words { bytes.put_be64(word) }
+  while bytes.last() == 0 { _ = bytes.pop() }
+  Id.of(try bytes.into_text())
+}
+
+test "an identifier comes back out of its words" {
+  id = Id("0123456789".repeat(4).first_bytes(each(1..=max_size)))
+  expect from_words(to_words(id)) == id
+}
+
+expect from_words([each(0, 0x4100_4200_0000_0000, 0x410A_0000_0000_0000), 0, 0, 0, 0]) is none
 expect to_words("ABCDEFGHI") == [0x4142_4344_4546_4748, 0x4900_0000_0000_0000, 0, 0, 0]
 expect Id.of(each("", "a b", "a\n", "é", "x".repeat(41))) is none
