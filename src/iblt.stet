@@ -59,6 +59,18 @@ pub fn Table.add(edit self, id: Id) {
   for place in mark.places { @cells[place] = plus(@cells[place], mark.value) }
 }
 
+// The sum of all the entries, which doesn't depend on the table's size. Each quarter adds up to it,
+// so this returns none for a table whose quarters differ.
+pub fn Table.total(self) -> Cell? {
+  var totals = [empty_cell; 4]
+  for index, cell in @cells {
+    quarter = index / (@cells.size / 4)
+    totals[quarter] = plus(totals[quarter], cell)
+  }
+
+  if totals.all(total => total == totals[0]) { totals[0] } else { none }
+}
+
 pub fn Table.encode(self) -> List<u8> {
   var bytes = List<u8>()
   for cell in @cells {

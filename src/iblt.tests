@@ -8,3 +8,13 @@ test "only a whole table of an allowed size is read" {
   expect decode(Hour(9), List.filled(each(0, 8 * 56, 16 * 56 - 1, 16 * 56 + 1, 24 * 56), u8(0)))
     is none
 }
+
+test "a table's total is the same at any size, and counts its entries" (numbers: List<u16>) {
+  var small = Table.empty(Hour(9), 16), large = Table.empty(Hour(9), 256)
+  for number in numbers {
+    small.add("JE-{number}")
+    large.add("JE-{number}")
+  }
+
+  expect small.total() is some(total) and large.total() == total and total[0] == numbers.size
+}

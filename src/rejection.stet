@@ -5,5 +5,6 @@ pub type Rejection =
   | size      // The number of cells isn't a power of two from 16 to 65536.
   | denied    // The token is wrong, or the caller isn't signed in as someone who may do this.
   | early     // The hour hasn't ended, so its table can't be complete.
+  | damaged   // The table's quarters don't add up to the same total.
   | conflict  // The table contradicts one that the system sent before.
   | busy      // The server can't take this now, but may later.
