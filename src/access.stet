@@ -41,3 +41,5 @@ pub fn Tokens.sign_in(self, socket: net.Conn, role: Role, token: Str) -> Caller 
 }
 
 pub fn Caller.may_send_for(self, system: Str) -> Bool { @role is some(:system) and @name == system }
+
+pub fn Caller.may_read(self) -> Bool { @role is some(:auditor) }

@@ -22,5 +22,18 @@ pub fn parse(text: Str) -> Chain? {
 
 pub fn Chain.has(self, name: Str) -> Bool { @systems.any(system => system == name) }
 
+// Two neighbors in the chain.
+pub data Link { upstream: SystemName, downstream: SystemName }
+
+pub fn Link.text(self) -> Text { "{@upstream}>{@downstream}" }
+
+pub fn Chain.links(self) -> List<Link> {
+  List.filled_by(@systems.size - 1, at => Link {
+    upstream: @systems[at],
+    downstream: @systems[at + 1],
+  })
+}
+
+expect parse("a,b,c") is some(chain) and chain.links().map(link => link.text()) == ["a>b", "b>c"]
 expect parse("branch,core-2") is some(chain) and chain.has("core-2") and not chain.has("core")
 expect parse(each("", "core", "core,", "core,core", "branch,core,branch", "a b,core")) is none

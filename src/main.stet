@@ -9,7 +9,7 @@ import server/listener
 import server/saved_state
 import server/saved_state_disk
 import ./access { Tokens }
-import ./chain { SystemName }
+import ./chain { Chain, SystemName }
 import ./hours
 import ./iblt { TableSize }
 import ./state { database }
@@ -55,17 +55,17 @@ fn serve(options: Serve) {
   tokens = access.tokens_from_env(systems)
   data: Path = options.data?.path() else "data"
   with saved_state.Store = saved_state_disk.open_in(database, data) {
-    database.upkeep().run(() => listen(options.listen, tokens))
+    database.upkeep().run(() => listen(options.listen, systems, tokens))
   }
 }
 
-fn listen(address: net.Address, tokens: Tokens) {
+fn listen(address: net.Address, systems: Chain, tokens: Tokens) {
   has_listened = listener.serve(
     address.host,
     address.port,
     talk.options,
     port => Console.line("listening on {address.line_with_port(port)}"),
-    connection => talk.handle_connection(edit connection, tokens),
+    connection => talk.handle_connection(edit connection, systems, tokens),
     talk.send_goodbye,
   )
   if not has_listened { tasks.quit(1) }

@@ -1,5 +1,7 @@
 // These tests run the real main on a simulated network, disk and clock.
 import server/scenarios { close, move_clock, power_loss, start, write_bytes }
+import ./iblt { Table }
+import ./ids { Id }
 
 with scenarios
 
@@ -41,6 +43,21 @@ fn send_signed_in(command: Str, name: Str, request: [u8]) -> Text {
 }
 
 fn send_as(system: Str, request: [u8]) -> Text { send_signed_in("SYSTEM", system, request) }
+
+fn ask(request: Str) -> List<Text> {
+  send_signed_in("AUDITOR", "ann", "{request}\n").lines().map(line => Text(line))
+}
+
+fn table_request(system: Str, hour: Str, entries: [Id], size: TableSize = 64) -> List<u8> {
+  period = hours.parse("2027-01-06T{hour}:00Z") else panic("a test's hour has two digits")
+  var table = Table.empty(period, size)
+  for id in entries { table.add(id) }
+  concat(["TABLE {system} {period.text()} {size}\n", table.encode()])
+}
+
+fn upload(system: Str, hour: Str, entries: [Id], size: TableSize = 64) {
+  expect send_as(system, table_request(system, hour, entries, size)) == "OK"
+}
 
 fn filled_table(system: Str, hour: Str, byte: u8) -> List<u8> {
   concat(["TABLE {system} 2027-01-06T{hour}:00Z 16\n", List.filled(16 * 56, byte)])
@@ -97,5 +114,92 @@ test "only a system itself can send its tables" {
   with_server(() => {
     expect send("a", concat([sign_in, filled_table("core", "09", 1)])) == replies
     expect send_as("core", filled_table("core", "09", 0)) == "OK"
+  })
+}
+
+test "a report says which entries are missing, where they disappeared and which were only delayed" {
+  with_server(() => {
+    for system in ["branch", "core", "ledger"] { upload(system, "08", ["old"]) }
+    upload("branch", "09", ["fine", "late", "lost-1", "lost-2"])
+    upload("core", "09", ["fine", "lost-2"])
+    upload("ledger", "09", ["fine", "unknown"])
+    upload("branch", "10", [])
+    for system in ["core", "ledger"] { upload(system, "10", ["late"]) }
+
+    expect ask("REPORT 2027-01-06T09:00Z") == [
+      "OK 6",
+      "differ 2027-01-06T09:00Z branch>core entries=4/2 cells=64/64",
+      "delayed late branch>core sent=2027-01-06T09:00Z received=2027-01-06T10:00Z",
+      "missing lost-1 branch>core",
+      "differ 2027-01-06T09:00Z core>ledger entries=2/2 cells=64/64",
+      "missing lost-2 core>ledger",
+      "extra unknown core>ledger",
+    ]
+    expect ask("REPORT 2027-01-06T10:00Z") == [
+      "OK 3",
+      "differ 2027-01-06T10:00Z branch>core entries=0/1 cells=64/64",
+      "delayed late branch>core sent=2027-01-06T09:00Z received=2027-01-06T10:00Z",
+      "agree 2027-01-06T10:00Z core>ledger entries=1/1 cells=64/64",
+    ]
+  })
+}
+
+test "an entry is pending until both adjacent hours are in" {
+  with_server(() => {
+    upload("branch", "09", ["a"])
+    upload("core", "09", [])
+    upload("branch", "10", [])
+    expect ask("REPORT 2027-01-06T09:00Z") == [
+      "OK 3",
+      "differ 2027-01-06T09:00Z branch>core entries=1/0 cells=64/64",
+      "pending a branch>core only=branch needs=2027-01-06T10:00Z",
+      "waiting 2027-01-06T09:00Z core>ledger entries=0/- cells=64/-",
+    ]
+
+    upload("core", "10", [])
+    expect ask("REPORT 2027-01-06T09:00Z")[2]
+      == "pending a branch>core only=branch needs=2027-01-06T08:00Z"
+    for system in ["branch", "core"] { upload(system, "08", []) }
+    expect ask("REPORT 2027-01-06T09:00Z")[2] == "missing a branch>core"
+  })
+}
+
+test "an hour is unresolved until both neighbors send larger tables" {
+  with_server(() => {
+    batch = List.filled_by(20, n => Id("JE-{n}"))
+    upload("branch", "09", batch, 16)
+    for system in ["core", "ledger"] { upload(system, "09", [], 16) }
+    upload("core", "09", [], 256)
+    expect ask("REPORT 2027-01-06T09:00Z") == [
+      "OK 2",
+      "unresolved 2027-01-06T09:00Z branch>core entries=20/0 cells=16/16,256",
+      "agree 2027-01-06T09:00Z core>ledger entries=0/0 cells=16,256/16",
+    ]
+
+    upload("branch", "09", batch, 256)
+    lines = ask("REPORT 2027-01-06T09:00Z")
+    expect lines[..2]
+      == ["OK 22", "differ 2027-01-06T09:00Z branch>core entries=20/0 cells=16,256/16,256"]
+  })
+}
+
+test "the same entries in tables of different sizes or hours aren't called agreement" {
+  with_server(() => {
+    upload("branch", "09", ["a"], 16)
+    upload("core", "09", ["a"], 32)
+    upload("ledger", "10", ["a"], 32)
+    expect ask("REPORT 2027-01-06T09:00Z") == [
+      "OK 2",
+      "mismatch 2027-01-06T09:00Z branch>core entries=1/1 cells=16/32",
+      "waiting 2027-01-06T09:00Z core>ledger entries=1/- cells=32/-",
+    ]
+  })
+}
+
+test "only an auditor can read the findings" {
+  request = "REPORT 2027-01-06T09:00Z\n"
+  with_server(() => {
+    expect send("stranger", request) == "ERR denied"
+    expect send_as("core", request) == "ERR denied"
   })
 }

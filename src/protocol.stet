@@ -7,6 +7,7 @@ import ./rejection { Rejection }
 pub type Request =
   | sign_in(role: Role, token: Text)
   | table(system: Text, hour: Hour, size: TableSize)
+  | report(Hour)
 
 pub fn parse(line: [u8]) -> Request {
   text = line.utf8() else fail Rejection.command
@@ -14,6 +15,7 @@ pub fn parse(line: [u8]) -> Request {
     ["SYSTEM", token] => :sign_in(:system, token)
     ["AUDITOR", token] => :sign_in(:auditor, token)
     ["TABLE", system, hour, size] => :table(system, parse_hour(hour), parse_size(size))
+    ["REPORT", hour] => :report(parse_hour(hour))
     else => fail Rejection.command
   }
 }

@@ -31,6 +31,12 @@ pub State is saved_state.Stored {
 
 pub fn State.filing(self, system: Str, hour: Hour) -> Filing? { @filings.get((system, hour)) }
 
+// The size has to be one of those in the system's filing for that hour.
+pub fn State.table(self, system: Str, hour: Hour, size: TableSize) -> Table {
+  saved = @tables.get((system, hour, size)) else panic("a filing lists only saved tables")
+  Table { hour, cells: saved.cells }
+}
+
 // Sending the same table again changes nothing, so a system can retry after a lost reply.
 pub fn State.accept(edit self, system: Str, table: Table, now: Moment) {
   if table.hour >= hours.containing(now) { fail Rejection.early }

@@ -4,13 +4,19 @@ import net
 import server/listener
 import server/rules
 import ./access { Caller, Tokens }
+import ./chain { Chain }
 import ./hours { Hour }
 import ./iblt { TableSize }
 import ./protocol
 import ./rejection { Rejection }
+import ./report
 import ./state { database }
 
 const max_line_size = 1_024
+
+// What it takes to audit one link at the largest size, and to hold that link's part of a report.
+const audit_memory = 64 << 20
+const link_reply_memory = 24 << 20
 
 pub const options: listener.Options = listener.Options {
   idle_timeout: 5m,
@@ -21,11 +27,11 @@ pub const options: listener.Options = listener.Options {
 
 // Any error closes the connection. What follows a rejected line may be a table's cells, and those
 // mustn't be read as commands.
-pub fn handle_connection(edit connection: listener.Connection, tokens: Tokens) {
+pub fn handle_connection(edit connection: listener.Connection, chain: Chain, tokens: Tokens) {
   var caller = access.stranger()
   loop {
     connection.mark_idle()  // A shutdown doesn't wait for a connection that is between requests.
-    reply = respond(edit connection, edit caller, tokens) catch e {
+    reply = respond(edit connection, edit caller, chain, tokens) catch e {
       match e {
         Rejection(reason) => return connection.send("ERR {reason.name}\n")
         listener.EndReason(reason) => fail reason
@@ -40,7 +46,12 @@ pub fn handle_connection(edit connection: listener.Connection, tokens: Tokens) {
   }
 }
 
-fn respond(edit connection: listener.Connection, edit caller: Caller, tokens: Tokens) -> Text {
+fn respond(
+  edit connection: listener.Connection,
+  edit caller: Caller,
+  chain: Chain,
+  tokens: Tokens,
+) -> Text {
   match protocol.parse(connection.read_line(max_line_size)) {
     :sign_in(role, token) => {
       caller = tokens.sign_in(connection.socket, role, token)
@@ -50,6 +61,11 @@ fn respond(edit connection: listener.Connection, edit caller: Caller, tokens: To
       if not caller.may_send_for(system) { fail Rejection.denied }
       receive_table(edit connection, system, hour, size)
       "OK\n"
+    }
+    :report(hour) => {
+      if not caller.may_read() { fail Rejection.denied }
+      connection.reserve_memory(audit_memory + chain.links().size * link_reply_memory)
+      report.of_hour(chain, hour)
     }
   }
 }

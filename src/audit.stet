@@ -1,0 +1,72 @@
+// Compares two neighbors' saved tables. Nothing that's worked out here is saved, so a table that
+// comes late is used by the next request.
+import cores
+import server/store
+import ./chain { Link }
+import ./difference { Difference }
+import ./findings { Finding }
+import ./hours { Hour }
+import ./iblt { TableSize }
+import ./rejection { Rejection }
+import ./state { Filing, State }
+
+// What two neighbors sent for one hour, and how it differs.
+pub data Comparison {
+  link: Link,
+  hour: Hour,
+  upstream: Filing?,
+  downstream: Filing?,
+  difference: Difference,
+}
+
+pub type Status =
+  | agree       // They have the same entries.
+  | differ      // Every entry that only one of them has is named.
+  | unresolved  // They differ, by too much to decode.
+  | mismatch    // They haven't sent tables of the same size.
+  | waiting     // At least one of them hasn't sent a table.
+
+pub fn Comparison.status(self) -> Status {
+  match @difference {
+    :decoded(strays) => if strays.is_empty() { :agree } else { :differ }
+    :unresolved => :unresolved
+    :incomparable => if @upstream is none or @downstream is none { :waiting } else { :mismatch }
+  }
+}
+
+pub data Audit { comparison: Comparison, findings: List<Finding> }
+
+pub fn audit_hour(snapshot: Frozen<State>, link: Link, hour: Hour) -> Audit {
+  comparison = compare(snapshot, link, hour)
+  previous = compare(snapshot, link, hour.previous())
+  next = compare(snapshot, link, hour.next())
+  audit(previous.difference, comparison, next.difference)
+}
+
+fn audit(previous: Difference, comparison: Comparison, next: Difference) -> Audit {
+  :decoded(strays) = comparison.difference else return Audit { comparison, findings: [] }
+  Audit { comparison, findings: findings.classify(strays, previous, next) }
+}
+
+fn compare(snapshot: Frozen<State>, link: Link, hour: Hour) -> Comparison {
+  (upstream, downstream) = store.read_state(copy snapshot, state => {
+    (state.filing(link.upstream, hour), state.filing(link.downstream, hour))
+  })
+
+  size = largest_shared_size(upstream, downstream)
+    else return Comparison { link, hour, upstream, downstream, difference: :incomparable }
+
+  (sent, received) = store.read_state(copy snapshot, state => {
+    (state.table(link.upstream, hour, size), state.table(link.downstream, hour, size))
+  })
+
+  found = cores.compute(() => difference.between(sent, received)) else fail Rejection.busy
+  Comparison { link, hour, upstream, downstream, difference: found }
+}
+
+// Sizes are powers of two, so entries that share a cell in a larger table share one in a smaller
+// table too. If the largest doesn't decode, then, none does.
+fn largest_shared_size(upstream: Filing?, downstream: Filing?) -> TableSize? {
+  theirs = (try downstream).sizes
+  (try upstream).sizes.filter(size => theirs.has(size)).max()
+}
