@@ -36,11 +36,17 @@ pub fn Comparison.status(self) -> Status {
 
 pub data Audit { comparison: Comparison, findings: List<Finding> }
 
-pub fn audit_hour(snapshot: Frozen<State>, link: Link, hour: Hour) -> Audit {
-  comparison = compare(snapshot, link, hour)
-  previous = compare(snapshot, link, hour.previous())
-  next = compare(snapshot, link, hour.next())
-  audit(previous.difference, comparison, next.difference)
+// Audits each hour from `first` to `last` in turn. Each is decoded once, and only three are held at
+// a time.
+pub fn each_hour(snapshot: Frozen<State>, link: Link, first: Hour, last: Hour, visit: fn(Audit)) {
+  var previous = compare(snapshot, link, first.previous()).difference
+  var current = compare(snapshot, link, first)
+  while current.hour <= last {
+    next = compare(snapshot, link, current.hour.next())
+    visit(audit(previous, current, next.difference))
+    previous = current.difference
+    current = next
+  }
 }
 
 fn audit(previous: Difference, comparison: Comparison, next: Difference) -> Audit {

@@ -128,16 +128,16 @@ test "a report says which entries are missing, where they disappeared and which 
 
     expect ask("REPORT 2027-01-06T09:00Z") == [
       "OK 6",
-      "differ 2027-01-06T09:00Z branch>core entries=4/2 cells=64/64",
+      "differ 2027-01-06T09:00Z branch>core entries=4/2 cells=64/64 missing=1 extra=0 delayed=1 pending=0",
       "delayed late branch>core sent=2027-01-06T09:00Z received=2027-01-06T10:00Z",
       "missing lost-1 branch>core",
-      "differ 2027-01-06T09:00Z core>ledger entries=2/2 cells=64/64",
+      "differ 2027-01-06T09:00Z core>ledger entries=2/2 cells=64/64 missing=1 extra=1 delayed=0 pending=0",
       "missing lost-2 core>ledger",
       "extra unknown core>ledger",
     ]
     expect ask("REPORT 2027-01-06T10:00Z") == [
       "OK 3",
-      "differ 2027-01-06T10:00Z branch>core entries=0/1 cells=64/64",
+      "differ 2027-01-06T10:00Z branch>core entries=0/1 cells=64/64 missing=0 extra=0 delayed=1 pending=0",
       "delayed late branch>core sent=2027-01-06T09:00Z received=2027-01-06T10:00Z",
       "agree 2027-01-06T10:00Z core>ledger entries=1/1 cells=64/64",
     ]
@@ -151,7 +151,7 @@ test "an entry is pending until both adjacent hours are in" {
     upload("branch", "10", [])
     expect ask("REPORT 2027-01-06T09:00Z") == [
       "OK 3",
-      "differ 2027-01-06T09:00Z branch>core entries=1/0 cells=64/64",
+      "differ 2027-01-06T09:00Z branch>core entries=1/0 cells=64/64 missing=0 extra=0 delayed=0 pending=1",
       "pending a branch>core only=branch needs=2027-01-06T10:00Z",
       "waiting 2027-01-06T09:00Z core>ledger entries=0/- cells=64/-",
     ]
@@ -178,8 +178,10 @@ test "an hour is unresolved until both neighbors send larger tables" {
 
     upload("branch", "09", batch, 256)
     lines = ask("REPORT 2027-01-06T09:00Z")
-    expect lines[..2]
-      == ["OK 22", "differ 2027-01-06T09:00Z branch>core entries=20/0 cells=16,256/16,256"]
+    expect lines[..2] == [
+      "OK 22",
+      "differ 2027-01-06T09:00Z branch>core entries=20/0 cells=16,256/16,256 missing=0 extra=0 delayed=0 pending=20",
+    ]
   })
 }
 
@@ -197,9 +199,37 @@ test "the same entries in tables of different sizes or hours aren't called agree
 }
 
 test "only an auditor can read the findings" {
-  request = "REPORT 2027-01-06T09:00Z\n"
+  request = each("REPORT 2027-01-06T09:00Z\n", "OVERVIEW 2027-01-06T09:00Z 2027-01-06T10:00Z\n")
   with_server(() => {
     expect send("stranger", request) == "ERR denied"
     expect send_as("core", request) == "ERR denied"
+  })
+}
+
+test "an overview has a line for every link and hour, even one that nobody sent" {
+  with_server(() => {
+    for system in ["branch", "core"] { upload(system, "08", []) }
+    upload("branch", "09", ["late", "lost"])
+    upload("core", "09", [])
+    upload("branch", "10", [])
+    upload("core", "10", ["late"])
+    expect ask("OVERVIEW 2027-01-06T08:00Z 2027-01-06T10:00Z") == [
+      "OK 6",
+      "agree 2027-01-06T08:00Z branch>core entries=0/0 cells=64/64",
+      "differ 2027-01-06T09:00Z branch>core entries=2/0 cells=64/64 missing=1 extra=0 delayed=1 pending=0",
+      "differ 2027-01-06T10:00Z branch>core entries=0/1 cells=64/64 missing=0 extra=0 delayed=1 pending=0",
+      "waiting 2027-01-06T08:00Z core>ledger entries=0/- cells=64/-",
+      "waiting 2027-01-06T09:00Z core>ledger entries=0/- cells=64/-",
+      "waiting 2027-01-06T10:00Z core>ledger entries=1/- cells=64/-",
+    ]
+  })
+}
+
+test "an overview covers from one hour to 31 days, anywhere in the calendar" {
+  with_server(() => {
+    expect ask("OVERVIEW 1970-01-01T00:00Z 1970-01-01T00:00Z")[0] == "OK 2"
+    expect ask("OVERVIEW 9999-12-01T00:00Z 9999-12-31T23:00Z")[0] == "OK 1488"
+    expect ask("OVERVIEW 2027-01-01T00:00Z 2027-02-01T00:00Z") == ["ERR range"]
+    expect ask("OVERVIEW 2027-01-06T09:00Z 2027-01-06T08:00Z") == ["ERR range"]
   })
 }

@@ -4,10 +4,13 @@ import ./hours { Hour }
 import ./iblt { TableSize }
 import ./rejection { Rejection }
 
+const max_overview_hours = 31 * 24
+
 pub type Request =
   | sign_in(role: Role, token: Text)
   | table(system: Text, hour: Hour, size: TableSize)
   | report(Hour)
+  | overview(first: Hour, last: Hour)
 
 pub fn parse(line: [u8]) -> Request {
   text = line.utf8() else fail Rejection.command
@@ -16,8 +19,14 @@ pub fn parse(line: [u8]) -> Request {
     ["AUDITOR", token] => :sign_in(:auditor, token)
     ["TABLE", system, hour, size] => :table(system, parse_hour(hour), parse_size(size))
     ["REPORT", hour] => :report(parse_hour(hour))
+    ["OVERVIEW", first, last] => overview(parse_hour(first), parse_hour(last))
     else => fail Rejection.command
   }
+}
+
+fn overview(first: Hour, last: Hour) -> Request {
+  if not (0 <= Int(last) - Int(first) < max_overview_hours) { fail Rejection.range }
+  :overview(first, last)
 }
 
 fn parse_hour(word: Str) -> Hour { hours.parse(word) else fail Rejection.hour }

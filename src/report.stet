@@ -10,9 +10,21 @@ pub fn of_hour(chain: Chain, hour: Hour) -> Text {
   snapshot = database.state()
   var lines = List<Text>()
   for link in chain.links() {
-    result = audit.audit_hour(snapshot, link, hour)
-    lines.push(link_line(result))
-    for finding in result.findings { lines.push(finding_line(link, hour, finding)) }
+    audit.each_hour(snapshot, link, hour, hour, result => {
+      lines.push(link_line(result))
+      for finding in result.findings { lines.push(finding_line(link, hour, finding)) }
+    })
+  }
+
+  listing(lines)
+}
+
+// Gives a line for each link in each hour, including the hours for which nothing was sent.
+pub fn overview(chain: Chain, first: Hour, last: Hour) -> Text {
+  snapshot = database.state()
+  var lines = List<Text>()
+  for link in chain.links() {
+    audit.each_hour(snapshot, link, first, last, result => lines.push(link_line(result)))
   }
 
   listing(lines)
@@ -29,7 +41,17 @@ fn link_line(result: Audit) -> Text {
   Comparison { link, hour, upstream, downstream, .. } = result.comparison
   entries = "entries={entry_count(upstream)}/{entry_count(downstream)}"
   cells = "cells={sizes(upstream)}/{sizes(downstream)}"
-  "{result.comparison.status().name} {hour.text()} {link.text()} {entries} {cells}"
+  status = result.comparison.status()
+  line = "{status.name} {hour.text()} {link.text()} {entries} {cells}"
+  if status is :differ { "{line} {tally(result.findings)}" } else { line }
+}
+
+fn tally(found: [Finding]) -> Text {
+  missing = found.count(finding => finding.fate is :missing)
+  extra = found.count(finding => finding.fate is :extra)
+  delayed = found.count(finding => finding.fate is :delayed(_))
+  pending = found.count(finding => finding.fate is :pending(_))
+  "missing={missing} extra={extra} delayed={delayed} pending={pending}"
 }
 
 fn entry_count(filing: Filing?) -> Text { "{(filing else return "-").total[0]}" }

@@ -67,6 +67,11 @@ fn respond(
       connection.reserve_memory(audit_memory + chain.links().size * link_reply_memory)
       report.of_hour(chain, hour)
     }
+    :overview(first, last) => {
+      if not caller.may_read() { fail Rejection.denied }
+      connection.reserve_memory(audit_memory)
+      report.overview(chain, first, last)
+    }
   }
 }
 
