@@ -1,5 +1,8 @@
 // These tests run the real main on a simulated network, disk and clock.
-import server/scenarios { close, move_clock, power_loss, start, write_bytes }
+import tasks
+import server/scenarios {
+  close, move_clock, power_loss, send_sigterm, set_disk_fault, start, wait, write_bytes,
+}
 import ./iblt { Table }
 import ./ids { Id }
 
@@ -231,5 +234,89 @@ test "an overview covers from one hour to 31 days, anywhere in the calendar" {
     expect ask("OVERVIEW 9999-12-01T00:00Z 9999-12-31T23:00Z")[0] == "OK 1488"
     expect ask("OVERVIEW 2027-01-01T00:00Z 2027-02-01T00:00Z") == ["ERR range"]
     expect ask("OVERVIEW 2027-01-06T09:00Z 2027-01-06T08:00Z") == ["ERR range"]
+  })
+}
+
+// ## Races and failures
+
+test "of two senders that race with different entries, just one is accepted" {
+  size = each(TableSize(16), TableSize(64))
+  with_server(() => {
+    requests = [table_request("core", "09", ["a"], 16), table_request("core", "09", ["b"], size)]
+    replies = simulate(only: [], () => tasks.map(requests, request => send_as("core", request)))
+    expect replies.sorted() == ["ERR conflict", "OK"]
+    for index, request in requests { expect send_as("core", request) == replies[index] }
+  })
+}
+
+test "a report that races with uploads never calls a delayed entry missing" {
+  with_server(() => {
+    for system in ["branch", "core"] { upload(system, "08", []) }
+    upload("branch", "09", ["late"])
+    upload("core", "09", [])
+    (_, _, lines) = simulate(
+      only: [],
+      () => tasks.all(
+        () => upload("branch", "10", []),
+        () => upload("core", "10", ["late"]),
+        () => ask("REPORT 2027-01-06T09:00Z"),
+      ),
+    )
+    expect lines[2] == "pending late branch>core only=branch needs=2027-01-06T10:00Z"
+      or lines[2] == "delayed late branch>core sent=2027-01-06T09:00Z received=2027-01-06T10:00Z"
+  })
+}
+
+test "a table that's cut off leaves nothing behind" {
+  with_server(() => {
+    request = table_request("core", "09", ["a"])
+    expect send_as("core", request[..request.size - 1]) == ""
+    upload("core", "09", ["b"])
+  })
+}
+
+test "a table that can't be saved isn't confirmed or reported" {
+  with_server(() => {
+    upload("branch", "09", ["a"])
+    set_disk_fault(:full)
+    expect send_as("core", table_request("core", "09", ["a"])) == "ERR down"
+    expect ask("REPORT 2027-01-06T09:00Z")[1]
+      == "waiting 2027-01-06T09:00Z branch>core entries=1/- cells=64/-"
+
+    set_disk_fault(:ok)
+    upload("core", "09", ["a"])
+  })
+}
+
+test "a shutdown waits for a table that's being saved" {
+  with_server(() => {
+    expect send("a", "SYSTEM {token("core")}\n") == "OK"
+    set_disk_fault(:slow(1s))
+    (reply, _) = tasks.all(
+      () => send("a", table_request("core", "09", ["a"])),
+      () => {
+        wait(100ms)
+        send_sigterm()
+      },
+    )
+    expect reply == "OK"
+  })
+}
+
+// This runs many times, with a crash, a power loss or a failing disk at each write in turn.
+test "whatever fails, a confirmed table is kept, and any other can be sent again" {
+  with_server(() => {
+    upload("branch", "09", ["a"])
+    reply = simulate(() => send_as("core", table_request("core", "09", ["a"])))
+
+    agreed = "agree 2027-01-06T09:00Z branch>core entries=1/1 cells=64/64"
+    waiting = "waiting 2027-01-06T09:00Z branch>core entries=1/- cells=64/-"
+    line = ask("REPORT 2027-01-06T09:00Z")[1]
+    expect line == agreed or (line == waiting and reply != "OK")
+
+    upload("core", "09", ["a"])
+    power_loss()
+    start([])
+    expect ask("REPORT 2027-01-06T09:00Z")[1] == agreed
   })
 }
