@@ -54,7 +54,10 @@ fn serve(options: Serve) {
     else fail config.exit_error(2, "--chain needs two or more different names, as in branch,core")
   tokens = access.tokens_from_env(systems)
   data: Path = options.data?.path() else "data"
-  with saved_state.Store = saved_state_disk.open_in(database, data) {
+
+  // No table is ever removed, so rewriting the files to erase removed ones would be wasted work.
+  store_options = saved_state.Options { erase_within: forever }
+  with saved_state.Store = saved_state_disk.open_in(database, data, store_options) {
     database.upkeep().run(() => listen(options.listen, systems, tokens))
   }
 }

@@ -9,13 +9,16 @@ import ./rejection { Rejection }
 // smaller one is kept, since its other neighbor may have only that size.
 pub data Filing { total: Cell, sizes: List<TableSize> }
 
-data SavedTable { cells: List<Cell> }
+// A table is saved in pages, because one large row would hold up the whole store.
+const cells_per_page = 1_024
+
+data Page { cells: List<Cell> }
 
 pub type State {
   filings: store.Table<(Text, Hour), Filing, store.OnDisk> = store.Table(),
 
-  // The key is the system, the hour and the number of cells.
-  tables: store.Table<(Text, Hour, Int), SavedTable, store.OnDisk> = store.Table(),
+  // The key is the system, the hour, the table's size and the page's number.
+  pages: store.Table<(Text, Hour, Int, Int), Page, store.OnDisk> = store.Table(),
 }
 
 pub State is store.Tables
@@ -24,7 +27,7 @@ pub const database = saved_state.Database<State>.new()
 
 pub State is saved_state.Stored {
   fn rules(before: State, after: State, edit tx: saved_state.Tx) {
-    tables_are_fixed = after.tables.all_old_rows(before.tables, _ => false)
+    tables_are_fixed = after.pages.all_old_rows(before.pages, _ => false)
     tx.guard_rule("an accepted table is never changed or removed", tables_are_fixed)
   }
 }
@@ -33,24 +36,29 @@ pub fn State.filing(self, system: Str, hour: Hour) -> Filing? { @filings.get((sy
 
 // The size has to be one of those in the system's filing for that hour.
 pub fn State.table(self, system: Str, hour: Hour, size: TableSize) -> Table {
-  saved = @tables.get((system, hour, size)) else panic("a filing lists only saved tables")
-  Table { hour, cells: saved.cells }
+  var cells = List<Cell>()
+  for page in @pages.all().under((system, hour, size)) { cells.extend(page.value().cells) }
+  if cells.size != size { panic("a filing lists only tables that were saved whole") }
+  Table { hour, cells }
 }
 
 // Sending the same table again changes nothing, so a system can retry after a lost reply.
 pub fn State.accept(edit self, system: Str, table: Table, now: Moment) {
   if table.hour >= hours.containing(now) { fail Rejection.early }
   total = table.total() else fail Rejection.damaged
+  var filing = @filing(system, table.hour) else Filing { total, sizes: [] }
+  if filing.total != total { fail Rejection.conflict }
+
   size = TableSize(table.cells.size)
-  if @tables.get((system, table.hour, size)) is some(saved) {
-    if saved.cells != table.cells { fail Rejection.conflict }
+  if filing.sizes.has(size) {
+    if @table(system, table.hour, size) != table { fail Rejection.conflict }
     return
   }
 
-  var filing = @filing(system, table.hour) else Filing { total, sizes: [] }
-  if filing.total != total { fail Rejection.conflict }
   filing.sizes.push(size)
   filing.sizes.sort()
   @filings.put((system, table.hour), filing)
-  @tables.insert((system, table.hour, size), SavedTable { cells: table.cells })
+  for number, cells in table.cells.chunks(cells_per_page) {
+    @pages.insert((system, table.hour, size, number), Page { cells })
+  }
 }

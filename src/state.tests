@@ -24,3 +24,21 @@ test "a table that was damaged on its way is refused, and leaves room for the ri
   expect state.accept("core", damaged, later) fails Rejection.damaged
   state.accept("core", table_of(16, ["a", "b"]), later)
 }
+
+test "a table reads back whole, however many pages it takes" {
+  var state = State {}
+  entries = List.filled_by(3_000, n => Id("JE-{n}"))
+  sizes: List<TableSize> = [16, 1_024, 4_096]
+  for size in sizes { state.accept("core", table_of(size, entries), later) }
+  for size in sizes {
+    expect state.table("core", Hour(9), size) == table_of(size, entries)
+  }
+}
+
+test "a table with the same total in other cells doesn't replace the first" {
+  var state = State {}, shuffled = table_of(16, ["a"])
+  state.accept("core", shuffled, later)
+  shuffled.cells[..4].reverse()
+  expect state.accept("core", shuffled, later) fails Rejection.conflict
+  expect state.table("core", Hour(9), 16) == table_of(16, ["a"])
+}
