@@ -70,6 +70,20 @@ fn compare(snapshot: Frozen<State>, link: Link, hour: Hour) -> Comparison {
   Comparison { link, hour, upstream, downstream, difference: found }
 }
 
+// The size of the largest tables that would be compared in any of these hours.
+pub fn largest_size(snapshot: Frozen<State>, link: Link, first: Hour, last: Hour) -> TableSize? {
+  store.read_state(copy snapshot, state => {
+    var sizes = List<TableSize>()
+    for number in Int(first)..=Int(last) {
+      upstream = state.filing(link.upstream, Hour(number))
+      downstream = state.filing(link.downstream, Hour(number))
+      sizes.push(largest_shared_size(upstream, downstream) else continue)
+    }
+
+    sizes.max()
+  })
+}
+
 // Sizes are powers of two, so entries that share a cell in a larger table share one in a smaller
 // table too. If the largest doesn't decode, then, none does.
 fn largest_shared_size(upstream: Filing?, downstream: Filing?) -> TableSize? {

@@ -5,6 +5,20 @@ import ./findings { Adjacent, Finding }
 import ./hours { Hour }
 import ./state { database, Filing }
 
+// These leave room for tables that are as full of differences as they can be.
+const bytes_to_audit_a_cell = 640
+const bytes_to_list_a_cell = 256
+
+// Estimates the memory for either reply. It goes by the tables that are there, so that a request
+// about small ones needn't wait behind requests about large ones.
+pub fn memory_needed(chain: Chain, first: Hour, last: Hour) -> Int {
+  cells = chain.links().map(link => {
+    audit.largest_size(database.state(), link, first.previous(), last.next()) else 0
+  })
+
+  bytes_to_audit_a_cell * (cells.max() else 0) + bytes_to_list_a_cell * cells.sum()
+}
+
 // Gives a line for each link, and after it a line for each entry that's at only one of its ends.
 pub fn of_hour(chain: Chain, hour: Hour) -> Text {
   snapshot = database.state()

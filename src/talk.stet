@@ -14,10 +14,6 @@ import ./state { database }
 
 const max_line_size = 1_024
 
-// What it takes to audit one link at the largest size, and to hold that link's part of a report.
-const audit_memory = 64 << 20
-const link_reply_memory = 24 << 20
-
 pub const options: listener.Options = listener.Options {
   idle_timeout: 5m,
   read_timeout: 30s,
@@ -64,12 +60,12 @@ fn respond(
     }
     :report(hour) => {
       if not caller.may_read() { fail Rejection.denied }
-      connection.reserve_memory(audit_memory + chain.links().size * link_reply_memory)
+      connection.reserve_memory(report.memory_needed(chain, hour, hour))
       report.of_hour(chain, hour)
     }
     :overview(first, last) => {
       if not caller.may_read() { fail Rejection.denied }
-      connection.reserve_memory(audit_memory)
+      connection.reserve_memory(report.memory_needed(chain, first, last))
       report.overview(chain, first, last)
     }
   }

@@ -17,10 +17,11 @@ def token(name):
 
 
 @contextlib.contextmanager
-def server():
+def server(memory="512M"):
     """Runs the server on the folder data, and kills it at the end."""
     environment = dict(
         os.environ,
+        STET_MEMORY=memory,
         SYSTEM_TOKENS=",".join(f"{name}:{token(name)}" for name in CHAIN),
         AUDITOR_TOKENS=f"ann:{token('ann')}",
     )

@@ -69,6 +69,10 @@ with server(), ThreadPoolExecutor(3) as pool:
     send("branch", 10, records["branch"][3])
     send("core", 10, [])
 
+# A server with too little memory for the largest reports still answers about other hours.
+with server(memory="48M"):
+    assert ask(f"REPORT {hour(20)}")[0] == f"waiting {hour(20)} branch>core entries=-/- cells=-/-"
+
 # The server was killed, so all of this is read back from its disk.
 with server() as process, ThreadPoolExecutor(12) as pool:
     numbers = [1, 2, 3] * 4
