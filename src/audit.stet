@@ -27,6 +27,9 @@ pub type Status =
   | waiting     // At least one of them hasn't sent a table.
 
 pub fn Comparison.status(self) -> Status {
+  claim (result is :agree) == (@difference is :decoded(strays) and strays.is_empty())
+  claim (result is :unresolved) == (@difference is :unresolved)
+
   match @difference {
     :decoded(strays) => if strays.is_empty() { :agree } else { :differ }
     :unresolved => :unresolved

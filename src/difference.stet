@@ -13,7 +13,42 @@ pub type Difference =
   | unresolved       // They differ, by too much to decode.
   | decoded(Strays)  // With no strays, they agree.
 
+// What a stray adds to one word of one cell of the upstream table, less what it adds downstream.
+spec fn share_of(id: Id, side: Side, size: TableSize, index: Int, word: Int) -> Int {
+  mark = iblt.mark_of(id, size)
+  if not mark.places.has(index) { return 0 }
+  amount = Int(mark.value.get(word) else 0)
+  if side is :upstream { amount } else { -amount }
+}
+
+spec fn net_of(strays: Strays, size: TableSize, index: Int, word: Int) -> Int {
+  strays.entry_list().sum(stray => share_of(stray.key, stray.value, size, index, word))
+}
+
+spec fn is_blank(cells: [Cell]) -> Bool {
+  every cell in cells { cell == iblt.empty_cell }
+}
+
 pub fn between(upstream: Table, downstream: Table) -> Difference {
+  // Tables are compared exactly when their hours and sizes match.
+  claim (result is :incomparable)
+    == (upstream.hour != downstream.hour or upstream.cells.size != downstream.cells.size)
+
+  // Tables agree exactly when they're the same, so a failure to decode never passes for agreement.
+  claim (result is :decoded(strays) and strays.is_empty()) == (upstream == downstream)
+
+  // The strays account for the whole difference, in every word of every cell.
+  claim if result is :decoded(strays) {
+    every index in 0..upstream.cells.size {
+      every word in 0..7 {
+        (
+          upstream.cells[index][word] - downstream.cells[index][word]
+            - net_of(strays, upstream.cells.size, index, word)
+        ) % (1 << 64) == 0
+      }
+    }
+  }
+
   if upstream.hour != downstream.hour or upstream.cells.size != downstream.cells.size {
     return :incomparable
   }
@@ -28,9 +63,28 @@ pub fn between(upstream: Table, downstream: Table) -> Difference {
 // Finds a cell that holds just one entry, and takes that entry out of all of its cells, which may
 // leave others with just one. Returns none unless that empties every cell.
 fn peel(take cells: List<Cell>) -> Strays? {
+  require TableSize.of(cells.size) is not none
+  claim (result is some(strays) and strays.is_empty()) == is_blank(old cells)
+  claim if result is some(strays) {
+    every index in 0..(old cells).size {
+      every word in 0..7 {
+        ((old cells)[index][word] - net_of(strays, (old cells).size, index, word)) % (1 << 64) == 0
+      }
+    }
+  }
+
+  spec start = cells
   size = TableSize(cells.size)
   var strays = Strays(), to_visit = List.filled_by(size, index => index)
   while to_visit.pop() is some(index) {
+    invariant cells.size == size
+    invariant if strays.is_empty() { cells == start } else { not is_blank(start) }
+    invariant every at in 0..size {
+      every word in 0..7 {
+        (start[at][word] - cells[at][word] - net_of(strays, size, at, word)) % (1 << 64) == 0
+      }
+    }
+
     (id, side) = lone_entry(cells[index], index, size) else continue
 
     // With true tables, each entry comes out once and empties a cell for good. Made-up ones could
@@ -38,7 +92,18 @@ fn peel(take cells: List<Cell>) -> Strays? {
     if strays.has(id) or strays.size == size { return none }
 
     mark = iblt.mark_of(id, size)
-    for place in mark.places {
+    spec before = cells
+    for quarter, place in mark.places {
+      invariant cells.size == size
+      invariant every at in 0..size {
+        cells[at]
+          == if mark.places[..quarter].has(at) {
+            iblt.minus(before[at], signed(mark.value, side))
+          } else {
+            before[at]
+          }
+      }
+
       cells[place] = iblt.minus(cells[place], signed(mark.value, side))
       to_visit.push(place)
     }
@@ -52,6 +117,8 @@ fn peel(take cells: List<Cell>) -> Strays? {
 // A count of 1 may also be two entries from one side and one from the other, but then the checksum
 // doesn't match.
 fn lone_entry(cell: Cell, index: Int, size: TableSize) -> (Id, Side)? {
+  claim if result is not none { cell != iblt.empty_cell }
+
   side: Side = if cell[0] == 1 { :upstream } else { :downstream }
   value = signed(cell, side)
   if value[0] != 1 { return none }

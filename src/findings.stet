@@ -12,9 +12,44 @@ pub type Fate =
 
 pub data Finding { id: Id, holder: Side, fate: Fate }
 
+spec fn has(hour: Difference, id: Id, side: Side) -> Bool {
+  hour is :decoded(strays) and strays.get(id) == side
+}
+
+spec fn is_right(finding: Finding, previous: Difference, next: Difference) -> Bool {
+  other: Side = if finding.holder is :upstream { :downstream } else { :upstream }
+  came_before = has(previous, finding.id, other)
+  came_after = has(next, finding.id, other)
+  is_nowhere = not came_before and not came_after
+  is_settled = previous is :decoded(_) and next is :decoded(_)
+  match finding.fate {
+    :delayed(:previous) => came_before
+    :delayed(:next) => came_after
+    :pending(:previous) => is_nowhere and previous is not :decoded(_)
+    :pending(:next) => is_nowhere and next is not :decoded(_)
+    :missing => is_nowhere and is_settled and finding.holder is :upstream
+    :extra => is_nowhere and is_settled and finding.holder is :downstream
+  }
+}
+
 // `previous` and `next` are the same two systems' differences in the adjacent hours. The findings
 // are in the order of their identifiers.
 pub fn classify(strays: Strays, previous: Difference, next: Difference) -> List<Finding> {
+  // Every stray gets one finding, and nothing else gets any.
+  claim result.size == strays.size
+  claim every id, _ in strays { result.any(finding => finding.id == id) }
+  claim every finding in result {
+    strays.get(finding.id) == finding.holder and is_right(finding, previous, next)
+  }
+
+  // An entry that's known to be in an adjacent hour never raises an alarm.
+  claim every finding in result {
+    if finding.holder is :upstream
+        and (has(previous, finding.id, :downstream) or has(next, finding.id, :downstream)) {
+      finding.fate is :delayed(_)
+    }
+  }
+
   var findings =
     strays.map((id, holder) => Finding { id, holder, fate: fate_of(id, holder, previous, next) })
   findings.sort_by(finding => finding.id[..])

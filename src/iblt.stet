@@ -26,6 +26,8 @@ fn plus(a: Cell, b: Cell) -> Cell {
 }
 
 pub fn minus(a: Cell, b: Cell) -> Cell {
+  claim every word in 0..words_per_cell { result[word] == a[word] -% b[word] }
+
   var rest = a
   for word in 0..words_per_cell { rest[word] = a[word] -% b[word] }
   rest
@@ -35,6 +37,8 @@ pub fn minus(a: Cell, b: Cell) -> Cell {
 pub data Mark { value: Cell, places: [Int; 4] }
 
 pub fn mark_of(id: Id, size: TableSize) -> Mark {
+  claim 0 <= result.places[0] < result.places[1] < result.places[2] < result.places[3] < size
+
   digest = sha256.sha256(id)
   words = ids.to_words(id)
   checksum = digest.be64(16) else panic("a digest has 32 bytes")
