@@ -28,7 +28,9 @@ pub const database = saved_state.Database<State>.new()
 pub State is saved_state.Stored {
   fn rules(before: State, after: State, edit tx: saved_state.Tx) {
     tables_are_fixed = after.pages.all_old_rows(before.pages, _ => false)
-    tx.guard_rule("an accepted table is never changed or removed", tables_are_fixed)
+    kept_tables_are_fixed =
+      tx.keeps_rule("an accepted table is never changed or removed", tables_are_fixed)
+    proved require kept_tables_are_fixed
   }
 }
 

@@ -48,6 +48,10 @@ fn respond(
   chain: Chain,
   tokens: Tokens,
 ) -> Text {
+  claim before receive_table(_, sender, _, _) { last Caller.may_send_for(_, sender) returned true }
+  claim before report.of_hour(_, _) { last Caller.may_read(_) returned true }
+  claim before report.overview(_, _, _) { last Caller.may_read(_) returned true }
+
   match protocol.parse(connection.read_line(max_line_size)) {
     :sign_in(role, token) => {
       caller = tokens.sign_in(connection.socket, role, token)
