@@ -237,6 +237,16 @@ test "an overview covers from one hour to 31 days, anywhere in the calendar" {
   })
 }
 
+test "requests may be sent together, and QUIT closes the connection after their replies" {
+  with_server(() => {
+    tables = ["08", "09"].map(hour => table_request("core", hour, ["a"]))
+    reply =
+      write_bytes("a", concat(["SYSTEM {token("core")}\r\n", tables[0], tables[1], "QUIT\n"]), 10s)
+    expect reply.bytes() == "OK\nOK\nOK\n"
+    expect reply.is_closed()
+  })
+}
+
 // ## Races and failures
 
 test "of two senders that race with different entries, just one is accepted" {

@@ -11,6 +11,7 @@ pub type Request =
   | table(system: Text, hour: Hour, size: TableSize)
   | report(Hour)
   | overview(first: Hour, last: Hour)
+  | quit
 
 pub fn parse(line: [u8]) -> Request {
   text = line.utf8() else fail Rejection.command
@@ -20,6 +21,7 @@ pub fn parse(line: [u8]) -> Request {
     ["TABLE", system, hour, size] => :table(system, parse_hour(hour), parse_size(size))
     ["REPORT", hour] => :report(parse_hour(hour))
     ["OVERVIEW", first, last] => overview(parse_hour(first), parse_hour(last))
+    ["QUIT"] => :quit
     else => fail Rejection.command
   }
 }

@@ -38,16 +38,17 @@ pub fn handle_connection(edit connection: listener.Connection, chain: Chain, tok
       }
     }
 
-    connection.send(reply)
+    connection.send(reply else return)
   }
 }
 
+// Returns none if the client has finished.
 fn respond(
   edit connection: listener.Connection,
   edit caller: Caller,
   chain: Chain,
   tokens: Tokens,
-) -> Text {
+) -> Text? {
   claim before receive_table(_, sender, _, _) { last Caller.may_send_for(_, sender) returned true }
   claim before report.of_hour(_, _) { last Caller.may_read(_) returned true }
   claim before report.overview(_, _, _) { last Caller.may_read(_) returned true }
@@ -72,6 +73,7 @@ fn respond(
       connection.reserve_memory(report.memory_needed(chain, first, last))
       report.overview(chain, first, last)
     }
+    :quit => none
   }
 }
 
