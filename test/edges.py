@@ -1,0 +1,42 @@
+#!/usr/bin/env python3
+"""Checks what only real sockets and a real process show: bad settings, and clients that don't wait."""
+import os
+import socket
+import subprocess
+
+from collector import hour, server, token
+from sender import table_request
+
+
+def refusal(chain, **variables):
+    tokens = {"SYSTEM_TOKENS": f"core:{token('core')}", "AUDITOR_TOKENS": f"ann:{token('ann')}", **variables}
+    environment = {**os.environ, **{name: value for name, value in tokens.items() if value}}
+    command = [os.environ["PROGRAM"], "serve", "--listen", "127.0.0.1:0", "--chain", chain]
+    result = subprocess.run(command, env=environment, capture_output=True, text=True, timeout=20)
+    assert result.returncode == 2, result
+    return result.stderr
+
+
+assert "--chain needs" in refusal("core")
+assert "isn't in --chain" in refusal("branch,ledger")
+assert "in both" in refusal("branch,core", AUDITOR_TOKENS=f"ann:{token('core')}")
+assert "AUDITOR_TOKENS" in refusal("branch,core", AUDITOR_TOKENS=None)
+
+
+def send_and_hang_up(sign_in, request):
+    """Sends everything before it reads anything, and closes its side, as `nc -N` does."""
+    with socket.create_connection(("127.0.0.1", int(os.environ["PORT"])), timeout=30) as connection:
+        connection.sendall(sign_in.encode() + b"\n" + request)
+        connection.shutdown(socket.SHUT_WR)
+        return connection.makefile("r").read().splitlines()
+
+
+with server():
+    for system in ("branch", "core"):
+        largest = table_request(system, hour(0), 65536, ["a"])
+        assert send_and_hang_up(f"SYSTEM {token('ledger')}", largest) == ["OK", "ERR denied"]
+        assert send_and_hang_up(f"SYSTEM {token(system)}", largest) == ["OK", "OK"]
+
+    lines = send_and_hang_up(f"AUDITOR {token('ann')}", f"REPORT {hour(0)}\n".encode())
+    assert lines[:3] == ["OK", "OK 2", f"agree {hour(0)} branch>core entries=1/1 cells=65536/65536"], lines
+    assert send_and_hang_up("SYSTEM " + "x" * 2000, b"") == ["ERR command"]
