@@ -13,3 +13,14 @@
 4. Tables are compared only when their sizes and hours match.
 5. Once a table has been accepted, it's never lost or changed.
 6. Only a system itself can send its tables, and only an auditor can read the findings.
+
+## Other rules
+- An identifier names one entry, and a table holds it once. `summarize` leaves out repeats and says how many, so an entry that's copied twice within an hour isn't a finding. If a system reuses an identifier in another hour, a loss can pass for a delay, or an entry that it does have can be called missing.
+- A system's tables for one hour all have to hold the same entries. Neighbors are compared at the largest size that both have sent.
+- An unresolved hour names no entries, even if some could be peeled out.
+- A delayed entry is listed in both of its hours. One that was received in the hour before it was sent is delayed too.
+- Entries that differ in the first hour ever sent stay pending until both systems send the hour before it, which may be an empty table.
+- Findings are worked out for each request, from the chain that the server was started with. So after `--chain` changes, old hours are compared along the new one.
+- Tables are kept forever, and hours before 1970 are refused.
+- The server doesn't start if SYSTEM_TOKENS names a system that isn't in the chain, or shares a token with AUDITOR_TOKENS.
+- A connection is closed after 5 idle minutes, or 30 silent seconds within a request, and a request has 2 minutes to arrive.
