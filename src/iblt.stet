@@ -75,6 +75,30 @@ pub fn Table.total(self) -> Cell? {
   if totals.all(total => total == totals[0]) { totals[0] } else { none }
 }
 
+// Whether two tables could be of the same entries, going by all that the smaller one says.
+pub fn Table.is_consistent_with(self, other: Table) -> Bool {
+  size = min(@cells.size, other.cells.size)
+  @folded(size) == other.folded(size)
+}
+
+// The table that the same entries would make at a smaller size. Sizes are powers of two, so entries
+// that share a cell in a larger table share one in a smaller table too.
+fn Table.folded(self, size: TableSize) -> Table {
+  require size <= @cells.size
+
+  var cells = List.filled(size, empty_cell)
+  for index, cell in @cells {
+    place = folded_place(index, @cells.size, size)
+    cells[place] = plus(cells[place], cell)
+  }
+
+  Table { hour: @hour, cells }
+}
+
+fn folded_place(index: Int, from: TableSize, to: TableSize) -> Int {
+  index / (from / 4) * (to / 4) + index % (to / 4)
+}
+
 pub fn Table.encode(self) -> List<u8> {
   var bytes = List<u8>()
   for cell in @cells {

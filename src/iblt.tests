@@ -18,3 +18,14 @@ test "a table's total is the same at any size, and counts its entries" (numbers:
 
   expect small.total() is some(total) and large.total() == total and total[0] == numbers.size
 }
+
+test "a table folds to the one that its entries make at any smaller size" (numbers: List<u16>) {
+  (from, to) = each((16, 16), (32, 16), (256, 16), (256, 128), (2_048, 64))
+  var large = Table.empty(Hour(9), from), small = Table.empty(Hour(9), to)
+  for number in numbers {
+    large.add("JE-{number}")
+    small.add("JE-{number}")
+  }
+
+  expect large.folded(to) == small
+}

@@ -51,11 +51,19 @@ fn ask(request: Str) -> List<Text> {
   send_signed_in("AUDITOR", "ann", "{request}\n").lines().map(line => Text(line))
 }
 
-fn table_request(system: Str, hour: Str, entries: [Id], size: TableSize = 64) -> List<u8> {
+fn table_of(hour: Str, entries: [Id], size: TableSize) -> Table {
   period = hours.parse("2027-01-06T{hour}:00Z") else panic("a test's hour has two digits")
   var table = Table.empty(period, size)
   for id in entries { table.add(id) }
-  concat(["TABLE {system} {period.text()} {size}\n", table.encode()])
+  table
+}
+
+fn request_for(system: Str, table: Table) -> List<u8> {
+  concat(["TABLE {system} {table.hour.text()} {table.cells.size}\n", table.encode()])
+}
+
+fn table_request(system: Str, hour: Str, entries: [Id], size: TableSize = 64) -> List<u8> {
+  request_for(system, table_of(hour, entries, size))
 }
 
 fn upload(system: Str, hour: Str, entries: [Id], size: TableSize = 64) {
@@ -185,6 +193,30 @@ test "an hour is unresolved until both neighbors send larger tables" {
       "OK 22",
       "differ 2027-01-06T09:00Z branch>core entries=20/0 cells=16,256/16,256 missing=0 extra=0 delayed=0 pending=20",
     ]
+  })
+}
+
+// Branch has a and b, and core has only a. Branch has also sent its entries in the largest table.
+fn lose_b() {
+  for system in ["branch", "core"] {
+    for hour in ["08", "10"] { upload(system, hour, []) }
+  }
+
+  upload("branch", "09", ["a", "b"])
+  upload("core", "09", ["a"])
+  upload("branch", "09", ["a", "b"], 65_536)
+  expect ask("REPORT 2027-01-06T09:00Z")[2] == "missing b branch>core"
+}
+
+test "a larger table with the right total in the wrong cells is refused, and the true one isn't" {
+  with_server(() => {
+    lose_b()
+    var forged = table_of("09", ["a"], 65_536)
+    forged.cells[..16_384].reverse()
+    expect send_as("core", request_for("core", forged)) == "ERR conflict"
+
+    upload("core", "09", ["a"], 65_536)
+    expect ask("REPORT 2027-01-06T09:00Z")[2] == "missing b branch>core"
   })
 }
 

@@ -57,6 +57,10 @@ pub fn State.accept(edit self, system: Str, table: Table, now: Moment) {
     return
   }
 
+  for earlier in filing.sizes {
+    if not table.is_consistent_with(@table(system, table.hour, earlier)) { fail Rejection.conflict }
+  }
+
   filing.sizes.push(size)
   filing.sizes.sort()
   @filings.put((system, table.hour), filing)

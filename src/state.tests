@@ -42,3 +42,26 @@ test "a table with the same total in other cells doesn't replace the first" {
   expect state.accept("core", shuffled, later) fails Rejection.conflict
   expect state.table("core", Hour(9), 16) == table_of(16, ["a"])
 }
+
+test "a table with the same total in other cells is refused at any other size too" {
+  (first, second) = each((16, 64), (64, 16), (64, 2_048), (2_048, 1_024))
+  var state = State {}, shuffled = table_of(second, ["a"])
+  state.accept("core", table_of(first, ["a"]), later)
+  quarter = each(0..4)
+  shuffled.cells[quarter * second / 4..(quarter + 1) * second / 4].reverse()
+  expect state.accept("core", shuffled, later) fails Rejection.conflict
+  state.accept("core", table_of(second, ["a"]), later)
+}
+
+test "a table has to fit every earlier one, and not just the smallest" {
+  var state = State {}
+  for size in [16, 256] { state.accept("core", table_of(size, ["a"]), later) }
+
+  // This moves a by four cells, which the table of 16 can't show.
+  size = each(64, 1_024)
+  var moved = table_of(size, ["a"])
+  place = iblt.mark_of("a", size).places[0]
+  moved.cells.swap(place, place ^ 4)
+  expect moved.is_consistent_with(table_of(16, ["a"]))
+  expect state.accept("core", moved, later) fails Rejection.conflict
+}
