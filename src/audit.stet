@@ -62,15 +62,23 @@ fn compare(snapshot: Frozen<State>, link: Link, hour: Hour) -> Comparison {
     (state.filing(link.upstream, hour), state.filing(link.downstream, hour))
   })
 
-  size = largest_shared_size(upstream, downstream)
-    else return Comparison { link, hour, upstream, downstream, difference: :incomparable }
+  // If true tables don't decode, nor do smaller ones. But a larger table may be false in a way that
+  // the smaller ones can't show, and it mustn't hide what they name.
+  var found = Difference.incomparable
+  for size in reverse shared_sizes(upstream, downstream) {
+    found = difference_at(snapshot, link, hour, size)
+    if found is :decoded(_) { break }
+  }
 
+  Comparison { link, hour, upstream, downstream, difference: found }
+}
+
+fn difference_at(snapshot: Frozen<State>, link: Link, hour: Hour, size: TableSize) -> Difference {
   (sent, received) = store.read_state(copy snapshot, state => {
     (state.table(link.upstream, hour, size), state.table(link.downstream, hour, size))
   })
 
-  found = cores.compute(() => difference.between(sent, received)) else fail Rejection.busy
-  Comparison { link, hour, upstream, downstream, difference: found }
+  cores.compute(() => difference.between(sent, received)) else fail Rejection.busy
 }
 
 // The size of the largest tables that would be compared in any of these hours.
@@ -80,16 +88,15 @@ pub fn largest_size(snapshot: Frozen<State>, link: Link, first: Hour, last: Hour
     for number in Int(first)..=Int(last) {
       upstream = state.filing(link.upstream, Hour(number))
       downstream = state.filing(link.downstream, Hour(number))
-      sizes.push(largest_shared_size(upstream, downstream) else continue)
+      sizes.push(shared_sizes(upstream, downstream).max() else continue)
     }
 
     sizes.max()
   })
 }
 
-// Sizes are powers of two, so entries that share a cell in a larger table share one in a smaller
-// table too. If the largest doesn't decode, then, none does.
-fn largest_shared_size(upstream: Filing?, downstream: Filing?) -> TableSize? {
-  theirs = (try downstream).sizes
-  (try upstream).sizes.filter(size => theirs.has(size)).max()
+// The sizes that both have sent, from the smallest up.
+fn shared_sizes(upstream: Filing?, downstream: Filing?) -> List<TableSize> {
+  theirs = (downstream else return []).sizes
+  (upstream else return []).sizes.filter(size => theirs.has(size))
 }

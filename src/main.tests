@@ -220,6 +220,22 @@ test "a larger table with the right total in the wrong cells is refused, and the
   })
 }
 
+test "a larger table that can't be decoded doesn't hide what a smaller one named" {
+  with_server(() => {
+    lose_b()
+
+    // This moves a by 16 cells, which core's table of 64 can't show.
+    var forged = table_of("09", ["a"], 65_536)
+    place = iblt.mark_of("a", 65_536).places[0]
+    forged.cells.swap(place, place ^ 16)
+    expect send_as("core", request_for("core", forged)) == "OK"
+    expect ask("REPORT 2027-01-06T09:00Z")[1..3] == [
+      "differ 2027-01-06T09:00Z branch>core entries=2/1 cells=64,65536/64,65536 missing=1 extra=0 delayed=0 pending=0",
+      "missing b branch>core",
+    ]
+  })
+}
+
 test "the same entries in tables of different sizes or hours aren't called agreement" {
   with_server(() => {
     upload("branch", "09", ["a"], 16)
