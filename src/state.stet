@@ -31,7 +31,32 @@ pub State is saved_state.Stored {
     kept_tables_are_fixed =
       tx.keeps_rule("an accepted table is never changed or removed", tables_are_fixed)
     proved require kept_tables_are_fixed
+
+    // Reports find a table only through its filing.
+    filings_only_grow = after.filings.all_changes(before.filings, (_, was, now) => keeps(was, now))
+    kept_filings_only_grow = tx.keeps_rule("a filing keeps its total and sizes", filings_only_grow)
+    proved require kept_filings_only_grow
+
+    pages_are_filed = after.pages.all_changes(before.pages, (key, _, _) => {
+      (system, hour, size, _) = key
+      not lists(before.filings.get((system, hour)), size)
+        and lists(after.filings.get((system, hour)), size)
+    })
+
+    kept_pages_are_filed = tx.keeps_rule("a page is saved as its table is filed", pages_are_filed)
+    proved require kept_pages_are_filed
   }
+}
+
+fn keeps(was: Filing?, now: Filing?) -> Bool {
+  earlier = was else return true
+  now is some(later)
+    and later.total == earlier.total
+    and earlier.sizes.all(size => later.sizes.has(size))
+}
+
+fn lists(filing: Filing?, size: Int) -> Bool {
+  filing is some(found) and found.sizes.any(listed => listed == size)
 }
 
 pub fn State.filing(self, system: Str, hour: Hour) -> Filing? { @filings.get((system, hour)) }

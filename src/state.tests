@@ -65,3 +65,51 @@ test "a table has to fit every earlier one, and not just the smallest" {
   expect moved.is_consistent_with(table_of(16, ["a"]))
   expect state.accept("core", moved, later) fails Rejection.conflict
 }
+
+// ## The rules, which these tests break on purpose
+
+const key: (Text, Hour) = ("core", Hour(9))
+
+// Returns the rule that an edit breaks, once core has sent tables of 16 and 64 cells.
+fn rule_broken_by(make_edit: fn(edit State) fails Rejection) -> Text? {
+  var before = State {}
+  for size in [16, 64] { before.accept("core", table_of(size, ["a"]), later) }
+
+  var after = copy before, tx = saved_state.fake_tx("", later)
+  make_edit(edit after)
+  saved_state.run_rules(before, after, edit tx)
+  "{(try tx.broken_rule).text()}"
+}
+
+test "the rules allow a repeat, another size and another system" {
+  (system, size) = each(("core", 16), ("core", 32), ("core", 2_048), ("ledger", 16))
+  expect rule_broken_by(state => state.accept(system, table_of(size, ["a"]), later)) is none
+}
+
+test "a page can't be changed or removed" {
+  rule = "an accepted table is never changed or removed"
+  page: (Text, Hour, Int, Int) = ("core", Hour(9), 16, 0)
+  expect rule_broken_by(state => state.pages.remove(page)) == rule
+  expect rule_broken_by(state => state.pages.put(page, Page { cells: [] })) == rule
+}
+
+test "a filing can't be dropped, lose a size or change its total" {
+  rule = "a filing keeps its total and sizes"
+  expect rule_broken_by(state => state.filings.remove(key)) == rule
+
+  sizes: List<TableSize> = each([], [16], [64], [16, 32])
+  expect rule_broken_by(state => {
+    _ = state.filings.update(key, it => { it.sizes = sizes })
+  }) == rule
+
+  expect rule_broken_by(state => {
+    _ = state.filings.update(key, it => { it.total[0] = 2 })
+  }) == rule
+}
+
+test "a page can't be added to an accepted table, or saved with no filing" {
+  (size, number) = each((16, 1), (32, 0))
+  expect rule_broken_by(state => state.pages.put(("core", Hour(9), size, number), Page {
+    cells: [],
+  })) == "a page is saved as its table is filed"
+}
