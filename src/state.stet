@@ -59,18 +59,79 @@ fn lists(filing: Filing?, size: Int) -> Bool {
   filing is some(found) and found.sizes.any(listed => listed == size)
 }
 
-pub fn State.filing(self, system: Str, hour: Hour) -> Filing? { @filings.get((system, hour)) }
+pub spec fn State.filing_of(self, system: Str, hour: Hour) -> Filing? {
+  @filings.row((system, hour))
+}
+
+// Whether the system has a table of this size on file for the hour.
+pub spec fn State.has_sent(self, system: Str, hour: Hour, size: Int) -> Bool {
+  @filing_of(system, hour) is some(filing) and any listed in filing.sizes { listed == size }
+}
+
+// Whether these are the cells that are saved for the system, at the table's hour and size.
+pub spec fn State.holds(self, system: Str, table: Table) -> Bool {
+  every index in 0..table.cells.size {
+    @pages.row((system, table.hour, table.cells.size, index / cells_per_page)) is some(page)
+      and page.cells.get(index % cells_per_page) == table.cells[index]
+  }
+}
+
+pub fn State.filing(self, system: Str, hour: Hour) -> Filing? {
+  claim result == @filing_of(system, hour)
+
+  @filings.get((system, hour))
+}
 
 // The size has to be one of those in the system's filing for that hour.
 pub fn State.table(self, system: Str, hour: Hour, size: TableSize) -> Table {
+  claim result.hour == hour and result.cells.size == size and @holds(system, result)
+
   var cells = List<Cell>()
-  for page in @pages.all().under((system, hour, size)) { cells.extend(page.value().cells) }
-  if cells.size != size { panic("a filing lists only tables that were saved whole") }
+  for number in 0..size.ceil_div(cells_per_page) {
+    invariant cells.size == min(number * cells_per_page, size)
+    invariant every index in 0..cells.size {
+      @pages.row((system, hour, size, index / cells_per_page)) is some(page)
+        and page.cells.get(index % cells_per_page) == cells[index]
+    }
+
+    page = @pages.get((system, hour, size, number)) else panic("a filed table has all its pages")
+    if page.cells.size != min(size - cells.size, cells_per_page) { panic("a page is saved whole") }
+    cells.extend(page.cells)
+  }
+
   Table { hour, cells }
+}
+
+// Whether this very table is on file for the system.
+pub spec fn State.has_table(self, system: Str, table: Table) -> Bool {
+  @has_sent(system, table.hour, table.cells.size) and @holds(system, table)
+}
+
+// A repeat has to be the same table, and one at a new size has to be consistent with all the rest.
+spec fn State.has_room_for(self, system: Str, table: Table) -> Bool {
+  if @has_sent(system, table.hour, table.cells.size) { return @holds(system, table) }
+  every earlier: Table {
+    if earlier.hour == table.hour and @has_table(system, earlier) {
+      table.is_consistent_with(earlier)
+    }
+  }
 }
 
 // Sending the same table again changes nothing, so a system can retry after a lost reply.
 pub fn State.accept(edit self, system: Str, table: Table, now: Moment) {
+  // An accepted table is on file, cell for cell, under its own system, hour and size.
+  claim if succeeds { @has_table(system, table) }
+
+  // A table is accepted unless it's early, damaged, or at odds with that system's own tables.
+  claim succeeds
+    == (table.hour < hours.containing(now)
+      and table.total() is some(total)
+      and ((old self).filing_of(system, table.hour)?.total else total) == total
+      and (old self).has_room_for(system, table))
+
+  // Nobody else's filing is touched, and nor is any other hour's.
+  claim @filings.differs_only_at(old @filings, (system, table.hour))
+
   if table.hour >= hours.containing(now) { fail Rejection.early }
   total = table.total() else fail Rejection.damaged
   var filing = @filing(system, table.hour) else Filing { total, sizes: [] }
@@ -82,14 +143,63 @@ pub fn State.accept(edit self, system: Str, table: Table, now: Moment) {
     return
   }
 
-  for earlier in filing.sizes {
-    if not table.is_consistent_with(@table(system, table.hour, earlier)) { fail Rejection.conflict }
-  }
+  if not @is_consistent(system, table, filing.sizes) { fail Rejection.conflict }
 
   filing.sizes.push(size)
   filing.sizes.sort()
   @filings.put((system, table.hour), filing)
-  for number, cells in table.cells.chunks(cells_per_page) {
+  @save_pages(system, table)
+}
+
+fn State.is_consistent(self, system: Str, table: Table, sizes: [TableSize]) -> Bool {
+  claim result == every earlier: Table {
+    if earlier.hour == table.hour and sizes.has(earlier.cells.size) and @holds(system, earlier) {
+      table.is_consistent_with(earlier)
+    }
+  }
+
+  for done, size in sizes {
+    invariant every earlier: Table {
+      if earlier.hour == table.hour
+          and sizes[..done].has(earlier.cells.size)
+          and @holds(system, earlier) {
+        table.is_consistent_with(earlier)
+      }
+    }
+
+    saved = @table(system, table.hour, size)
+    prove every earlier: Table {
+      if earlier.hour == table.hour and earlier.cells.size == size and @holds(system, earlier) {
+        earlier == saved
+      }
+    } by {
+      holds_one(self, system, earlier, saved)
+    }
+
+    if not table.is_consistent_with(saved) { return false }
+  }
+
+  true
+}
+
+// What is saved for one system, hour and size is just one table.
+pub proof fn holds_one(state: State, system: Str, a: Table, b: Table) {
+  require a.hour == b.hour, a.cells.size == b.cells.size
+  require state.holds(system, a), state.holds(system, b)
+  claim a == b
+}
+
+fn State.save_pages(edit self, system: Str, table: Table) {
+  claim @holds(system, table)
+
+  size = table.cells.size
+  for number in 0..size.ceil_div(cells_per_page) {
+    invariant every index in 0..min(number * cells_per_page, size) {
+      @pages.row((system, table.hour, size, index / cells_per_page)) is some(page)
+        and page.cells.get(index % cells_per_page) == table.cells[index]
+    }
+
+    cells = table.cells[number * cells_per_page..].first_items(cells_per_page)
     @pages.insert((system, table.hour, size, number), Page { cells })
   }
 }
