@@ -6,7 +6,7 @@ import ./chain { Link }
 import ./difference { Difference }
 import ./findings { Finding }
 import ./hours { Hour }
-import ./iblt { TableSize }
+import ./iblt { Table, TableSize }
 import ./rejection { Rejection }
 import ./state { Filing, State }
 
@@ -29,12 +29,62 @@ pub type Status =
 pub fn Comparison.status(self) -> Status {
   claim (result is :agree) == (@difference is :decoded(strays) and strays.is_empty())
   claim (result is :unresolved) == (@difference is :unresolved)
+  claim (result is :differ) == (@difference is :decoded(strays) and not strays.is_empty())
+  claim (result is :waiting)
+    == (@difference is :incomparable and (@upstream is none or @downstream is none))
 
   match @difference {
     :decoded(strays) => if strays.is_empty() { :agree } else { :differ }
     :unresolved => :unresolved
     :incomparable => if @upstream is none or @downstream is none { :waiting } else { :mismatch }
   }
+}
+
+spec fn both_sent(state: State, link: Link, hour: Hour, size: Int) -> Bool {
+  state.has_sent(link.upstream, hour, size) and state.has_sent(link.downstream, hour, size)
+}
+
+// Whether `found` is the upstream system's saved table of this hour and size, less its neighbor's.
+spec fn is_found_at(state: State, link: Link, hour: Hour, size: Int, found: Difference) -> Bool {
+  opaque
+  any sent: Table {
+    any received: Table {
+      sent.hour == hour
+        and sent.cells.size == size
+        and state.holds(link.upstream, sent)
+        and received.hour == hour
+        and received.cells.size == size
+        and state.holds(link.downstream, received)
+        and identical(found, difference.between(sent, received))
+    }
+  }
+}
+
+// Whether `found` comes from the largest size that both have sent and that decodes. It's unresolved
+// only if no such size decodes, and incomparable only if they share none.
+spec fn is_difference(state: State, link: Link, hour: Hour, found: Difference) -> Bool {
+  opaque
+  if found is :incomparable {
+    return every size: TableSize { not both_sent(state, link, hour, size) }
+  }
+
+  any size: TableSize {
+    both_sent(state, link, hour, size)
+      and is_found_at(state, link, hour, size, found)
+      and every other: TableSize {
+        if both_sent(state, link, hour, other) and (other > size or found is :unresolved) {
+          is_found_at(state, link, hour, other, :unresolved)
+        }
+      }
+  }
+}
+
+spec fn is_comparison(state: State, link: Link, hour: Hour, comparison: Comparison) -> Bool {
+  comparison.link == link
+    and comparison.hour == hour
+    and comparison.upstream == state.filing_of(link.upstream, hour)
+    and comparison.downstream == state.filing_of(link.downstream, hour)
+    and is_difference(state, link, hour, comparison.difference)
 }
 
 pub data Audit { comparison: Comparison, findings: List<Finding> }
@@ -58,22 +108,44 @@ fn audit(previous: Difference, comparison: Comparison, next: Difference) -> Audi
 }
 
 fn compare(snapshot: Frozen<State>, link: Link, hour: Hour) -> Comparison {
-  (upstream, downstream) = store.read_state(copy snapshot, state => {
-    (state.filing(link.upstream, hour), state.filing(link.downstream, hour))
-  })
+  claim if succeeds { is_comparison(snapshot, link, hour, result) }
+
+  (upstream, downstream) = filings(snapshot, link, hour)
+  sizes = shared_sizes(upstream, downstream)
+  prove every size: TableSize { sizes.has(size) == both_sent(snapshot, link, hour, size) }
 
   // If true tables don't decode, nor do smaller ones. But a larger table may be false in a way that
   // the smaller ones can't show, and it mustn't hide what they name.
-  var found = Difference.incomparable
-  for size in reverse shared_sizes(upstream, downstream) {
+  for at, size in reverse sizes {
+    invariant every i in at..sizes.size { is_found_at(snapshot, link, hour, sizes[i], :unresolved) }
+
     found = difference_at(snapshot, link, hour, size)
-    if found is :decoded(_) { break }
+    if found is :decoded(_) {
+      return Comparison { link, hour, upstream, downstream, difference: found }
+    }
   }
 
+  found: Difference = if sizes.is_empty() { :incomparable } else { :unresolved }
+  prove if not sizes.is_empty() { is_found_at(snapshot, link, hour, sizes[0], :unresolved) }
   Comparison { link, hour, upstream, downstream, difference: found }
 }
 
+fn filings(snapshot: Frozen<State>, link: Link, hour: Hour) -> (Filing?, Filing?) {
+  claim if succeeds {
+    result.0 == snapshot.filing_of(link.upstream, hour)
+      and result.1 == snapshot.filing_of(link.downstream, hour)
+  }
+
+  store.read_state(copy snapshot, state => {
+    (state.filing(link.upstream, hour), state.filing(link.downstream, hour))
+  })
+}
+
 fn difference_at(snapshot: Frozen<State>, link: Link, hour: Hour, size: TableSize) -> Difference {
+  claim if succeeds {
+    is_found_at(snapshot, link, hour, size, result) and result is not :incomparable
+  }
+
   (sent, received) = store.read_state(copy snapshot, state => {
     (state.table(link.upstream, hour, size), state.table(link.downstream, hour, size))
   })
@@ -97,6 +169,12 @@ pub fn largest_size(snapshot: Frozen<State>, link: Link, first: Hour, last: Hour
 
 // The sizes that both have sent, from the smallest up.
 fn shared_sizes(upstream: Filing?, downstream: Filing?) -> List<TableSize> {
+  claim result.is_sorted()
+  claim every size: TableSize {
+    result.has(size)
+      == (upstream is some(a) and a.sizes.has(size) and downstream is some(b) and b.sizes.has(size))
+  }
+
   theirs = (downstream else return []).sizes
-  (upstream else return []).sizes.filter(size => theirs.has(size))
+  (upstream else return []).sizes.filter(size => theirs.has(size)).sorted()
 }
