@@ -89,14 +89,37 @@ spec fn is_comparison(state: State, link: Link, hour: Hour, comparison: Comparis
 
 pub data Audit { comparison: Comparison, findings: List<Finding> }
 
+// Whether this is what the saved tables say of one link and hour: its comparison, and its strays as
+// they're classed by the same link's differences in the hour before and the hour after.
+pub spec fn is_audit(state: State, link: Link, hour: Hour, audited: Audit) -> Bool {
+  opaque
+  is_comparison(state, link, hour, audited.comparison)
+    and if audited.comparison.difference is :decoded(strays) {
+      any previous: Difference {
+        any next: Difference {
+          is_difference(state, link, hour.previous(), previous)
+            and is_difference(state, link, hour.next(), next)
+            and audited.findings == findings.classify(strays, previous, next)
+        }
+      }
+    } else {
+      audited.findings.is_empty()
+    }
+}
+
 // Audits each hour from `first` to `last` in turn. Each is decoded once, and only three are held at
 // a time.
 pub fn each_hour(snapshot: Frozen<State>, link: Link, first: Hour, last: Hour, visit: fn(Audit)) {
   var previous = compare(snapshot, link, first.previous()).difference
   var current = compare(snapshot, link, first)
   while current.hour <= last {
+    invariant is_difference(snapshot, link, current.hour.previous(), previous)
+    invariant is_comparison(snapshot, link, current.hour, current)
+
     next = compare(snapshot, link, current.hour.next())
-    visit(audit(previous, current, next.difference))
+    audited = audit(previous, current, next.difference)
+    prove is_audit(snapshot, link, current.hour, audited)
+    visit(audited)
     previous = current.difference
     current = next
   }

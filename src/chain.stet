@@ -28,6 +28,11 @@ pub data Link { upstream: SystemName, downstream: SystemName }
 pub fn Link.text(self) -> Text { "{@upstream}>{@downstream}" }
 
 pub fn Chain.links(self) -> List<Link> {
+  claim result.size == @systems.size - 1
+  claim every at, link in result {
+    link.upstream == @systems[at] and link.downstream == @systems[at + 1]
+  }
+
   List.filled_by(@systems.size - 1, at => Link {
     upstream: @systems[at],
     downstream: @systems[at + 1],

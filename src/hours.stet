@@ -13,9 +13,17 @@ pub fn parse(text: Str) -> Hour? {
 
 pub fn containing(moment: Moment) -> Hour { Hour(moment.seconds().floor_div(3600)) }
 
-pub fn Hour.previous(self) -> Hour { Hour(Int(self) - 1) }
+pub fn Hour.previous(self) -> Hour {
+  claim Int(result) == Int(self) - 1
 
-pub fn Hour.next(self) -> Hour { Hour(Int(self) + 1) }
+  Hour(Int(self) - 1)
+}
+
+pub fn Hour.next(self) -> Hour {
+  claim Int(result) == Int(self) + 1
+
+  Hour(Int(self) + 1)
+}
 
 pub fn Hour.text(self) -> Text {
   (date_and_hour, _) = time.format(Moment.from_seconds(Int(self) * 3600)).cut(':')

@@ -50,8 +50,8 @@ fn respond(
   tokens: Tokens,
 ) -> Text? {
   claim before receive_table(_, sender, _, _) { last Caller.may_send_for(_, sender) returned true }
-  claim before report.of_hour(_, _) { last Caller.may_read(_) returned true }
-  claim before report.overview(_, _, _) { last Caller.may_read(_) returned true }
+  claim before report.of_hour(_, _, _) { last Caller.may_read(_) returned true }
+  claim before report.overview(_, _, _, _) { last Caller.may_read(_) returned true }
 
   match protocol.parse(connection.read_line(max_line_size)) {
     :sign_in(role, token) => {
@@ -65,13 +65,13 @@ fn respond(
     }
     :report(hour) => {
       if not caller.may_read() { fail Rejection.denied }
-      connection.reserve_memory(report.memory_needed(chain, hour, hour))
-      report.of_hour(chain, hour)
+      connection.reserve_memory(report.memory_needed(database.state(), chain, hour, hour))
+      report.of_hour(database.state(), chain, hour)
     }
     :overview(first, last) => {
       if not caller.may_read() { fail Rejection.denied }
-      connection.reserve_memory(report.memory_needed(chain, first, last))
-      report.overview(chain, first, last)
+      connection.reserve_memory(report.memory_needed(database.state(), chain, first, last))
+      report.overview(database.state(), chain, first, last)
     }
     :quit => none
   }
