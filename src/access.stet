@@ -10,6 +10,10 @@ pub type Role = system | auditor
 pub type Tokens { systems: config.Tokens, auditors: config.Tokens }
 
 pub fn tokens_from_env(chain: Chain) -> Tokens {
+  claim if succeeds {
+    came_from("SYSTEM_TOKENS", result.systems) and came_from("AUDITOR_TOKENS", result.auditors)
+  }
+
   systems = config.tokens_from_env("SYSTEM_TOKENS")
   auditors = config.tokens_from_env("AUDITOR_TOKENS")
   if systems.names().first_where(name => not chain.has(name)) is some(name) {
@@ -23,11 +27,47 @@ pub fn tokens_from_env(chain: Chain) -> Tokens {
   Tokens { systems, auditors }
 }
 
+spec fn came_from(variable: Str, tokens: config.Tokens) -> Bool {
+  any config.tokens_from_env(name) returned read { name == variable and identical(read, tokens) }
+}
+
+// Whether a token has been checked against the systems' tokens, and found to be this system's.
+pub spec fn Tokens.has_seen_system(self, system: Str) -> Bool {
+  any auth_throttle.verify_token_text(_, _, among) returned :valid(name) {
+    identical(among, @systems) and name == system
+  }
+}
+
+// Whether a token has been checked against the auditors' tokens, and found to be one of them.
+pub spec fn Tokens.has_seen_auditor(self) -> Bool {
+  any auth_throttle.verify_token_text(_, _, among) returned :valid(_) {
+    identical(among, @auditors)
+  }
+}
+
 pub type Caller { role: Role?, name: Text }
 
-pub fn stranger() -> Caller { Caller { role: none, name: "" } }
+pub spec fn Caller.is_system(self, system: Str) -> Bool { @role == :system and @name == system }
+
+pub spec fn Caller.is_auditor(self) -> Bool { @role == :auditor }
+
+pub fn stranger() -> Caller {
+  claim not result.is_auditor() and every system: Text { not result.is_system(system) }
+
+  Caller { role: none, name: "" }
+}
 
 pub fn Tokens.sign_in(self, socket: net.Conn, role: Role, token: Str) -> Caller {
+  // The caller is whoever owns the token that they gave, in the role that they asked for.
+  claim before auth_throttle.verify_token_text(_, given, _) { given == token }
+  claim succeeds == auth_throttle.verify_token_text returned :valid(_)
+  claim if succeeds {
+    match role {
+      :system => result.is_system(result.name) and @has_seen_system(result.name)
+      :auditor => result.is_auditor() and @has_seen_auditor()
+    }
+  }
+
   outcome = match role {
     :system => auth_throttle.verify_token_text(socket, token, @systems)
     :auditor => auth_throttle.verify_token_text(socket, token, @auditors)
@@ -40,6 +80,14 @@ pub fn Tokens.sign_in(self, socket: net.Conn, role: Role, token: Str) -> Caller 
   }
 }
 
-pub fn Caller.may_send_for(self, system: Str) -> Bool { @role is some(:system) and @name == system }
+pub fn Caller.may_send_for(self, system: Str) -> Bool {
+  claim result == @is_system(system)
 
-pub fn Caller.may_read(self) -> Bool { @role is some(:auditor) }
+  @role is some(:system) and @name == system
+}
+
+pub fn Caller.may_read(self) -> Bool {
+  claim result == @is_auditor()
+
+  @role is some(:auditor)
+}

@@ -16,6 +16,10 @@ import ./state { database }
 import ./summarize
 import ./talk
 
+// The claims on handle_connection say who may send and read, and there's no way round them.
+claim never uses saved_state.Database.change except [talk.handle_connection]
+claim never uses saved_state.Database.state except [talk.handle_connection]
+
 // Names the journal entries that went astray between systems.
 type Command =
   | serve(Serve)          // run the collector

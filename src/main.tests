@@ -257,6 +257,23 @@ test "only an auditor can read the findings" {
   })
 }
 
+test "signing in again gives up the earlier role" {
+  (first, second, request) = each(
+    ("AUDITOR {token("ann")}", "SYSTEM {token("core")}", concat(["REPORT 2027-01-06T09:00Z\n"])),
+    ("SYSTEM {token("core")}", "AUDITOR {token("ann")}", filled_table("core", "09", 0)),
+    ("SYSTEM {token("core")}", "SYSTEM {token("branch")}", filled_table("core", "09", 0)),
+  )
+  with_server(() => {
+    expect send("a", concat(["{first}\n{second}\n", request])) == "OK\nOK\nERR denied"
+  })
+}
+
+test "an auditor can't send a table under their own name" {
+  with_server(() => {
+    expect send_signed_in("AUDITOR", "ann", filled_table("ann", "09", 0)) == "ERR denied"
+  })
+}
+
 test "an overview has a line for every link and hour, even one that nobody sent" {
   with_server(() => {
     for system in ["branch", "core"] { upload(system, "08", []) }

@@ -3,6 +3,7 @@ import error
 import net
 import server/listener
 import server/rules
+import server/saved_state
 import ./access { Caller, Tokens }
 import ./chain { Chain }
 import ./hours { Hour }
@@ -10,7 +11,7 @@ import ./iblt { TableSize }
 import ./protocol
 import ./rejection { Rejection }
 import ./report
-import ./state { database }
+import ./state { database, State }
 
 const max_line_size = 1_024
 
@@ -24,8 +25,20 @@ pub const options: listener.Options = listener.Options {
 // Any error closes the connection. What follows a rejected line may be a table's cells, and those
 // mustn't be read as commands.
 pub fn handle_connection(edit connection: listener.Connection, chain: Chain, tokens: Tokens) {
+  // A table is saved only for a system whose own token was given on this connection.
+  claim before State.accept(_, system, _, _) { tokens.has_seen_system(system) }
+
+  // Apart from that, what's saved is read only if an auditor's token was given on this connection.
+  claim before saved_state.Database.state(_) { tokens.has_seen_auditor() }
+  claim never uses saved_state.Store except [receive_table, saved_state.Database.state]
+
   var caller = access.stranger()
   loop {
+    invariant if caller.is_auditor() { tokens.has_seen_auditor() }
+    invariant every system: Text {
+      if caller.is_system(system) { tokens.has_seen_system(system) }
+    }
+
     connection.mark_idle()  // A shutdown doesn't wait for a connection that is between requests.
     reply = respond(edit connection, edit caller, chain, tokens) catch e {
       match e {
@@ -53,6 +66,29 @@ fn respond(
   claim before report.of_hour(_, _, _) { last Caller.may_read(_) returned true }
   claim before report.overview(_, _, _, _) { last Caller.may_read(_) returned true }
 
+  // Each is done with what the request's line says, and along the server's own chain.
+  claim before Tokens.sign_in(_, _, role, token) {
+    last protocol.parse(_) returned :sign_in(asked, given) and asked == role and given == token
+  }
+
+  claim before receive_table(_, system, hour, size) {
+    last protocol.parse(_) returned :table(named, asked, cells)
+      and named == system
+      and asked == hour
+      and cells == size
+  }
+
+  claim before report.of_hour(_, along, hour) {
+    along == chain and last protocol.parse(_) returned :report(asked) and asked == hour
+  }
+
+  claim before report.overview(_, along, first, final) {
+    along == chain
+      and last protocol.parse(_) returned :overview(from, to)
+      and from == first
+      and to == final
+  }
+
   match protocol.parse(connection.read_line(max_line_size)) {
     :sign_in(role, token) => {
       caller = tokens.sign_in(connection.socket, role, token)
@@ -78,6 +114,15 @@ fn respond(
 }
 
 fn receive_table(edit connection: listener.Connection, system: Str, hour: Hour, size: TableSize) {
+  // What's saved is the table that arrived, and it isn't confirmed unless it was accepted.
+  claim before State.accept(_, sender, table, _) {
+    sender == system and any listener.Connection.read_exact(_, _) returned bytes {
+      iblt.decode(hour, bytes) == table
+    }
+  }
+
+  claim if succeeds { State.accept returned _ }
+
   bytes = connection.read_exact(size * iblt.bytes_per_cell)
   table = iblt.decode(hour, bytes) else panic("exactly one table was read")
   database.change(rules.no_caller(), (state, tx) => state.accept(system, table, tx.now))
