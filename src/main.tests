@@ -257,6 +257,32 @@ test "only an auditor can read the findings" {
   })
 }
 
+// Tries each kind of request as a stranger and as core, and returns all of the replies.
+fn replies_to_outsiders() -> List<Text> {
+  requests = [
+    concat(["REPORT 2027-01-06T09:00Z\n"]),
+    concat(["OVERVIEW 2027-01-06T08:00Z 2027-01-06T10:00Z\n"]),
+    table_request("branch", "09", ["a"]),
+    table_request("core", "09", ["a"]),
+    table_request("core", "09", ["a"], 16),
+    table_request("core", "09", ["b"]),
+  ]
+  requests.map(request => send("stranger-{Random.below(1 << 40)}", request))
+    + requests.map(request => send_as("core", request))
+}
+
+test "nobody but an auditor can tell what another system has sent" {
+  entries: List<Id>? = each(none, [], ["a"], ["a", "b"])
+  with_server(() => {
+    if entries is some(sent) {
+      for system in ["branch", "ledger"] { upload(system, "09", sent) }
+    }
+
+    expect replies_to_outsiders()
+      == List.filled(9, Text("ERR denied")) + ["OK", "OK", "ERR conflict"]
+  })
+}
+
 test "signing in again gives up the earlier role" {
   (first, second, request) = each(
     ("AUDITOR {token("ann")}", "SYSTEM {token("core")}", concat(["REPORT 2027-01-06T09:00Z\n"])),

@@ -109,6 +109,10 @@ pub spec fn State.has_table(self, system: Str, table: Table) -> Bool {
 
 // A repeat has to be the same table, and one at a new size has to be consistent with all the rest.
 spec fn State.has_room_for(self, system: Str, table: Table) -> Bool {
+  if @filing_of(system, table.hour) is some(filing) and table.total() != filing.total {
+    return false
+  }
+
   if @has_sent(system, table.hour, table.cells.size) { return @holds(system, table) }
   every earlier: Table {
     if earlier.hour == table.hour and @has_table(system, earlier) {
@@ -122,12 +126,17 @@ pub fn State.accept(edit self, system: Str, table: Table, now: Moment) {
   // An accepted table is on file, cell for cell, under its own system, hour and size.
   claim if succeeds { @has_table(system, table) }
 
-  // A table is accepted unless it's early, damaged, or at odds with that system's own tables.
-  claim succeeds
-    == (table.hour < hours.containing(now)
-      and table.total() is some(total)
-      and ((old self).filing_of(system, table.hour)?.total else total) == total
-      and (old self).has_room_for(system, table))
+  // The answer goes by the table, the time and that system's own tables. So it tells the sender
+  // nothing about anyone else's.
+  claim if table.hour >= hours.containing(now) {
+    fails Rejection.early
+  } else if table.total() is none {
+    fails Rejection.damaged
+  } else if (old self).has_room_for(system, table) {
+    succeeds
+  } else {
+    fails Rejection.conflict
+  }
 
   // Nobody else's filing is touched, and nor is any other hour's.
   claim @filings.differs_only_at(old @filings, (system, table.hour))
