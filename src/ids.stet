@@ -9,7 +9,19 @@ pub type Id = Text where 1 <= it.size <= max_size and it.bytes.all(byte => '!' <
 // An identifier padded with zeros to its full size, as big-endian words.
 pub type Words = [u64; 5]
 
+// The bytes of some words, most significant first.
+spec fn byte_at(words: Words, index: Int) -> Int {
+  Int((words.get(index / 8) else 0) >> (56 - 8 * index.floor_mod(8))) % 256
+}
+
+// Whether the words are this identifier's bytes, followed by zeros.
+pub spec fn spells(words: Words, id: Id) -> Bool {
+  every index in 0..max_size { byte_at(words, index) == (id.bytes.get(index) else 0) }
+}
+
 pub fn to_words(id: Id) -> Words {
+  claim spells(result, id)
+
   var words: Words = [0; 5]
   for index, byte in id.bytes { words[index / 8] |= u64(byte) << (56 - 8 * (index % 8)) }
   words
@@ -17,11 +29,34 @@ pub fn to_words(id: Id) -> Words {
 
 // Returns none unless the words are some identifier's.
 pub fn from_words(words: Words) -> Id? {
+  claim if result is some(id) { spells(words, id) }
+  claim every id: Id {
+    if spells(words, id) { result == id }
+  }
+
   var bytes = List<u8>()
   for word in words { bytes.put_be64(word) }
-  while bytes.last() == 0 { _ = bytes.pop() }
+  prove bytes.size == max_size and every at in 0..max_size { bytes[at] == byte_at(words, at) }
+  while bytes.last() == 0 {
+    invariant bytes.size <= max_size
+    invariant every at in 0..max_size { (bytes.get(at) else 0) == byte_at(words, at) }
+
+    _ = bytes.pop()
+  }
+
+  prove every id: Id {
+    if spells(words, id) { bytes == id.bytes and is_utf8(bytes) }
+  } by {
+    prove every at in 0..max_size { (bytes.get(at) else 0) == (id.bytes.get(at) else 0) }
+    prove id.bytes[id.size - 1] != 0 and bytes.size >= id.size
+    prove bytes[bytes.size - 1] != 0 and bytes.size == id.size
+    prove every at in 0..id.size { bytes[at] == id.bytes[at] }
+  }
+
   Id.of(try bytes.into_text())
 }
+
+pub proof fn comes_back(id: Id) { claim from_words(to_words(id)) == id }
 
 test "an identifier comes back out of its words" {
   id = Id("0123456789".repeat(4).first_bytes(each(1..=max_size)))
