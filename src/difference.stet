@@ -15,9 +15,7 @@ pub type Difference =
 
 // What a stray adds to one word of one cell of the upstream table, less what it adds downstream.
 spec fn share_of(id: Id, side: Side, size: TableSize, index: Int, word: Int) -> Int {
-  mark = iblt.mark_of(id, size)
-  if not mark.places.has(index) { return 0 }
-  amount = Int(mark.value.get(word) else 0)
+  amount = iblt.amount_of(id, size, index, word)
   if side is :upstream { amount } else { -amount }
 }
 
@@ -58,6 +56,55 @@ pub fn between(upstream: Table, downstream: Table) -> Difference {
   })
 
   :decoded(peel(cells) else return :unresolved)
+}
+
+// Systems that have the same entries agree, in whatever order they added them.
+pub proof fn same_entries_agree(upstream: Table, downstream: Table, sent: [Id], received: [Id]) {
+  require iblt.summarize(upstream.cells, sent), iblt.summarize(downstream.cells, received)
+  require upstream.hour == downstream.hour, upstream.cells.size == downstream.cells.size
+  require is_permutation(sent, received)
+  claim between(upstream, downstream) is :decoded(strays) and strays.is_empty()
+
+  prove every index in 0..upstream.cells.size {
+    every word in 0..7 { upstream.cells[index][word] == downstream.cells[index][word] }
+  } by {
+    permutation_sum(sent, received, id => iblt.amount_of(id, upstream.cells.size, index, word))
+  }
+
+  prove upstream == downstream
+}
+
+spec fn held_by(strays: Strays, side: Side) -> [Id] {
+  strays.entry_list().filter(stray => stray.value == side).map(stray => stray.key)
+}
+
+// If each system were given the strays that the other holds, their entries would make the same
+// table. So unless different entries do make the same table, the strays are exactly what they lack.
+pub proof fn strays_make_up_the_difference(
+  upstream: Table,
+  downstream: Table,
+  sent: [Id],
+  received: [Id],
+  strays: Strays,
+) {
+  require iblt.summarize(upstream.cells, sent), iblt.summarize(downstream.cells, received)
+  require between(upstream, downstream) is :decoded(found) and identical(found, strays)
+  claim every index in 0..upstream.cells.size {
+    every word in 0..7 {
+      (
+        iblt.sum_of(sent + held_by(strays, :downstream), upstream.cells.size, index, word)
+          - iblt.sum_of(received + held_by(strays, :upstream), upstream.cells.size, index, word)
+      ) % (1 << 64) == 0
+    }
+  } by {
+    net_by_sides(strays, upstream.cells.size, index, word)
+  }
+}
+
+proof fn net_by_sides(strays: Strays, size: TableSize, index: Int, word: Int) {
+  claim net_of(strays, size, index, word)
+    == iblt.sum_of(held_by(strays, :upstream), size, index, word)
+      - iblt.sum_of(held_by(strays, :downstream), size, index, word)
 }
 
 // Finds a cell that holds just one entry, and takes that entry out of all of its cells, which may
@@ -108,6 +155,13 @@ fn peel(take cells: List<Cell>) -> Strays? {
       to_visit.push(place)
     }
 
+    // This keeps the proof of the last invariant short.
+    prove every at in 0..size {
+      every word in 0..7 {
+        (before[at][word] - cells[at][word] - share_of(id, side, size, at, word)) % (1 << 64) == 0
+      }
+    }
+
     strays[id] = side
   }
 
@@ -118,6 +172,16 @@ fn peel(take cells: List<Cell>) -> Strays? {
 // doesn't match.
 fn lone_entry(cell: Cell, index: Int, size: TableSize) -> (Id, Side)? {
   claim if result is not none { cell != iblt.empty_cell }
+
+  // A cell that holds just one entry gives back that very identifier, and its side.
+  claim every id: Id {
+    every side: Side {
+      if cell == signed(iblt.mark_of(id, size).value, side)
+          and iblt.mark_of(id, size).places.has(index) {
+        result == (id, side)
+      }
+    }
+  }
 
   side: Side = if cell[0] == 1 { :upstream } else { :downstream }
   value = signed(cell, side)

@@ -20,6 +20,8 @@ pub type Cell = [u64; words_per_cell]
 pub const empty_cell: Cell = [0; words_per_cell]
 
 fn plus(a: Cell, b: Cell) -> Cell {
+  claim every word in 0..words_per_cell { result[word] == a[word] +% b[word] }
+
   var sum = a
   for word in 0..words_per_cell { sum[word] = a[word] +% b[word] }
   sum
@@ -33,11 +35,55 @@ pub fn minus(a: Cell, b: Cell) -> Cell {
   rest
 }
 
+// These three are README.md's recipe for a table. This is one of an entry's seven words.
+pub spec fn word_of(id: Id, word: Int) -> Int {
+  opaque
+  match word {
+    0 => 1
+    6 => sha256.sha256(id).be64(16) else 0
+    else => ids.to_words(id).get(word - 1) else 0
+  }
+}
+
+spec fn hash_of(id: Id, quarter: Int) -> Int {
+  opaque
+
+  claim 0 <= result < 1 << 32
+
+  if 0 <= quarter < 4 { sha256.sha256(id).be32(4 * quarter) else 0 } else { 0 }
+}
+
+// The entry's cell in one quarter of a table.
+spec fn place_of(id: Id, size: Int, quarter: Int) -> Int {
+  if size < 4 { 0 } else { quarter * (size / 4) + hash_of(id, quarter) % (size / 4) }
+}
+
+// What the entry adds to one word of one cell.
+pub spec fn amount_of(id: Id, size: Int, index: Int, word: Int) -> Int {
+  opaque
+  if any quarter in 0..4 { place_of(id, size, quarter) == index } { word_of(id, word) } else { 0 }
+}
+
+pub spec fn sum_of(entries: [Id], size: Int, index: Int, word: Int) -> Int {
+  entries.sum(id => amount_of(id, size, index, word))
+}
+
+// Whether these are the cells that the entries make.
+pub spec fn summarize(cells: [Cell], entries: [Id]) -> Bool {
+  every index in 0..cells.size {
+    every word in 0..words_per_cell {
+      (cells[index][word] - sum_of(entries, cells.size, index, word)) % (1 << 64) == 0
+    }
+  }
+}
+
 // What one entry adds to a table, and the cells that it's added to.
 pub data Mark { value: Cell, places: [Int; 4] }
 
 pub fn mark_of(id: Id, size: TableSize) -> Mark {
   claim 0 <= result.places[0] < result.places[1] < result.places[2] < result.places[3] < size
+  claim every word in 0..words_per_cell { result.value[word] == word_of(id, word) }
+  claim every quarter in 0..4 { result.places[quarter] == place_of(id, size, quarter) }
 
   digest = sha256.sha256(id)
   words = ids.to_words(id)
@@ -55,12 +101,34 @@ pub fn mark_of(id: Id, size: TableSize) -> Mark {
 pub data Table { hour: Hour, cells: List<Cell> } where TableSize.of(cells.size) is not none
 
 pub fn Table.empty(hour: Hour, size: TableSize) -> Table {
+  claim result.hour == hour and result.cells.size == size and summarize(result.cells, [])
+
   Table { hour, cells: List.filled(size, empty_cell) }
 }
 
 pub fn Table.add(edit self, id: Id) {
+  claim @hour == old @hour and @cells.size == old @cells.size
+  claim every entries: List<Id> {
+    if summarize(old @cells, entries) { summarize(@cells, entries + [id]) }
+  }
+
   mark = mark_of(id, @cells.size)
-  for place in mark.places { @cells[place] = plus(@cells[place], mark.value) }
+  spec before = @cells
+  for quarter, place in mark.places {
+    invariant @cells.size == before.size and @hour == old @hour
+    invariant every at in 0..before.size {
+      @cells[at]
+        == if mark.places[..quarter].has(at) { plus(before[at], mark.value) } else { before[at] }
+    }
+
+    @cells[place] = plus(@cells[place], mark.value)
+  }
+
+  prove every at in 0..before.size {
+    every word in 0..words_per_cell {
+      (@cells[at][word] - before[at][word] - amount_of(id, before.size, at, word)) % (1 << 64) == 0
+    }
+  }
 }
 
 // The sum of all the entries, which doesn't depend on the table's size. Each quarter adds up to it,
@@ -99,16 +167,38 @@ fn folded_place(index: Int, from: TableSize, to: TableSize) -> Int {
   index / (from / 4) * (to / 4) + index % (to / 4)
 }
 
+spec fn is_sent_as(cells: [Cell], bytes: [u8]) -> Bool {
+  bytes.size == cells.size * bytes_per_cell and every index in 0..cells.size {
+    every word in 0..words_per_cell {
+      bytes.be64(index * bytes_per_cell + 8 * word) == cells[index][word]
+    }
+  }
+}
+
 pub fn Table.encode(self) -> List<u8> {
+  claim is_sent_as(@cells, result)
+
   var bytes = List<u8>()
-  for cell in @cells {
-    for word in cell { bytes.put_be64(word) }
+  for index, cell in @cells {
+    invariant is_sent_as(@cells[..index], bytes)
+
+    spec before = bytes
+    for done, word in cell {
+      invariant bytes.size == before.size + 8 * done and bytes[..before.size] == before
+      invariant every at in 0..done { bytes.be64(before.size + 8 * at) == cell[at] }
+
+      bytes.put_be64(word)
+    }
   }
 
   bytes
 }
 
 pub fn decode(hour: Hour, bytes: [u8]) -> Table? {
+  claim (result is not none)
+    == (bytes.size % bytes_per_cell == 0 and TableSize.of(bytes.size / bytes_per_cell) is not none)
+  claim if result is some(table) { table.hour == hour and is_sent_as(table.cells, bytes) }
+
   size = try TableSize.of(bytes.size / bytes_per_cell)
   if bytes.size != size * bytes_per_cell { return none }
   var cells = List.filled(size, empty_cell)
@@ -120,3 +210,5 @@ pub fn decode(hour: Hour, bytes: [u8]) -> Table? {
 
   Table { hour, cells }
 }
+
+pub proof fn reads_back(table: Table) { claim decode(table.hour, table.encode()) == table }
