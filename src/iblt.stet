@@ -2,6 +2,8 @@
 //
 // A table is split into four quarters, and an entry is added to one cell in each. So its four cells
 // are always different ones.
+part proofs/folding
+
 import sha256
 import ./hours { Hour }
 import ./ids { Id }
@@ -134,10 +136,26 @@ pub fn Table.add(edit self, id: Id) {
 // The sum of all the entries, which doesn't depend on the table's size. Each quarter adds up to it,
 // so this returns none for a table whose quarters differ.
 pub fn Table.total(self) -> Cell? {
-  var totals = [empty_cell; 4]
-  for index, cell in @cells {
-    quarter = index / (@cells.size / 4)
-    totals[quarter] = plus(totals[quarter], cell)
+  // A true table is never taken for a damaged one.
+  claim every entries: List<Id> {
+    if summarize(@cells, entries) {
+      result is some(total) and every word in 0..words_per_cell {
+        (total[word] - entries.sum(id => word_of(id, word))) % (1 << 64) == 0
+      }
+    }
+  }
+
+  totals = fold(@cells, 4)
+  prove every entries: List<Id> {
+    if summarize(@cells, entries) {
+      every quarter in 0..4 {
+        totals[quarter] == totals[0] and every word in 0..words_per_cell {
+          (totals[quarter][word] - entries.sum(id => word_of(id, word))) % (1 << 64) == 0
+        }
+      }
+    }
+  } by {
+    every_entry_is_in_each_quarter(entries)
   }
 
   if totals.all(total => total == totals[0]) { totals[0] } else { none }
@@ -145,26 +163,85 @@ pub fn Table.total(self) -> Cell? {
 
 // Whether two tables could be of the same entries, going by all that the smaller one says.
 pub fn Table.is_consistent_with(self, other: Table) -> Bool {
-  size = min(@cells.size, other.cells.size)
-  @folded(size) == other.folded(size)
-}
-
-// The table that the same entries would make at a smaller size. Sizes are powers of two, so entries
-// that share a cell in a larger table share one in a smaller table too.
-fn Table.folded(self, size: TableSize) -> Table {
-  require size <= @cells.size
-
-  var cells = List.filled(size, empty_cell)
-  for index, cell in @cells {
-    place = folded_place(index, @cells.size, size)
-    cells[place] = plus(cells[place], cell)
+  // If the larger is of some entries, the smaller passes exactly when it's of those entries too.
+  claim every entries: List<Id> {
+    if @cells.size >= other.cells.size and summarize(@cells, entries) {
+      result == summarize(other.cells, entries)
+    }
   }
 
-  Table { hour: @hour, cells }
+  claim every entries: List<Id> {
+    if @cells.size < other.cells.size and summarize(other.cells, entries) {
+      result == summarize(@cells, entries)
+    }
+  }
+
+  if @cells.size >= other.cells.size {
+    folds_to(@cells, other.cells)
+  } else {
+    folds_to(other.cells, @cells)
+  }
 }
 
-fn folded_place(index: Int, from: TableSize, to: TableSize) -> Int {
-  index / (from / 4) * (to / 4) + index % (to / 4)
+fn folds_to(larger: [Cell], smaller: [Cell]) -> Bool {
+  require FoldSize.of(larger.size) is not none,
+    FoldSize.of(smaller.size) is not none,
+    smaller.size <= larger.size
+  claim every entries: List<Id> {
+    if summarize(larger, entries) { result == summarize(smaller, entries) }
+  }
+
+  folded = fold(larger, smaller.size)
+  prove every entries: List<Id> {
+    if summarize(folded, entries) and summarize(smaller, entries) { folded == smaller }
+  } by {
+    entries_make_one_table(folded, smaller, entries)
+  }
+
+  folded == smaller
+}
+
+// A table's size, or down to one cell for each quarter.
+type FoldSize = Int where 4 <= it <= max_cells and (it & (it - 1)) == 0
+
+// The cells that the same entries would make at a smaller size. Sizes are powers of two, so entries
+// that share a cell in a larger table share one in a smaller table too.
+fn fold(cells: [Cell], size: FoldSize) -> List<Cell> {
+  require FoldSize.of(cells.size) is not none, size <= cells.size
+  claim result.size == size
+  claim every entries: List<Id> {
+    if summarize(cells, entries) { summarize(result, entries) }
+  }
+
+  var folded = List.filled(size, empty_cell)
+  proof nothing_is_folded_at_first(cells.size, size)
+  for index, cell in cells {
+    invariant folded.size == size
+    invariant every entries: List<Id> {
+      if summarize(cells, entries) { is_folded_up_to(folded, entries, cells.size, index) }
+    }
+
+    place = index / (cells.size / 4) * (size / 4) + index % (size / 4)
+    prove place == folded_place(index, cells.size, size) and 0 <= place < size by {
+      folded_place_fits(index, cells.size, size)
+    }
+
+    spec before = folded
+    folded[place] = plus(folded[place], cell)
+    prove every entries: List<Id> {
+      if summarize(cells, entries) { is_folded_up_to(folded, entries, cells.size, index + 1) }
+    } by {
+      fold_one_cell(cells, before, folded, entries, index)
+    }
+  }
+
+  prove every entries: List<Id> {
+    if summarize(cells, entries) { summarize(folded, entries) }
+  } by {
+    all_is_folded_at_last(folded, entries, cells.size)
+  }
+
+  folded
 }
 
 spec fn is_sent_as(cells: [Cell], bytes: [u8]) -> Bool {

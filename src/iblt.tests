@@ -27,5 +27,5 @@ test "a table folds to the one that its entries make at any smaller size" (numbe
     small.add("JE-{number}")
   }
 
-  expect large.folded(to) == small
+  expect fold(large.cells, to) == small.cells
 }
