@@ -175,6 +175,42 @@ test "an entry is pending until both adjacent hours are in" {
   })
 }
 
+test "an entry that either system has is pending beside any hour that can't be read" {
+  (holder, other, fate) = each(("branch", "core", "missing"), ("core", "branch", "extra"))
+  (unread, agreed) = each(("08", "10"), ("10", "08"))
+  (status, size_at_core) = each(("unresolved", some(16)), ("mismatch", some(32)), ("waiting", none))
+  with_server(() => {
+    upload(holder, "09", ["a"])
+    upload(other, "09", [])
+    for system in ["branch", "core"] { upload(system, agreed, []) }
+    batch = List.filled_by(20, n => Id("JE-{n}"))
+    upload("branch", unread, batch, 16)
+    if size_at_core is some(size) { upload("core", unread, [], size) }
+
+    expect ask("REPORT 2027-01-06T{unread}:00Z")[1].starts_with("{status} ")
+    lines = ask("REPORT 2027-01-06T09:00Z")
+    expect lines[1].ends_with(" missing=0 extra=0 delayed=0 pending=1")
+    expect lines[2] == "pending a branch>core only={holder} needs=2027-01-06T{unread}:00Z"
+
+    upload("branch", unread, batch, 256)
+    upload("core", unread, [], 256)
+    expect ask("REPORT 2027-01-06T09:00Z")[2] == "{fate} a branch>core"
+  })
+}
+
+test "an entry that was received in the hour before it was sent is delayed in both hours" {
+  with_server(() => {
+    upload("branch", "08", [])
+    upload("core", "08", ["early"])
+    upload("branch", "09", ["early"])
+    upload("core", "09", [])
+    for hour in ["08", "09"] {
+      expect ask("REPORT 2027-01-06T{hour}:00Z")[2]
+        == "delayed early branch>core sent=2027-01-06T09:00Z received=2027-01-06T08:00Z"
+    }
+  })
+}
+
 test "an hour is unresolved until both neighbors send larger tables" {
   with_server(() => {
     batch = List.filled_by(20, n => Id("JE-{n}"))
@@ -335,6 +371,113 @@ test "requests may be sent together, and QUIT closes the connection after their 
       write_bytes("a", concat(["SYSTEM {token("core")}\r\n", tables[0], tables[1], "QUIT\n"]), 10s)
     expect reply.bytes() == "OK\nOK\nOK\n"
     expect reply.is_closed()
+  })
+}
+
+// ## A plain model
+
+// What one system records in one hour, and the sizes at which it sends that.
+data Recorded { has_a: Bool, has_b: Bool, has_batch: Bool, sizes: Sizes }
+
+table Sizes | cells: List<TableSize> {
+  large     | [256]
+  both      | [16, 256]
+  small     | [16]
+  nothing   | []
+}
+
+// The hours from 08:00 to 10:00, at each system in the chain.
+type World = [[Recorded; 3]; 3]
+
+const system_names = ["branch", "core", "ledger"]
+
+// The batch is too large for 16 cells, and all other differences here decode.
+fn Recorded.entries(self) -> List<Id> {
+  var entries = List.filled_by(if @has_batch { 17 } else { 0 }, n => Id("JE-{n}"))
+  if @has_a { entries.push("a") }
+  if @has_b { entries.push("b") }
+  entries
+}
+
+fn recorded(world: World, system: Int, hour: Int) -> Recorded {
+  world[system].get(hour - 8)
+    else Recorded { has_a: false, has_b: false, has_batch: false, sizes: :nothing }
+}
+
+fn stamp(hour: Int) -> Text { "2027-01-06T{hour.zero_pad(2)}:00Z" }
+
+fn plain_status(world: World, first: Int, hour: Int) -> Str {
+  (a, b) = (recorded(world, first, hour), recorded(world, first + 1, hour))
+  if a.sizes is :nothing or b.sizes is :nothing { return "waiting" }
+  shared = a.sizes.cells.filter(size => b.sizes.cells.has(size))
+  if shared.is_empty() { return "mismatch" }
+  if a.entries() == b.entries() { return "agree" }
+  if a.has_batch != b.has_batch and not shared.has(256) { "unresolved" } else { "differ" }
+}
+
+fn plain_finding(world: World, first: Int, hour: Int, id: Id) -> Text {
+  entry = "{id} {system_names[first]}>{system_names[first + 1]}"
+  was_sent = recorded(world, first, hour).entries().has(id)
+  (holder, other) = if was_sent { (first, first + 1) } else { (first + 1, first) }
+  var unread = List<Int>()
+  for near in [hour + 1, hour - 1] {
+    if plain_status(world, first, near) is not "agree" | "differ" {
+      unread.push(near)
+    } else if recorded(world, other, near).entries().has(id)
+        and not recorded(world, holder, near).entries().has(id) {
+      (sent, received) = if was_sent { (hour, near) } else { (near, hour) }
+      return "delayed {entry} sent={stamp(sent)} received={stamp(received)}"
+    }
+  }
+
+  if unread.first() is some(near) {
+    return "pending {entry} only={system_names[holder]} needs={stamp(near)}"
+  }
+
+  if was_sent { "missing {entry}" } else { "extra {entry}" }
+}
+
+// The lines of a report about the system at `first` and the next one.
+fn plain_lines(world: World, first: Int, hour: Int) -> List<Text> {
+  pair = [recorded(world, first, hour), recorded(world, first + 1, hour)]
+  counts = pair.map(it => if it.sizes is :nothing { "-" } else { "{it.entries().size}" }).join("/")
+  cells = pair
+    .map(it => if it.sizes is :nothing {
+      "-"
+    } else {
+      it.sizes.cells.map(size => "{size}").join(",")
+    })
+    .join("/")
+  status = plain_status(world, first, hour)
+  line = "{status} {stamp(hour)} {system_names[first]}>{system_names[first + 1]} entries={counts} cells={cells}"
+  if status != "differ" { return [line] }
+
+  either = pair[0].entries() + pair[1].entries()
+  strays = either.filter(id => either.count(other => other == id) == 1).sorted()
+  found = strays.map(id => plain_finding(world, first, hour, id))
+  tally = ["missing", "extra", "delayed", "pending"].map(
+    fate => "{fate}={found.count(it => it.starts_with(fate))}"
+  )
+  ["{line} {tally.join(" ")}"] + found
+}
+
+test "reports and overviews say what the plain lists of entries do" (world: World) {
+  with_server(() => {
+    for system, name in system_names {
+      for hour in 8..=10 {
+        it = recorded(world, system, hour)
+        for size in it.sizes.cells { upload(name, hour.zero_pad(2), it.entries(), size) }
+      }
+    }
+
+    for hour in 8..=10 {
+      lines = plain_lines(world, 0, hour) + plain_lines(world, 1, hour)
+      expect ask("REPORT {stamp(hour)}") == ["OK {lines.size}"] + lines
+    }
+
+    lines =
+      [0, 1].flat_map(first => [7, 8, 9, 10, 11].map(hour => plain_lines(world, first, hour)[0]))
+    expect ask("OVERVIEW {stamp(7)} {stamp(11)}") == ["OK 10"] + lines
   })
 }
 
