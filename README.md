@@ -2,7 +2,13 @@
 
 A TCP server that names the journal entries that went astray as they were copied down a chain of systems. Each system sends a small table that summarizes one hour's identifiers. The server subtracts neighbors' tables, and tells auditors which entries are missing, between which two systems, and which only crossed into an adjacent hour.
 
-A table's size depends on how many differences it has to name, and not on how many entries there are. Allow three cells for every two differences, counting the delayed entries. The default of 1,024 cells takes 56 KB, and names about 700.
+A table's size depends on how many differences it has to name, and not on how many entries there are. Count the delayed entries among those. Decoding is a matter of chance, and succeeds at least 99 times in 100 at these loads:
+
+| Cells | 16 | 32 | 64 | 128 | 256 or more |
+|-|-|-|-|-|-|
+| Differences | 2 | 6 | 24 | 64 | two for every three cells |
+
+So the default of 1,024 cells, which takes 56 KB, names 682. Small tables need the extra room: with two differences for every three cells, only about 57% of hours decode at 16 cells, 70% at 32 and 90% at 64.
 
 ## Try it
 Build the program with `stet build`, and start the server. Real tokens should be 16 or more random bytes.

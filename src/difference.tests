@@ -1,3 +1,4 @@
+import random
 import ./hours { Hour }
 
 fn table_of(size: TableSize, entries: [Id]) -> Table {
@@ -46,6 +47,52 @@ test "a table decodes two differences for every three cells, and not one for eac
     and strays.size == 682
   expect between(table_of(1_024, numbered("a", 512)), table_of(1_024, numbered("b", 512)))
     == :unresolved
+}
+
+// Counts how many pairs of tables decode, of some that differ by `count` drawn identifiers. The
+// seed is fixed, since a rate that's measured on new draws would sometimes fall short by chance.
+fn decoded_of(pairs: Int, size: TableSize, count: Int) -> Int {
+  var rng = random.new(1), decoded = 0
+  for _ in 0..pairs {
+    var strays = Strays(), upstream = table_of(size, []), downstream = table_of(size, [])
+    while strays.size < count {
+      id = Id("JE-{rng.below(1 << 60)}")
+      side = Side.all[rng.below(2)]
+      strays[id] = side
+      if side is :upstream { upstream.add(id) } else { downstream.add(id) }
+    }
+
+    found = between(upstream, downstream)
+    expect found == :decoded(strays) or found == :unresolved
+    if found is :decoded(_) { decoded += 1 }
+  }
+
+  decoded
+}
+
+test "each size names as many differences as README.md says, 99 times in 100" {
+  set_time_limit(120s)
+  (size, count, pairs) = each(
+    (16, 2, 1_000),
+    (32, 6, 1_000),
+    (64, 24, 1_000),
+    (128, 64, 1_000),
+    (256, 170, 500),
+    (512, 341, 200),
+    (1_024, 682, 100),
+    (2_048, 1_365, 10),
+    (4_096, 2_730, 5),
+    (8_192, 5_461, 2),
+    (16_384, 10_922, 1),
+    (32_768, 21_845, 1),
+    (65_536, 43_690, 1),
+  )
+  expect 100 * decoded_of(pairs, size, count) >= 99 * pairs
+}
+
+test "three cells for every two differences is too few for a small table" {
+  (size, percent) = each((16, 57), (32, 70), (64, 90))
+  expect (decoded_of(1_000, size, size * 2 / 3) - 10 * percent).abs() <= 40
 }
 
 test "tables of different sizes or hours aren't compared, even if they're empty" {
