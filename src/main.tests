@@ -493,6 +493,17 @@ test "of two senders that race with different entries, just one is accepted" {
   })
 }
 
+test "of two tables that race with the same total in other cells, just one is accepted" {
+  with_server(() => {
+    var shuffled = table_of("09", ["a"], 64)
+    shuffled.cells[..16].reverse()
+    requests = [table_request("core", "09", ["a"], 16), request_for("core", shuffled)]
+    replies = simulate(only: [], () => tasks.map(requests, request => send_as("core", request)))
+    expect replies.sorted() == ["ERR conflict", "OK"]
+    for index, request in requests { expect send_as("core", request) == replies[index] }
+  })
+}
+
 test "a report that races with uploads never calls a delayed entry missing" {
   with_server(() => {
     for system in ["branch", "core"] { upload(system, "08", []) }
@@ -561,6 +572,22 @@ test "whatever fails, a confirmed table is kept, and any other can be sent again
     upload("core", "09", ["a"])
     power_loss()
     start([])
+    expect ask("REPORT 2027-01-06T09:00Z")[1] == agreed
+  })
+}
+
+test "whatever fails, a second table of several pages is saved whole or not at all" {
+  with_server(() => {
+    upload("branch", "09", ["a"], 2_048)
+    upload("core", "09", ["a"])
+    reply = simulate(() => send_as("core", table_request("core", "09", ["a"], 2_048)))
+
+    agreed = "agree 2027-01-06T09:00Z branch>core entries=1/1 cells=2048/64,2048"
+    mismatched = "mismatch 2027-01-06T09:00Z branch>core entries=1/1 cells=2048/64"
+    line = ask("REPORT 2027-01-06T09:00Z")[1]
+    expect line == agreed or (line == mismatched and reply != "OK")
+
+    upload("core", "09", ["a"], 2_048)
     expect ask("REPORT 2027-01-06T09:00Z")[1] == agreed
   })
 }

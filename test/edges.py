@@ -39,4 +39,12 @@ with server():
 
     lines = send_and_hang_up(f"AUDITOR {token('ann')}", f"REPORT {hour(0)}\n".encode())
     assert lines[:3] == ["OK", "OK 2", f"agree {hour(0)} branch>core entries=1/1 cells=65536/65536"], lines
+
+    # Another sender's tables fold to each other at every size, so each is accepted after the rest.
+    ids = [f"JE-{n}" for n in range(3000)]
+    sizes = [16 << n for n in range(13)]
+    for system, order in (("branch", sizes), ("core", sizes[::-1])):
+        tables = b"".join(table_request(system, hour(1), size, ids) for size in order)
+        assert send_and_hang_up(f"SYSTEM {token(system)}", tables) == ["OK"] * 14
+
     assert send_and_hang_up("SYSTEM " + "x" * 2000, b"") == ["ERR command"]
