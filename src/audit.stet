@@ -118,6 +118,8 @@ pub fn each_hour(snapshot: Frozen<State>, link: Link, first: Hour, last: Hour, v
 
     next = compare(snapshot, link, current.hour.next())
     audited = audit(previous, current, next.difference)
+
+    // The claims in report.stet are proved through this loop, and rest on this step.
     prove is_audit(snapshot, link, current.hour, audited)
     visit(audited)
     previous = current.difference

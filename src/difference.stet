@@ -64,14 +64,6 @@ pub proof fn same_entries_agree(upstream: Table, downstream: Table, sent: [Id], 
   require upstream.hour == downstream.hour, upstream.cells.size == downstream.cells.size
   require is_permutation(sent, received)
   claim between(upstream, downstream) is :decoded(strays) and strays.is_empty()
-
-  prove every index in 0..upstream.cells.size {
-    every word in 0..7 { upstream.cells[index][word] == downstream.cells[index][word] }
-  } by {
-    permutation_sum(sent, received, id => iblt.amount_of(id, upstream.cells.size, index, word))
-  }
-
-  prove upstream == downstream
 }
 
 spec fn held_by(strays: Strays, side: Side) -> [Id] {

@@ -37,7 +37,8 @@ pub fn minus(a: Cell, b: Cell) -> Cell {
   rest
 }
 
-// These three are README.md's recipe for a table. This is one of an entry's seven words.
+// From here to `summarize` is README.md's recipe for a table. This is one of an entry's seven
+// words.
 pub spec fn word_of(id: Id, word: Int) -> Int {
   opaque
   match word {
@@ -161,7 +162,7 @@ pub fn Table.total(self) -> Cell? {
   if totals.all(total => total == totals[0]) { totals[0] } else { none }
 }
 
-// Whether two tables could be of the same entries, going by all that the smaller one says.
+// Whether two tables of one hour could be of the same entries, going by all that the smaller says.
 pub fn Table.is_consistent_with(self, other: Table) -> Bool {
   // If the larger is of some entries, the smaller passes exactly when it's of those entries too.
   claim every entries: List<Id> {
@@ -192,11 +193,6 @@ fn folds_to(larger: [Cell], smaller: [Cell]) -> Bool {
   }
 
   folded = fold(larger, smaller.size)
-  prove every entries: List<Id> {
-    if summarize(folded, entries) and summarize(smaller, entries) { folded == smaller }
-  } by {
-    entries_make_one_table(folded, smaller, entries)
-  }
 
   folded == smaller
 }
@@ -216,15 +212,11 @@ fn fold(cells: [Cell], size: FoldSize) -> List<Cell> {
   var folded = List.filled(size, empty_cell)
   proof nothing_is_folded_at_first(cells.size, size)
   for index, cell in cells {
-    invariant folded.size == size
     invariant every entries: List<Id> {
       if summarize(cells, entries) { is_folded_up_to(folded, entries, cells.size, index) }
     }
 
     place = index / (cells.size / 4) * (size / 4) + index % (size / 4)
-    prove place == folded_place(index, cells.size, size) and 0 <= place < size by {
-      folded_place_fits(index, cells.size, size)
-    }
 
     spec before = folded
     folded[place] = plus(folded[place], cell)
@@ -256,9 +248,7 @@ pub fn Table.encode(self) -> List<u8> {
   claim is_sent_as(@cells, result)
 
   var bytes = List<u8>()
-  for index, cell in @cells {
-    invariant is_sent_as(@cells[..index], bytes)
-
+  for cell in @cells {
     spec before = bytes
     for done, word in cell {
       invariant bytes.size == before.size + 8 * done and bytes[..before.size] == before

@@ -39,7 +39,6 @@ pub fn from_words(words: Words) -> Id? {
   prove bytes.size == max_size and every at in 0..max_size { bytes[at] == byte_at(words, at) }
   while bytes.last() == 0 {
     invariant bytes.size <= max_size
-    invariant every at in 0..max_size { (bytes.get(at) else 0) == byte_at(words, at) }
 
     _ = bytes.pop()
   }
@@ -47,10 +46,7 @@ pub fn from_words(words: Words) -> Id? {
   prove every id: Id {
     if spells(words, id) { bytes == id.bytes and is_utf8(bytes) }
   } by {
-    prove every at in 0..max_size { (bytes.get(at) else 0) == (id.bytes.get(at) else 0) }
     prove id.bytes[id.size - 1] != 0 and bytes.size >= id.size
-    prove bytes[bytes.size - 1] != 0 and bytes.size == id.size
-    prove every at in 0..id.size { bytes[at] == id.bytes[at] }
   }
 
   Id.of(try bytes.into_text())

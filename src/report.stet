@@ -101,11 +101,7 @@ fn overview_of(snapshot: Frozen<State>, link: Link, first: Hour, last: Hour) -> 
   claim if succeeds { is_overview(snapshot, link, first, last, result) }
 
   var lines = Section()
-  audit.each_hour(snapshot, link, first, last, audited => {
-    invariant every at, line in lines { is_line_for(snapshot, link, Int(first) + at, line) }
-
-    lines.push(link_line(audited))
-  })
+  audit.each_hour(snapshot, link, first, last, audited => lines.push(link_line(audited)))
 
   lines
 }

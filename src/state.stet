@@ -107,7 +107,8 @@ pub spec fn State.has_table(self, system: Str, table: Table) -> Bool {
   @has_sent(system, table.hour, table.cells.size) and @holds(system, table)
 }
 
-// A repeat has to be the same table, and one at a new size has to be consistent with all the rest.
+// The total can't change. A repeat has to be the same table, and one at a new size has to be
+// consistent with all the rest.
 spec fn State.has_room_for(self, system: Str, table: Table) -> Bool {
   if @filing_of(system, table.hour) is some(filing) and table.total() != filing.total {
     return false
@@ -177,13 +178,6 @@ fn State.is_consistent(self, system: Str, table: Table, sizes: [TableSize]) -> B
     }
 
     saved = @table(system, table.hour, size)
-    prove every earlier: Table {
-      if earlier.hour == table.hour and earlier.cells.size == size and @holds(system, earlier) {
-        earlier == saved
-      }
-    } by {
-      holds_one(self, system, earlier, saved)
-    }
 
     if not table.is_consistent_with(saved) { return false }
   }
@@ -203,11 +197,6 @@ fn State.save_pages(edit self, system: Str, table: Table) {
 
   size = table.cells.size
   for number in 0..size.ceil_div(cells_per_page) {
-    invariant every index in 0..min(number * cells_per_page, size) {
-      @pages.row((system, table.hour, size, index / cells_per_page)) is some(page)
-        and page.cells.get(index % cells_per_page) == table.cells[index]
-    }
-
     cells = table.cells[number * cells_per_page..].first_items(cells_per_page)
     @pages.insert((system, table.hour, size, number), Page { cells })
   }

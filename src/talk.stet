@@ -34,6 +34,7 @@ pub fn handle_connection(edit connection: listener.Connection, chain: Chain, tok
 
   var caller = access.stranger()
   loop {
+    // Whoever the caller is taken to be, a token of theirs has been checked.
     invariant if caller.is_auditor() { tokens.has_seen_auditor() }
     invariant every system: Text {
       if caller.is_system(system) { tokens.has_seen_system(system) }

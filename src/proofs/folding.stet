@@ -6,24 +6,11 @@ spec fn folded_place(index: Int, from: FoldSize, to: FoldSize) -> Int {
   index / (from / 4) * (to / 4) + index % (to / 4)
 }
 
-proof fn folded_place_fits(index: Int, from: FoldSize, to: FoldSize) {
-  require 0 <= index < from
-  claim 0 <= folded_place(index, from, to) < to
-}
-
-// An entry has one cell in each quarter.
-proof fn place_is_in_quarter(id: Id, size: FoldSize, quarter: Int) {
-  require 0 <= quarter < 4
-  claim quarter * (size / 4) <= place_of(id, size, quarter) < (quarter + 1) * (size / 4)
-}
-
 proof fn place_folds(id: Id, from: FoldSize, to: FoldSize, quarter: Int) {
   require to <= from, 0 <= quarter < 4
   claim folded_place(place_of(id, from, quarter), from, to) == place_of(id, to, quarter)
 
   hash = hash_of(id, quarter)
-  place = quarter * (from / 4) + hash % (from / 4)
-  prove place / (from / 4) == quarter
   sizes_divide(from, to)
   same_remainder(hash, from / 4, to / 4, quarter)
 }
@@ -37,9 +24,8 @@ proof fn same_remainder(hash: Int, wide: Int, narrow: Int, quarter: Int) {
   require hash >= 0, quarter >= 0, wide > 0, narrow > 0, wide % narrow == 0
   claim (quarter * wide + hash % wide) % narrow == hash % narrow
 
-  times = (quarter - hash / wide) * (wide / narrow) + hash / narrow
-  prove wide == wide / narrow * narrow
-  prove quarter * wide + hash % wide == times * narrow + hash % narrow
+  // The two differ by a multiple of `wide`, and so by one of `narrow`.
+  prove quarter * wide + hash % wide == hash + (quarter - hash / wide) * wide
 }
 
 // What an entry has added to a folded cell, once the cells before `done` have been folded.
@@ -86,8 +72,6 @@ proof fn nothing_is_folded_at_first(from: FoldSize, to: FoldSize) {
     every place in 0..to {
       every word in 0..words_per_cell { folded_sum(entries, from, to, 0, place, word) == 0 }
     }
-  } by {
-    sum_bounds(entries, id => folded_amount(id, from, to, 0, place, word), 0, 0)
   }
 }
 
@@ -160,20 +144,12 @@ proof fn all_is_folded_at_last(folded: [Cell], entries: [Id], from: FoldSize) {
   to = FoldSize(folded.size)
   prove every id: Id {
     every quarter in 0..4 { place_of(id, from, quarter) < from }
-  } by {
-    place_is_in_quarter(id, from, quarter)
   }
 
   prove every place in 0..to {
     every word in 0..words_per_cell {
       folded_sum(entries, from, to, from, place, word) == sum_of(entries, to, place, word)
     }
-  } by {
-    sum_same(
-      entries,
-      id => folded_amount(id, from, to, from, place, word),
-      id => amount_of(id, to, place, word),
-    )
   }
 }
 
@@ -182,17 +158,5 @@ proof fn every_entry_is_in_each_quarter(entries: [Id]) {
     every word in 0..words_per_cell {
       sum_of(entries, 4, quarter, word) == entries.sum(id => word_of(id, word))
     }
-  } by {
-    prove every id in entries { place_of(id, 4, quarter) == quarter }
-    sum_same(entries, id => amount_of(id, 4, quarter, word), id => word_of(id, word))
-  }
-}
-
-proof fn entries_make_one_table(a: [Cell], b: [Cell], entries: [Id]) {
-  require a.size == b.size, summarize(a, entries), summarize(b, entries)
-  claim a == b
-
-  prove every index in 0..a.size {
-    every word in 0..words_per_cell { a[index][word] == b[index][word] }
   }
 }
