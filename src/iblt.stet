@@ -192,9 +192,7 @@ fn folds_to(larger: [Cell], smaller: [Cell]) -> Bool {
     if summarize(larger, entries) { result == summarize(smaller, entries) }
   }
 
-  folded = fold(larger, smaller.size)
-
-  folded == smaller
+  fold(larger, smaller.size) == smaller
 }
 
 // A table's size, or down to one cell for each quarter.
@@ -217,7 +215,6 @@ fn fold(cells: [Cell], size: FoldSize) -> List<Cell> {
     }
 
     place = index / (cells.size / 4) * (size / 4) + index % (size / 4)
-
     spec before = folded
     folded[place] = plus(folded[place], cell)
     prove every entries: List<Id> {
