@@ -5,6 +5,7 @@
 - **Does "adjacent" include the hour before?** It's taken to, since two systems' clocks may differ. An entry that's two or more hours late is `missing` in one hour and `extra` in another.
 - **Is a period ever anything but an hour?** It's taken to be a whole UTC hour, so two periods match exactly when they're the same hour.
 - **May a system correct a table?** It may not, because it could then hide a loss from the auditors. It can send the same entries again in a larger table.
+- **What if a larger table is false in a way that the smaller ones can't show?** Cells that fold to the same place can be swapped, and the server can't tell. That table is accepted, and the true one of that size is then refused as a conflict. It can't hide what a smaller table named, but an hour that needed the larger size may stay unresolved. Mending that would take a way to withdraw a table.
 
 ## What must always hold
 1. I'm told that two systems agree only if their tables are the same. A difference that's too large to decode is unresolved.
@@ -16,7 +17,7 @@
 
 ## Other rules
 - An identifier names one entry, and a table holds it once. `summarize` leaves out repeats and says how many, so an entry that's copied twice within an hour isn't a finding. If a system reuses an identifier in another hour, a loss can pass for a delay, or an entry that it does have can be called missing.
-- A system's tables for one hour all have to hold the same entries. So one at a new size is refused unless, for each earlier one, the larger of the two folds to exactly the smaller.
+- A system's tables for one hour all have to hold the same entries. So one at a new size is refused unless, for each earlier one, the larger of the two folds to exactly the smaller. Folding adds up the cells that would be one cell at the smaller size.
 - Neighbors are compared at the largest size that both have sent, and if that doesn't decode, at each smaller one. So an hour that has been decoded never goes back to being unresolved.
 - An unresolved hour names no entries, even if some could be peeled out.
 - A delayed entry is listed in both of its hours. One that was received in the hour before it was sent is delayed too.

@@ -74,21 +74,46 @@ An identifier is 1 to 40 printable ASCII characters, with no spaces. A table has
 [test/sender.py](test/sender.py) does this in ten lines.
 
 ## How sure you can be
-**Proved,** for any two tables:
-- They're compared exactly when their sizes and hours match.
-- They're found to agree exactly when they're the same, so a difference that can't be decoded is never agreement.
-- The entries that are named, each on its side, account for the whole difference in every cell.
+### Proved
+**Tables**
+- A table that's built by adding identifiers has the cells described above, and `summarize` adds each different identifier once. An identifier comes back out of its words, and a table out of its bytes.
+- Two tables are compared exactly when their sizes and hours match.
+- They agree exactly when they're the same, so a difference that can't be decoded is never agreement. Tables of the same entries agree, in whatever order those were added.
+- The entries that are named account for the whole difference. If each system were given those that are named on the other's side, their entries would make the same table.
 
-**Also proved:**
-- Each of those entries gets one finding. It's delayed exactly when an adjacent hour's decoded difference has it on the other side, and missing or extra only when both adjacent hours were decoded.
-- A table is received, or a report or an overview is made, only after the caller's check has passed.
-- No request changes or removes a saved table's cells. That's checked at each save too, and relies on the store's library.
+**Reports**
+- A report covers each pair of neighbors in order, for the hour that was asked for, and an overview covers each of its hours too.
+- A pair's result comes from those two systems' saved tables for that hour, at the largest shared size that decodes. It's unresolved only if no shared size decodes, and nothing is compared only if they share none.
+- Each named entry gets one finding and one line. It's delayed exactly when the same pair's decoded difference for the hour before or after has it on the other side, and the finding says which. It's missing or extra only when both of those hours were decoded.
 
-**Only tested:**
-- That a small enough difference does decode, and that tables are built as described above.
-- That the right tables and hours are fetched for a comparison, and how its result is worded.
-- Which callers pass the checks.
-- That a confirmed table survives a crash, a power loss or a failing disk, and that a conflicting one is refused.
-- The whole server, against plain sets of two million entries.
+These stop at the values that a line is written from. The wording is only tested, including its counts and the hours after `sent=`, `received=` and `needs=`. So is that a report is made from the latest saved tables, and sent back as the reply.
 
-**Assumed:** that different sets of entries don't give the same table. That takes a collision of 64-bit checksums, which won't happen by chance. The server can't tell whether a system's table is true to its own records.
+**Uploads**
+- An accepted table is filed under the system and hour in its request, with the cells that arrived.
+- Unless the store fails, a table that has arrived is refused exactly when it's early, damaged or in conflict with that system's own tables for the hour. So neither that answer nor its reason depends on what another system has sent.
+- A true table isn't taken for a damaged one. If the larger of two tables is of some entries, the two are consistent exactly when the smaller is of those entries too. But a larger table can be false in a way that a smaller one can't show (see NOTES.md).
+- No request changes or removes a saved table's cells, adds to them, or takes a table off the list that reports use. That's checked at each save too.
+
+**Callers**
+- A table is saved only for a system whose token was given on that connection, and found among SYSTEM_TOKENS under its name.
+- A report or an overview is made only if a token was given on that connection and found among AUDITOR_TOKENS. A connection has no other way to read the tables.
+
+These stop at the library's check of a token. That `main` hands the tokens and the chain to each connection is only tested.
+
+### Checked at run time
+- A saved table has all of its pages when it's read. If not, that request ends with no findings.
+
+### Only tested
+- That a small enough difference does decode. The loads at the top are measured with drawn identifiers: on 1,000 pairs of tables at each size up to 128 cells, on at least 100 up to 1,024, and on 1 to 10 above that.
+- Reading a request's line, the settings and `summarize`'s input, and working out whether an hour has ended.
+- That a caller with the right token is served, and that a damaged table is noticed.
+- That no reply to a stranger or a system depends on another system's tables, over the whole server. Timing isn't covered.
+- That a confirmed table survives a crash, a power loss or a failing disk, and that of two conflicting tables that race, just one is accepted.
+- The whole server, against plain lists in small drawn cases, and against plain sets of two million entries.
+
+### Assumed
+- That different sets of entries don't give the same table. That takes a collision of 64-bit checksums, which won't happen by chance.
+- That the store's library saves and returns rows as it says.
+- That a system's table is true to its own records, which the server can't tell.
+
+The proofs say nothing of a request that panics, or runs out of time or memory, except that it can't get round the rules on callers and saved tables.
