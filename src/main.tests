@@ -272,6 +272,41 @@ test "a larger table that can't be decoded doesn't hide what a smaller one named
   })
 }
 
+// These were searched for. In 16 cells, the first list makes the same table as b and the second.
+const decoys_for_b: List<Id> = [
+  "AGAiL", "Ev4k2", "JjPlR", "Rai9O", "a5kHH", "aUYZ8", "s6000", "xtf8Y", "z3Ts2",
+]
+
+const decoys_with_b: List<Id> = [
+  "5go4F", "OdXiA", "VPKkW", "X6msU", "fx3b1", "jQaIX", "kkchH", "zjfhV",
+]
+
+test "a larger table that decodes to other entries doesn't hide what a smaller one named" {
+  size = each(TableSize(1_024), TableSize(65_536))
+  with_server(() => {
+    for system in ["branch", "core"] {
+      for hour in ["08", "10"] { upload(system, hour, []) }
+    }
+
+    upload("branch", "09", ["a", "b"], 16)
+    upload("core", "09", ["a"], 16)
+    upload("branch", "09", ["a", "b"], size)
+    expect ask("REPORT 2027-01-06T09:00Z")[2] == "missing b branch>core"
+
+    // Core now says that it has b, and that the difference is in entries that never existed.
+    var forged = table_of("09", decoys_with_b + ["a", "b"], size)
+    for index, cell in table_of("09", decoys_for_b, size).cells {
+      forged.cells[index] = iblt.minus(forged.cells[index], cell)
+    }
+
+    expect send_as("core", request_for("core", forged)) == "OK"
+    expect ask("REPORT 2027-01-06T09:00Z")[1..3] == [
+      "differ 2027-01-06T09:00Z branch>core entries=2/1 cells=16,{size}/16,{size} missing=1 extra=0 delayed=0 pending=0",
+      "missing b branch>core",
+    ]
+  })
+}
+
 test "the same entries in tables of different sizes or hours aren't called agreement" {
   with_server(() => {
     upload("branch", "09", ["a"], 16)
