@@ -60,8 +60,8 @@ spec fn is_found_at(state: State, link: Link, hour: Hour, size: Int, found: Diff
   }
 }
 
-// Whether `found` comes from the largest size that both have sent and that decodes. It's unresolved
-// only if no such size decodes, and incomparable only if they share none.
+// Whether `found` comes from the smallest size that both have sent and that decodes. It's
+// unresolved only if no such size decodes, and incomparable only if they share none.
 spec fn is_difference(state: State, link: Link, hour: Hour, found: Difference) -> Bool {
   opaque
   if found is :incomparable {
@@ -72,10 +72,77 @@ spec fn is_difference(state: State, link: Link, hour: Hour, found: Difference) -
     both_sent(state, link, hour, size)
       and is_found_at(state, link, hour, size, found)
       and every other: TableSize {
-        if both_sent(state, link, hour, other) and (other > size or found is :unresolved) {
+        if both_sent(state, link, hour, other) and (other < size or found is :unresolved) {
           is_found_at(state, link, hour, other, :unresolved)
         }
       }
+  }
+}
+
+// Once tables of some size have decoded, no larger table changes what's named, whatever is in its
+// cells. `earlier` and `later` are any two states with the same tables up to that size.
+pub proof fn larger_tables_change_nothing(
+  earlier: State,
+  later: State,
+  link: Link,
+  hour: Hour,
+  size: TableSize,
+  decoded: Difference,
+  named: Difference,
+  found: Difference,
+) {
+  require both_sent(earlier, link, hour, size), decoded is :decoded(_)
+  require is_found_at(earlier, link, hour, size, decoded)
+  require every smaller: TableSize {
+    if smaller <= size { is_alike_at(earlier, later, link, hour, smaller) }
+  }
+
+  require is_difference(earlier, link, hour, named), is_difference(later, link, hour, found)
+  claim identical(found, named)
+
+  prove every at: TableSize {
+    every a: Difference {
+      every b: Difference {
+        if at <= size
+            and both_sent(earlier, link, hour, at)
+            and is_found_at(earlier, link, hour, at, a)
+            and (is_found_at(earlier, link, hour, at, b) or is_found_at(later, link, hour, at, b)) {
+          identical(a, b)
+        }
+      }
+    }
+  } by {
+    one_difference(earlier, earlier, link, hour, at, a, b)
+    one_difference(earlier, later, link, hour, at, a, b)
+  }
+}
+
+// Whether the two states have the same pair of tables to compare at this size, or neither has one.
+spec fn is_alike_at(earlier: State, later: State, link: Link, hour: Hour, size: Int) -> Bool {
+  both_sent(earlier, link, hour, size) == both_sent(later, link, hour, size)
+    and every table: Table {
+      if table.hour == hour and table.cells.size == size and both_sent(earlier, link, hour, size) {
+        earlier.holds(link.upstream, table) == later.holds(link.upstream, table)
+          and earlier.holds(link.downstream, table) == later.holds(link.downstream, table)
+      }
+    }
+}
+
+// One pair of tables has just one difference.
+proof fn one_difference(
+  earlier: State,
+  later: State,
+  link: Link,
+  hour: Hour,
+  size: Int,
+  a: Difference,
+  b: Difference,
+) {
+  claim if both_sent(earlier, link, hour, size)
+      and is_alike_at(earlier, later, link, hour, size)
+      and is_found_at(earlier, link, hour, size, a)
+      and is_found_at(later, link, hour, size, b) {
+    identical(a, b)
   }
 }
 
