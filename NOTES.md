@@ -18,7 +18,7 @@
 ## Other rules
 - An identifier names one entry, and a table holds it once. `summarize` leaves out repeats and says how many, so an entry that's copied twice within an hour isn't a finding. If a system reuses an identifier in another hour, a loss can pass for a delay, or an entry that it does have can be called missing.
 - A system's tables for one hour all have to hold the same entries. So one at a new size is refused unless, for each earlier one, the larger of the two folds to exactly the smaller. Folding adds up the cells that would be one cell at the smaller size.
-- Neighbors are compared at the largest size that both have sent, and if that doesn't decode, at each smaller one. So an hour that has been decoded never goes back to being unresolved.
+- Neighbors are compared at the smallest size that both have sent, and if that doesn't decode, at each larger one. So once an hour has been decoded, a larger table changes nothing that it names.
 - An unresolved hour names no entries, even if some could be peeled out.
 - A delayed entry is listed in both of its hours. One that was received in the hour before it was sent is delayed too.
 - Entries that differ in the first hour ever sent stay pending until both systems send the hour before it, which may be an empty table.

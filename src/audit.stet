@@ -206,10 +206,10 @@ fn compare(snapshot: Frozen<State>, link: Link, hour: Hour) -> Comparison {
   sizes = shared_sizes(upstream, downstream)
   prove every size: TableSize { sizes.has(size) == both_sent(snapshot, link, hour, size) }
 
-  // If true tables don't decode, nor do smaller ones. But a larger table may be false in a way that
-  // the smaller ones can't show, and it mustn't hide what they name.
-  for at, size in reverse sizes {
-    invariant every i in at..sizes.size { is_found_at(snapshot, link, hour, sizes[i], :unresolved) }
+  // True tables name the same entries at any size that decodes. But a larger table may be false in
+  // a way that the smaller ones can't show, so the smallest is tried first.
+  for at, size in sizes {
+    invariant every i in 0..at { is_found_at(snapshot, link, hour, sizes[i], :unresolved) }
 
     found = difference_at(snapshot, link, hour, size)
     if found is :decoded(_) {
@@ -245,7 +245,7 @@ fn difference_at(snapshot: Frozen<State>, link: Link, hour: Hour, size: TableSiz
   cores.compute(() => difference.between(sent, received)) else fail Rejection.busy
 }
 
-// The size of the largest tables that would be compared in any of these hours.
+// The size of the largest tables that may be compared in any of these hours.
 pub fn largest_size(snapshot: Frozen<State>, link: Link, first: Hour, last: Hour) -> TableSize? {
   store.read_state(copy snapshot, state => {
     var sizes = List<TableSize>()
