@@ -17,15 +17,15 @@ def token(name):
 
 
 @contextlib.contextmanager
-def server(memory="512M"):
+def server(memory="512M", chain=CHAIN):
     """Runs the server on the folder data, and kills it at the end."""
     environment = dict(
         os.environ,
         STET_MEMORY=memory,
-        SYSTEM_TOKENS=",".join(f"{name}:{token(name)}" for name in CHAIN),
+        SYSTEM_TOKENS=",".join(f"{name}:{token(name)}" for name in chain),
         AUDITOR_TOKENS=f"ann:{token('ann')}",
     )
-    command = [os.environ["PROGRAM"], "serve", "--listen", f"127.0.0.1:{os.environ['PORT']}", "--chain", ",".join(CHAIN)]
+    command = [os.environ["PROGRAM"], "serve", "--listen", f"127.0.0.1:{os.environ['PORT']}", "--chain", ",".join(chain)]
     with subprocess.Popen(command, env=environment, stdout=subprocess.PIPE) as process:
         try:
             assert process.stdout.readline().startswith(b"listening on"), "the server didn't start"
