@@ -1,5 +1,7 @@
 #!/usr/bin/env python3
 """Checks that the largest reports are answered in the memory that README.md says they need."""
+import shutil
+
 from collector import ask, hour, server, upload
 from sender import table_request
 
@@ -14,14 +16,28 @@ def cells_of(ids):
 EMPTY = cells_of([])
 EARLY, LATE = (cells_of(f"{letter}{n:039}" for n in range(STRAYS)) for letter in "ab")
 
-chain = [f"system-{n}" for n in range(16)]
-with server(memory="388M", chain=chain):
-    # Every pair differs as much as it can in all three hours, and in the longest kind of line.
-    for at, system in enumerate(chain):
-        for number, cells in enumerate([EARLY, EMPTY, LATE] if at % 2 else [EMPTY, LATE, EMPTY]):
-            upload(system, f"TABLE {system} {hour(number)} {CELLS}\n".encode() + cells)
 
-    # The first report fills the store's cache, which leaves less for the second.
-    for _ in range(2):
-        lines = ask(f"REPORT {hour(1)}")
-        assert sum(line.startswith("delayed ") for line in lines) == STRAYS * (len(chain) - 1)
+def check(systems, name_size):
+    chain = [f"{n:0{name_size}}" for n in range(systems)]
+    links = systems - 1
+    with server(memory=f"{128 + 20 * (systems - 3)}M", chain=chain):
+        # Every pair differs as much as it can in all three hours, and in the longest kind of line.
+        for at, system in enumerate(chain):
+            for number, cells in enumerate([EARLY, EMPTY, LATE] if at % 2 else [EMPTY, LATE, EMPTY]):
+                upload(system, f"TABLE {system} {hour(number)} {CELLS}\n".encode() + cells)
+
+        # The first report fills the store's cache, which leaves less for the second.
+        for _ in range(2):
+            lines = ask(f"REPORT {hour(1)}")
+            assert len(set(lines)) == len(lines) == (1 + STRAYS) * links
+            assert sum(line.startswith("delayed ") for line in lines) == STRAYS * links
+
+    # An overview lists no entries, so a longer chain needs no more for it.
+    with server(memory="128M", chain=chain):
+        assert ask(f"OVERVIEW {hour(1)} {hour(1)}") == lines[:: 1 + STRAYS]
+
+    shutil.rmtree("data")
+
+
+for systems, name_size in [(3, 64), (5, 64), (16, 8)]:
+    check(systems, name_size)
