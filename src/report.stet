@@ -7,26 +7,34 @@ import ./state { Filing, State }
 
 // These leave room for tables that are as full of differences as they can be.
 const bytes_to_audit_a_cell = 640
-const bytes_to_list_a_cell = 256
+const bytes_to_keep_a_finding = 96
 
-// Estimates the memory for either reply. It goes by the tables that are there, so that a request
-// about small ones needn't wait behind requests about large ones.
-pub fn memory_needed(snapshot: Frozen<State>, chain: Chain, first: Hour, last: Hour) -> Int {
-  cells = chain.links().map(link => {
-    audit.largest_size(snapshot, link, first.previous(), last.next()) else 0
-  })
-
-  bytes_to_audit_a_cell * (cells.max() else 0) + bytes_to_list_a_cell * cells.sum()
+// The estimates go by the tables that are there, so that a request about small ones needn't wait
+// behind requests about large ones. Links are audited one at a time, and a report keeps the
+// findings of each, which are at most one for every cell.
+pub fn memory_for_hour(snapshot: Frozen<State>, chain: Chain, hour: Hour) -> Int {
+  cells = largest_sizes(snapshot, chain, hour, hour)
+  bytes_to_audit_a_cell * (cells.max() else 0) + bytes_to_keep_a_finding * cells.sum()
 }
 
+pub fn memory_for_overview(snapshot: Frozen<State>, chain: Chain, first: Hour, last: Hour) -> Int {
+  bytes_to_audit_a_cell * (largest_sizes(snapshot, chain, first, last).max() else 0)
+}
+
+fn largest_sizes(snapshot: Frozen<State>, chain: Chain, first: Hour, last: Hour) -> List<Int> {
+  chain.links()
+    .map(link => audit.largest_size(snapshot, link, first.previous(), last.next()) else 0)
+}
+
+// What a reply says of one link in one hour. The findings' lines take several times their memory,
+// so they're only written as they're sent.
+pub data Section { link: Link, hour: Hour, heading: Text, findings: List<Finding> }
+
 // Gives a line for each link, and after it a line for each entry that's at only one of its ends.
-pub fn of_hour(snapshot: Frozen<State>, chain: Chain, hour: Hour) -> Text {
+pub fn of_hour(snapshot: Frozen<State>, chain: Chain, hour: Hour) -> List<Section> {
   claim if succeeds {
-    any sections: List<Section> {
-      result == listing(sections)
-        and sections.size == chain.links().size
-        and every at, link in chain.links() { is_report(snapshot, link, hour, sections[at]) }
-    }
+    result.size == chain.links().size
+      and every at, link in chain.links() { is_report(snapshot, link, hour, result[at]) }
   }
 
   var sections = List<Section>()
@@ -38,94 +46,99 @@ pub fn of_hour(snapshot: Frozen<State>, chain: Chain, hour: Hour) -> Text {
     sections.push(report_on(snapshot, link, hour))
   }
 
-  listing(sections)
+  sections
 }
 
 // Gives a line for each link in each hour, including the hours for which nothing was sent.
-pub fn overview(snapshot: Frozen<State>, chain: Chain, first: Hour, last: Hour) -> Text {
+pub fn overview(
+  snapshot: Frozen<State>,
+  chain: Chain,
+  first: Hour,
+  last: Hour,
+) -> List<List<Section>> {
   claim if succeeds {
-    any sections: List<Section> {
-      result == listing(sections)
-        and sections.size == chain.links().size
-        and every at, link in chain.links() {
-          is_overview(snapshot, link, first, last, sections[at])
-        }
-    }
+    result.size == chain.links().size
+      and every at, link in chain.links() { is_overview(snapshot, link, first, last, result[at]) }
   }
 
-  var sections = List<Section>()
+  var by_link = List<List<Section>>()
   links = chain.links()
   for done, link in links {
-    invariant sections.size == done
-      and every at in 0..done { is_overview(snapshot, links[at], first, last, sections[at]) }
+    invariant by_link.size == done
+      and every at in 0..done { is_overview(snapshot, links[at], first, last, by_link[at]) }
 
-    sections.push(overview_of(snapshot, link, first, last))
+    by_link.push(overview_of(snapshot, link, first, last))
   }
 
-  listing(sections)
+  by_link
 }
 
-// The lines about one link.
-type Section = List<Text>
-
-spec fn is_report(state: State, link: Link, hour: Hour, lines: [Text]) -> Bool {
+spec fn is_report(state: State, link: Link, hour: Hour, section: Section) -> Bool {
   opaque
-  any audited: Audit {
-    audit.is_audit(state, link, hour, audited) and lines == lines_of(audited)
+  section.link == link and section.hour == hour and any audited: Audit {
+    audit.is_audit(state, link, hour, audited)
+      and section.heading == link_line(audited)
+      and section.findings == audited.findings
   }
 }
 
-spec fn is_line_for(state: State, link: Link, number: Int, line: Str) -> Bool {
+spec fn is_heading_for(state: State, link: Link, number: Int, section: Section) -> Bool {
   opaque
-  any audited: Audit {
+  section.findings.is_empty() and any audited: Audit {
     Int(audited.comparison.hour) == number
       and audit.is_audit(state, link, audited.comparison.hour, audited)
-      and line == link_line(audited)
+      and section.heading == link_line(audited)
   }
 }
 
-spec fn is_overview(state: State, link: Link, first: Hour, last: Hour, lines: [Text]) -> Bool {
-  lines.size == max(Int(last) - Int(first) + 1, 0)
-    and every at, line in lines { is_line_for(state, link, Int(first) + at, line) }
+spec fn is_overview(
+  state: State,
+  link: Link,
+  first: Hour,
+  last: Hour,
+  sections: [Section],
+) -> Bool {
+  sections.size == max(Int(last) - Int(first) + 1, 0)
+    and every at, section in sections { is_heading_for(state, link, Int(first) + at, section) }
 }
 
 fn report_on(snapshot: Frozen<State>, link: Link, hour: Hour) -> Section {
   claim if succeeds { is_report(snapshot, link, hour, result) }
 
-  var lines = Section()
-  audit.each_hour(snapshot, link, hour, hour, audited => { lines = lines_of(audited) })
-  lines
+  var section = Section { link, hour, heading: "", findings: [] }
+  audit.each_hour(snapshot, link, hour, hour, audited => {
+    section = Section { link, hour, heading: link_line(audited), findings: audited.findings }
+  })
+
+  section
 }
 
-fn overview_of(snapshot: Frozen<State>, link: Link, first: Hour, last: Hour) -> Section {
+fn overview_of(snapshot: Frozen<State>, link: Link, first: Hour, last: Hour) -> List<Section> {
   claim if succeeds { is_overview(snapshot, link, first, last, result) }
 
-  var lines = Section()
-  audit.each_hour(snapshot, link, first, last, audited => lines.push(link_line(audited)))
+  var sections = List<Section>()
+  audit.each_hour(snapshot, link, first, last, audited => {
+    sections.push(Section {
+      link,
+      hour: audited.comparison.hour,
+      heading: link_line(audited),
+      findings: [],
+    })
+  })
 
-  lines
+  sections
 }
 
-// The count comes first, so that a reply that's cut short can't pass for a clean one.
-fn listing(sections: [Section]) -> Text {
-  var reply = "OK {sections.sum(lines => lines.size)}\n"
-  for lines in sections {
-    for line in lines { reply.add("{line}\n") }
+pub fn Section.line_count(self) -> Int { 1 + @findings.size }
+
+pub fn Section.line(self, number: Int) -> Text {
+  require 0 <= number < @line_count()
+  claim if number == 0 { result == @heading }
+  claim every at, finding in @findings {
+    if number == 1 + at { result == finding_line(@link, @hour, finding) }
   }
 
-  reply
-}
-
-fn lines_of(audited: Audit) -> Section {
-  claim result.size == 1 + audited.findings.size and result[0] == link_line(audited)
-  claim every at, finding in audited.findings {
-    result[1 + at] == finding_line(audited.comparison.link, audited.comparison.hour, finding)
-  }
-
-  Comparison { link, hour, .. } = audited.comparison
-  var lines: Section = [link_line(audited)]
-  for finding in audited.findings { lines.push(finding_line(link, hour, finding)) }
-  lines
+  if number == 0 { @heading } else { finding_line(@link, @hour, @findings[number - 1]) }
 }
 
 fn link_line(result: Audit) -> Text {

@@ -10,10 +10,11 @@ import ./hours { Hour }
 import ./iblt { TableSize }
 import ./protocol
 import ./rejection { Rejection }
-import ./report
+import ./report { Section }
 import ./state { database, State }
 
 const max_line_size = 1_024
+const bytes_per_send = 64 << 10
 
 pub const options: listener.Options = listener.Options {
   idle_timeout: 5m,
@@ -21,6 +22,8 @@ pub const options: listener.Options = listener.Options {
   request_read_timeout: 2m,
   shutdown_timeout: 4s,
 }
+
+type Reply = ok | listing(List<Section>) | goodbye
 
 // Any error closes the connection. What follows a rejected line may be a table's cells, and those
 // mustn't be read as commands.
@@ -52,17 +55,20 @@ pub fn handle_connection(edit connection: listener.Connection, chain: Chain, tok
       }
     }
 
-    connection.send(reply else return)
+    match reply {
+      :ok => connection.send("OK\n")
+      :listing(sections) => send_listing(edit connection, sections)
+      :goodbye => return
+    }
   }
 }
 
-// Returns none if the client has finished.
 fn respond(
   edit connection: listener.Connection,
   edit caller: Caller,
   chain: Chain,
   tokens: Tokens,
-) -> Text? {
+) -> Reply {
   claim before receive_table(_, sender, _, _) { last Caller.may_send_for(_, sender) returned true }
   claim before report.of_hour(_, _, _) { last Caller.may_read(_) returned true }
   claim before report.overview(_, _, _, _) { last Caller.may_read(_) returned true }
@@ -93,24 +99,24 @@ fn respond(
   match protocol.parse(connection.read_line(max_line_size)) {
     :sign_in(role, token) => {
       caller = tokens.sign_in(connection.socket, role, token)
-      "OK\n"
+      :ok
     }
     :table(system, hour, size) => {
       if not caller.may_send_for(system) { fail Rejection.denied }
       receive_table(edit connection, system, hour, size)
-      "OK\n"
+      :ok
     }
     :report(hour) => {
       if not caller.may_read() { fail Rejection.denied }
-      connection.reserve_memory(report.memory_needed(database.state(), chain, hour, hour))
-      report.of_hour(database.state(), chain, hour)
+      connection.reserve_memory(report.memory_for_hour(database.state(), chain, hour))
+      :listing(report.of_hour(database.state(), chain, hour))
     }
     :overview(first, last) => {
       if not caller.may_read() { fail Rejection.denied }
-      connection.reserve_memory(report.memory_needed(database.state(), chain, first, last))
-      report.overview(database.state(), chain, first, last)
+      connection.reserve_memory(report.memory_for_overview(database.state(), chain, first, last))
+      :listing(report.overview(database.state(), chain, first, last).flat_map(by_link => by_link))
     }
-    :quit => none
+    :quit => :goodbye
   }
 }
 
@@ -127,6 +133,19 @@ fn receive_table(edit connection: listener.Connection, system: Str, hour: Hour, 
   bytes = connection.read_exact(size * iblt.bytes_per_cell)
   table = iblt.decode(hour, bytes) else panic("exactly one table was read")
   database.change(rules.no_caller(), (state, tx) => state.accept(system, table, tx.now))
+}
+
+// The count comes first, so that a reply that's cut short can't pass for a clean one.
+fn send_listing(edit connection: listener.Connection, sections: [Section]) {
+  var unsent = "OK {sections.sum(section => section.line_count())}\n"
+  for section in sections {
+    for number in 0..section.line_count() {
+      if unsent.size >= bytes_per_send { connection.send(replace(edit unsent, "")) }
+      unsent.add("{section.line(number)}\n")
+    }
+  }
+
+  connection.send(unsent)
 }
 
 pub fn send_goodbye(socket: net.Conn, reason: listener.EndReason) {
