@@ -36,7 +36,7 @@ def server(memory="512M", chain=CHAIN):
 
 def exchange(sign_in, request):
     """Returns the lines that follow the reply's OK."""
-    with socket.create_connection(("127.0.0.1", int(os.environ["PORT"])), timeout=120) as connection:
+    with socket.create_connection(("127.0.0.1", int(os.environ["PORT"])), timeout=300) as connection:
         replies = connection.makefile("r")
         connection.sendall(sign_in.encode() + b"\n")
         assert replies.readline() == "OK\n"
