@@ -199,7 +199,7 @@ fn audit(previous: Difference, comparison: Comparison, next: Difference) -> Audi
   Audit { comparison, findings: findings.classify(strays, previous, next) }
 }
 
-fn compare(snapshot: Frozen<State>, link: Link, hour: Hour) -> Comparison {
+pub fn compare(snapshot: Frozen<State>, link: Link, hour: Hour) -> Comparison {
   claim if succeeds { is_comparison(snapshot, link, hour, result) }
 
   (upstream, downstream) = filings(snapshot, link, hour)

@@ -5,6 +5,7 @@ import server/listener
 import server/rules
 import server/saved_state
 import ./access { Caller, Tokens }
+import ./audit
 import ./chain { Chain }
 import ./hours { Hour }
 import ./iblt { TableSize }
@@ -34,6 +35,10 @@ pub fn handle_connection(edit connection: listener.Connection, chain: Chain, tok
   // Apart from that, what's saved is read only if an auditor's token was given on this connection.
   claim before saved_state.Database.state(_) { tokens.has_seen_auditor() }
   claim never uses saved_state.Store except [receive_table, saved_state.Database.state]
+
+  // A snapshot expires, and a request may take minutes. So only these two take one, and each is done
+  // with it after one link's tables for an hour, or just its filings.
+  claim never uses saved_state.Database.state except [audit.compare, audit.largest_size]
 
   var caller = access.stranger()
   loop {
