@@ -22,6 +22,7 @@
 - An unresolved hour names no entries, even if some could be peeled out.
 - A delayed entry is listed in both of its hours. One that was received in the hour before it was sent is delayed too.
 - Entries that differ in the first hour ever sent stay pending until both systems send the hour before it, which may be an empty table.
+- A table that arrives while a report or an overview is being made may show in some of its lines and not in others.
 - Findings are worked out for each request, from the chain that the server was started with. So after `--chain` changes, old hours are compared along the new one.
 - Tables are kept forever, and hours before 1970 are refused.
 - The server doesn't start if SYSTEM_TOKENS names a system that isn't in the chain, or shares a token with AUDITOR_TOKENS.

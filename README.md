@@ -83,11 +83,11 @@ An identifier is 1 to 40 printable ASCII characters, with no spaces. A table has
 
 **Reports**
 - A report covers each pair of neighbors in order, for the hour that was asked for, and an overview covers each of its hours too.
-- A pair's result comes from those two systems' saved tables for that hour, at the smallest shared size that decodes. It's unresolved only if no shared size decodes, and nothing is compared only if they share none.
+- A pair's result comes from those two systems' tables for that hour, as they were saved at some time during the request, at the smallest shared size that decodes. It's unresolved only if no shared size decodes, and nothing is compared only if they share none.
 - Once some size has decoded, no larger table changes which entries are named for that hour, even a forged one.
 - Each named entry gets one finding and one line. It's delayed exactly when the same pair's decoded difference for the hour before or after has it on the other side, and the finding says which. It's missing or extra only when both of those hours were decoded.
 
-These stop at the values that a line is written from. The wording is only tested, including its counts and the hours after `sent=`, `received=` and `needs=`. So is that a report is made from the latest saved tables, and sent back as the reply.
+These stop at the values that a line is written from. The wording is only tested, including its counts and the hours after `sent=`, `received=` and `needs=`. So is that every line is sent back in the reply.
 
 **Uploads**
 - An accepted table is filed under the system and hour in its request, with the cells that arrived.

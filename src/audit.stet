@@ -1,6 +1,7 @@
 // Compares two neighbors' saved tables. Nothing that's worked out here is saved, so a table that
 // comes late is used by the next request.
 import cores
+import server/saved_state
 import server/store
 import ./chain { Link }
 import ./difference { Difference }
@@ -8,7 +9,7 @@ import ./findings { Finding }
 import ./hours { Hour }
 import ./iblt { Table, TableSize }
 import ./rejection { Rejection }
-import ./state { Filing, State }
+import ./state { database, Filing, State }
 
 // What two neighbors sent for one hour, and how it differs.
 pub data Comparison {
@@ -154,18 +155,30 @@ spec fn is_comparison(state: State, link: Link, hour: Hour, comparison: Comparis
     and is_difference(state, link, hour, comparison.difference)
 }
 
+// Each comparison reads the tables that are saved when it begins.
+spec fn was_compared(link: Link, hour: Hour, comparison: Comparison) -> Bool {
+  any saved_state.Database<State>.state(_) returned state {
+    is_comparison(state, link, hour, comparison)
+  }
+}
+
+spec fn was_found(link: Link, hour: Hour, found: Difference) -> Bool {
+  any saved_state.Database<State>.state(_) returned state {
+    is_difference(state, link, hour, found)
+  }
+}
+
 pub data Audit { comparison: Comparison, findings: List<Finding> }
 
 // Whether this is what the saved tables say of one link and hour: its comparison, and its strays as
 // they're classed by the same link's differences in the hour before and the hour after.
-pub spec fn is_audit(state: State, link: Link, hour: Hour, audited: Audit) -> Bool {
-  opaque
-  is_comparison(state, link, hour, audited.comparison)
+pub spec fn is_audit(link: Link, hour: Hour, audited: Audit) -> Bool {
+  was_compared(link, hour, audited.comparison)
     and if audited.comparison.difference is :decoded(strays) {
       any previous: Difference {
         any next: Difference {
-          is_difference(state, link, hour.previous(), previous)
-            and is_difference(state, link, hour.next(), next)
+          was_found(link, hour.previous(), previous)
+            and was_found(link, hour.next(), next)
             and audited.findings == findings.classify(strays, previous, next)
         }
       }
@@ -176,18 +189,18 @@ pub spec fn is_audit(state: State, link: Link, hour: Hour, audited: Audit) -> Bo
 
 // Audits each hour from `first` to `last` in turn. Each is decoded once, and only three are held at
 // a time.
-pub fn each_hour(snapshot: Frozen<State>, link: Link, first: Hour, last: Hour, visit: fn(Audit)) {
-  var previous = compare(snapshot, link, first.previous()).difference
-  var current = compare(snapshot, link, first)
+pub fn each_hour(link: Link, first: Hour, last: Hour, visit: fn(Audit)) {
+  var previous = compare(link, first.previous()).difference
+  var current = compare(link, first)
   while current.hour <= last {
-    invariant is_difference(snapshot, link, current.hour.previous(), previous)
-    invariant is_comparison(snapshot, link, current.hour, current)
+    invariant was_found(link, current.hour.previous(), previous)
+    invariant was_compared(link, current.hour, current)
 
-    next = compare(snapshot, link, current.hour.next())
+    next = compare(link, current.hour.next())
     audited = audit(previous, current, next.difference)
 
     // The claims in report.stet are proved through this loop, and rest on this step.
-    prove is_audit(snapshot, link, current.hour, audited)
+    prove is_audit(link, current.hour, audited)
     visit(audited)
     previous = current.difference
     current = next
@@ -199,7 +212,13 @@ fn audit(previous: Difference, comparison: Comparison, next: Difference) -> Audi
   Audit { comparison, findings: findings.classify(strays, previous, next) }
 }
 
-pub fn compare(snapshot: Frozen<State>, link: Link, hour: Hour) -> Comparison {
+pub fn compare(link: Link, hour: Hour) -> Comparison {
+  claim if succeeds { was_compared(link, hour, result) }
+
+  compare_in(database.state(), link, hour)
+}
+
+fn compare_in(snapshot: Frozen<State>, link: Link, hour: Hour) -> Comparison {
   claim if succeeds { is_comparison(snapshot, link, hour, result) }
 
   (upstream, downstream) = filings(snapshot, link, hour)
@@ -246,8 +265,8 @@ fn difference_at(snapshot: Frozen<State>, link: Link, hour: Hour, size: TableSiz
 }
 
 // The size of the largest tables that may be compared in any of these hours.
-pub fn largest_size(snapshot: Frozen<State>, link: Link, first: Hour, last: Hour) -> TableSize? {
-  store.read_state(copy snapshot, state => {
+pub fn largest_size(link: Link, first: Hour, last: Hour) -> TableSize? {
+  store.read_state(database.state(), state => {
     var sizes = List<TableSize>()
     for number in Int(first)..=Int(last) {
       upstream = state.filing(link.upstream, Hour(number))

@@ -3,7 +3,7 @@ import ./audit { Audit, Comparison }
 import ./chain { Chain, Link }
 import ./findings { Adjacent, Finding }
 import ./hours { Hour }
-import ./state { Filing, State }
+import ./state { Filing }
 
 // These leave room for tables that are as full of differences as they can be.
 const bytes_to_audit_a_cell = 640
@@ -12,18 +12,17 @@ const bytes_to_keep_a_finding = 96
 // The estimates go by the tables that are there, so that a request about small ones needn't wait
 // behind requests about large ones. Links are audited one at a time, and a report keeps the
 // findings of each, which are at most one for every cell.
-pub fn memory_for_hour(snapshot: Frozen<State>, chain: Chain, hour: Hour) -> Int {
-  cells = largest_sizes(snapshot, chain, hour, hour)
+pub fn memory_for_hour(chain: Chain, hour: Hour) -> Int {
+  cells = largest_sizes(chain, hour, hour)
   bytes_to_audit_a_cell * (cells.max() else 0) + bytes_to_keep_a_finding * cells.sum()
 }
 
-pub fn memory_for_overview(snapshot: Frozen<State>, chain: Chain, first: Hour, last: Hour) -> Int {
-  bytes_to_audit_a_cell * (largest_sizes(snapshot, chain, first, last).max() else 0)
+pub fn memory_for_overview(chain: Chain, first: Hour, last: Hour) -> Int {
+  bytes_to_audit_a_cell * (largest_sizes(chain, first, last).max() else 0)
 }
 
-fn largest_sizes(snapshot: Frozen<State>, chain: Chain, first: Hour, last: Hour) -> List<Int> {
-  chain.links()
-    .map(link => audit.largest_size(snapshot, link, first.previous(), last.next()) else 0)
+fn largest_sizes(chain: Chain, first: Hour, last: Hour) -> List<Int> {
+  chain.links().map(link => audit.largest_size(link, first.previous(), last.next()) else 0)
 }
 
 // What a reply says of one link in one hour. The findings' lines take several times their memory,
@@ -31,93 +30,80 @@ fn largest_sizes(snapshot: Frozen<State>, chain: Chain, first: Hour, last: Hour)
 pub data Section { link: Link, hour: Hour, heading: Text, findings: List<Finding> }
 
 // Gives a line for each link, and after it a line for each entry that's at only one of its ends.
-pub fn of_hour(snapshot: Frozen<State>, chain: Chain, hour: Hour) -> List<Section> {
+pub fn of_hour(chain: Chain, hour: Hour) -> List<Section> {
   claim if succeeds {
     result.size == chain.links().size
-      and every at, link in chain.links() { is_report(snapshot, link, hour, result[at]) }
+      and every at, link in chain.links() { is_report(link, hour, result[at]) }
   }
 
   var sections = List<Section>()
   links = chain.links()
   for done, link in links {
     invariant sections.size == done
-      and every at in 0..done { is_report(snapshot, links[at], hour, sections[at]) }
+      and every at in 0..done { is_report(links[at], hour, sections[at]) }
 
-    sections.push(report_on(snapshot, link, hour))
+    sections.push(report_on(link, hour))
   }
 
   sections
 }
 
 // Gives a line for each link in each hour, including the hours for which nothing was sent.
-pub fn overview(
-  snapshot: Frozen<State>,
-  chain: Chain,
-  first: Hour,
-  last: Hour,
-) -> List<List<Section>> {
+pub fn overview(chain: Chain, first: Hour, last: Hour) -> List<List<Section>> {
   claim if succeeds {
     result.size == chain.links().size
-      and every at, link in chain.links() { is_overview(snapshot, link, first, last, result[at]) }
+      and every at, link in chain.links() { is_overview(link, first, last, result[at]) }
   }
 
   var by_link = List<List<Section>>()
   links = chain.links()
   for done, link in links {
     invariant by_link.size == done
-      and every at in 0..done { is_overview(snapshot, links[at], first, last, by_link[at]) }
+      and every at in 0..done { is_overview(links[at], first, last, by_link[at]) }
 
-    by_link.push(overview_of(snapshot, link, first, last))
+    by_link.push(overview_of(link, first, last))
   }
 
   by_link
 }
 
-spec fn is_report(state: State, link: Link, hour: Hour, section: Section) -> Bool {
-  opaque
+spec fn is_report(link: Link, hour: Hour, section: Section) -> Bool {
   section.link == link and section.hour == hour and any audited: Audit {
-    audit.is_audit(state, link, hour, audited)
+    audit.is_audit(link, hour, audited)
       and section.heading == link_line(audited)
       and section.findings == audited.findings
   }
 }
 
-spec fn is_heading_for(state: State, link: Link, number: Int, section: Section) -> Bool {
-  opaque
+spec fn is_heading_for(link: Link, number: Int, section: Section) -> Bool {
   section.findings.is_empty() and any audited: Audit {
     Int(audited.comparison.hour) == number
-      and audit.is_audit(state, link, audited.comparison.hour, audited)
+      and audit.is_audit(link, audited.comparison.hour, audited)
       and section.heading == link_line(audited)
   }
 }
 
-spec fn is_overview(
-  state: State,
-  link: Link,
-  first: Hour,
-  last: Hour,
-  sections: [Section],
-) -> Bool {
+spec fn is_overview(link: Link, first: Hour, last: Hour, sections: [Section]) -> Bool {
   sections.size == max(Int(last) - Int(first) + 1, 0)
-    and every at, section in sections { is_heading_for(state, link, Int(first) + at, section) }
+    and every at, section in sections { is_heading_for(link, Int(first) + at, section) }
 }
 
-fn report_on(snapshot: Frozen<State>, link: Link, hour: Hour) -> Section {
-  claim if succeeds { is_report(snapshot, link, hour, result) }
+fn report_on(link: Link, hour: Hour) -> Section {
+  claim if succeeds { is_report(link, hour, result) }
 
   var section = Section { link, hour, heading: "", findings: [] }
-  audit.each_hour(snapshot, link, hour, hour, audited => {
+  audit.each_hour(link, hour, hour, audited => {
     section = Section { link, hour, heading: link_line(audited), findings: audited.findings }
   })
 
   section
 }
 
-fn overview_of(snapshot: Frozen<State>, link: Link, first: Hour, last: Hour) -> List<Section> {
-  claim if succeeds { is_overview(snapshot, link, first, last, result) }
+fn overview_of(link: Link, first: Hour, last: Hour) -> List<Section> {
+  claim if succeeds { is_overview(link, first, last, result) }
 
   var sections = List<Section>()
-  audit.each_hour(snapshot, link, first, last, audited => {
+  audit.each_hour(link, first, last, audited => {
     sections.push(Section {
       link,
       hour: audited.comparison.hour,

@@ -36,8 +36,8 @@ pub fn handle_connection(edit connection: listener.Connection, chain: Chain, tok
   claim before saved_state.Database.state(_) { tokens.has_seen_auditor() }
   claim never uses saved_state.Store except [receive_table, saved_state.Database.state]
 
-  // A snapshot expires, and a request may take minutes. So only these two take one, and each is done
-  // with it after one link's tables for an hour, or just its filings.
+  // A snapshot expires, and a request may take minutes. So only these two take one, and each is
+  // done with it after one link's tables for an hour, or just its filings.
   claim never uses saved_state.Database.state except [audit.compare, audit.largest_size]
 
   var caller = access.stranger()
@@ -75,8 +75,8 @@ fn respond(
   tokens: Tokens,
 ) -> Reply {
   claim before receive_table(_, sender, _, _) { last Caller.may_send_for(_, sender) returned true }
-  claim before report.of_hour(_, _, _) { last Caller.may_read(_) returned true }
-  claim before report.overview(_, _, _, _) { last Caller.may_read(_) returned true }
+  claim before report.of_hour(_, _) { last Caller.may_read(_) returned true }
+  claim before report.overview(_, _, _) { last Caller.may_read(_) returned true }
 
   // Each is done with what the request's line says, and along the server's own chain.
   claim before Tokens.sign_in(_, _, role, token) {
@@ -90,11 +90,11 @@ fn respond(
       and cells == size
   }
 
-  claim before report.of_hour(_, along, hour) {
+  claim before report.of_hour(along, hour) {
     along == chain and last protocol.parse(_) returned :report(asked) and asked == hour
   }
 
-  claim before report.overview(_, along, first, final) {
+  claim before report.overview(along, first, final) {
     along == chain
       and last protocol.parse(_) returned :overview(from, to)
       and from == first
@@ -113,13 +113,13 @@ fn respond(
     }
     :report(hour) => {
       if not caller.may_read() { fail Rejection.denied }
-      connection.reserve_memory(report.memory_for_hour(database.state(), chain, hour))
-      :listing(report.of_hour(database.state(), chain, hour))
+      connection.reserve_memory(report.memory_for_hour(chain, hour))
+      :listing(report.of_hour(chain, hour))
     }
     :overview(first, last) => {
       if not caller.may_read() { fail Rejection.denied }
-      connection.reserve_memory(report.memory_for_overview(database.state(), chain, first, last))
-      :listing(report.overview(database.state(), chain, first, last).flat_map(by_link => by_link))
+      connection.reserve_memory(report.memory_for_overview(chain, first, last))
+      :listing(report.overview(chain, first, last).flat_map(by_link => by_link))
     }
     :quit => :goodbye
   }
