@@ -30,14 +30,14 @@ Then, in bash, send three hours from each system, and ask about the middle one. 
     seq 1001000 1002000 | send core 10
     echo REPORT 2026-03-02T09:00Z | talk "AUDITOR ann-token-for-a-demo"
 
-The report is:
+After the `OK` for signing in, the report is:
 
     OK 3
     differ 2026-03-02T09:00Z branch>core entries=1000000/999998 cells=1024/1024 missing=1 extra=0 delayed=1 pending=0
     delayed 1001000 branch>core sent=2026-03-02T09:00Z received=2026-03-02T10:00Z
     missing 4711 branch>core
 
-The protocol isn't encrypted, so run it on a private network or through a TLS tunnel. Reports on the largest tables need about 128 MB of memory for three systems, and 20 MB more for each further one. An overview needs 128 MB however long the chain is.
+The protocol isn't encrypted, so run it on a private network or through a TLS tunnel. Reports on the largest tables need about 128 MB of memory for three systems, and 20 MB more for each further one. An overview needs 128 MB however long the chain is, and for a month of such tables it can take a minute for each pair. With that little memory, other large reports wait for it, and may get `ERR busy`.
 
 ## The protocol
 A request is a line of words. The reply is `OK`, or `OK n` and then n lines, or `ERR reason`, after which the server closes the connection. [src/rejection.stet](src/rejection.stet) explains each reason but `down`, which means that the store failed. After `ERR down`, `ERR busy` or no reply, send the request again, which is always safe.
@@ -110,10 +110,12 @@ These stop at the library's check of a token. That `main` hands the tokens and t
 - That a caller with the right token is served, and that a damaged table is noticed.
 - That no reply to a stranger or a system depends on another system's tables, over the whole server. Timing isn't covered.
 - That a confirmed table survives a crash, a power loss or a failing disk, and that of two conflicting tables that race, just one is accepted.
+- That the fullest reports fit in the memory given above, for chains of 3, 5 and 16 systems, and that an overview can go on for minutes while tables arrive.
 - The whole server, against plain lists in small drawn cases, and against plain sets of two million entries.
 
 ### Assumed
-- That different sets of entries don't give the same table. That takes a collision of 64-bit checksums, which won't happen by chance.
+- That different sets of entries don't give the same table. That won't happen by chance. But the checksums have no key and are only added up, so someone who can choose identifiers can find such sets on purpose, in minutes for a small table.
+- That a system has each identifier in just one hour. If not, a loss can pass for a delay, or an entry that turned up can be called missing (see NOTES.md).
 - That the store's library saves and returns rows as it says.
 - That a system's table is true to its own records, which the server can't tell.
 
