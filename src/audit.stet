@@ -113,8 +113,7 @@ pub proof fn larger_tables_change_nothing(
       }
     }
   } by {
-    one_difference(earlier, earlier, link, hour, at, a, b)
-    one_difference(earlier, later, link, hour, at, a, b)
+    one_difference(earlier, link, hour, at, a, b)
   }
 }
 
@@ -131,18 +130,14 @@ spec fn is_alike_at(earlier: State, later: State, link: Link, hour: Hour, size: 
 
 // One pair of tables has just one difference.
 proof fn one_difference(
-  earlier: State,
-  later: State,
+  state: State,
   link: Link,
   hour: Hour,
   size: Int,
   a: Difference,
   b: Difference,
 ) {
-  claim if both_sent(earlier, link, hour, size)
-      and is_alike_at(earlier, later, link, hour, size)
-      and is_found_at(earlier, link, hour, size, a)
-      and is_found_at(later, link, hour, size, b) {
+  claim if is_found_at(state, link, hour, size, a) and is_found_at(state, link, hour, size, b) {
     identical(a, b)
   }
 }

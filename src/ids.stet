@@ -37,11 +37,7 @@ pub fn from_words(words: Words) -> Id? {
   var bytes = List<u8>()
   for word in words { bytes.put_be64(word) }
   prove bytes.size == max_size and every at in 0..max_size { bytes[at] == byte_at(words, at) }
-  while bytes.last() == 0 {
-    invariant bytes.size <= max_size
-
-    _ = bytes.pop()
-  }
+  while bytes.last() == 0 { _ = bytes.pop() }
 
   prove every id: Id {
     if spells(words, id) { bytes == id.bytes and is_utf8(bytes) }
