@@ -252,6 +252,8 @@ fn difference_at(snapshot: Frozen<State>, link: Link, hour: Hour, size: TableSiz
     is_found_at(snapshot, link, hour, size, result) and result is not :incomparable
   }
 
+  claim before difference.between(sent, _) { sent.cells.size == size }
+
   (sent, received) = store.read_state(copy snapshot, state => {
     (state.table(link.upstream, hour, size), state.table(link.downstream, hour, size))
   })

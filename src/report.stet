@@ -14,12 +14,14 @@ const bytes_to_keep_a_finding = 96
 // findings of each, which are at most one for every cell.
 pub fn memory_for_hour(chain: Chain, hour: Hour) -> Int {
   cells = largest_sizes(chain, hour, hour)
-  bytes_to_audit_a_cell * (cells.max() else 0) + bytes_to_keep_a_finding * cells.sum()
+  memory_to_audit(cells.max() else 0) + bytes_to_keep_a_finding * cells.sum()
 }
 
 pub fn memory_for_overview(chain: Chain, first: Hour, last: Hour) -> Int {
-  bytes_to_audit_a_cell * (largest_sizes(chain, first, last).max() else 0)
+  memory_to_audit(largest_sizes(chain, first, last).max() else 0)
 }
+
+pub fn memory_to_audit(max_size: Int) -> Int { bytes_to_audit_a_cell * max_size }
 
 fn largest_sizes(chain: Chain, first: Hour, last: Hour) -> List<Int> {
   chain.links().map(link => audit.largest_size(link, first.previous(), last.next()) else 0)

@@ -7,6 +7,7 @@ import server/saved_state
 import ./access { Caller, Tokens }
 import ./audit
 import ./chain { Chain }
+import ./difference
 import ./hours { Hour }
 import ./iblt { TableSize }
 import ./protocol
@@ -101,6 +102,9 @@ fn respond(
       and to == final
   }
 
+  // Tables are compared only once the memory for their size has been reserved.
+  claim before difference.between(sent, _) { has_reserved_for(sent.cells.size) }
+
   match protocol.parse(connection.read_line(max_line_size)) {
     :sign_in(role, token) => {
       caller = tokens.sign_in(connection.socket, role, token)
@@ -122,6 +126,12 @@ fn respond(
       :listing(report.overview(chain, first, last).flat_map(by_link => by_link))
     }
     :quit => :goodbye
+  }
+}
+
+spec fn has_reserved_for(size: Int) -> Bool {
+  any listener.Connection.reserve_memory(_, bytes) returned _ {
+    bytes >= report.memory_to_audit(size)
   }
 }
 
