@@ -28,7 +28,7 @@
 - An unresolved hour names no entries, even if some could be peeled out.
 - A delayed entry is listed in both of its hours. One that was received in the hour before it was sent is delayed too.
 - Entries that differ in the first hour ever sent stay pending until both systems send the hour before it, which may be an empty table.
-- A table that arrives while a report or an overview is being made may show in some of its lines and not in others.
+- A table that arrives while a report or an overview is being made may show in some of its lines and not in others. If it's larger than those that memory was reserved for, the request starts again, and may have to wait for more.
 - Tables are kept forever, and hours before 1970 are refused.
 - The server doesn't start if SYSTEM_TOKENS names a system that isn't in the chain, or shares a token with AUDITOR_TOKENS.
 - A connection is closed after 5 idle minutes, or 30 silent seconds within a request, and a request has 2 minutes to arrive.

@@ -89,6 +89,8 @@ An identifier is 1 to 40 printable ASCII characters, with no spaces. A table has
 
 These stop at the values that a line is written from. The wording is only tested, including its counts and the hours after `sent=`, `received=` and `needs=`. So is that every line is sent back in the reply.
 
+Two tables are compared only after the request has reserved memory for their size, even if they arrived after it began. That the amount is enough is only tested.
+
 **Uploads**
 - An accepted table is filed under the system and hour in its request, with the cells that arrived.
 - Unless the store fails, a table that has arrived is refused exactly when it's early, damaged or in conflict with that system's own tables for the hour. So neither that answer nor its reason depends on what another system has sent.
@@ -110,7 +112,7 @@ These stop at the library's check of a token. That `main` hands the tokens and t
 - That a caller with the right token is served, and that a damaged table is noticed.
 - That no reply to a stranger or a system depends on another system's tables, over the whole server. Timing isn't covered.
 - That a confirmed table survives a crash, a power loss or a failing disk, and that of two conflicting tables that race, just one is accepted.
-- That the fullest reports fit in the memory given above, for chains of 3, 5 and 16 systems, and that an overview can go on for minutes while tables arrive.
+- That the fullest reports fit in the memory given above, for chains of 3, 5 and 16 systems, and that an overview can go on for minutes while tables arrive, or meet larger ones than it began with.
 - The whole server, against plain lists in small drawn cases, and against plain sets of two million entries.
 
 ### Assumed

@@ -183,15 +183,15 @@ pub spec fn is_audit(link: Link, hour: Hour, audited: Audit) -> Bool {
 }
 
 // Audits each hour from `first` to `last` in turn. Each is decoded once, and only three are held at
-// a time.
-pub fn each_hour(link: Link, first: Hour, last: Hour, visit: fn(Audit)) {
-  var previous = compare(link, first.previous()).difference
-  var current = compare(link, first)
+// a time. It fails with TooLarge if it comes to tables of more than `max_size` cells.
+pub fn each_hour(link: Link, first: Hour, last: Hour, max_size: Int, visit: fn(Audit)) {
+  var previous = compare(link, first.previous(), max_size).difference
+  var current = compare(link, first, max_size)
   while current.hour <= last {
     invariant was_found(link, current.hour.previous(), previous)
     invariant was_compared(link, current.hour, current)
 
-    next = compare(link, current.hour.next())
+    next = compare(link, current.hour.next(), max_size)
     audited = audit(previous, current, next.difference)
 
     // The claims in report.stet are proved through this loop, and rest on this step.
@@ -207,13 +207,16 @@ fn audit(previous: Difference, comparison: Comparison, next: Difference) -> Audi
   Audit { comparison, findings: findings.classify(strays, previous, next) }
 }
 
-pub fn compare(link: Link, hour: Hour) -> Comparison {
+// A comparison needs larger tables than its caller has the memory for.
+pub data TooLarge {}
+
+pub fn compare(link: Link, hour: Hour, max_size: Int) -> Comparison {
   claim if succeeds { was_compared(link, hour, result) }
 
-  compare_in(database.state(), link, hour)
+  compare_in(database.state(), link, hour, max_size)
 }
 
-fn compare_in(snapshot: Frozen<State>, link: Link, hour: Hour) -> Comparison {
+fn compare_in(snapshot: Frozen<State>, link: Link, hour: Hour, max_size: Int) -> Comparison {
   claim if succeeds { is_comparison(snapshot, link, hour, result) }
 
   (upstream, downstream) = filings(snapshot, link, hour)
@@ -225,6 +228,7 @@ fn compare_in(snapshot: Frozen<State>, link: Link, hour: Hour) -> Comparison {
   for at, size in sizes {
     invariant every i in 0..at { is_found_at(snapshot, link, hour, sizes[i], :unresolved) }
 
+    if size > max_size { fail TooLarge {} }
     found = difference_at(snapshot, link, hour, size)
     if found is :decoded(_) {
       return Comparison { link, hour, upstream, downstream, difference: found }

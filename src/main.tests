@@ -557,6 +557,28 @@ test "a report that races with uploads never calls a delayed entry missing" {
   })
 }
 
+test "a request that races with larger tables than it began with is answered in full" {
+  (request, count) = each(
+    ("REPORT 2027-01-06T09:00Z", "OK 3"),
+    ("OVERVIEW 2027-01-06T09:00Z 2027-01-06T09:00Z", "OK 2"),
+  )
+  with_server(() => {
+    for system in ["branch", "core"] { upload(system, "08", []) }
+    upload("branch", "09", ["late"])
+    upload("core", "09", [])
+    upload("branch", "10", [], 256)
+    (_, lines) = simulate(
+      only: [],
+      () => tasks.all(() => upload("core", "10", ["late"], 256), () => ask(request)),
+    )
+
+    heading = "differ 2027-01-06T09:00Z branch>core entries=1/0 cells=64/64 missing=0 extra=0"
+    expect lines[0] == count
+    expect lines[1] == "{heading} delayed=0 pending=1"
+      or lines[1] == "{heading} delayed=1 pending=0"
+  })
+}
+
 test "a table that's cut off leaves nothing behind" {
   with_server(() => {
     request = table_request("core", "09", ["a"])

@@ -12,19 +12,17 @@ const bytes_to_keep_a_finding = 96
 // The estimates go by the tables that are there, so that a request about small ones needn't wait
 // behind requests about large ones. Links are audited one at a time, and a report keeps the
 // findings of each, which are at most one for every cell.
-pub fn memory_for_hour(chain: Chain, hour: Hour) -> Int {
-  cells = largest_sizes(chain, hour, hour)
-  memory_to_audit(cells.max() else 0) + bytes_to_keep_a_finding * cells.sum()
-}
+pub fn memory_for_hour(max_sizes: [Size]) -> Int {
+  claim every size in max_sizes { result >= memory_to_audit(size) }
 
-pub fn memory_for_overview(chain: Chain, first: Hour, last: Hour) -> Int {
-  memory_to_audit(largest_sizes(chain, first, last).max() else 0)
+  memory_to_audit(max_sizes.max() else 0) + bytes_to_keep_a_finding * max_sizes.sum()
 }
 
 pub fn memory_to_audit(max_size: Int) -> Int { bytes_to_audit_a_cell * max_size }
 
-fn largest_sizes(chain: Chain, first: Hour, last: Hour) -> List<Int> {
-  chain.links().map(link => audit.largest_size(link, first.previous(), last.next()) else 0)
+// For each link, the size of the largest tables that it has so far in or beside these hours.
+pub fn largest_sizes(chain: Chain, first: Hour, last: Hour) -> List<Size> {
+  chain.links().map(link => Size(audit.largest_size(link, first.previous(), last.next()) else 0))
 }
 
 // What a reply says of one link in one hour. The findings' lines take several times their memory,
@@ -32,7 +30,7 @@ fn largest_sizes(chain: Chain, first: Hour, last: Hour) -> List<Int> {
 pub data Section { link: Link, hour: Hour, heading: Text, findings: List<Finding> }
 
 // Gives a line for each link, and after it a line for each entry that's at only one of its ends.
-pub fn of_hour(chain: Chain, hour: Hour) -> List<Section> {
+pub fn of_hour(chain: Chain, hour: Hour, max_sizes: [Size]) -> List<Section> {
   claim if succeeds {
     result.size == chain.links().size
       and every at, link in chain.links() { is_report(link, hour, result[at]) }
@@ -44,14 +42,14 @@ pub fn of_hour(chain: Chain, hour: Hour) -> List<Section> {
     invariant sections.size == done
       and every at in 0..done { is_report(links[at], hour, sections[at]) }
 
-    sections.push(report_on(link, hour))
+    sections.push(report_on(link, hour, max_sizes[done]))
   }
 
   sections
 }
 
 // Gives a line for each link in each hour, including the hours for which nothing was sent.
-pub fn overview(chain: Chain, first: Hour, last: Hour) -> List<List<Section>> {
+pub fn overview(chain: Chain, first: Hour, last: Hour, max_size: Int) -> List<List<Section>> {
   claim if succeeds {
     result.size == chain.links().size
       and every at, link in chain.links() { is_overview(link, first, last, result[at]) }
@@ -63,7 +61,7 @@ pub fn overview(chain: Chain, first: Hour, last: Hour) -> List<List<Section>> {
     invariant by_link.size == done
       and every at in 0..done { is_overview(links[at], first, last, by_link[at]) }
 
-    by_link.push(overview_of(link, first, last))
+    by_link.push(overview_of(link, first, last, max_size))
   }
 
   by_link
@@ -90,22 +88,22 @@ spec fn is_overview(link: Link, first: Hour, last: Hour, sections: [Section]) ->
     and every at, section in sections { is_heading_for(link, Int(first) + at, section) }
 }
 
-fn report_on(link: Link, hour: Hour) -> Section {
+fn report_on(link: Link, hour: Hour, max_size: Int) -> Section {
   claim if succeeds { is_report(link, hour, result) }
 
   var section = Section { link, hour, heading: "", findings: [] }
-  audit.each_hour(link, hour, hour, audited => {
+  audit.each_hour(link, hour, hour, max_size, audited => {
     section = Section { link, hour, heading: link_line(audited), findings: audited.findings }
   })
 
   section
 }
 
-fn overview_of(link: Link, first: Hour, last: Hour) -> List<Section> {
+fn overview_of(link: Link, first: Hour, last: Hour, max_size: Int) -> List<Section> {
   claim if succeeds { is_overview(link, first, last, result) }
 
   var sections = List<Section>()
-  audit.each_hour(link, first, last, audited => {
+  audit.each_hour(link, first, last, max_size, audited => {
     sections.push(Section {
       link,
       hour: audited.comparison.hour,

@@ -76,8 +76,8 @@ fn respond(
   tokens: Tokens,
 ) -> Reply {
   claim before receive_table(_, sender, _, _) { last Caller.may_send_for(_, sender) returned true }
-  claim before report.of_hour(_, _) { last Caller.may_read(_) returned true }
-  claim before report.overview(_, _, _) { last Caller.may_read(_) returned true }
+  claim before report.of_hour(_, _, _) { last Caller.may_read(_) returned true }
+  claim before report.overview(_, _, _, _) { last Caller.may_read(_) returned true }
 
   // Each is done with what the request's line says, and along the server's own chain.
   claim before Tokens.sign_in(_, _, role, token) {
@@ -91,19 +91,22 @@ fn respond(
       and cells == size
   }
 
-  claim before report.of_hour(along, hour) {
+  claim before report.of_hour(along, hour, _) {
     along == chain and last protocol.parse(_) returned :report(asked) and asked == hour
   }
 
-  claim before report.overview(along, first, final) {
+  claim before report.overview(along, first, final, _) {
     along == chain
       and last protocol.parse(_) returned :overview(from, to)
       and from == first
       and to == final
   }
 
-  // Tables are compared only once the memory for their size has been reserved.
-  claim before difference.between(sent, _) { has_reserved_for(sent.cells.size) }
+  // Tables are compared only while the memory for their size is reserved. A send gives it up.
+  claim before difference.between(sent, _) {
+    has_reserved_for(sent.cells.size)
+      and after listener.Connection.send(_, _) returned _ { has_reserved_for(sent.cells.size) }
+  }
 
   match protocol.parse(connection.read_line(max_line_size)) {
     :sign_in(role, token) => {
@@ -117,13 +120,11 @@ fn respond(
     }
     :report(hour) => {
       if not caller.may_read() { fail Rejection.denied }
-      connection.reserve_memory(report.memory_for_hour(chain, hour))
-      :listing(report.of_hour(chain, hour))
+      :listing(make_report(edit connection, chain, hour))
     }
     :overview(first, last) => {
       if not caller.may_read() { fail Rejection.denied }
-      connection.reserve_memory(report.memory_for_overview(chain, first, last))
-      :listing(report.overview(chain, first, last).flat_map(by_link => by_link))
+      :listing(make_overview(edit connection, chain, first, last))
     }
     :quit => :goodbye
   }
@@ -133,6 +134,36 @@ spec fn has_reserved_for(size: Int) -> Bool {
   any listener.Connection.reserve_memory(_, bytes) returned _ {
     bytes >= report.memory_to_audit(size)
   }
+}
+
+// Larger tables may arrive after the memory has been reserved. The work then starts again with room
+// for them, which can only happen once for each link and size.
+fn make_report(edit connection: listener.Connection, chain: Chain, hour: Hour) -> List<Section> {
+  loop {
+    max_sizes = report.largest_sizes(chain, hour, hour)
+    reserve_afresh(edit connection, report.memory_for_hour(max_sizes))
+    return report.of_hour(chain, hour, max_sizes) catch audit.TooLarge(_) { continue }
+  }
+}
+
+fn make_overview(
+  edit connection: listener.Connection,
+  chain: Chain,
+  first: Hour,
+  last: Hour,
+) -> List<Section> {
+  loop {
+    max_size = report.largest_sizes(chain, first, last).max() else 0
+    reserve_afresh(edit connection, report.memory_to_audit(max_size))
+    by_link = report.overview(chain, first, last, max_size) catch audit.TooLarge(_) { continue }
+    return by_link.flat_map(sections => sections)
+  }
+}
+
+// A send ends any earlier reservation, so requests don't hold one while they wait for each other's.
+fn reserve_afresh(edit connection: listener.Connection, bytes: Int) {
+  connection.send("")
+  connection.reserve_memory(bytes)
 }
 
 fn receive_table(edit connection: listener.Connection, system: Str, hour: Hour, size: TableSize) {
