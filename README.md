@@ -37,7 +37,7 @@ After the `OK` for signing in, the report is:
     delayed 1001000 branch>core sent=2026-03-02T09:00Z received=2026-03-02T10:00Z
     missing 4711 branch>core
 
-The protocol isn't encrypted, so run it on a private network or through a TLS tunnel. Reports on the largest tables need about 128 MB of memory for three systems, and 20 MB more for each further one. An overview needs 128 MB however long the chain is, and for a month of such tables it can take a minute for each pair. With that little memory, other large reports wait for it, and may get `ERR busy`.
+The protocol isn't encrypted, so run it on a private network or through a TLS tunnel. Reports on the largest tables need about 128 MB of memory for three systems, and 20 MB more for each further one. An overview needs 128 MB for up to 16 systems, and 1 MB more for each further one. For a month of such tables it can take a minute for each pair. With that little memory, other large reports wait for it, and may get `ERR busy`.
 
 ## The protocol
 A request is a line of words. The reply is `OK`, or `OK n` and then n lines, or `ERR reason`, after which the server closes the connection. [src/rejection.stet](src/rejection.stet) explains each reason but `down`, which means that the store failed. After `ERR down`, `ERR busy` or no reply, send the request again, which is always safe.

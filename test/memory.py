@@ -7,6 +7,7 @@ from sender import table_request
 
 CELLS = 65536
 STRAYS = 49_000  # This is about as many as the largest table can name.
+MONTH = 31 * 24
 
 
 def cells_of(ids):
@@ -32,12 +33,17 @@ def check(systems, name_size):
             assert len(set(lines)) == len(lines) == (1 + STRAYS) * links
             assert sum(line.startswith("delayed ") for line in lines) == STRAYS * links
 
-    # An overview lists no entries, so a longer chain needs no more for it.
+    # An overview lists no entries, so these chains need no more for it, even over a month.
     with server(memory="128M", chain=chain):
         assert ask(f"OVERVIEW {hour(1)} {hour(1)}") == lines[:: 1 + STRAYS]
+        assert ask(f"OVERVIEW {hour(2 - MONTH)} {hour(1)}")[MONTH - 1 :: MONTH] == lines[:: 1 + STRAYS]
 
     shutil.rmtree("data")
 
 
 for systems, name_size in [(3, 64), (5, 64), (16, 8)]:
     check(systems, name_size)
+
+# In a very long chain, the overview's own lines are what take the memory.
+with server(memory=f"{128 + (200 - 16)}M", chain=[f"{n:064}" for n in range(200)]):
+    assert len(set(ask(f"OVERVIEW {hour(1)} {hour(MONTH)}"))) == 199 * MONTH
