@@ -1,7 +1,8 @@
 // These tests run the real main on a simulated network, disk and clock.
 import tasks
 import server/scenarios {
-  close, move_clock, power_loss, send_sigterm, set_disk_fault, start, wait, write_bytes,
+  close, move_clock, power_loss, send_sigterm, set_disk_fault, start, start_command, wait,
+  write_bytes,
 }
 import ./iblt { Table }
 import ./ids { Id }
@@ -11,8 +12,8 @@ with scenarios
 fn token(name: Str) -> Text { "{name}-0123456789abcdef" }
 
 // Starts the server at 12:30 on the day that the tests' tables are from.
-fn with_server(scenario: fn()) {
-  system_tokens = ["branch", "core", "ledger"].map(name => "{name}:{token(name)}").join(",")
+fn with_server(chain: Str = "branch,core,ledger", scenario: fn()) {
+  system_tokens = chain.split(',').map(name => "{name}:{token(name)}").join(",")
   scenarios.run(
     main,
     settings: [
@@ -20,7 +21,7 @@ fn with_server(scenario: fn()) {
       "--listen",
       "127.0.0.1:8090",
       "--chain",
-      "branch,core,ledger",
+      chain,
       "SYSTEM_TOKENS={system_tokens}",
       "AUDITOR_TOKENS=ann:{token("ann")}",
     ],
@@ -406,6 +407,55 @@ test "requests may be sent together, and QUIT closes the connection after their 
       write_bytes("a", concat(["SYSTEM {token("core")}\r\n", tables[0], tables[1], "QUIT\n"]), 10s)
     expect reply.bytes() == "OK\nOK\nOK\n"
     expect reply.is_closed()
+  })
+}
+
+// ## Summarizing an export
+
+data Outcome { exit_code: Int = 0, stdout: List<u8> = [], stderr: Text = "" }
+
+fn run_summarize(options: Str, input: Str, system: Str = "core", hour: Str = "02") -> Outcome {
+  process = start_command("summarize --system {system} --hour 2026-03-02T{hour}:00Z {options}")
+  process.type_text(input)
+  process.close_input()
+  exit_code = process.wait_for_exit(10s) else panic("summarize ends when its input does")
+  Outcome { exit_code, stdout: process.stdout_bytes(), stderr: process.stderr() }
+}
+
+fn without_server(scenario: fn()) { scenarios.run(main, autostart: false, scenario) }
+
+fn refusal(message: Str) -> Outcome { Outcome { exit_code: 1, stderr: "error: {message}\n" } }
+
+const no_identifiers = "read no identifiers; if the hour had no entries, give --entries 0"
+
+test "summarize refuses an export with no identifiers, if it has no count" {
+  input = each("", "\n\r\n\n")
+  without_server(() => { expect run_summarize("", input) == refusal(no_identifiers) })
+}
+
+test "summarize refuses an export that stopped early, so the whole one can still be sent" {
+  with_server(chain: "branch,core", () => {
+    for system in ["branch", "core"] {
+      for hour in ["01", "03"] {
+        expect send_as(system, run_summarize("--entries 0", "", system, hour).stdout) == "OK"
+      }
+    }
+
+    lines = List.filled_by(1_000, index => "{index + 1}\n")
+    expect send_as("branch", run_summarize("", lines.join(""), "branch").stdout) == "OK"
+
+    export = lines.filter(line => line != "7\n")
+    expect run_summarize("--entries 999", export[..300].join(""))
+      == refusal("expected 999 identifiers, but read 300")
+    expect ask("REPORT 2026-03-02T02:00Z")
+      == ["OK 1", "waiting 2026-03-02T02:00Z branch>core entries=1000/- cells=1024/-"]
+
+    expect send_as("core", run_summarize("--entries 999", export.join("")).stdout) == "OK"
+    expect ask("REPORT 2026-03-02T02:00Z") == [
+      "OK 2",
+      "differ 2026-03-02T02:00Z branch>core entries=1000/999 cells=1024/1024 missing=1 extra=0 delayed=0 pending=0",
+      "missing 7 branch>core",
+    ]
   })
 }
 
