@@ -162,6 +162,17 @@ pub fn Table.total(self) -> Cell? {
   if totals.all(total => total == totals[0]) { totals[0] } else { none }
 }
 
+// A table counts its entries, so it's empty only if it has none.
+pub proof fn counts_entries(table: Table, entries: List<Id>) {
+  require summarize(table.cells, entries)
+  claim table.total() is some(total) and total[0] == entries.size
+  claim entries.is_empty() or any cell in table.cells { cell != empty_cell }
+
+  prove every id: Id { word_of(id, 0) == 1 } by { unfold word_of(id, 0) }
+  prove entries.sum(id => word_of(id, 0)) == entries.size
+  prove if every cell in table.cells { cell == empty_cell } { summarize(table.cells, []) }
+}
+
 // Whether two tables of one hour could be of the same entries, going by all that the smaller says.
 pub fn Table.is_consistent_with(self, other: Table) -> Bool {
   // If the larger is of some entries, the smaller passes exactly when it's of those entries too.

@@ -1,6 +1,7 @@
 // Collects hourly summaries from a chain of systems, and names the journal entries that went astray
 // between them. README.md describes the protocol.
 import cli
+import io
 import net
 import system
 import tasks
@@ -13,12 +14,22 @@ import ./chain { Chain, SystemName }
 import ./hours
 import ./iblt { TableSize }
 import ./state { database }
-import ./summarize
+import ./summarize { EntryCount }
 import ./talk
 
 // The claims on handle_connection say who may send and read, and there's no way round them.
 claim never uses saved_state.Database.change except [talk.handle_connection]
 claim never uses saved_state.Database.state except [talk.handle_connection]
+
+// An accepted table stands for good, so a failed export has to be stopped before it's printed.
+claim before io.write_stdout(request) {
+  any cli.read<Command>(_, _, _, _, _) returned :summarize(options) {
+    summarize.may_print(request, options.entries)
+  }
+}
+
+// Nothing else is printed but the help, and the address that the server listens on.
+claim never uses Stdout except [io.write_stdout, cli.read, listen]
 
 // Names the journal entries that went astray between systems.
 type Command =
@@ -37,6 +48,7 @@ data Summarize {
   system: SystemName,        // the system that recorded the entries
   hour: Text,                // the hour in which it did, as in 2027-01-06T05:00Z
   cells: TableSize = 1_024,  // the table's size, which has to match its neighbors'
+  entries: EntryCount?,      // how many entries the system's own records have for that hour
 }
 
 // The exit code is 2 for a bad setting, 3 if the data is in use, 4 if it's damaged, and 1 for any
@@ -47,7 +59,7 @@ fn main() {
     :summarize(options) => {
       hour = hours.parse(options.hour)
         else fail config.exit_error(2, "--hour needs a whole UTC hour, as in 2027-01-06T05:00Z")
-      summarize.run(options.system, hour, options.cells)
+      summarize.run(options.system, hour, options.cells, options.entries)
     }
   }
 }

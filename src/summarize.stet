@@ -6,9 +6,16 @@ import ./hours { Hour }
 import ./iblt { Table, TableSize }
 import ./ids { Id }
 
+pub type EntryCount = Int where it >= 0, "must be a whole number, 0 or more"
+
 type Summary { entries: Set<Id>, table: Table }
   // The table is of just these entries, each of them once.
   claim iblt.summarize(@table.cells, @entries.keys())
+
+// Whether there are this many entries, and a report on the table would show that after `entries=`.
+spec fn Summary.has_exactly(self, count: Int) -> Bool {
+  @entries.size == count and @table.total() is some(total) and total[0] == count
+}
 
 // Returns false for a repeat, which is left out.
 fn Summary.add(edit self, id: Id) -> Bool {
@@ -22,8 +29,38 @@ fn Summary.add(edit self, id: Id) -> Bool {
   is_new
 }
 
-// Reads an identifier from each line of standard input, and writes the request to standard output.
-pub fn run(system: SystemName, hour: Hour, size: TableSize) {
+// Whether the request ends with the table of what was read, and the sender's count allows that.
+pub spec fn may_print(request: [u8], expected: EntryCount?) -> Bool {
+  last read_summary returned summary
+    and request.ends_with(summary.table.encode())
+    and (expected == 0 or any cell in summary.table.cells { cell != iblt.empty_cell })
+    and if expected is some(count) { summary.has_exactly(count) } else { true }
+}
+
+// Writes the request for the identifiers on standard input to standard output.
+pub fn run(system: SystemName, hour: Hour, size: TableSize, expected: EntryCount?) {
+  claim before io.write_stdout(request) { may_print(request, expected) }
+
+  // A list of the right length isn't refused, and nor is one with no count, unless it's empty.
+  claim after read_summary(_, _) returned summary {
+    if summary.entries.size == expected or (expected is none and summary.entries.size > 0) {
+      io.write_stdout called
+    }
+  }
+
+  summary = read_summary(hour, size)
+  proof iblt.counts_entries(summary.table, summary.entries.keys())
+  io.write_stdout(concat(["TABLE {system} {hour.text()} {size}\n", summary.table.encode()]))
+}
+
+// Reads an identifier from each line of standard input.
+fn read_summary(hour: Hour, size: TableSize) -> Summary {
+  claim if succeeds {
+    every id: Id {
+      result.entries.has(id) == any parse_id(_) returned parsed { parsed == id }
+    }
+  }
+
   var summary = Summary { entries: Set(), table: Table.empty(hour, size) }
   var line_number = 0, repeats = 0
   io.each_stdin_line(line => {
@@ -34,8 +71,7 @@ pub fn run(system: SystemName, hour: Hour, size: TableSize) {
   })
 
   if repeats > 0 { Log.line("repeated identifiers left out: {repeats}") }
-
-  io.write_stdout(concat(["TABLE {system} {hour.text()} {size}\n", summary.table.encode()]))
+  summary
 }
 
 fn parse_id(line: [u8]) -> Id? { Id.of(try line.utf8()) }
