@@ -20,9 +20,12 @@
 4. Tables are compared only when their sizes and hours match.
 5. Once a table has been accepted, it's never lost or changed.
 6. Only a system itself can send its tables, and only an auditor can read the findings.
+7. If I give `summarize` a count, it prints a table only when it read exactly that many different identifiers.
+8. `summarize` never prints an empty table unless I said that the hour had no entries.
 
 ## Other rules
 - An identifier names one entry, so a system has it in just one hour, and a table holds it once. Rule 3 rests on that. `summarize` leaves out repeats and says how many.
+- `summarize` checks the count last. So a line that isn't an identifier is reported whatever the count, and repeats are reported even if the count is then refused.
 - A system's tables for one hour all have to hold the same entries. So one at a new size is refused unless, for each earlier one, the larger of the two folds to exactly the smaller. Folding adds up the cells that would be one cell at the smaller size.
 - Neighbors are compared at the smallest size that both have sent, and if that doesn't decode, at each larger one. So once an hour has been decoded, a larger table changes nothing that it names.
 - An unresolved hour names no entries, even if some could be peeled out.

@@ -17,17 +17,20 @@ Build the program with `stet build`, and start the server. Real tokens should be
     export AUDITOR_TOKENS=ann:ann-token-for-a-demo
     tmp/main serve --listen 127.0.0.1:7000 --chain branch,core --data data
 
-Then, in bash, send three hours from each system, and ask about the middle one. `summarize` reads an identifier from each line, and prints the request that uploads their table.
+Then, in bash, send three hours from each system, and ask about the middle one. `summarize` reads an identifier from each line, and prints the request that uploads their table. `--entries` is the system's own count of that hour's entries.
 
     talk() { exec 3<> /dev/tcp/127.0.0.1/7000; { echo "$1"; cat; echo QUIT; } >&3; cat <&3; }
-    send() { tmp/main summarize --system $1 --hour 2026-03-02T$2:00Z | talk "SYSTEM $1-token-for-a-demo"; }
+    send() {
+      tmp/main summarize --system $1 --hour 2026-03-02T$2:00Z --entries "$3" > tmp/request &&
+        talk "SYSTEM $1-token-for-a-demo" < tmp/request
+    }
 
-    seq 1 1000 | send branch 08
-    seq 1 1000 | send core 08
-    seq 1001 1001000 | send branch 09
-    seq 1001 1000999 | grep -vx 4711 | send core 09
-    seq 1001001 1002000 | send branch 10
-    seq 1001000 1002000 | send core 10
+    seq 1 1000 | send branch 08 1000
+    seq 1 1000 | send core 08 1000
+    seq 1001 1001000 | send branch 09 1000000
+    seq 1001 1000999 | grep -vx 4711 | send core 09 999998
+    seq 1001001 1002000 | send branch 10 1000
+    seq 1001000 1002000 | send core 10 1001
     echo REPORT 2026-03-02T09:00Z | talk "AUDITOR ann-token-for-a-demo"
 
 After the `OK` for signing in, the report is:
@@ -38,6 +41,17 @@ After the `OK` for signing in, the report is:
     missing 4711 branch>core
 
 The protocol isn't encrypted, so run it on a private network or through a TLS tunnel. Reports on the largest tables need about 128 MB of memory for three systems, and 20 MB more for each further one. An overview needs 128 MB for up to 16 systems, and 1 MB more for each further one. For a month of such tables it can take a minute for each pair. With that little memory, other large reports wait for it, and may get `ERR busy`.
+
+## Stopping a failed export
+An accepted table stands for good, so `summarize` has to stop a failed export before it's sent. With `--entries N`, it prints a table only if it read exactly N different identifiers, which is the figure that a report shows after `entries=`. Blank lines and repeats don't count. Without `--entries`, it refuses an input that has no identifier. A refusal exits with 1, says why on standard error, and prints nothing on standard output. A count that isn't a whole number, 0 or more, exits with 2.
+
+To send an hour that had no entries, give `--entries 0` and an empty input. In the example above, that's `send core 07 0 < /dev/null`.
+
+The check has limits:
+- The count has to come from the system's records, and not from the export. One that's taken from the export agrees with it however early it stopped.
+- Without `--entries`, a partial export isn't noticed.
+- A wrong list of the right length isn't noticed at all.
+- The server makes no such check, and accepts an empty table. So a sender that doesn't use `summarize` needs its own.
 
 ## The protocol
 A request is a line of words. The reply is `OK`, or `OK n` and then n lines, or `ERR reason`, after which the server closes the connection. [src/rejection.stet](src/rejection.stet) explains each reason but `down`, which means that the store failed. After `ERR down`, `ERR busy` or no reply, send the request again, which is always safe.
@@ -80,6 +94,13 @@ An identifier is 1 to 40 printable ASCII characters, with no spaces. A table has
 - Two tables are compared exactly when their sizes and hours match.
 - They agree exactly when they're the same, so a difference that can't be decoded is never agreement. Tables of the same entries agree, in whatever order those were added.
 - The entries that are named account for the whole difference. If each system were given those that are named on the other's side, their entries would make the same table.
+
+**Summarizing**
+- If `--entries` is given, a table is printed only when exactly that many different identifiers were read. It's the table of those identifiers, and its own count of entries is that number.
+- An empty table is printed only with `--entries 0`.
+- Once the whole input has been read as identifiers, it isn't refused if the count is right, or if there's no count and at least one identifier.
+
+These start from the options and the identifiers as they were parsed. That every line is read is only tested, and so are the request's first line, the messages and the exit codes.
 
 **Reports**
 - A report covers each pair of neighbors in order, for the hour that was asked for, and an overview covers each of its hours too.

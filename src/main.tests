@@ -433,6 +433,66 @@ test "summarize refuses an export with no identifiers, if it has no count" {
   without_server(() => { expect run_summarize("", input) == refusal(no_identifiers) })
 }
 
+fn wrong_count(expected: Int, found: Int) -> Outcome {
+  refusal("expected {expected} identifiers, but read {found}")
+}
+
+fn printed_table(entries: [Id], size: TableSize = 1_024) -> Outcome {
+  header = "TABLE core 2026-03-02T02:00Z {size}\n"
+  Outcome { stdout: concat([header, table_of("02", entries, size).encode()]) }
+}
+
+test "summarize prints an empty table for a count of 0, and the server accepts it" {
+  input = each("", "\n\r\n\n")
+  with_server(() => {
+    request = concat(["TABLE core 2026-03-02T02:00Z 16\n", List.filled(896, u8(0))])
+    expect run_summarize("--entries 0 --cells 16", input) == Outcome { stdout: request }
+    expect send_as("core", request) == "OK"
+  })
+}
+
+test "summarize prints the same table with the right count as with none" {
+  options = each("", "--entries 3")
+  without_server(() => {
+    expect run_summarize(options, "a\nb\nc\n") == printed_table(["a", "b", "c"])
+  })
+}
+
+test "summarize refuses a count that's too low or too high" {
+  (input, expected, found) =
+    each(("a\n", 0, 1), ("a\nb\nc\n", 2, 3), ("a\nb\nc\n", 4, 3), ("", 3, 0))
+  without_server(() => {
+    expect run_summarize("--entries {expected}", input) == wrong_count(expected, found)
+  })
+}
+
+test "summarize doesn't count blank lines or repeats, and tells of repeats even if it refuses" {
+  input = "a\r\n\nb\na\n"
+  notice = "repeated identifiers left out: 1\n"
+  without_server(() => {
+    expect run_summarize("--entries 2", input)
+      == Outcome { ..printed_table(["a", "b"]), stderr: notice }
+    expect run_summarize("--entries 3", input)
+      == Outcome { exit_code: 1, stderr: "{notice}error: expected 3 identifiers, but read 2\n" }
+  })
+}
+
+test "summarize reports a line that isn't an identifier, whatever the count" {
+  options = each("", "--entries 0", "--entries 1", "--entries 2", "--entries 3")
+  without_server(() => {
+    expect run_summarize(options, "a\nb\nc d\n") == refusal("line 3 isn't an identifier")
+  })
+}
+
+// A script passes the empty one if its query for the count printed nothing.
+test "summarize takes only a whole number, 0 or more, as a count" {
+  count = each("-1", "2.5", "many", "''")
+  without_server(() => {
+    outcome = run_summarize("--entries {count}", "a\n")
+    expect outcome.exit_code == 2 and outcome.stdout.is_empty()
+  })
+}
+
 test "summarize refuses an export that stopped early, so the whole one can still be sent" {
   with_server(chain: "branch,core", () => {
     for system in ["branch", "core"] {
@@ -445,8 +505,7 @@ test "summarize refuses an export that stopped early, so the whole one can still
     expect send_as("branch", run_summarize("", lines.join(""), "branch").stdout) == "OK"
 
     export = lines.filter(line => line != "7\n")
-    expect run_summarize("--entries 999", export[..300].join(""))
-      == refusal("expected 999 identifiers, but read 300")
+    expect run_summarize("--entries 999", export[..300].join("")) == wrong_count(999, 300)
     expect ask("REPORT 2026-03-02T02:00Z")
       == ["OK 1", "waiting 2026-03-02T02:00Z branch>core entries=1000/- cells=1024/-"]
 

@@ -49,8 +49,19 @@ pub fn run(system: SystemName, hour: Hour, size: TableSize, expected: EntryCount
   }
 
   summary = read_summary(hour, size)
+  check_count(summary.entries.size, expected)
   proof iblt.counts_entries(summary.table, summary.entries.keys())
   io.write_stdout(concat(["TABLE {system} {hour.text()} {size}\n", summary.table.encode()]))
+}
+
+fn check_count(found: Int, expected: EntryCount?) {
+  if expected is some(count) {
+    if found != count {
+      fail config.exit_error(1, "expected {count} identifiers, but read {found}")
+    }
+  } else if found == 0 {
+    fail config.exit_error(1, "read no identifiers; if the hour had no entries, give --entries 0")
+  }
 }
 
 // Reads an identifier from each line of standard input.

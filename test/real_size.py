@@ -54,6 +54,7 @@ def expected_report(records, number):
 
 def send(system, number, entries):
     command = [os.environ["PROGRAM"], "summarize", "--system", system, "--hour", hour(number), "--cells", str(CELLS)]
+    command += ["--entries", str(len(entries))]
     upload(system, subprocess.run(command, input="\n".join(entries).encode(), stdout=subprocess.PIPE, check=True).stdout)
 
 

@@ -8,16 +8,28 @@ from sender import table_request
 HOUR = "2027-01-05T09:00Z"
 
 
-def summarize(text, hour=HOUR, cells=16):
+def summarize(text, hour=HOUR, cells=16, entries=None):
     command = [os.environ["PROGRAM"], "summarize", "--system", "core", "--hour", hour, "--cells", str(cells)]
+    if entries is not None:
+        command += ["--entries", str(entries)]
     return subprocess.run(command, input=text.encode(), capture_output=True, timeout=30)
 
 
 ids = [f"JE-{n}" for n in range(5000)] + ["~" * size for size in range(1, 41)]
 for cells in (16, 1024, 65536):
-    assert summarize("\n".join(ids), cells=cells).stdout == table_request("core", HOUR, cells, ids), cells
+    for entries in (None, len(ids)):
+        assert summarize("\n".join(ids), cells=cells, entries=entries).stdout == table_request("core", HOUR, cells, ids), cells
 
-assert summarize("").stdout == table_request("core", HOUR, 16, [])
+assert summarize("", entries=0).stdout == table_request("core", HOUR, 16, [])
+
+for lines, entries, message in (
+    (0, None, "read no identifiers; if the hour had no entries, give --entries 0"),
+    (30_000, 100_000, "expected 100000 identifiers, but read 30000"),
+):
+    failed = summarize("".join(f"JE-{n}\n" for n in range(lines)), cells=65536, entries=entries)
+    assert (failed.returncode, failed.stdout) == (1, b""), failed
+    # The tests' build follows an error with a trace of its calls.
+    assert failed.stderr.startswith(f"error: {message}\n".encode()), failed
 
 untidy = summarize("a\r\n\r\nb\na\n")
 assert untidy.stdout == table_request("core", HOUR, 16, ["a", "b"])
