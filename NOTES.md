@@ -5,7 +5,7 @@
 - **Does "adjacent" include the hour before?** It's taken to, since two systems' clocks may differ. An entry that's two or more hours late is `missing` in one hour and `extra` in another.
 - **Is a period ever anything but an hour?** It's taken to be a whole UTC hour, so two periods match exactly when they're the same hour.
 - **May a system correct a table?** It may not, because it could then hide a loss from the auditors. It can send the same entries again in a larger table.
-- **What if a larger table is false in a way that the smaller ones can't show?** It's accepted, and the true one of that size is then refused as a conflict. It can't change what a smaller table named. But an hour that needed the larger size may stay unresolved, or, if the table was forged on purpose, name made-up entries in place of the real ones. The alternative is a way to withdraw a table, and checksums with a key that the sender can't search against.
+- **What if a larger table is false in a way that the smaller ones can't show?** It's accepted, and then shuts out that system's true tables for the hour, as conflicts: at its own size, at every larger one, and at each smaller one where it doesn't fold to the true table. That can be every size above the largest true one that was accepted. It can't change what a smaller table named. But an hour that needed the larger size may stay unresolved, or, if the table was forged on purpose, name made-up entries in place of the real ones. The alternative is a way to withdraw a table, and checksums with a key that the sender can't search against.
 - **Should a first table that was sent by mistake stand forever?** It does, so an export that came out empty and was piped to `summarize` spoils that hour for good. The alternative is to let an auditor withdraw a table, and keep a record of that.
 - **Can an identifier appear in more than one hour at the same system?** It's taken not to. If branch records x at 09:00 and again at 10:00, and core has it at 10:00, x is called `missing` at 09:00. If one system has it at 08:00 and 10:00, and the other at 09:00, all three are `delayed`, so a loss or a double posting raises no alarm. Tables can't show the first case, so senders would have to make their identifiers unique.
 - **Is an entry that's copied twice within an hour a finding?** It's taken not to be, so the two systems `agree`. `summarize` leaves out the repeat, and tells only the sender. The alternative is for it to refuse such a list.

@@ -66,6 +66,23 @@ test "a table has to fit every earlier one, and not just the smallest" {
   expect state.accept("core", moved, later) fails Rejection.conflict
 }
 
+test "a false larger table shuts out true ones from the smallest size at which it's false" {
+  // The false table has a moved by some cells, which shows in a quarter that's longer than that.
+  (distance, first_refused) = each((16, 128), (32, 256), (128, 1_024))
+  var state = State {}, moved = table_of(1_024, ["a"])
+  place = iblt.mark_of("a", 1_024).places[0]
+  moved.cells.swap(place, place ^ distance)
+  state.accept("core", table_of(64, ["a"]), later)
+  state.accept("core", moved, later)
+
+  size = TableSize(1 << each(4..=16))
+  if size < first_refused {
+    state.accept("core", table_of(size, ["a"]), later)
+  } else {
+    expect state.accept("core", table_of(size, ["a"]), later) fails Rejection.conflict
+  }
+}
+
 // ## The rules, which these tests break on purpose
 
 const key: (Text, Hour) = ("core", Hour(9))
