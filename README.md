@@ -138,7 +138,7 @@ These stop at the library's check of a token. That `main` hands the tokens and t
 
 ### Assumed
 - That different sets of entries don't give the same table. That won't happen by chance. But the checksums have no key and are only added up, so someone who can choose identifiers can find such sets on purpose, in minutes for a small table.
-- That a system has each identifier in just one hour. If not, a loss can pass for a delay, or an entry that turned up can be called missing (see NOTES.md).
+- That a system has each identifier in just one hour. If not, a loss can pass for a delay, or an entry that turned up can be called missing.
 - That the store's library saves and returns rows as it says.
 - That a system's table is true to its own records, which the server can't tell.
 
