@@ -18,6 +18,7 @@ None.
 - An identifier names one entry, so a system has it in just one hour. Rule 3 rests on that, and it's up to the senders.
 - A repeat within an hour is no finding. A table holds an identifier once, and `summarize` leaves out repeats and tells only the sender how many.
 - `summarize` checks the count last. So a line that isn't an identifier is reported whatever the count, and repeats are reported even if the count is then refused.
+- A count of 2^63 or more is a bad setting, since the command line's numbers have 64 bits.
 - No table is ever corrected or withdrawn, even one that was sent by mistake.
 - A system's tables for one hour all have to hold the same entries. So one at a new size is refused unless, for each earlier one, the larger of the two folds to exactly the smaller. Folding adds up the cells that would be one cell at the smaller size.
 - A larger table that's false in a way that the smaller ones can't show is accepted. It then shuts out that system's true tables for the hour, with `ERR conflict`: at its own size, at every larger one, and at each smaller one where it doesn't fold to the true table. That can be every size above the largest true one that was accepted. So with either neighbor, an hour that needed one of those sizes may stay unresolved for good, or, if the table was forged on purpose, name made-up entries in place of the real ones.
