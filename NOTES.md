@@ -12,10 +12,12 @@ None.
 6. Only a system itself can send its tables, and only an auditor can read the findings.
 7. If I give `summarize` a count, it prints a table only when it read exactly that many different identifiers.
 8. `summarize` never prints an empty table unless I said that the hour had no entries.
+9. A reconciliation calls a pair `clear` only if every hour of the range was decoded, and every sending and arrival in it has a match of its own.
+10. A reconciliation accounts for every sending and arrival in the range exactly once: in one match, or on one `missing`, `extra` or `pending` line.
 
 ## Other rules
 - A period is a whole UTC hour.
-- An identifier names one entry, so a system has it in just one hour. Rule 3 rests on that, and it's up to the senders.
+- An identifier names one entry, so a system has it in just one hour. Rule 3 rests on that, and it's up to the senders. If a system does have one in several hours, a reconciliation wants a match for each. So it may call one `missing` or `extra` that a report calls delayed, but only if the one in the adjacent hour is matched with another.
 - A repeat within an hour is no finding. A table holds an identifier once, and `summarize` leaves out repeats and tells only the sender how many.
 - `summarize` checks the count last. So a line that isn't an identifier is reported whatever the count, and repeats are reported even if the count is then refused.
 - A count of 2^63 or more is a bad setting, since the command line's numbers have 64 bits.
@@ -26,9 +28,10 @@ None.
 - Old hours are compared along the chain that the server was started with. After a system is added between two others, their old hours are `waiting`. After one is taken out, an entry that was an hour late at each step is `missing`.
 - An unresolved hour names no entries, even if some could be peeled out.
 - An hour with more than about 50,000 differences, counting the delayed entries at both ends, is too much for the largest table. It's unresolved for good, and differences in the hours beside it may stay pending.
-- A delayed entry is listed in both of its hours. One that was received in the hour before it was sent is delayed too. One that's two or more hours late is `missing` in one hour and `extra` in another.
+- A delayed entry is listed in both of its hours. One that was received in the hour before it was sent is delayed too. One that's two or more hours late is `missing` in one hour's report and `extra` in another's, and `late` in a reconciliation that covers both.
+- A reconciliation looks no further than the hour before its range and the hour after. An entry in one of those can be the match of one in the range, even if a wider range would match it with another. That match counts as delayed.
 - Entries that differ in the first hour ever sent stay pending until both systems send the hour before it, which may be an empty table.
-- A table that arrives while a report or an overview is being made may show in some of its lines and not in others. If it's larger than those that memory was reserved for, the request starts again, and may have to wait for more.
+- A table that arrives while a report or an overview is being made may show in some of its lines and not in others. A reconciliation uses one result for each pair and hour, so such a table may count for one of its system's two pairs and not for the other. If it's larger than those that memory was reserved for, the request starts again, and may have to wait for more.
 - Tables are kept forever, and hours before 1970 are refused.
 - A system has no quota, so one that runs wild can fill the disk and stop the others' uploads.
 - The server doesn't start if SYSTEM_TOKENS names a system that isn't in the chain, or shares a token with AUDITOR_TOKENS.
