@@ -1,0 +1,53 @@
+// The differences are those of the hours from 0 on, so the range begins at 1.
+fn outcome_of(differences: [Difference]) -> Outcome {
+  var matcher = Matcher(Hour(1), differences[0])
+  for difference in differences[1..] { matcher.add(difference) }
+  matcher.finish()
+}
+
+// Each character is an hour in which "a" is sent (s), received (r) or neither (.).
+fn outcome_for(hours: Str) -> Outcome {
+  outcome_of(hours.bytes.map(letter => match letter {
+    's' => Difference.decoded(Map.of_pairs([("a", :upstream)]))
+    'r' => Difference.decoded(Map.of_pairs([("a", :downstream)]))
+    else => Difference.decoded(Strays())
+  }))
+}
+
+// Returns the number of delayed matches, and each entry's hour and fate.
+fn fates(hours: Str) -> (Int, List<(Int, Fate)>) {
+  outcome = outcome_for(hours)
+  (outcome.delayed, outcome.entries.map(entry => (Int(entry.hour), entry.fate)))
+}
+
+test "strays in adjacent hours are delayed, whichever came first, even at the range's ends" {
+  expect fates(each(".sr.", ".rs.", "sr..", "rs..", "..sr", "..rs")) == (1, [])
+}
+
+test "a stray is used once, and the earliest hours are matched first" {
+  expect fates(".srs.") == (1, [(3, :missing)])
+  expect fates(".rsr.") == (1, [(3, :extra)])
+  expect fates("srs.") == (1, [(2, :missing)])
+  expect fates(".srsr.") == (2, [])
+  expect fates(".ss.") == (0, [(1, :missing), (2, :missing)])
+}
+
+test "a late arrival is matched with the earliest sending that's left" {
+  expect fates(".s.s.r.") == (0, [(3, :missing), (1, :late(Hour(5)))])
+  expect fates(".ss.rr.") == (0, [(1, :late(Hour(4))), (2, :late(Hour(5)))])
+  expect fates(".s.r.r.") == (0, [(5, :extra), (1, :late(Hour(3)))])
+}
+
+test "an arrival goes to a sending in the next hour before an earlier one" {
+  expect fates(".s.rs.") == (1, [(1, :missing)])
+}
+
+test "an arrival two hours before its sending isn't matched" {
+  expect fates(".r.s.") == (0, [(3, :missing), (1, :extra)])
+}
+
+test "the hours beside the range get no entries, and no late matches" {
+  expect fates("s.r.") == (0, [(2, :extra)])
+  expect fates(".s.r") == (0, [(1, :missing)])
+  expect fates("s.r") == (0, [])
+}
