@@ -7,12 +7,21 @@ import ./ids { Id }
 pub type Fate =
   | missing               // A sending that has no match.
   | extra                 // An arrival that has no match.
+  | pending(needs: Hour)  // Either, while an hour that could hold its match isn't decoded.
   | late(received: Hour)  // A sending whose match arrived two or more hours later.
 
 // A stray in the range that wasn't just delayed. A late arrival shares its sending's entry.
 pub data Entry { id: Id, holder: Side, hour: Hour, fate: Fate }
 
-pub data Outcome { entries: List<Entry>, delayed: Int }
+// The entries are in the order in which they're listed. `undecoded` has only the range's hours.
+pub data Outcome { entries: List<Entry>, delayed: Int, undecoded: List<Hour> }
+
+pub type Verdict = incomplete | open | clear
+
+pub fn Outcome.verdict(self) -> Verdict {
+  if not @undecoded.is_empty() { return :incomplete }
+  if @entries.all(entry => entry.fate is :late(_)) { :clear } else { :open }
+}
 
 // Takes each hour's difference in turn, from the hour before the range to the hour after it. A
 // month can have tens of millions of strays, so the delayed ones are only counted.
@@ -22,15 +31,19 @@ pub type Matcher {
   unmatched: Strays,        // That hour's strays, less those that matched the hour before.
   entries: List<Entry>,     // For the range's hours before that one, earliest first.
   delayed: Int,
+  undecoded: List<Hour>,  // Earliest first.
 }
 
 // `before` is the difference in the hour before `first`.
 pub fn Matcher.new(first: Hour, take before: Difference) -> Matcher {
-  Matcher { first, hour: first.previous(), unmatched: strays_of(before), entries: [], delayed: 0 }
+  hour = first.previous()
+  undecoded: List<Hour> = if before is :decoded(_) { [] } else { [hour] }
+  Matcher { first, hour, unmatched: strays_of(before), entries: [], delayed: 0, undecoded }
 }
 
 // Adds the next hour, which settles the one before it.
 pub fn Matcher.add(edit self, take difference: Difference) {
+  if difference is not :decoded(_) { @undecoded.push(@hour.next()) }
   var next = strays_of(difference)
   var left = take_out_delayed(@unmatched, edit next)
   @delayed += @unmatched.size - left.size
@@ -84,13 +97,30 @@ fn add_entries(edit entries: List<Entry>, strays: Strays, hour: Hour) {
 
 // The latest hour that was added is the one after the range.
 pub fn Matcher.finish(take self) -> Outcome {
+  (first, last) = (@first, @hour.previous())
   var entries = take @entries
+  for edit entry in entries {
+    if entry.fate is :late(_) { continue }
+    if @undecoded.last_where(hour => could_hold_match(hour, entry, first, last)) is some(needs) {
+      entry.fate = :pending(needs)
+    }
+  }
+
   entries.sort_by(entry => (rank(entry.fate), Int(entry.hour), entry.id[..]))
-  Outcome { entries, delayed: @delayed }
+  undecoded = @undecoded.filter(hour => first <= hour <= last)
+  Outcome { entries, delayed: @delayed, undecoded }
+}
+
+fn could_hold_match(hour: Hour, entry: Entry, first: Hour, last: Hour) -> Bool {
+  hour == entry.hour.previous() or hour == entry.hour.next() or match entry.holder {
+    :upstream => entry.hour < hour <= last
+    :downstream => first <= hour < entry.hour
+  }
 }
 
 table rank(fate: Fate) -> Int {
-  :missing => 0
-  :extra   => 1
-  :late(_) => 2
+  :missing    => 0
+  :extra      => 1
+  :pending(_) => 2
+  :late(_)    => 3
 }

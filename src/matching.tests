@@ -5,11 +5,14 @@ fn outcome_of(differences: [Difference]) -> Outcome {
   matcher.finish()
 }
 
-// Each character is an hour in which "a" is sent (s), received (r) or neither (.).
+// Each character is an hour in which "a" is sent (s), received (r) or neither (.), or one
+// that's unresolved (?) or has nothing to compare (-).
 fn outcome_for(hours: Str) -> Outcome {
   outcome_of(hours.bytes.map(letter => match letter {
     's' => Difference.decoded(Map.of_pairs([("a", :upstream)]))
     'r' => Difference.decoded(Map.of_pairs([("a", :downstream)]))
+    '?' => Difference.unresolved
+    '-' => Difference.incomparable
     else => Difference.decoded(Strays())
   }))
 }
@@ -50,4 +53,32 @@ test "the hours beside the range get no entries, and no late matches" {
   expect fates("s.r.") == (0, [(2, :extra)])
   expect fates(".s.r") == (0, [(1, :missing)])
   expect fates("s.r") == (0, [])
+}
+
+test "a stray is pending on the latest undecoded hour that could hold its match" {
+  (hours, at, needs) = each(
+    ("?s..", 1, 0),
+    ("-r..", 1, 0),
+    ("..s-", 2, 3),
+    ("..r?", 2, 3),
+    (".?s.?-.?", 2, 5),
+    ("??-.r.?.", 4, 2),
+    (".?r?.", 2, 3),
+  )
+  expect fates(hours) == (0, [(at, :pending(Hour(needs)))])
+}
+
+test "an undecoded hour that couldn't hold the match leaves nothing pending" {
+  expect fates("??.s.?") == (0, [(3, :missing)])
+  expect fates("?.r.??") == (0, [(2, :extra)])
+}
+
+test "a match is made across an hour that isn't decoded" {
+  expect fates(".s?r.") == (0, [(1, :late(Hour(3)))])
+}
+
+test "a pair is clear only if the range is decoded and everything in it is matched" {
+  expect outcome_for(each("...", "?.?", "sr.", "?s.r?", "r.s")).verdict() == :clear
+  expect outcome_for(each(".s.", ".r.", ".s?", "?r.")).verdict() == :open
+  expect outcome_for(each(".?.", ".-.", ".s?r.", ".s?.")).verdict() == :incomplete
 }
