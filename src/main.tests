@@ -322,7 +322,11 @@ test "the same entries in tables of different sizes or hours aren't called agree
 }
 
 test "only an auditor can read the findings" {
-  request = each("REPORT 2027-01-06T09:00Z\n", "OVERVIEW 2027-01-06T09:00Z 2027-01-06T10:00Z\n")
+  request = each(
+    "REPORT 2027-01-06T09:00Z\n",
+    "OVERVIEW 2027-01-06T09:00Z 2027-01-06T10:00Z\n",
+    "RECONCILE 2027-01-06T09:00Z 2027-01-06T10:00Z\n",
+  )
   with_server(() => {
     expect send("stranger", request) == "ERR denied"
     expect send_as("core", request) == "ERR denied"
@@ -334,6 +338,7 @@ fn replies_to_outsiders() -> List<Text> {
   requests = [
     concat(["REPORT 2027-01-06T09:00Z\n"]),
     concat(["OVERVIEW 2027-01-06T08:00Z 2027-01-06T10:00Z\n"]),
+    concat(["RECONCILE 2027-01-06T08:00Z 2027-01-06T10:00Z\n"]),
     table_request("branch", "09", ["a"]),
     table_request("core", "09", ["a"]),
     table_request("core", "09", ["a"], 16),
@@ -351,7 +356,7 @@ test "nobody but an auditor can tell what another system has sent" {
     }
 
     expect replies_to_outsiders()
-      == List.filled(9, Text("ERR denied")) + ["OK", "OK", "ERR conflict"]
+      == List.filled(11, Text("ERR denied")) + ["OK", "OK", "ERR conflict"]
   })
 }
 
@@ -407,6 +412,142 @@ test "requests may be sent together, and QUIT closes the connection after their 
       write_bytes("a", concat(["SYSTEM {token("core")}\r\n", tables[0], tables[1], "QUIT\n"]), 10s)
     expect reply.bytes() == "OK\nOK\nOK\n"
     expect reply.is_closed()
+  })
+}
+
+// ## Reconciling a range
+
+// Uploads the hours from 00 to 09, but for those in `except`. An hour that isn't given is empty.
+fn upload_hours(
+  system: Str,
+  entries: [(Int, List<Id>)],
+  except: [Int] = [],
+  size: TableSize = 1_024,
+) {
+  for hour in 0..=9 {
+    if except.has(hour) { continue }
+    recorded = entries.filter(it => it.0 == hour).flat_map(it => it.1)
+    upload(system, hour.zero_pad(2), recorded, size)
+  }
+}
+
+// In the request and the reply, T02 stands for 2027-01-06T02:00Z.
+fn ask_briefly(request: Str) -> List<Text> {
+  words = request.words().map(word => {
+    if word.starts_with("T") { "2027-01-06{word}:00Z" } else { Text(word) }
+  })
+
+  ask(words.join(" ")).map(line => line.replace("2027-01-06", "").replace(":00Z", ""))
+}
+
+test "a reconciliation follows an entry to any later hour of its range, and a report doesn't" {
+  with_server(chain: "branch,core", () => {
+    upload_hours("branch", [(2, ["a", "b", "c", "d", "e"])])
+    upload_hours("core", [(2, ["a"]), (3, ["b"]), (4, ["x"]), (5, ["d"]), (6, ["c"])])
+    expect ask_briefly("RECONCILE T01 T08") == [
+      "OK 5",
+      "open T01 T08 branch>core hours=8/8 missing=1 extra=1 pending=0 late=2 delayed=1",
+      "missing e branch>core sent=T02",
+      "extra x branch>core received=T04",
+      "late c branch>core sent=T02 received=T06",
+      "late d branch>core sent=T02 received=T05",
+    ]
+    expect ask_briefly("REPORT T02")[3..5] == ["missing c branch>core", "missing d branch>core"]
+    expect ask_briefly("RECONCILE T01 T04") == [
+      "OK 5",
+      "open T01 T04 branch>core hours=4/4 missing=3 extra=1 pending=0 late=0 delayed=1",
+      "missing c branch>core sent=T02",
+      "missing d branch>core sent=T02",
+      "missing e branch>core sent=T02",
+      "extra x branch>core received=T04",
+    ]
+  })
+}
+
+test "a pair is clear if all was late or delayed, even across the range's ends" {
+  with_server(chain: "branch,core", () => {
+    upload_hours("branch", [(0, ["a"]), (3, ["d"]), (5, ["c"]), (8, ["b"])])
+    upload_hours("core", [(1, ["a"]), (4, ["c"]), (7, ["d"]), (9, ["b"])])
+    expect ask_briefly("RECONCILE T01 T08") == [
+      "OK 2",
+      "clear T01 T08 branch>core hours=8/8 missing=0 extra=0 pending=0 late=1 delayed=3",
+      "late d branch>core sent=T03 received=T07",
+    ]
+  })
+}
+
+test "an identifier that's sent or received twice needs a match each time" {
+  with_server(chain: "branch,core", () => {
+    upload_hours("branch", [(1, ["d"]), (2, ["a"]), (3, ["d"]), (4, ["b"]), (7, ["c"])])
+    upload_hours("core", [(2, ["c"]), (3, ["a", "b"]), (5, ["b"]), (6, ["a", "d"])])
+    expect ask_briefly("RECONCILE T01 T08") == [
+      "OK 7",
+      "open T01 T08 branch>core hours=8/8 missing=2 extra=3 pending=0 late=1 delayed=2",
+      "missing d branch>core sent=T03",
+      "missing c branch>core sent=T07",
+      "extra c branch>core received=T02",
+      "extra b branch>core received=T05",
+      "extra a branch>core received=T06",
+      "late d branch>core sent=T01 received=T06",
+    ]
+  })
+}
+
+test "an hour that wasn't sent leaves earlier sendings and later arrivals pending" {
+  with_server(chain: "branch,core", () => {
+    upload_hours("branch", [(2, ["a"]), (7, ["b"])])
+    upload_hours("core", [(2, ["x"]), (7, ["y"])], except: [4])
+    expect ask_briefly("RECONCILE T01 T08") == [
+      "OK 6",
+      "incomplete T01 T08 branch>core hours=7/8 missing=1 extra=1 pending=2 late=0 delayed=0",
+      "waiting T04 branch>core entries=0/- cells=1024/-",
+      "missing b branch>core sent=T07",
+      "extra x branch>core received=T02",
+      "pending a branch>core only=branch hour=T02 needs=T04",
+      "pending y branch>core only=core hour=T07 needs=T04",
+    ]
+  })
+}
+
+test "a range with unresolved or mismatched hours is incomplete, though it names no entry" {
+  with_server(chain: "branch,core", () => {
+    upload_hours("branch", [(3, List.filled_by(2_000, n => Id("{n + 1}")))])
+    upload_hours("core", [], except: [6])
+    upload("core", "06", [], 64)
+    expect ask_briefly("RECONCILE T01 T08") == [
+      "OK 3",
+      "incomplete T01 T08 branch>core hours=6/8 missing=0 extra=0 pending=0 late=0 delayed=0",
+      "unresolved T03 branch>core entries=2000/0 cells=1024/1024",
+      "mismatch T06 branch>core entries=0/0 cells=1024/64",
+    ]
+  })
+}
+
+test "each pair of neighbors is reconciled separately" {
+  with_server(() => {
+    upload_hours("branch", [(2, ["a", "b"]), (8, ["c"])], except: [9])
+    upload_hours("core", [(5, ["a", "b"])], except: [9])
+    upload_hours("ledger", [(5, ["a"])], except: [9])
+    expect ask_briefly("RECONCILE T01 T08") == [
+      "OK 6",
+      "open T01 T08 branch>core hours=8/8 missing=0 extra=0 pending=1 late=2 delayed=0",
+      "pending c branch>core only=branch hour=T08 needs=T09",
+      "late a branch>core sent=T02 received=T05",
+      "late b branch>core sent=T02 received=T05",
+      "open T01 T08 core>ledger hours=8/8 missing=1 extra=0 pending=0 late=0 delayed=0",
+      "missing b core>ledger sent=T05",
+    ]
+  })
+}
+
+test "a reconciliation has an overview's range and errors" {
+  with_server(() => {
+    expect ask("RECONCILE 1970-01-01T00:00Z 1970-01-01T00:00Z")[0] == "OK 4"
+    expect ask("RECONCILE 9999-12-01T00:00Z 9999-12-31T23:00Z")[0] == "OK 1490"
+    expect ask_briefly("RECONCILE T08 T01") == ["ERR range"]
+    expect ask("RECONCILE 2026-03-01T00:00Z 2026-04-01T00:00Z") == ["ERR range"]
+    expect ask_briefly("RECONCILE T01 today") == ["ERR hour"]
+    expect ask_briefly("RECONCILE T01") == ["ERR command"]
   })
 }
 

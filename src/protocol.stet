@@ -4,13 +4,14 @@ import ./hours { Hour }
 import ./iblt { TableSize }
 import ./rejection { Rejection }
 
-const max_overview_hours = 31 * 24
+const max_range_hours = 31 * 24
 
 pub type Request =
   | sign_in(role: Role, token: Text)
   | table(system: Text, hour: Hour, size: TableSize)
   | report(Hour)
   | overview(first: Hour, last: Hour)
+  | reconcile(first: Hour, last: Hour)
   | quit
 
 pub fn parse(line: [u8]) -> Request {
@@ -20,15 +21,23 @@ pub fn parse(line: [u8]) -> Request {
     ["AUDITOR", token] => :sign_in(:auditor, token)
     ["TABLE", system, hour, size] => :table(system, parse_hour(hour), parse_size(size))
     ["REPORT", hour] => :report(parse_hour(hour))
-    ["OVERVIEW", first, last] => overview(parse_hour(first), parse_hour(last))
+    ["OVERVIEW", first, last] => {
+      (from, to) = parse_range(first, last)
+      :overview(from, to)
+    }
+    ["RECONCILE", first, last] => {
+      (from, to) = parse_range(first, last)
+      :reconcile(from, to)
+    }
     ["QUIT"] => :quit
     else => fail Rejection.command
   }
 }
 
-fn overview(first: Hour, last: Hour) -> Request {
-  if not (0 <= Int(last) - Int(first) < max_overview_hours) { fail Rejection.range }
-  :overview(first, last)
+fn parse_range(first_word: Str, last_word: Str) -> (Hour, Hour) {
+  (first, last) = (parse_hour(first_word), parse_hour(last_word))
+  if not (0 <= Int(last) - Int(first) < max_range_hours) { fail Rejection.range }
+  (first, last)
 }
 
 fn parse_hour(word: Str) -> Hour { hours.parse(word) else fail Rejection.hour }

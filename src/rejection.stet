@@ -3,7 +3,7 @@ pub type Rejection =
   | command   // There's no such command, or it has the wrong number of arguments.
   | hour      // An hour isn't written as 2027-01-06T05:00Z is.
   | size      // The number of cells isn't a power of two from 16 to 65536.
-  | range     // An overview would end before it starts, or cover more than 31 days.
+  | range     // A range of hours would end before it starts, or cover more than 31 days.
   | denied    // The token is wrong, or the caller isn't signed in as someone who may do this.
   | early     // The hour hasn't ended, so its table can't be complete.
   | damaged   // The table's quarters don't add up to the same total.

@@ -1,6 +1,7 @@
 // Writes the replies that auditors read.
 import ./audit { Audit, Comparison }
 import ./chain { Chain, Link }
+import ./difference { Side }
 import ./findings { Adjacent, Finding }
 import ./hours { Hour }
 import ./state { Filing }
@@ -23,6 +24,12 @@ pub fn memory_to_audit(max_size: Int) -> Int { bytes_to_audit_a_cell * max_size 
 // For each link, the size of the largest tables that it has so far in or beside these hours.
 pub fn largest_sizes(chain: Chain, first: Hour, last: Hour) -> List<Size> {
   chain.links().map(link => Size(audit.largest_size(link, first.previous(), last.next()) else 0))
+}
+
+// A part of a reply, whose lines are numbered from 0.
+pub trait Lines {
+  line_count(self) -> Int
+  line(self, number: Int) -> Text
 }
 
 // What a reply says of one link in one hour. The findings' lines take several times their memory,
@@ -115,25 +122,29 @@ fn overview_of(link: Link, first: Hour, last: Hour, max_size: Int) -> List<Secti
   sections
 }
 
-pub fn Section.line_count(self) -> Int { 1 + @findings.size }
+pub Section is Lines {
+  fn line_count(self) -> Int { 1 + @findings.size }
 
-pub fn Section.line(self, number: Int) -> Text {
-  require 0 <= number < @line_count()
-  claim if number == 0 { result == @heading }
-  claim every at, finding in @findings {
-    if number == 1 + at { result == finding_line(@link, @hour, finding) }
+  fn line(self, number: Int) -> Text {
+    claim if number == 0 { result == @heading }
+    claim every at, finding in @findings {
+      if number == 1 + at { result == finding_line(@link, @hour, finding) }
+    }
+
+    if number == 0 { @heading } else { finding_line(@link, @hour, @findings[number - 1]) }
   }
-
-  if number == 0 { @heading } else { finding_line(@link, @hour, @findings[number - 1]) }
 }
 
 fn link_line(result: Audit) -> Text {
-  Comparison { link, hour, upstream, downstream, .. } = result.comparison
+  line = status_line(result.comparison)
+  if result.comparison.status() is :differ { "{line} {tally(result.findings)}" } else { line }
+}
+
+pub fn status_line(comparison: Comparison) -> Text {
+  Comparison { link, hour, upstream, downstream, .. } = comparison
   entries = "entries={entry_count(upstream)}/{entry_count(downstream)}"
   cells = "cells={sizes(upstream)}/{sizes(downstream)}"
-  status = result.comparison.status()
-  line = "{status.name} {hour.text()} {link.text()} {entries} {cells}"
-  if status is :differ { "{line} {tally(result.findings)}" } else { line }
+  "{comparison.status().name} {hour.text()} {link.text()} {entries} {cells}"
 }
 
 fn tally(found: [Finding]) -> Text {
@@ -164,13 +175,16 @@ fn finding_line(link: Link, hour: Hour, finding: Finding) -> Text {
       "delayed {entry} sent={sent.text()} received={received.text()}"
     }
     :pending(adjacent) => {
-      holder = match finding.holder {
-        :upstream => link.upstream
-        :downstream => link.downstream
-      }
-
+      holder = system_at(link, finding.holder)
       "pending {entry} only={holder} needs={hour_beside(hour, adjacent).text()}"
     }
+  }
+}
+
+pub fn system_at(link: Link, side: Side) -> Str {
+  match side {
+    :upstream => link.upstream
+    :downstream => link.downstream
   }
 }
 

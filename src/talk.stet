@@ -11,8 +11,9 @@ import ./difference
 import ./hours { Hour }
 import ./iblt { TableSize }
 import ./protocol
+import ./reconcile { Reconciliation }
 import ./rejection { Rejection }
-import ./report { Section }
+import ./report { Lines, Section }
 import ./state { database, State }
 
 const max_line_size = 1_024
@@ -25,7 +26,7 @@ pub const options: listener.Options = listener.Options {
   shutdown_timeout: 4s,
 }
 
-type Reply = ok | listing(List<Section>) | goodbye
+type Reply = ok | listing(List<Section>) | reconciled(List<Reconciliation>) | goodbye
 
 // Any error closes the connection. What follows a rejected line may be a table's cells, and those
 // mustn't be read as commands.
@@ -64,6 +65,7 @@ pub fn handle_connection(edit connection: listener.Connection, chain: Chain, tok
     match reply {
       :ok => connection.send("OK\n")
       :listing(sections) => send_listing(edit connection, sections)
+      :reconciled(pairs) => send_listing(edit connection, pairs)
       :goodbye => return
     }
   }
@@ -78,6 +80,7 @@ fn respond(
   claim before receive_table(_, sender, _, _) { last Caller.may_send_for(_, sender) returned true }
   claim before report.of_hour(_, _, _) { last Caller.may_read(_) returned true }
   claim before report.overview(_, _, _, _) { last Caller.may_read(_) returned true }
+  claim before reconcile.of_range(_, _, _, _) { last Caller.may_read(_) returned true }
 
   // Each is done with what the request's line says, and along the server's own chain.
   claim before Tokens.sign_in(_, _, role, token) {
@@ -98,6 +101,13 @@ fn respond(
   claim before report.overview(along, first, final, _) {
     along == chain
       and last protocol.parse(_) returned :overview(from, to)
+      and from == first
+      and to == final
+  }
+
+  claim before reconcile.of_range(along, first, final, _) {
+    along == chain
+      and last protocol.parse(_) returned :reconcile(from, to)
       and from == first
       and to == final
   }
@@ -125,6 +135,10 @@ fn respond(
     :overview(first, last) => {
       if not caller.may_read() { fail Rejection.denied }
       :listing(make_overview(edit connection, chain, first, last))
+    }
+    :reconcile(first, last) => {
+      if not caller.may_read() { fail Rejection.denied }
+      :reconciled(make_reconciliation(edit connection, chain, first, last))
     }
     :quit => :goodbye
   }
@@ -160,6 +174,19 @@ fn make_overview(
   }
 }
 
+fn make_reconciliation(
+  edit connection: listener.Connection,
+  chain: Chain,
+  first: Hour,
+  last: Hour,
+) -> List<Reconciliation> {
+  loop {
+    max_size = report.largest_sizes(chain, first, last).max() else 0
+    reserve_afresh(edit connection, report.memory_to_audit(max_size))
+    return reconcile.of_range(chain, first, last, max_size) catch audit.TooLarge(_) { continue }
+  }
+}
+
 // A send ends any earlier reservation, so requests don't hold one while they wait for each other's.
 fn reserve_afresh(edit connection: listener.Connection, bytes: Int) {
   connection.send("")
@@ -182,7 +209,7 @@ fn receive_table(edit connection: listener.Connection, system: Str, hour: Hour, 
 }
 
 // The count comes first, so that a reply that's cut short can't pass for a clean one.
-fn send_listing(edit connection: listener.Connection, sections: [Section]) {
+fn send_listing<T: Lines>(edit connection: listener.Connection, sections: [T]) {
   var unsent = "OK {sections.sum(section => section.line_count())}\n"
   for section in sections {
     for number in 0..section.line_count() {
