@@ -3,6 +3,7 @@
 import ./difference { Difference, Side, Strays }
 import ./hours { Hour }
 import ./ids { Id }
+import ./rejection { Rejection }
 
 pub type Fate =
   | missing               // A sending that has no match.
@@ -41,14 +42,16 @@ pub fn Matcher.new(first: Hour, take before: Difference) -> Matcher {
   Matcher { first, hour, unmatched: strays_of(before), entries: [], delayed: 0, undecoded }
 }
 
-// Adds the next hour, which settles the one before it.
-pub fn Matcher.add(edit self, take difference: Difference) {
+// Adds the next hour, which settles the one before it. No later hour takes an entry away, so this
+// fails as soon as there would be more than `max_entries`.
+pub fn Matcher.add(edit self, take difference: Difference, max_entries: Int) {
   if difference is not :decoded(_) { @undecoded.push(@hour.next()) }
   var next = strays_of(difference)
   var left = take_out_delayed(@unmatched, edit next)
   @delayed += @unmatched.size - left.size
   if @hour >= @first {
     take_out_late(edit @entries, edit left, @hour)
+    if @entries.size + left.size > max_entries { fail Rejection.large }
     add_entries(edit @entries, left, @hour)
   }
 

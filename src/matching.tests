@@ -1,20 +1,22 @@
 // The differences are those of the hours from 0 on, so the range begins at 1.
-fn outcome_of(differences: [Difference]) -> Outcome {
+fn outcome_of(differences: [Difference], max_entries: Int) -> Outcome {
   var matcher = Matcher(Hour(1), differences[0])
-  for difference in differences[1..] { matcher.add(difference) }
+  for difference in differences[1..] { matcher.add(difference, max_entries) }
   matcher.finish()
 }
 
 // Each character is an hour in which "a" is sent (s), received (r) or neither (.), or one
 // that's unresolved (?) or has nothing to compare (-).
-fn outcome_for(hours: Str) -> Outcome {
-  outcome_of(hours.bytes.map(letter => match letter {
+fn outcome_for(hours: Str, max_entries: Int = 100) -> Outcome {
+  differences = hours.bytes.map(letter => match letter {
     's' => Difference.decoded(Map.of_pairs([("a", :upstream)]))
     'r' => Difference.decoded(Map.of_pairs([("a", :downstream)]))
     '?' => Difference.unresolved
     '-' => Difference.incomparable
     else => Difference.decoded(Strays())
-  }))
+  })
+
+  outcome_of(differences, max_entries)
 }
 
 // Returns the number of delayed matches, and each entry's hour and fate.
@@ -81,4 +83,12 @@ test "a pair is clear only if the range is decoded and everything in it is match
   expect outcome_for(each("...", "?.?", "sr.", "?s.r?", "r.s")).verdict() == :clear
   expect outcome_for(each(".s.", ".r.", ".s?", "?r.")).verdict() == :open
   expect outcome_for(each(".?.", ".-.", ".s?r.", ".s?.")).verdict() == :incomplete
+}
+
+test "the limit is on entries, so a late match counts once and a delayed one not at all" {
+  (hours, count) = each(("srsrsr", 0), ("s.s", 0), (".s.r.", 1), (".ss.rr.", 2), (".r.s?s.", 3))
+  expect outcome_for(hours, max_entries: count).entries.size == count
+  if count > 0 {
+    expect outcome_for(hours, max_entries: count - 1) fails Rejection.large
+  }
 }

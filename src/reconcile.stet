@@ -1,33 +1,69 @@
 // Reconciles a range of hours for each pair of neighbors, and writes the reply.
-import ./audit
+import ./audit { Comparison }
 import ./chain { Chain, Link }
 import ./hours { Hour }
 import ./matching { Entry, Matcher, Outcome }
 import ./report { Lines }
 
+// The most entries that one reply may list, over all of its links.
+const max_entries = 200_000
+
+// This leaves room to decode an hour that's as full as it can be, and to keep its strays.
+const bytes_to_match_a_cell = 384
+
+pub fn memory_for_hour(max_size: Int) -> Int { bytes_to_match_a_cell * max_size }
+
 // What a reply says of one link. `gaps` has an overview's line for each of the outcome's undecoded
 // hours. The entries' lines are only written as they're sent.
 pub data Reconciliation { link: Link, first: Hour, last: Hour, gaps: List<Text>, outcome: Outcome }
 
-// It fails with audit.TooLarge if it comes to tables of more than `max_size` cells.
-pub fn of_range(chain: Chain, first: Hour, last: Hour, max_size: Int) -> List<Reconciliation> {
-  chain.links().map(link => of_link(link, first, last, max_size))
+// `reserve` is given the memory that the next hour needs, beyond what's in use already.
+pub fn of_range<E>(
+  chain: Chain,
+  first: Hour,
+  last: Hour,
+  reserve: fn(Int) fails E,
+) -> List<Reconciliation> {
+  var pairs = List<Reconciliation>(), room = max_entries
+  for link in chain.links() {
+    pair = of_link(link, first, last, room, reserve)
+    room -= pair.outcome.entries.size
+    pairs.push(pair)
+  }
+
+  pairs
 }
 
 // Each hour is compared once, so a table that arrives meanwhile counts in every line or in none.
-fn of_link(link: Link, first: Hour, last: Hour, max_size: Int) -> Reconciliation {
-  var matcher = Matcher(first, audit.compare(link, first.previous(), max_size).difference)
+fn of_link<E>(
+  link: Link,
+  first: Hour,
+  last: Hour,
+  room: Int,
+  reserve: fn(Int) fails E,
+) -> Reconciliation {
+  var matcher = Matcher(first, compare(link, first.previous(), reserve).difference)
   var gaps = List<Text>()
   while matcher.hour <= last {
-    comparison = audit.compare(link, matcher.hour.next(), max_size)
+    comparison = compare(link, matcher.hour.next(), reserve)
     if comparison.hour <= last and comparison.difference is not :decoded(_) {
       gaps.push(report.status_line(comparison))
     }
 
-    matcher.add(take comparison.difference)
+    matcher.add(take comparison.difference, room)
   }
 
   Reconciliation { link, first, last, gaps, outcome: matcher.finish() }
+}
+
+// Memory is reserved an hour at a time. What a request holds counts on top of what it has reserved,
+// so one reservation for the whole range would keep uploads waiting until they got ERR busy.
+fn compare<E>(link: Link, hour: Hour, reserve: fn(Int) fails E) -> Comparison {
+  loop {
+    max_size = audit.largest_size(link, hour, hour) else 0
+    reserve(memory_for_hour(max_size))
+    return audit.compare(link, hour, max_size) catch audit.TooLarge(_) { continue }
+  }
 }
 
 pub Reconciliation is Lines {

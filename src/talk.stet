@@ -138,15 +138,19 @@ fn respond(
     }
     :reconcile(first, last) => {
       if not caller.may_read() { fail Rejection.denied }
-      :reconciled(make_reconciliation(edit connection, chain, first, last))
+      :reconciled(
+        reconcile.of_range(chain, first, last, bytes => reserve_afresh(edit connection, bytes))
+      )
     }
     :quit => :goodbye
   }
 }
 
 spec fn has_reserved_for(size: Int) -> Bool {
+  is_reconciling = last protocol.parse(_) returned :reconcile(_, _)
   any listener.Connection.reserve_memory(_, bytes) returned _ {
-    bytes >= report.memory_to_audit(size)
+    bytes
+      >= if is_reconciling { reconcile.memory_for_hour(size) } else { report.memory_to_audit(size) }
   }
 }
 
@@ -171,19 +175,6 @@ fn make_overview(
     reserve_afresh(edit connection, report.memory_to_audit(max_size))
     by_link = report.overview(chain, first, last, max_size) catch audit.TooLarge(_) { continue }
     return by_link.flat_map(sections => sections)
-  }
-}
-
-fn make_reconciliation(
-  edit connection: listener.Connection,
-  chain: Chain,
-  first: Hour,
-  last: Hour,
-) -> List<Reconciliation> {
-  loop {
-    max_size = report.largest_sizes(chain, first, last).max() else 0
-    reserve_afresh(edit connection, report.memory_to_audit(max_size))
-    return reconcile.of_range(chain, first, last, max_size) catch audit.TooLarge(_) { continue }
   }
 }
 

@@ -34,6 +34,10 @@ def server(memory="512M", chain=CHAIN):
             process.kill()
 
 
+class Refused(Exception):
+    """The reply wasn't OK. The arguments are its words."""
+
+
 def exchange(sign_in, request):
     """Returns the lines that follow the reply's OK."""
     with socket.create_connection(("127.0.0.1", int(os.environ["PORT"])), timeout=300) as connection:
@@ -42,7 +46,8 @@ def exchange(sign_in, request):
         assert replies.readline() == "OK\n"
         connection.sendall(request)
         status = replies.readline().split()
-        assert status[:1] == ["OK"], status
+        if status[:1] != ["OK"]:
+            raise Refused(*status)
         return [replies.readline().rstrip("\n") for _ in range(int(status[1]) if status[1:] else 0)]
 
 
