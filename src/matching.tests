@@ -1,6 +1,6 @@
 // The differences are those of the hours from 0 on, so the range begins at 1.
 fn outcome_of(differences: [Difference], max_entries: Int) -> Outcome {
-  var matcher = Matcher(Hour(1), differences[0])
+  var matcher = Matcher(differences[0])
   for difference in differences[1..] { matcher.add(difference, max_entries) }
   matcher.finish()
 }
@@ -13,7 +13,7 @@ fn outcome_for(hours: Str, max_entries: Int = 100) -> Outcome {
     'r' => Difference.decoded(Map.of_pairs([("a", :downstream)]))
     '?' => Difference.unresolved
     '-' => Difference.incomparable
-    else => Difference.decoded(Strays())
+    else => Difference.decoded(Map())
   })
 
   outcome_of(differences, max_entries)
@@ -38,9 +38,9 @@ test "a stray is used once, and the earliest hours are matched first" {
 }
 
 test "a late arrival is matched with the earliest sending that's left" {
-  expect fates(".s.s.r.") == (0, [(3, :missing), (1, :late(Hour(5)))])
-  expect fates(".ss.rr.") == (0, [(1, :late(Hour(4))), (2, :late(Hour(5)))])
-  expect fates(".s.r.r.") == (0, [(5, :extra), (1, :late(Hour(3)))])
+  expect fates(".s.s.r.") == (0, [(3, :missing), (1, :late(5))])
+  expect fates(".ss.rr.") == (0, [(1, :late(4)), (2, :late(5))])
+  expect fates(".s.r.r.") == (0, [(5, :extra), (1, :late(3))])
 }
 
 test "an arrival goes to a sending in the next hour before an earlier one" {
@@ -67,7 +67,7 @@ test "a stray is pending on the latest undecoded hour that could hold its match"
     ("??-.r.?.", 4, 2),
     (".?r?.", 2, 3),
   )
-  expect fates(hours) == (0, [(at, :pending(Hour(needs)))])
+  expect fates(hours) == (0, [(at, :pending(Offset(needs)))])
 }
 
 test "an undecoded hour that couldn't hold the match leaves nothing pending" {
@@ -76,7 +76,7 @@ test "an undecoded hour that couldn't hold the match leaves nothing pending" {
 }
 
 test "a match is made across an hour that isn't decoded" {
-  expect fates(".s?r.") == (0, [(1, :late(Hour(3)))])
+  expect fates(".s?r.") == (0, [(1, :late(3))])
 }
 
 test "a pair is clear only if the range is decoded and everything in it is matched" {

@@ -2,14 +2,16 @@
 import ./audit { Comparison }
 import ./chain { Chain, Link }
 import ./hours { Hour }
-import ./matching { Entry, Matcher, Outcome }
+import ./ids
+import ./matching { Entry, Matcher, Offset, Outcome }
 import ./report { Lines }
 
 // The most entries that one reply may list, over all of its links.
 const max_entries = 200_000
 
-// This leaves room to decode an hour that's as full as it can be, and to keep its strays.
-const bytes_to_match_a_cell = 384
+// This leaves room to decode an hour that's as full as it can be, and to keep its strays. About a
+// quarter is to spare, since an upload beside it takes more than the listener reserves for one.
+const bytes_to_match_a_cell = 512
 
 pub fn memory_for_hour(max_size: Int) -> Int { bytes_to_match_a_cell * max_size }
 
@@ -42,19 +44,21 @@ fn of_link<E>(
   room: Int,
   reserve: fn(Int) fails E,
 ) -> Reconciliation {
-  var matcher = Matcher(first, compare(link, first.previous(), reserve).difference)
+  var matcher = Matcher(compare(link, first.previous(), reserve).difference)
   var gaps = List<Text>()
-  while matcher.hour <= last {
-    comparison = compare(link, matcher.hour.next(), reserve)
+  while hour_at(first, matcher.hour) <= last {
+    comparison = compare(link, hour_at(first, matcher.hour + 1), reserve)
     if comparison.hour <= last and comparison.difference is not :decoded(_) {
       gaps.push(report.status_line(comparison))
     }
 
-    matcher.add(take comparison.difference, room)
+    matcher.add(comparison.difference, room)
   }
 
   Reconciliation { link, first, last, gaps, outcome: matcher.finish() }
 }
+
+fn hour_at(first: Hour, offset: Offset) -> Hour { Hour(Int(first) - 1 + offset) }
 
 // Memory is reserved an hour at a time. What a request holds counts on top of what it has reserved,
 // so one reservation for the whole range would keep uploads waiting until they got ERR busy.
@@ -72,7 +76,7 @@ pub Reconciliation is Lines {
   fn line(self, number: Int) -> Text {
     if number == 0 { return @heading() }
     if number <= @gaps.size { return @gaps[number - 1] }
-    entry_line(@link, @outcome.entries[number - 1 - @gaps.size])
+    entry_line(@link, @first, @outcome.entries[number - 1 - @gaps.size])
   }
 }
 
@@ -91,15 +95,17 @@ fn tally(outcome: Outcome) -> Text {
   "missing={missing} extra={extra} pending={pending} late={late} delayed={outcome.delayed}"
 }
 
-fn entry_line(link: Link, entry: Entry) -> Text {
-  name = "{entry.id} {link.text()}"
-  hour = entry.hour.text()
+fn entry_line(link: Link, first: Hour, entry: Entry) -> Text {
+  id = ids.from_words(entry.id) else panic("an entry's words were made from an identifier")
+  name = "{id} {link.text()}"
+  hour = hour_at(first, entry.hour).text()
   match entry.fate {
     :missing => "missing {name} sent={hour}"
     :extra => "extra {name} received={hour}"
     :pending(needs) => {
-      "pending {name} only={report.system_at(link, entry.holder)} hour={hour} needs={needs.text()}"
+      holder = report.system_at(link, entry.holder)
+      "pending {name} only={holder} hour={hour} needs={hour_at(first, needs).text()}"
     }
-    :late(received) => "late {name} sent={hour} received={received.text()}"
+    :late(received) => "late {name} sent={hour} received={hour_at(first, received).text()}"
   }
 }
