@@ -6,6 +6,7 @@ import server/scenarios {
 }
 import ./iblt { Table }
 import ./ids { Id }
+import ./plain_matching { kinds, plain_reconcile, Stray }
 
 with scenarios
 
@@ -746,7 +747,50 @@ fn plain_lines(world: World, first: Int, hour: Int) -> List<Text> {
   ["{line} {tally.join(" ")}"] + found
 }
 
-test "reports and overviews say what the plain lists of entries do" (world: World) {
+// The lines of a reconciliation of the system at `first` and the next one.
+fn plain_reconciliation(world: World, first: Int, from: Int, to: Int) -> List<Text> {
+  var strays = List<Stray>(), undecoded = List<Int>()
+  for hour in from - 1..=to + 1 {
+    if plain_status(world, first, hour) is not "agree" | "differ" {
+      undecoded.push(hour)
+      continue
+    }
+
+    sent = recorded(world, first, hour).entries()
+    received = recorded(world, first + 1, hour).entries()
+    for id in sent + received {
+      if sent.has(id) != received.has(id) {
+        strays.push(Stray { id, hour, is_sending: sent.has(id) })
+      }
+    }
+  }
+
+  (delayed, found) = plain_reconcile(from, to, strays, undecoded)
+  link = "{system_names[first]}>{system_names[first + 1]}"
+  lines = found.map(it => {
+    (hour, second) = (stamp(it.hour), stamp(it.second_hour else 0))
+    was_sent = recorded(world, first, it.hour).entries().has(it.id)
+    holder = system_names[if was_sent { first } else { first + 1 }]
+    match it.kind {
+      "missing" => "missing {it.id} {link} sent={hour}"
+      "extra" => "extra {it.id} {link} received={hour}"
+      "pending" => "pending {it.id} {link} only={holder} hour={hour} needs={second}"
+      else => "late {it.id} {link} sent={hour} received={second}"
+    }
+  })
+
+  gaps =
+    undecoded.filter(hour => from <= hour <= to).map(hour => plain_lines(world, first, hour)[0])
+  is_open = found.any(it => it.kind != "late")
+  verdict = if not gaps.is_empty() { "incomplete" } else if is_open { "open" } else { "clear" }
+  decoded = "hours={to - from + 1 - gaps.size}/{to - from + 1}"
+  tally = kinds.map(kind => "{kind}={found.count(it => it.kind == kind)}").join(" ")
+  ["{verdict} {stamp(from)} {stamp(to)} {link} {decoded} {tally} delayed={delayed}"] + gaps + lines
+}
+
+test "reports, overviews and reconciliations say what the plain lists of entries do" (
+  world: World,
+) {
   with_server(() => {
     for system, name in system_names {
       for hour in 8..=10 {
@@ -763,6 +807,11 @@ test "reports and overviews say what the plain lists of entries do" (world: Worl
     lines =
       [0, 1].flat_map(first => [7, 8, 9, 10, 11].map(hour => plain_lines(world, first, hour)[0]))
     expect ask("OVERVIEW {stamp(7)} {stamp(11)}") == ["OK 10"] + lines
+
+    for (from, to) in [(9, 9), (8, 9), (8, 10), (7, 11)] {
+      pairs = [0, 1].flat_map(first => plain_reconciliation(world, first, from, to))
+      expect ask("RECONCILE {stamp(from)} {stamp(to)}") == ["OK {pairs.size}"] + pairs
+    }
   })
 }
 
@@ -826,6 +875,40 @@ test "a request that races with larger tables than it began with is answered in 
     expect lines[0] == count
     expect lines[1] == "{heading} delayed=0 pending=1"
       or lines[1] == "{heading} delayed=1 pending=0"
+  })
+}
+
+test "a reconciliation that races with uploads uses one result for each hour" {
+  with_server(chain: "branch,core", () => {
+    for hour in ["07", "08", "10", "11"] {
+      upload("branch", hour, if hour == "08" { ["delayed", "lost"] } else { [] })
+      upload("core", hour, [])
+    }
+
+    upload("branch", "09", [], 256)
+    (_, first_reply, second_reply) = simulate(
+      only: [],
+      () => tasks.all(
+        () => upload("core", "09", ["delayed"], 256),
+        () => ask_briefly("RECONCILE T08 T10"),
+        () => ask_briefly("RECONCILE T08 T10"),
+      ),
+    )
+
+    without_it: List<Text> = [
+      "OK 4",
+      "incomplete T08 T10 branch>core hours=2/3 missing=0 extra=0 pending=2 late=0 delayed=0",
+      "waiting T09 branch>core entries=0/- cells=256/-",
+      "pending delayed branch>core only=branch hour=T08 needs=T09",
+      "pending lost branch>core only=branch hour=T08 needs=T09",
+    ]
+    with_it: List<Text> = [
+      "OK 2",
+      "open T08 T10 branch>core hours=3/3 missing=1 extra=0 pending=0 late=0 delayed=1",
+      "missing lost branch>core sent=T08",
+    ]
+    for reply in [first_reply, second_reply] { expect reply == without_it or reply == with_it }
+    expect ask_briefly("RECONCILE T08 T10") == with_it
   })
 }
 

@@ -1,3 +1,6 @@
+import ./ids { Id }
+import ./plain_matching { Line, plain_reconcile, Stray }
+
 // The differences are those of the hours from 0 on, so the range begins at 1.
 fn outcome_of(differences: [Difference], max_entries: Int) -> Outcome {
   var matcher = Matcher(differences[0])
@@ -7,16 +10,18 @@ fn outcome_of(differences: [Difference], max_entries: Int) -> Outcome {
 
 // Each character is an hour in which "a" is sent (s), received (r) or neither (.), or one
 // that's unresolved (?) or has nothing to compare (-).
-fn outcome_for(hours: Str, max_entries: Int = 100) -> Outcome {
-  differences = hours.bytes.map(letter => match letter {
+fn differences_for(hours: [u8]) -> List<Difference> {
+  hours.map(letter => match letter {
     's' => Difference.decoded(Map.of_pairs([("a", :upstream)]))
     'r' => Difference.decoded(Map.of_pairs([("a", :downstream)]))
     '?' => Difference.unresolved
     '-' => Difference.incomparable
     else => Difference.decoded(Map())
   })
+}
 
-  outcome_of(differences, max_entries)
+fn outcome_for(hours: Str, max_entries: Int = 100) -> Outcome {
+  outcome_of(differences_for(hours), max_entries)
 }
 
 // Returns the number of delayed matches, and each entry's hour and fate.
@@ -91,4 +96,62 @@ test "the limit is on entries, so a late match counts once and a delayed one not
   if count > 0 {
     expect outcome_for(hours, max_entries: count - 1) fails Rejection.large
   }
+}
+
+// ## Against the plain model
+
+fn expect_as_model(differences: [Difference]) {
+  var strays = List<Stray>(), undecoded = List<Int>()
+  for hour, difference in differences {
+    if difference is :decoded(found) {
+      strays.append(found.map((id, side) => Stray { id, hour, is_sending: side is :upstream }))
+    } else {
+      undecoded.push(hour)
+    }
+  }
+
+  (delayed, lines) = plain_reconcile(1, differences.size - 2, strays, undecoded)
+  outcome = outcome_of(differences, max_entries: lines.size)
+  expect outcome.delayed == delayed
+  expect outcome.entries.map(entry => line_for(entry)) == lines
+  if not lines.is_empty() {
+    expect outcome_of(differences, max_entries: lines.size - 1) fails Rejection.large
+  }
+}
+
+fn line_for(entry: Entry) -> Line {
+  (kind, second_hour): (Str, Int?) = match entry.fate {
+    :missing => ("missing", none)
+    :extra => ("extra", none)
+    :pending(needs) => ("pending", Int(needs))
+    :late(received) => ("late", Int(received))
+  }
+
+  id = ids.from_words(entry.id) else panic("an entry has an identifier")
+  Line { kind, hour: entry.hour, id, second_hour }
+}
+
+test "every history of one identifier, in a range of up to five hours, is as the model says" {
+  count = each(3..=7)
+  for number in 0..4.pow(count) {
+    letters = List.filled_by(count, at => ".sr?"[number / 4.pow(at) % 4])
+    expect_as_model(differences_for(letters))
+  }
+}
+
+// Packing mustn't mix these up, or change their order.
+const similar_ids: List<Id> = ["a", "a!", "B", "abcdefgh", "abcdefgh~", "~"]
+
+data Drawn { holders: [Side?; 6], is_decoded: Bool }
+
+test "drawn histories of several identifiers are as the model says" (
+  hours: [Drawn; 12],
+  all_decoded: Bool,
+) {
+  expect_as_model(hours.map(hour => {
+    if not (hour.is_decoded or all_decoded) { return Difference.unresolved }
+    var strays = Map<Id, Side>()
+    for at, holder in hour.holders { strays[similar_ids[at]] = holder else continue }
+    Difference.decoded(strays)
+  }))
 }
