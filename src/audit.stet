@@ -157,7 +157,7 @@ spec fn was_compared(link: Link, hour: Hour, comparison: Comparison) -> Bool {
   }
 }
 
-spec fn was_found(link: Link, hour: Hour, found: Difference) -> Bool {
+pub spec fn was_found(link: Link, hour: Hour, found: Difference) -> Bool {
   any saved_state.Database<State>.state(_) returned state {
     is_difference(state, link, hour, found)
   }

@@ -3,7 +3,7 @@ import ./audit { Comparison }
 import ./chain { Chain, Link }
 import ./hours { Hour }
 import ./ids
-import ./matching { Entry, Matcher, Offset, Outcome }
+import ./matching { Entry, History, Matcher, Offset, Outcome }
 import ./report { Lines }
 
 // The most entries that one reply may list, over all of its links.
@@ -19,6 +19,23 @@ pub fn memory_for_hour(max_size: Int) -> Int { bytes_to_match_a_cell * max_size 
 // hours. The entries' lines are only written as they're sent.
 pub data Reconciliation { link: Link, first: Hour, last: Hour, gaps: List<Text>, outcome: Outcome }
 
+// Whether the outcome is of one result for each of the link's hours, in the range and beside it.
+spec fn is_reconciled(link: Link, first: Hour, last: Hour, pair: Reconciliation) -> Bool {
+  pair.link == link
+    and pair.first == first
+    and pair.last == last
+    and pair.outcome.history.last_in_range() == Int(last) - Int(first) + 1
+    and were_found(link, first, pair.outcome.history)
+}
+
+spec fn were_found(link: Link, first: Hour, history: History) -> Bool {
+  every offset, found in history.differences {
+    any hour: Hour {
+      Int(hour) == Int(first) - 1 + offset and audit.was_found(link, hour, found)
+    }
+  }
+}
+
 // `reserve` is given the memory that the next hour needs, beyond what's in use already.
 pub fn of_range<E>(
   chain: Chain,
@@ -26,8 +43,21 @@ pub fn of_range<E>(
   last: Hour,
   reserve: fn(Int) fails E,
 ) -> List<Reconciliation> {
+  proved require first <= last
+  claim if succeeds {
+    result.size == chain.links().size
+      and every at, link in chain.links() { is_reconciled(link, first, last, result[at]) }
+  }
+
+  claim if succeeds { result.sum(pair => pair.outcome.entries.size) <= 200_000 }
+
   var pairs = List<Reconciliation>(), room = max_entries
-  for link in chain.links() {
+  links = chain.links()
+  for done, link in links {
+    invariant pairs.size == done
+      and every at in 0..done { is_reconciled(links[at], first, last, pairs[at]) }
+    invariant room >= 0 and room + pairs.sum(pair => pair.outcome.entries.size) == max_entries
+
     pair = of_link(link, first, last, room, reserve)
     room -= pair.outcome.entries.size
     pairs.push(pair)
@@ -44,9 +74,18 @@ fn of_link<E>(
   room: Int,
   reserve: fn(Int) fails E,
 ) -> Reconciliation {
+  proved require first <= last
+  claim if succeeds {
+    is_reconciled(link, first, last, result) and result.outcome.entries.size <= room
+  }
+
   var matcher = Matcher(compare(link, first.previous(), reserve).difference)
   var gaps = List<Text>()
   while hour_at(first, matcher.hour) <= last {
+    invariant were_found(link, first, matcher.history)
+    invariant matcher.hour <= Int(last) - Int(first) + 2
+    invariant matcher.hour == 0 or matcher.entry_count() <= room
+
     comparison = compare(link, hour_at(first, matcher.hour + 1), reserve)
     if comparison.hour <= last and comparison.difference is not :decoded(_) {
       gaps.push(report.status_line(comparison))
@@ -63,6 +102,10 @@ fn hour_at(first: Hour, offset: Offset) -> Hour { Hour(Int(first) - 1 + offset) 
 // Memory is reserved an hour at a time. What a request holds counts on top of what it has reserved,
 // so one reservation for the whole range would keep uploads waiting until they got ERR busy.
 fn compare<E>(link: Link, hour: Hour, reserve: fn(Int) fails E) -> Comparison {
+  claim if succeeds {
+    result.hour == hour and audit.was_found(link, hour, result.difference)
+  }
+
   loop {
     max_size = audit.largest_size(link, hour, hour) else 0
     reserve(memory_for_hour(max_size))
@@ -74,6 +117,15 @@ pub Reconciliation is Lines {
   fn line_count(self) -> Int { 1 + @gaps.size + @outcome.entries.size }
 
   fn line(self, number: Int) -> Text {
+    claim if number == 0 { result == @heading() }
+    claim every at, gap in @gaps {
+      if number == 1 + at { result == gap }
+    }
+
+    claim every at, entry in @outcome.entries {
+      if number == 1 + @gaps.size + at { result == entry_line(@link, @first, entry) }
+    }
+
     if number == 0 { return @heading() }
     if number <= @gaps.size { return @gaps[number - 1] }
     entry_line(@link, @first, @outcome.entries[number - 1 - @gaps.size])

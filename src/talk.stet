@@ -112,10 +112,10 @@ fn respond(
       and to == final
   }
 
-  // Tables are compared only while the memory for their size is reserved. A send gives it up.
+  // Tables are compared only while the memory for their size is reserved. A report or an overview
+  // needs more than this, and has a claim of its own.
   claim before difference.between(sent, _) {
-    has_reserved_for(sent.cells.size)
-      and after listener.Connection.send(_, _) returned _ { has_reserved_for(sent.cells.size) }
+    is_reserved(reconcile.memory_for_hour(sent.cells.size))
   }
 
   match protocol.parse(connection.read_line(max_line_size)) {
@@ -146,17 +146,20 @@ fn respond(
   }
 }
 
-spec fn has_reserved_for(size: Int) -> Bool {
-  is_reconciling = last protocol.parse(_) returned :reconcile(_, _)
-  any listener.Connection.reserve_memory(_, bytes) returned _ {
-    bytes
-      >= if is_reconciling { reconcile.memory_for_hour(size) } else { report.memory_to_audit(size) }
-  }
+// A send gives up what was reserved before it.
+spec fn is_reserved(bytes: Int) -> Bool {
+  has_reserved(bytes) and after listener.Connection.send(_, _) returned _ { has_reserved(bytes) }
+}
+
+spec fn has_reserved(needed: Int) -> Bool {
+  any listener.Connection.reserve_memory(_, bytes) returned _ { bytes >= needed }
 }
 
 // Larger tables may arrive after the memory has been reserved. The work then starts again with room
 // for them, which can only happen once for each link and size.
 fn make_report(edit connection: listener.Connection, chain: Chain, hour: Hour) -> List<Section> {
+  claim before difference.between(sent, _) { is_reserved(report.memory_to_audit(sent.cells.size)) }
+
   loop {
     max_sizes = report.largest_sizes(chain, hour, hour)
     reserve_afresh(edit connection, report.memory_for_hour(max_sizes))
@@ -170,6 +173,8 @@ fn make_overview(
   first: Hour,
   last: Hour,
 ) -> List<Section> {
+  claim before difference.between(sent, _) { is_reserved(report.memory_to_audit(sent.cells.size)) }
+
   loop {
     max_size = report.largest_sizes(chain, first, last).max() else 0
     reserve_afresh(edit connection, report.memory_to_audit(max_size))
