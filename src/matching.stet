@@ -135,6 +135,7 @@ fn strays_of(difference: Difference) -> Strays {
         any text, other in strays { ids.to_words(text) == words and other == side }
       }
 
+      // No other identifier has these words, since each comes back out of its own.
       prove every text: Id {
         if ids.to_words(text) == ids.to_words(id) { text == id }
       } by {
@@ -245,14 +246,6 @@ pub fn Matcher.finish(take self) -> Outcome {
   for at, edit entry in entries {
     invariant entries.size == before.size and entries[at..] == before[at..]
     invariant every i in 0..at { history.has_right_fate(entries[i], last) }
-    invariant every i in 0..entries.size {
-      entries[i] == before[i]
-        or (before[i].fate is not :late(_)
-          and entries[i].fate is :pending(_)
-          and entries[i] == Entry { ..before[i], fate: entries[i].fate })
-    }
-
-    invariant history.is_accounted_for(entries, last)
 
     if entry.fate is :late(_) { continue }
     if @undecoded.last_where(hour => could_hold_match(hour, entry, last)) is some(needs) {

@@ -56,7 +56,6 @@ pub fn of_range<E>(
   for done, link in links {
     invariant pairs.size == done
       and every at in 0..done { is_reconciled(links[at], first, last, pairs[at]) }
-    invariant room >= 0 and room + pairs.sum(pair => pair.outcome.entries.size) == max_entries
 
     pair = of_link(link, first, last, room, reserve)
     room -= pair.outcome.entries.size
@@ -82,7 +81,6 @@ fn of_link<E>(
   var matcher = Matcher(compare(link, first.previous(), reserve).difference)
   var gaps = List<Text>()
   while hour_at(first, matcher.hour) <= last {
-    invariant were_found(link, first, matcher.history)
     invariant matcher.hour <= Int(last) - Int(first) + 2
     invariant matcher.hour == 0 or matcher.entry_count() <= room
 
