@@ -32,7 +32,8 @@ None.
 - A reconciliation looks no further than the hour before its range and the hour after. An entry in one of those can be the match of one in the range, even if a wider range would match it with another. That match counts as delayed.
 - Entries that differ in the first hour ever sent stay pending until both systems send the hour before it, which may be an empty table.
 - A table that arrives while a report or an overview is being made may show in some of its lines and not in others. A reconciliation uses one result for each pair and hour, so such a table may count for one of its system's two pairs and not for the other. If it's larger than those that memory was reserved for, the request starts again, or a reconciliation starts that hour again, and may have to wait for more.
-- A reconciliation waits for memory before each hour, so uploads and other requests get their turns. If memory stays short, it may get `ERR busy` partway through its work.
+- A reconciliation waits for memory before each hour, so uploads and other requests get their turns. If memory stays short, or the client closes its sending side and there's a wait, it gets `ERR busy` partway through its work.
+- Reconciliations that could keep more than a sixth of the memory between them take turns, and one waits as long as it has to for its turn. In 128 MB, those that could list 200,000 entries run one at a time.
 - Tables are kept forever, and hours before 1970 are refused.
 - A system has no quota, so one that runs wild can fill the disk and stop the others' uploads.
 - The server doesn't start if SYSTEM_TOKENS names a system that isn't in the chain, or shares a token with AUDITOR_TOKENS.

@@ -15,6 +15,17 @@ const bytes_to_match_a_cell = 512
 
 pub fn memory_for_hour(max_size: Int) -> Int { bytes_to_match_a_cell * max_size }
 
+// This leaves room for a list or a map of them to grow.
+const bytes_to_keep_a_stray = 64
+
+// About the most that a reconciliation keeps from one hour to the next: its entries, and the latest
+// hour's strays. An hour has at most one stray for each cell of the tables that are there so far.
+pub fn memory_to_keep(chain: Chain, first: Hour, last: Hour) -> Size {
+  max_sizes = report.largest_sizes(chain, first, last)
+  entries = min(max_sizes.sum() * (Int(last) - Int(first) + 1), max_entries)
+  Size(bytes_to_keep_a_stray * (entries + (max_sizes.max() else 0)))
+}
+
 // What a reply says of one link. `gaps` has an overview's line for each of the outcome's undecoded
 // hours. The entries' lines are only written as they're sent.
 pub data Reconciliation { link: Link, first: Hour, last: Hour, gaps: List<Text>, outcome: Outcome }

@@ -1,9 +1,11 @@
 // Handles one connection. A table gets its reply only once it's safely on disk.
 import error
 import net
+import runtime
 import server/listener
 import server/rules
 import server/saved_state
+import server/slots
 import ./access { Caller, Tokens }
 import ./audit
 import ./chain { Chain }
@@ -138,9 +140,7 @@ fn respond(
     }
     :reconcile(first, last) => {
       if not caller.may_read() { fail Rejection.denied }
-      :reconciled(
-        reconcile.of_range(chain, first, last, bytes => reserve_afresh(edit connection, bytes))
-      )
+      :reconciled(make_reconciliation(edit connection, chain, first, last))
     }
     :quit => :goodbye
   }
@@ -181,6 +181,24 @@ fn make_overview(
     by_link = report.overview(chain, first, last, max_size) catch audit.TooLarge(_) { continue }
     return by_link.flat_map(sections => sections)
   }
+}
+
+// A reconciliation keeps its entries while it waits for each hour's memory. Several could fill the
+// memory between them and all be stuck, so only as many start as fit in a sixth of it.
+fn make_reconciliation(
+  edit connection: listener.Connection,
+  chain: Chain,
+  first: Hour,
+  last: Hour,
+) -> List<Reconciliation> {
+  proved require first <= last
+
+  kept = reconcile.memory_to_keep(chain, first, last)
+  room = Size((runtime.read(:memory_limit) else Size.max_items()) / 6)
+  connection.flush()
+  slots.run_when_free_by_size("reconciliations", kept, room, forever, () => {
+    reconcile.of_range(chain, first, last, bytes => reserve_afresh(edit connection, bytes))
+  }) else fail Rejection.busy
 }
 
 // A send ends any earlier reservation, so requests don't hold one while they wait for each other's.

@@ -8,6 +8,7 @@ from collector import Refused, ask, hour, server, upload
 from sender import table_request
 
 CELLS = 65536
+AUDITORS = 6
 
 
 def cells_of(ids):
@@ -64,7 +65,7 @@ expected = [
     heading("clear", 1, 15, "core>ledger", delayed=49_000),
 ]
 
-with server(memory="128M"), ThreadPoolExecutor(1) as pool:
+with server(memory="128M"), ThreadPoolExecutor(AUDITORS) as pool:
     for system, tables in (("branch", branch), ("core", core), ("ledger", ledger)):
         send(system, tables, range(17))
 
@@ -72,3 +73,6 @@ with server(memory="128M"), ThreadPoolExecutor(1) as pool:
     replies = pool.submit(lambda: [reconcile(1, 15), reconcile(1, 15), reconcile(1, 16)])
     send("branch", {}, itertools.takewhile(lambda _: not replies.done(), range(100, 200)))
     assert replies.result() == [expected, expected, "ERR large"]
+
+    # These don't fit in memory together, so they have to take turns.
+    assert list(pool.map(lambda _: reconcile(1, 15), range(AUDITORS))) == [expected] * AUDITORS
