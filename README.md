@@ -1,6 +1,6 @@
 # Missing Journal Entry Finder
 
-A TCP server that names the journal entries that went astray as they were copied down a chain of systems. Each system sends a small table that summarizes one hour's identifiers. The server subtracts neighbors' tables, and tells auditors which entries are missing, between which two systems, and which only crossed into an adjacent hour.
+A TCP server that names the journal entries that went astray as they were copied down a chain of systems. Each system sends a small table that summarizes one hour's identifiers. The server subtracts neighbors' tables, and tells auditors which entries are missing, between which two systems, and which only crossed into an adjacent hour. Over a range of hours, it also matches those that came later than that.
 
 A table's size depends on how many differences it has to name, and not on how many entries there are. Count the delayed entries among those. Decoding is a matter of chance, and succeeds at least 99 times in 100 at these loads:
 
@@ -42,6 +42,27 @@ After the `OK` for signing in, the report is:
 
 The protocol isn't encrypted, so run it on a private network or through a TLS tunnel. Reports on the largest tables need about 128 MB of memory for three systems, and 20 MB more for each further one. An overview needs 128 MB for up to 16 systems, and 1 MB more for each further one. For a month of such tables it can take a minute for each pair. With that little memory, other large reports wait for it, and may get `ERR busy`.
 
+## Reconciling an outage
+A report looks no further than the adjacent hours, so after an outage it calls the replayed entries `missing` in one hour and `extra` in another. `RECONCILE` follows them through a range of up to 31 days. To go on with the example, say that core is down at 12:00, and gets that hour's entries at 15:00, but for one:
+
+    for hour in 11 13 14 15 16; do send branch $hour 0 < /dev/null; done
+    for hour in 11 12 13 14 16; do send core $hour 0 < /dev/null; done
+    seq 2000001 2000003 | send branch 12 3
+    seq 2000001 2000002 | send core 15 2
+    echo RECONCILE 2026-03-02T12:00Z 2026-03-02T15:00Z | talk "AUDITOR ann-token-for-a-demo"
+
+The reply is:
+
+    OK 4
+    open 2026-03-02T12:00Z 2026-03-02T15:00Z branch>core hours=4/4 missing=1 extra=0 pending=0 late=2 delayed=0
+    missing 2000003 branch>core sent=2026-03-02T12:00Z
+    late 2000001 branch>core sent=2026-03-02T12:00Z received=2026-03-02T15:00Z
+    late 2000002 branch>core sent=2026-03-02T12:00Z received=2026-03-02T15:00Z
+
+**`missing` and `extra` are relative to the range, so a wider range may find the match.** Here, one that ended at 14:00 would call all three missing.
+
+A month of the largest tables takes up to about a minute for each pair, and the reply begins only when all are done. The server needs 128 MB of memory for three systems, even for the longest reply, and while they upload a table a second each. That's with up to 12 GB of tables saved. The store's indexes grow, and with 37 GB it took 160 MB. In so little memory, large reconciliations take turns. With too little memory, or a flood of uploads, a reconciliation may get `ERR busy` partway through, and an upload may be cut off.
+
 ## Stopping a failed export
 An accepted table stands for good, so `summarize` has to stop a failed export before it's sent. With `--entries N`, it prints a table only if it read exactly N different identifiers, which is the figure that a report shows after `entries=`. Blank lines and repeats don't count. Without `--entries`, it refuses an input that has no identifier. A refusal exits with 1, says why on standard error, and prints nothing on standard output. A count that isn't a whole number, 0 or more, exits with 2.
 
@@ -62,6 +83,7 @@ A request is a line of words. The reply is `OK`, or `OK n` and then n lines, or 
 | `TABLE system hour cells` | that system | Uploads the table that follows the line, once the hour has ended. `OK` means that it's on disk |
 | `REPORT hour` | an auditor | Gives a line for each pair of neighbors, followed by one for each entry that only one of them has |
 | `OVERVIEW first last` | an auditor | Gives just the neighbors' lines, for each hour of up to 31 days |
+| `RECONCILE first last` | an auditor | Matches each pair's entries over up to 31 days, as [below](#reconciliations) |
 | `QUIT` | anyone | Closes the connection |
 
 | A pair's line begins | When |
@@ -78,6 +100,26 @@ A request is a line of words. The reply is `OK`, or `OK n` and then n lines, or 
 | `extra` | The other way around |
 | `delayed` | The other system has it in an adjacent hour |
 | `pending` | It can't be classed until the hour after `needs=` has been sent and decoded |
+
+### Reconciliations
+Each pair is reconciled separately, from the entries that its reports name. One that only the first system has in some hour is a *sending*, and one that only the second has is an *arrival*. An hour is *decoded* if it's `agree` or `differ`. A match is a sending and an arrival of the same identifier, and neither is used twice.
+
+1. Those in adjacent hours are matched, whichever came first, earliest hours first. These are `delayed`. The hours just before and after the range take part in this step only.
+2. Each arrival that's left, earliest first, is matched with the earliest sending that's left before it. These are `late`.
+3. A sending that's still left is `missing`, and an arrival is `extra`. But it's `pending` if an hour that could hold its match isn't decoded. Those are the two adjacent to its own, and the range's later hours for a sending, or its earlier hours for an arrival. `needs=` gives the latest that isn't decoded.
+
+Each pair begins with a line of counts, in which a match counts once:
+
+    VERDICT first last a>b hours=DECODED/ALL missing=N extra=N pending=N late=N delayed=N
+
+The verdict is `incomplete` if any hour of the range isn't decoded, else `open` if anything is missing, extra or pending, and else `clear`. Next comes an overview's line for each hour that isn't decoded. Then come the entries, by kind in this order, then by their first hour, and then by identifier:
+
+    missing ID a>b sent=HOUR
+    extra ID a>b received=HOUR
+    pending ID a>b only=SYSTEM hour=HOUR needs=HOUR
+    late ID a>b sent=HOUR received=HOUR
+
+If the whole reply would list more than 200,000 entries, it's `ERR large` instead. Delayed entries aren't listed, and have no limit.
 
 ### Tables
 An identifier is 1 to 40 printable ASCII characters, with no spaces. A table has a power of two of cells, from 16 to 65,536. A cell is seven big-endian 64-bit words, which start at 0. For each different identifier, with `digest` as its SHA-256:
@@ -110,6 +152,15 @@ These start from the options and the identifiers as they were parsed. That every
 
 These stop at the values that a line is written from. The wording is only tested, including its counts and the hours after `sent=`, `received=` and `needs=`. So is that every line is sent back in the reply.
 
+**Reconciliations**
+- A reconciliation covers each pair in order, for the range that was asked for. It uses one result for each pair and hour, which comes from the saved tables as a report's does.
+- Every sending and arrival in the range is accounted for exactly once: in a delayed match, or in one listed entry. No entry is listed that isn't one of them.
+- A pair is `clear` only if every hour of the range was decoded, and every sending and arrival in it has a match of its own.
+- The matches are those of the first two steps above, and the delayed ones are counted exactly. What's left is missing, extra or pending as the third step says, and on the hour that it says.
+- No reply lists more than 200,000 entries.
+
+These too stop at the values that a line is written from. The wording and the other counts, the order of the lines, and the lines for hours that aren't decoded are only tested. So is that a pair is `clear` whenever it should be, which other verdict it gets, and that a reply within the limit isn't refused.
+
 Two tables are compared only after the request has reserved memory for their size, even if they arrived after it began. That the amount is enough is only tested.
 
 **Uploads**
@@ -120,7 +171,7 @@ Two tables are compared only after the request has reserved memory for their siz
 
 **Callers**
 - A table is saved only for a system whose token was given on that connection, and found among SYSTEM_TOKENS under its name.
-- A report or an overview is made only if a token was given on that connection and found among AUDITOR_TOKENS. A connection has no other way to read the tables.
+- A report, an overview or a reconciliation is made only if a token was given on that connection and found among AUDITOR_TOKENS. A connection has no other way to read the tables.
 
 These stop at the library's check of a token. That `main` hands the tokens and the chain to each connection is only tested.
 
@@ -134,6 +185,7 @@ These stop at the library's check of a token. That `main` hands the tokens and t
 - That no reply to a stranger or a system depends on another system's tables, over the whole server. Timing isn't covered.
 - That a confirmed table survives a crash, a power loss or a failing disk, and that of two conflicting tables that race, just one is accepted.
 - That the fullest reports fit in the memory given above, for chains of 3, 5 and 16 systems, and that an overview can go on for minutes while tables arrive, or meet larger ones than it began with.
+- That a month of the fullest tables is reconciled in the memory given above while tables arrive, for three systems.
 - The whole server, against plain lists in small drawn cases, and against plain sets of two million entries.
 
 ### Assumed
