@@ -61,7 +61,7 @@ The reply is:
 
 **`missing` and `extra` are relative to the range, so a wider range may find the match.** Here, one that ended at 14:00 would call all three missing.
 
-A month of the largest tables takes up to about a minute for each pair, and the reply begins only when all are done. The server needs 128 MB of memory for three systems, even for the longest reply, and while they upload a table a second each. That's with up to 12 GB of tables saved. The store's indexes grow, and with 37 GB it took 160 MB. In so little memory, large reconciliations take turns. With too little memory, or a flood of uploads, a reconciliation may get `ERR busy` partway through, and an upload may be cut off.
+A month of the largest tables takes up to about a minute for each pair, and the reply begins only when all are done. The server needs 128 MB of memory for three systems, even for the longest reply, and while they upload a table a second each. That's with a month of such tables saved, which is 9 GB. The store's indexes grow, and with 37 GB it took 160 MB. In so little memory, large reconciliations take turns. With too little memory, or a flood of uploads, a reconciliation may get `ERR busy` partway through, and an upload may be cut off.
 
 ## Stopping a failed export
 An accepted table stands for good, so `summarize` has to stop a failed export before it's sent. With `--entries N`, it prints a table only if it read exactly N different identifiers, which is the figure that a report shows after `entries=`. Blank lines and repeats don't count. Without `--entries`, it refuses an input that has no identifier. A refusal exits with 1, says why on standard error, and prints nothing on standard output. A count that isn't a whole number, 0 or more, exits with 2.
