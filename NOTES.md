@@ -1,7 +1,7 @@
 # Notes
 
 ## Open questions about the spec
-None.
+- **May a system use `SENT` on another system?** The ticket says that systems can use it, and in its cases each asks only about itself. A system that could set a neighbor's counts and hash totals beside its own would know which hours agree, and rule 6 keeps the findings for auditors. So it gets `ERR denied` for any other system in the chain.
 
 ## What must always hold
 1. I'm told that two systems agree only if their tables are the same. A difference that's too large to decode is unresolved.
@@ -14,6 +14,8 @@ None.
 8. `summarize` never prints an empty table unless I said that the hour had no entries.
 9. A reconciliation calls a pair `clear` only if every hour of the range was decoded, and every sending and arrival in it has a match of its own.
 10. A reconciliation accounts for every sending and arrival in the range exactly once: in one match, or on one `missing`, `extra` or `pending` line.
+11. Once I've had `OK` for a table, `SENT` calls its hour `sent` and lists its size. No size is listed that wasn't accepted.
+12. The count and the hash total on a `sent` line are those of the accepted table, for the system and hour on that line.
 
 ## Other rules
 - A period is a whole UTC hour.
@@ -34,6 +36,7 @@ None.
 - A table that arrives while a report or an overview is being made may show in some of its lines and not in others. A reconciliation uses one result for each pair and hour, so such a table may count for one of its system's two pairs and not for the other. If it's larger than those that memory was reserved for, the request starts again, or a reconciliation starts that hour again, and may have to wait for more.
 - A reconciliation waits for memory before each hour, so uploads and other requests get their turns. If memory stays short, or the client closes its sending side and there's a wait, it gets `ERR busy` partway through its work.
 - Reconciliations that could keep more than a sixth of the memory between them take turns, and one waits as long as it has to for its turn. In 128 MB, those that could list 200,000 entries run one at a time.
+- `SENT` checks the request's form, then that the caller has signed in, then that the name is in the chain, and last that the caller may ask about it. So a system gets `ERR system` too, and can tell which names are in the chain. The name of a system that was taken out of the chain gets it too, though its tables are kept.
 - Tables are kept forever, and hours before 1970 are refused.
 - A system has no quota, so one that runs wild can fill the disk and stop the others' uploads.
 - The server doesn't start if SYSTEM_TOKENS names a system that isn't in the chain, or shares a token with AUDITOR_TOKENS.
