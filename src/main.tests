@@ -552,6 +552,76 @@ test "a reconciliation has an overview's range and errors" {
   })
 }
 
+// ## What's on file
+
+// T01 stands for 2026-03-02T01:00Z, and so on.
+fn in_full(text: Str) -> Text {
+  text.split(' ')
+    .map(word => {
+      if word.starts_with("T") { "2026-03-02{word}:00Z" } else { Text(word) }
+    })
+    .join(" ")
+}
+
+fn reply_of(lines: [Str]) -> Text {
+  "OK {lines.size}\n{lines.map(line => in_full(line)).join("\n")}"
+}
+
+fn ask_as_auditor(request: Str) -> Text { ask(in_full(request)).join("\n") }
+
+fn march_table(system: Str, hour: Str, entries: [Id], size: TableSize = 1_024) -> List<u8> {
+  var table = Table.empty(hours.parse(in_full(hour)) else panic("an hour is like T01"), size)
+  for id in entries { table.add(id) }
+  request_for(system, table)
+}
+
+// Branch sends two hours on a connection that stays open.
+fn send_branch_hours() {
+  expect send("branch", "SYSTEM {token("branch")}\n") == "OK"
+  expect send("branch", march_table("branch", "T01", ["a", "b", "c"])) == "OK"
+  expect send("branch", march_table("branch", "T01", ["a", "b", "c"], 64)) == "OK"
+  expect send("branch", march_table("branch", "T03", [])) == "OK"
+}
+
+const branch_hours = [
+  "sent T01 branch entries=3 total=66d80bfb3a748e50 cells=64,1024",
+  "unsent T02 branch",
+  "sent T03 branch entries=0 total=0000000000000000 cells=1024",
+  "unsent T04 branch",
+]
+
+test "SENT gives each hour's count, hash total and sizes, or says that it's unsent" {
+  with_server(() => {
+    send_branch_hours()
+    expect ask_as_auditor("SENT branch T01 T04") == reply_of(branch_hours)
+  })
+}
+
+test "a hash total has 16 digits, even with its top bit set" {
+  with_server(() => {
+    entries = List.filled_by(100_000, n => Id("{n + 1}"))
+    expect send_as("ledger", march_table("ledger", "T05", entries, 65_536)) == "OK"
+    expect ask_as_auditor("SENT ledger T05 T05")
+      == reply_of(["sent T05 ledger entries=100000 total=a204fd445be729f1 cells=65536"])
+  })
+}
+
+test "SENT needs a sign-in, a name in the chain and an overview's range" {
+  with_server(() => {
+    for system in ["branch", "vault"] {
+      expect send("stranger-{system}", "{in_full("SENT {system} T01 T04")}\n") == "ERR denied"
+    }
+
+    expect ask_as_auditor("SENT vault T01 T04") == "ERR system"
+    expect ask_as_auditor("SENT core T04 T01") == "ERR range"
+    expect ask_as_auditor("SENT core 2026-03-01T00:00Z 2026-04-01T00:00Z") == "ERR range"
+    expect ask_as_auditor("SENT core T01 today") == "ERR hour"
+    expect ask_as_auditor("SENT T01 T04") == "ERR command"
+    expect ask("SENT core 1970-01-01T00:00Z 1970-01-01T00:00Z")[0] == "OK 1"
+    expect ask("SENT core 9999-12-01T00:00Z 9999-12-31T23:00Z")[0] == "OK 744"
+  })
+}
+
 // ## Summarizing an export
 
 data Outcome { exit_code: Int = 0, stdout: List<u8> = [], stderr: Text = "" }

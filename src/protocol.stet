@@ -12,6 +12,7 @@ pub type Request =
   | report(Hour)
   | overview(first: Hour, last: Hour)
   | reconcile(first: Hour, last: Hour)
+  | sent(system: Text, first: Hour, last: Hour)
   | quit
 
 pub fn parse(line: [u8]) -> Request {
@@ -28,6 +29,10 @@ pub fn parse(line: [u8]) -> Request {
     ["RECONCILE", first, last] => {
       (from, to) = parse_range(first, last)
       :reconcile(from, to)
+    }
+    ["SENT", system, first, last] => {
+      (from, to) = parse_range(first, last)
+      :sent(system, from, to)
     }
     ["QUIT"] => :quit
     else => fail Rejection.command

@@ -155,9 +155,9 @@ fn tally(found: [Finding]) -> Text {
   "missing={missing} extra={extra} delayed={delayed} pending={pending}"
 }
 
-fn entry_count(filing: Filing?) -> Text { "{(filing else return "-").total[0]}" }
+pub fn entry_count(filing: Filing?) -> Text { "{(filing else return "-").total[0]}" }
 
-fn sizes(filing: Filing?) -> Text {
+pub fn sizes(filing: Filing?) -> Text {
   (filing else return "-").sizes.map(size => "{size}").join(",")
 }
 

@@ -9,6 +9,9 @@ import ./rejection { Rejection }
 // smaller one is kept, since its other neighbor may have only that size.
 pub data Filing { total: Cell, sizes: List<TableSize> }
 
+// The sum of the entries' checksums, which are the last word of each.
+pub fn Filing.hash_total(self) -> u64 { @total[6] }
+
 // A table is saved in pages, because one large row would hold up the whole store.
 const cells_per_page = 1_024
 

@@ -12,6 +12,7 @@ import ./chain { Chain }
 import ./difference
 import ./hours { Hour }
 import ./iblt { TableSize }
+import ./on_file { Statement }
 import ./protocol
 import ./reconcile { Reconciliation }
 import ./rejection { Rejection }
@@ -28,7 +29,12 @@ pub const options: listener.Options = listener.Options {
   shutdown_timeout: 4s,
 }
 
-type Reply = ok | listing(List<Section>) | reconciled(List<Reconciliation>) | goodbye
+type Reply =
+  | ok
+  | listing(List<Section>)
+  | reconciled(List<Reconciliation>)
+  | statement(Statement)
+  | goodbye
 
 // Any error closes the connection. What follows a rejected line may be a table's cells, and those
 // mustn't be read as commands.
@@ -40,9 +46,13 @@ pub fn handle_connection(edit connection: listener.Connection, chain: Chain, tok
   claim before saved_state.Database.state(_) { tokens.has_seen_auditor() }
   claim never uses saved_state.Store except [receive_table, saved_state.Database.state]
 
-  // A snapshot expires, and a request may take minutes. So only these two take one, and each is
-  // done with it after one link's tables for an hour, or just its filings.
-  claim never uses saved_state.Database.state except [audit.compare, audit.largest_size]
+  // A snapshot expires, and a request may take minutes. So only these three take one, and each is
+  // done with it after one link's tables for an hour, or just some filings.
+  claim never uses saved_state.Database.state except [
+    audit.compare,
+    audit.largest_size,
+    on_file.of_range,
+  ]
 
   var caller = access.stranger()
   loop {
@@ -68,6 +78,7 @@ pub fn handle_connection(edit connection: listener.Connection, chain: Chain, tok
       :ok => connection.send("OK\n")
       :listing(sections) => send_listing(edit connection, sections)
       :reconciled(pairs) => send_listing(edit connection, pairs)
+      :statement(statement) => send_listing(edit connection, [statement])
       :goodbye => return
     }
   }
@@ -141,6 +152,11 @@ fn respond(
     :reconcile(first, last) => {
       if not caller.may_read() { fail Rejection.denied }
       :reconciled(make_reconciliation(edit connection, chain, first, last))
+    }
+    :sent(system, first, last) => {
+      if not caller.may_read() { fail Rejection.denied }
+      if not chain.has(system) { fail Rejection.system }
+      :statement(on_file.of_range(system, first, last))
     }
     :quit => :goodbye
   }

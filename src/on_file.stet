@@ -1,0 +1,31 @@
+// Says what's on file for one system. The filings have all of it, so no table's cells are read.
+import server/store
+import ./hours { Hour }
+import ./report { Lines }
+import ./state { database, Filing }
+
+// `filings` has an item for each hour from `first` on, which is none if that hour wasn't sent.
+pub data Statement { system: Text, first: Hour, filings: List<Filing?> }
+
+pub fn of_range(system: Str, first: Hour, last: Hour) -> Statement {
+  filings = store.read_state(database.state(), state => {
+    List.filled_by(Int(last) - Int(first) + 1, at => state.filing(system, Hour(Int(first) + at)))
+  })
+
+  Statement { system, first, filings }
+}
+
+pub Statement is Lines {
+  fn line_count(self) -> Int { @filings.size }
+
+  fn line(self, number: Int) -> Text {
+    hour_line(@system, Hour(Int(@first) + number), @filings[number])
+  }
+}
+
+fn hour_line(system: Str, hour: Hour, filing: Filing?) -> Text {
+  subject = "{hour.text()} {system}"
+  sent = filing else return "unsent {subject}"
+  total = sent.hash_total().hex(16)
+  "sent {subject} entries={report.entry_count(sent)} total={total} cells={report.sizes(sent)}"
+}
