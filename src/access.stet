@@ -91,3 +91,12 @@ pub fn Caller.may_read(self) -> Bool {
 
   @role is some(:auditor)
 }
+
+pub fn Caller.is_signed_in(self) -> Bool { @role is not none }
+
+// A system that saw a neighbor's counts and hash totals could tell in which hours the two agree.
+pub fn Caller.may_see_filings_of(self, system: Str) -> Bool {
+  claim result == (@is_auditor() or @is_system(system))
+
+  @may_read() or @may_send_for(system)
+}

@@ -340,7 +340,9 @@ fn replies_to_outsiders() -> List<Text> {
     concat(["REPORT 2027-01-06T09:00Z\n"]),
     concat(["OVERVIEW 2027-01-06T08:00Z 2027-01-06T10:00Z\n"]),
     concat(["RECONCILE 2027-01-06T08:00Z 2027-01-06T10:00Z\n"]),
+    concat(["SENT branch 2027-01-06T09:00Z 2027-01-06T09:00Z\n"]),
     table_request("branch", "09", ["a"]),
+    concat(["SENT core 2027-01-06T09:00Z 2027-01-06T09:00Z\n"]),
     table_request("core", "09", ["a"]),
     table_request("core", "09", ["a"], 16),
     table_request("core", "09", ["b"]),
@@ -357,13 +359,19 @@ test "nobody but an auditor can tell what another system has sent" {
     }
 
     expect replies_to_outsiders()
-      == List.filled(11, Text("ERR denied")) + ["OK", "OK", "ERR conflict"]
+      == List.filled(14, Text("ERR denied"))
+        + ["OK 1\nunsent 2027-01-06T09:00Z core", "OK", "OK", "ERR conflict"]
   })
 }
 
 test "signing in again gives up the earlier role" {
   (first, second, request) = each(
     ("AUDITOR {token("ann")}", "SYSTEM {token("core")}", concat(["REPORT 2027-01-06T09:00Z\n"])),
+    (
+      "AUDITOR {token("ann")}",
+      "SYSTEM {token("core")}",
+      concat(["SENT branch 2027-01-06T09:00Z 2027-01-06T09:00Z\n"]),
+    ),
     ("SYSTEM {token("core")}", "AUDITOR {token("ann")}", filled_table("core", "09", 0)),
     ("SYSTEM {token("core")}", "SYSTEM {token("branch")}", filled_table("core", "09", 0)),
   )
@@ -569,6 +577,8 @@ fn reply_of(lines: [Str]) -> Text {
 
 fn ask_as_auditor(request: Str) -> Text { ask(in_full(request)).join("\n") }
 
+fn ask_as(system: Str, request: Str) -> Text { send_as(system, "{in_full(request)}\n") }
+
 fn march_table(system: Str, hour: Str, entries: [Id], size: TableSize = 1_024) -> List<u8> {
   var table = Table.empty(hours.parse(in_full(hour)) else panic("an hour is like T01"), size)
   for id in entries { table.add(id) }
@@ -593,7 +603,52 @@ const branch_hours = [
 test "SENT gives each hour's count, hash total and sizes, or says that it's unsent" {
   with_server(() => {
     send_branch_hours()
+    expect send("branch", "{in_full("SENT branch T01 T04")}\n") == reply_of(branch_hours)
     expect ask_as_auditor("SENT branch T01 T04") == reply_of(branch_hours)
+  })
+}
+
+test "SENT shows only the named system's tables, for up to 31 days and for hours to come" {
+  with_server(() => {
+    send_branch_hours()
+    expect send_as("core", march_table("core", "T02", ["JE-109"])) == "OK"
+    sent = "sent T02 core entries=1 total=00e62a7ee5985720 cells=1024"
+    expect ask_as("core", "SENT core T01 T02") == reply_of(["unsent T01 core", sent])
+
+    month = List.filled_by(744, at => {
+      hour = "2026-03-{(1 + at / 24).zero_pad(2)}T{(at % 24).zero_pad(2)}:00Z"
+      if at == 26 { in_full(sent) } else { "unsent {hour} core" }
+    })
+
+    expect ask_as("core", "SENT core 2026-03-01T00:00Z 2026-03-31T23:00Z")
+      == "OK 744\n{month.join("\n")}"
+    expect ask_as("core", "SENT core 2999-01-01T00:00Z 2999-01-01T00:00Z")
+      == "OK 1\nunsent 2999-01-01T00:00Z core"
+  })
+}
+
+test "a table that's refused, cut off or repeated changes nothing on file, and nor does a restart" {
+  with_server(() => {
+    send_branch_hours()
+    expect send_as("branch", march_table("branch", "T01", ["a", "b", "x"], 4_096)) == "ERR conflict"
+    expect send_as("branch", march_table("branch", "T02", ["d"]).first_items(512 * 56)) == ""
+    expect send_as("branch", march_table("branch", "T03", [])) == "OK"
+    expect ask_as("branch", "SENT branch T01 T04") == reply_of(branch_hours)
+
+    power_loss()
+    start([])
+    expect ask_as("branch", "SENT branch T01 T04") == reply_of(branch_hours)
+  })
+}
+
+test "a system may ask only about itself" {
+  with_server(() => {
+    send_branch_hours()
+    for system in ["core", "ledger"] {
+      expect ask_as(system, "SENT branch T01 T04") == "ERR denied"
+    }
+
+    expect ask_as("core", "SENT vault T01 T04") == "ERR system"
   })
 }
 

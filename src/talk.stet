@@ -42,8 +42,14 @@ pub fn handle_connection(edit connection: listener.Connection, chain: Chain, tok
   // A table is saved only for a system whose own token was given on this connection.
   claim before State.accept(_, system, _, _) { tokens.has_seen_system(system) }
 
-  // Apart from that, what's saved is read only if an auditor's token was given on this connection.
-  claim before saved_state.Database.state(_) { tokens.has_seen_auditor() }
+  // Apart from that, what's saved is read only if an auditor's token was given on this connection,
+  // or to show a system its own filings.
+  claim before audit.compare(_, _, _) { tokens.has_seen_auditor() }
+  claim before audit.largest_size(_, _, _) { tokens.has_seen_auditor() }
+  claim before on_file.of_range(system, _, _) {
+    tokens.has_seen_auditor() or tokens.has_seen_system(system)
+  }
+
   claim never uses saved_state.Store except [receive_table, saved_state.Database.state]
 
   // A snapshot expires, and a request may take minutes. So only these three take one, and each is
@@ -94,6 +100,9 @@ fn respond(
   claim before report.of_hour(_, _, _) { last Caller.may_read(_) returned true }
   claim before report.overview(_, _, _, _) { last Caller.may_read(_) returned true }
   claim before reconcile.of_range(_, _, _, _) { last Caller.may_read(_) returned true }
+  claim before on_file.of_range(system, _, _) {
+    last Caller.may_see_filings_of(_, system) returned true
+  }
 
   // Each is done with what the request's line says, and along the server's own chain.
   claim before Tokens.sign_in(_, _, role, token) {
@@ -154,8 +163,9 @@ fn respond(
       :reconciled(make_reconciliation(edit connection, chain, first, last))
     }
     :sent(system, first, last) => {
-      if not caller.may_read() { fail Rejection.denied }
+      if not caller.is_signed_in() { fail Rejection.denied }
       if not chain.has(system) { fail Rejection.system }
+      if not caller.may_see_filings_of(system) { fail Rejection.denied }
       :statement(on_file.of_range(system, first, last))
     }
     :quit => :goodbye
