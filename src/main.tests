@@ -1,4 +1,5 @@
 // These tests run the real main on a simulated network, disk and clock.
+import sha256
 import tasks
 import server/scenarios {
   close, move_clock, power_loss, send_sigterm, set_disk_fault, start, start_command, wait,
@@ -913,9 +914,22 @@ fn plain_reconciliation(world: World, first: Int, from: Int, to: Int) -> List<Te
   ["{verdict} {stamp(from)} {stamp(to)} {link} {decoded} {tally} delayed={delayed}"] + gaps + lines
 }
 
-test "reports, overviews and reconciliations say what the plain lists of entries do" (
-  world: World,
-) {
+// The line that SENT gives for one system and hour.
+fn plain_filing(world: World, system: Int, hour: Int) -> Text {
+  it = recorded(world, system, hour)
+  subject = "{stamp(hour)} {system_names[system]}"
+  if it.sizes is :nothing { return "unsent {subject}" }
+
+  var total: u64 = 0
+  for id in it.entries() {
+    total = total +% (sha256.sha256(id).be64(16) else panic("a digest has 32 bytes"))
+  }
+
+  cells = it.sizes.cells.map(size => "{size}").join(",")
+  "sent {subject} entries={it.entries().size} total={total.hex(16)} cells={cells}"
+}
+
+test "every listing says what the plain lists of entries do" (world: World) {
   with_server(() => {
     for system, name in system_names {
       for hour in 8..=10 {
@@ -936,6 +950,11 @@ test "reports, overviews and reconciliations say what the plain lists of entries
     for (from, to) in [(9, 9), (8, 9), (8, 10), (7, 11)] {
       pairs = [0, 1].flat_map(first => plain_reconciliation(world, first, from, to))
       expect ask("RECONCILE {stamp(from)} {stamp(to)}") == ["OK {pairs.size}"] + pairs
+    }
+
+    for system, name in system_names {
+      filings = [7, 8, 9, 10, 11].map(hour => plain_filing(world, system, hour))
+      expect ask("SENT {name} {stamp(7)} {stamp(11)}") == ["OK 5"] + filings
     }
   })
 }
@@ -1037,6 +1056,29 @@ test "a reconciliation that races with uploads uses one result for each hour" {
   })
 }
 
+// What core's line in SENT lists for 09:00, where the tests below send just a.
+fn sizes_on_file() -> Text? {
+  line = ask("SENT core 2027-01-06T09:00Z 2027-01-06T09:00Z")[1]
+  if line == "unsent 2027-01-06T09:00Z core" { return none }
+  heading = "sent 2027-01-06T09:00Z core entries=1 total=a786eff8147c4e72 cells="
+  expect line.starts_with(heading)
+  line.trim_prefix(heading)
+}
+
+test "each of several senders that race finds its size on file as soon as it has OK" {
+  sizes: List<TableSize> = [16, 16, 64]
+  with_server(() => {
+    set_disk_fault(each(:ok, :slow(1s)))
+    listed = simulate(only: [], () => tasks.map(sizes, size => {
+      upload("core", "09", ["a"], size)
+      sizes_on_file()
+    }))
+
+    for at, size in sizes { expect listed[at] == "{size}" or listed[at] == "16,64" }
+    expect sizes_on_file() == "16,64"
+  })
+}
+
 test "a table that's cut off leaves nothing behind" {
   with_server(() => {
     request = table_request("core", "09", ["a"])
@@ -1052,6 +1094,7 @@ test "a table that can't be saved isn't confirmed or reported" {
     expect send_as("core", table_request("core", "09", ["a"])) == "ERR down"
     expect ask("REPORT 2027-01-06T09:00Z")[1]
       == "waiting 2027-01-06T09:00Z branch>core entries=1/- cells=64/-"
+    expect sizes_on_file() is none
 
     set_disk_fault(:ok)
     upload("core", "09", ["a"])
@@ -1083,6 +1126,7 @@ test "whatever fails, a confirmed table is kept, and any other can be sent again
     waiting = "waiting 2027-01-06T09:00Z branch>core entries=1/- cells=64/-"
     line = ask("REPORT 2027-01-06T09:00Z")[1]
     expect line == agreed or (line == waiting and reply != "OK")
+    expect sizes_on_file() == if line == agreed { some("64") } else { none }
 
     upload("core", "09", ["a"])
     power_loss()
@@ -1101,6 +1145,7 @@ test "whatever fails, a second table of several pages is saved whole or not at a
     mismatched = "mismatch 2027-01-06T09:00Z branch>core entries=1/1 cells=2048/64"
     line = ask("REPORT 2027-01-06T09:00Z")[1]
     expect line == agreed or (line == mismatched and reply != "OK")
+    expect sizes_on_file() == if line == agreed { "64,2048" } else { "64" }
 
     upload("core", "09", ["a"], 2_048)
     expect ask("REPORT 2027-01-06T09:00Z")[1] == agreed
