@@ -3,6 +3,7 @@
 
 The reply has as many entries as it may, with the longest identifiers, and they're held from the
 first day on. Every later hour has as many delayed entries as a table can name, for both pairs.
+Meanwhile, SENT has to list the month in under a second.
 
 It takes about five minutes and 12 GB of disk. Run it in an empty folder, with PROGRAM and PORT set
 as for test/'s scripts.
@@ -15,7 +16,7 @@ from concurrent.futures import ThreadPoolExecutor
 
 sys.path.insert(0, os.path.join(os.path.dirname(os.path.abspath(__file__)), "..", "test"))
 from collector import CHAIN, ask, hour, server, upload
-from sender import table_request
+from sender import hash_total, table_request
 
 CELLS = 65536
 MONTH = 31 * 24
@@ -54,6 +55,22 @@ late = [
     for entry in ids
 ]
 
+totals = {
+    cells: f"entries={len(COMMON + ids)} total={hash_total(COMMON + ids)}"
+    for cells, ids in zip([quiet, *outage, delay], [[]] + batches)
+}
+
+
+def check_on_file(system):
+    start = time.monotonic()
+    lines = ask(f"SENT {system} {hour(1)} {hour(MONTH)}")
+    assert time.monotonic() - start < 1, "SENT was too slow"
+    assert lines == [
+        f"sent {hour(number)} {system} {totals[tables[system].get(number, quiet)]} cells={CELLS}"
+        for number in range(1, MONTH + 1)
+    ]
+
+
 with server(memory="128M"), ThreadPoolExecutor(len(CHAIN) + 1) as pool:
     for number in range(MONTH + 2):
         for system in CHAIN:
@@ -65,6 +82,7 @@ with server(memory="128M"), ThreadPoolExecutor(len(CHAIN) + 1) as pool:
     def keep_sending(system):
         for number in itertools.takewhile(lambda _: not reply.done(), range(1000, 1300)):
             send(system, number, quiet)
+            check_on_file(system)
             time.sleep(1)
 
     list(pool.map(keep_sending, CHAIN))

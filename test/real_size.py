@@ -1,12 +1,13 @@
 #!/usr/bin/env python3
 """Copies millions of entries down a chain in the largest tables, loses and delays some of them, and
-compares the built server's reports with what the full lists say."""
+compares the built server's replies with what the full lists say."""
 import os
 import random
 import subprocess
 from concurrent.futures import ThreadPoolExecutor
 
 from collector import CHAIN, ask, hour, server, upload
+from sender import hash_total
 
 CELLS = 65536
 HOURS = range(5)
@@ -84,6 +85,11 @@ with server() as process, ThreadPoolExecutor(12) as pool:
     assert len(overview) == 2 * 744
     assert all(line in overview for lines in reports.values() for line in lines if line.startswith("differ"))
     assert overview[10] == f"unresolved {hour(10)} branch>core entries=100000/0 cells={CELLS}/{CELLS}"
+
+    on_file = [f"unsent {hour(number)} core" for number in range(744)]
+    for number, entries in [*enumerate(records["core"]), (10, [])]:
+        on_file[number] = f"sent {hour(number)} core entries={len(entries)} total={hash_total(entries)} cells={CELLS}"
+    assert ask(f"SENT core {hour(0)} {hour(743)}") == on_file
 
     process.terminate()
     assert process.wait(10) == 0

@@ -12,3 +12,8 @@ def table_request(system, hour, size, ids):
             place = quarter * (size // 4) + hashed % (size // 4)
             cells[place] = [(a + b) % 2**64 for a, b in zip(cells[place], value)]
     return f"TABLE {system} {hour} {size}\n".encode() + b"".join(struct.pack(">7Q", *cell) for cell in cells)
+
+
+def hash_total(ids):
+    total = sum(int.from_bytes(hashlib.sha256(entry.encode()).digest()[16:24], "big") for entry in set(ids))
+    return f"{total % 2**64:016x}"
