@@ -1,8 +1,10 @@
 // The saved tables. They're kept on disk, since every hour adds more.
+import sha256
 import server/saved_state
 import server/store
 import ./hours { Hour }
 import ./iblt { Cell, Table, TableSize }
+import ./ids { Id }
 import ./rejection { Rejection }
 
 // What one system has sent for one hour. After an unresolved hour it sends a larger table, and the
@@ -11,6 +13,18 @@ pub data Filing { total: Cell, sizes: List<TableSize> }
 
 // The sum of the entries' checksums, which are the last word of each.
 pub fn Filing.hash_total(self) -> u64 { @total[6] }
+
+// If a table is of some entries, its filing has their count and their hash total, at any size.
+pub proof fn filing_totals_entries(filing: Filing, table: Table, entries: List<Id>) {
+  require iblt.summarize(table.cells, entries), table.total() == filing.total
+  claim filing.total[0] == entries.size
+  claim filing.hash_total() == entries.sum(id => sha256.sha256(id).be64(16) else 0) % (1 << 64)
+
+  iblt.counts_entries(table, entries)
+  prove every id: Id { iblt.word_of(id, 6) == (sha256.sha256(id).be64(16) else 0) } by {
+    unfold iblt.word_of(id, 6)
+  }
+}
 
 // A table is saved in pages, because one large row would hold up the whole store.
 const cells_per_page = 1_024
@@ -129,6 +143,17 @@ spec fn State.has_room_for(self, system: Str, table: Table) -> Bool {
 pub fn State.accept(edit self, system: Str, table: Table, now: Moment) {
   // An accepted table is on file, cell for cell, under its own system, hour and size.
   claim if succeeds { @has_table(system, table) }
+
+  // Its filing has its total, and lists no new size but its own. A refused table lists nothing.
+  claim if succeeds {
+    @filing_of(system, table.hour) is some(filed) and table.total() == filed.total
+  }
+
+  claim every listed: Int {
+    @has_sent(system, table.hour, listed)
+      == ((old self).has_sent(system, table.hour, listed)
+        or (succeeds and listed == table.cells.size))
+  }
 
   // The answer goes by the table, the time and that system's own tables. So it tells the sender
   // nothing about anyone else's.

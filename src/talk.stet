@@ -134,6 +134,14 @@ fn respond(
       and to == final
   }
 
+  claim before on_file.of_range(system, first, final) {
+    chain.has(system)
+      and last protocol.parse(_) returned :sent(named, from, to)
+      and named == system
+      and from == first
+      and to == final
+  }
+
   // Tables are compared only while the memory for their size is reserved. A report or an overview
   // needs more than this, and has a claim of its own.
   claim before difference.between(sent, _) {
