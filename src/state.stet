@@ -21,9 +21,7 @@ pub proof fn filing_totals_entries(filing: Filing, table: Table, entries: List<I
   claim filing.hash_total() == entries.sum(id => sha256.sha256(id).be64(16) else 0) % (1 << 64)
 
   iblt.counts_entries(table, entries)
-  prove every id: Id { iblt.word_of(id, 6) == (sha256.sha256(id).be64(16) else 0) } by {
-    unfold iblt.word_of(id, 6)
-  }
+  prove every id: Id { iblt.word_of(id, 6) == (sha256.sha256(id).be64(16) else 0) }
 }
 
 // A table is saved in pages, because one large row would hold up the whole store.
