@@ -63,6 +63,43 @@ The reply is:
 
 A month of the largest tables takes up to about a minute for each pair, and the reply begins only when all are done. The server needs 128 MB of memory for three systems, even for the longest reply, and while they upload a table a second each. That's with a month of such tables saved, which is 9 GB. The store's indexes grow, and with 37 GB it took 160 MB. In so little memory, large reconciliations take turns. With too little memory, or a flood of uploads, a reconciliation may get `ERR busy` partway through, and an upload may be cut off.
 
+## Seeing what's on file
+`SENT system first last` gives a line for each hour of up to 31 days. An auditor may ask about any system in the chain, and a system only about itself. It reads no table's cells, so a month takes well under a second, however large the tables are. To go on with the example:
+
+    echo SENT core 2026-03-02T15:00Z 2026-03-02T17:00Z | talk "SYSTEM core-token-for-a-demo"
+
+The reply is:
+
+    OK 3
+    sent 2026-03-02T15:00Z core entries=2 total=d0fa9420bb98c24e cells=1024
+    sent 2026-03-02T16:00Z core entries=0 total=0000000000000000 cells=1024
+    unsent 2026-03-02T17:00Z core
+
+An hour is `sent` once a table for it has been accepted, even an empty one. `entries=` is its count, and `cells=` has all of its sizes, smallest first. A table that arrives during the request may show or not.
+
+### The hours that are still to be sent
+These are the `unsent` ones. An hour that hasn't ended is `unsent` too, and its table would get `ERR early`, so end the range at the last hour that has. This prints that day's hours from 00:00 to 07:00, and from 17:00 on:
+
+    echo SENT core 2026-03-02T00:00Z 2026-03-02T23:00Z | talk "SYSTEM core-token-for-a-demo" > tmp/reply
+    awk '$1 == "unsent" { print $2 } $1 == "ERR" { print > "/dev/stderr"; exit 1 }' tmp/reply
+
+A `sent` hour may still be needed at another size, if an auditor finds it `unresolved` or a `mismatch`.
+
+### An export's hash total
+`total=` is the hour's *hash total*, which is the same at every size. Take bytes 16 to 23 of each different identifier's SHA-256, counting from 0, as a big-endian number. Add these modulo 2^64, and write the sum as 16 lower-case hexadecimal digits. This does that for an export with an identifier on each line:
+
+    hash_total() {
+      python3 -c '
+    import hashlib, sys
+    ids = set(sys.stdin.buffer.read().decode("utf-8-sig").split())
+    total = sum(int.from_bytes(hashlib.sha256(entry.encode()).digest()[16:24], "big") for entry in ids)
+    print(f"entries={len(ids)} total={total % 2**64:016x}")'
+    }
+
+    seq 2000001 2000002 | hash_total
+
+It prints `entries=2 total=d0fa9420bb98c24e`, as on core's line for 15:00. If either figure differs, the table isn't of that list. If both match, a wrong list is all but ruled out, unless it was made on purpose: the total has no key, so someone who can choose identifiers or forge a table can match it.
+
 ## Stopping a failed export
 An accepted table stands for good, so `summarize` has to stop a failed export before it's sent. With `--entries N`, it prints a table only if it read exactly N different identifiers, which is the figure that a report shows after `entries=`. Blank lines and repeats don't count. Without `--entries`, it refuses an input that has no identifier. A refusal exits with 1, says why on standard error, and prints nothing on standard output. A count that isn't a whole number, 0 or more, exits with 2.
 
@@ -71,7 +108,7 @@ To send an hour that had no entries, give `--entries 0` and an empty input. In t
 The check has limits:
 - The count has to come from the system's records, and not from the export. One that's taken from the export agrees with it however early it stopped.
 - Without `--entries`, a partial export isn't noticed.
-- A wrong list of the right length isn't noticed at all.
+- A wrong list of the right length isn't noticed. Once it has been sent, its [hash total](#an-exports-hash-total) can show that it's wrong.
 - The server makes no such check, and accepts an empty table. So a sender that doesn't use `summarize` needs its own.
 
 ## The protocol
@@ -84,6 +121,7 @@ A request is a line of words. The reply is `OK`, or `OK n` and then n lines, or 
 | `REPORT hour` | an auditor | Gives a line for each pair of neighbors, followed by one for each entry that only one of them has |
 | `OVERVIEW first last` | an auditor | Gives just the neighbors' lines, for each hour of up to 31 days |
 | `RECONCILE first last` | an auditor | Matches each pair's entries over up to 31 days, as [below](#reconciliations) |
+| `SENT system first last` | that system, or an auditor | Says what's on file for each hour of up to 31 days, as [above](#seeing-whats-on-file) |
 | `QUIT` | anyone | Closes the connection |
 
 | A pair's line begins | When |
@@ -163,6 +201,13 @@ These too stop at the values that a line is written from. The wording and the ot
 
 Two tables are compared only after the request has reserved memory for their size, even if they arrived after it began. That the amount is enough is only tested.
 
+**What's on file**
+- `SENT` covers each hour of the range in order, for the system that was asked for. Each line is written from what's on file for that system and hour, as it was saved at one time during the request.
+- Accepting a table puts its size on file for its system and hour, and no other size. A refused table puts none there, and no size is ever taken off.
+- The count and the hash total on file are those of each table that was accepted for that system and hour, and never change. If the table is of some entries, they're the number of those entries, and their hash total as described above.
+
+These stop at the values that a line is written from. The wording is only tested, including `sent` or `unsent`, the figures and the order of the sizes. So is that a request sees every table that was confirmed before it began.
+
 **Uploads**
 - An accepted table is filed under the system and hour in its request, with the cells that arrived.
 - Unless the store fails, a table that has arrived is refused exactly when it's early, damaged or in conflict with that system's own tables for the hour. So neither that answer nor its reason depends on what another system has sent.
@@ -171,7 +216,8 @@ Two tables are compared only after the request has reserved memory for their siz
 
 **Callers**
 - A table is saved only for a system whose token was given on that connection, and found among SYSTEM_TOKENS under its name.
-- A report, an overview or a reconciliation is made only if a token was given on that connection and found among AUDITOR_TOKENS. A connection has no other way to read the tables.
+- A report, an overview or a reconciliation is made only if a token was given on that connection and found among AUDITOR_TOKENS.
+- `SENT` is answered only after such a token, or after the token of the system that it names. A connection has no other way to read the tables.
 
 These stop at the library's check of a token. That `main` hands the tokens and the chain to each connection is only tested.
 
@@ -186,6 +232,7 @@ These stop at the library's check of a token. That `main` hands the tokens and t
 - That a confirmed table survives a crash, a power loss or a failing disk, and that of two conflicting tables that race, just one is accepted.
 - That the fullest reports fit in the memory given above, for chains of 3, 5 and 16 systems, and that an overview can go on for minutes while tables arrive, or meet larger ones than it began with.
 - That a month of the fullest tables is reconciled in the memory given above while tables arrive, for three systems.
+- That `SENT` lists a month of the largest tables in under a second, even during a reconciliation and uploads.
 - The whole server, against plain lists in small drawn cases, and against plain sets of two million entries.
 
 ### Assumed
