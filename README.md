@@ -169,64 +169,63 @@ An identifier is 1 to 40 printable ASCII characters, with no spaces. A table has
 
 ## How sure you can be
 ### Proved
+The proofs cover what the program works out, and not the text that it reads and writes. So a rule below about a reply is proved of the facts that its lines are written from. Putting those into words and sending them is [only tested](#only-tested).
+
 **Tables**
-- A table that's built by adding identifiers has the cells described above, and `summarize` adds each different identifier once. An identifier comes back out of its words, and a table out of its bytes.
+- A table that's built by adding identifiers has the cells described above. An identifier or a table that's encoded and read back is unchanged.
 - Two tables are compared exactly when their sizes and hours match.
 - They agree exactly when they're the same, so a difference that can't be decoded is never agreement. Tables of the same entries agree, in whatever order those were added.
-- The entries that are named account for the whole difference. If each system were given those that are named on the other's side, their entries would make the same table.
+- The entries that are named account for the whole difference. If each system added those that it's said to lack, the two would have the same table.
 
 **Summarizing**
-- If `--entries` is given, a table is printed only when exactly that many different identifiers were read. It's the table of those identifiers, and its own count of entries is that number.
+- The table that's printed has each different identifier that was read, once.
+- With `--entries N`, it's printed only if exactly N different identifiers were read, and its own count is N.
 - An empty table is printed only with `--entries 0`.
-- Once the whole input has been read as identifiers, it isn't refused if the count is right, or if there's no count and at least one identifier.
-
-These start from the options and the identifiers as they were parsed. That every line is read is only tested, and so are the request's first line, the messages and the exit codes.
+- A list of valid identifiers isn't refused if its count is right, or if no count is given and it isn't empty.
 
 **Reports**
-- A report covers each pair of neighbors in order, for the hour that was asked for, and an overview covers each of its hours too.
-- A pair's result comes from those two systems' tables for that hour, as they were saved at some time during the request, at the smallest shared size that decodes. It's unresolved only if no shared size decodes, and nothing is compared only if they share none.
-- Once some size has decoded, no larger table changes which entries are named for that hour, even a forged one.
-- Each named entry gets one finding and one line. It's delayed exactly when the same pair's decoded difference for the hour before or after has it on the other side, and the finding says which. It's missing or extra only when both of those hours were decoded.
-
-These stop at the values that a line is written from. The wording is only tested, including its counts and the hours after `sent=`, `received=` and `needs=`. So is that every line is sent back in the reply.
+- A report covers each pair of neighbors in order, for the hour that was asked for. An overview does so for each of its hours.
+- A pair's result comes from those two systems' tables for that hour, as they were saved at some time during the request.
+- It comes from the smallest size that both have sent and that decodes. So once an hour has decoded, no larger table changes which entries are named, even a forged one.
+- A pair is `unresolved` only if no size that both have sent decodes. It's `waiting` or a `mismatch` only if they have no size in common.
+- Each named entry gets one finding. It's `delayed` exactly when the hour before or after was decoded and only the other system has the entry there, and the finding says which hour. It's `missing` or `extra` only if both of those hours were decoded.
 
 **Reconciliations**
 - A reconciliation covers each pair in order, for the range that was asked for. It uses one result for each pair and hour, which comes from the saved tables as a report's does.
-- Every sending and arrival in the range is accounted for exactly once: in a delayed match, or in one listed entry. No entry is listed that isn't one of them.
+- Every sending and arrival in the range's decoded hours is accounted for exactly once: in a delayed match, or in one listed entry. No other entry is listed.
 - A pair is `clear` only if every hour of the range was decoded, and every sending and arrival in it has a match of its own.
-- The matches are those of the first two steps above, and the delayed ones are counted exactly. What's left is missing, extra or pending as the third step says, and on the hour that it says.
+- Entries are matched and classed by the [three steps](#reconciliations) above, including the hour that a pending one needs. The delayed matches are counted exactly.
 - No reply lists more than 200,000 entries.
 
-These too stop at the values that a line is written from. The wording and the other counts, the order of the lines, and the lines for hours that aren't decoded are only tested. So is that a pair is `clear` whenever it should be, which other verdict it gets, and that a reply within the limit isn't refused.
-
-Two tables are compared only after the request has reserved memory for their size, even if they arrived after it began. That the amount is enough is only tested.
-
 **What's on file**
-- `SENT` covers each hour of the range in order, for the system that was asked for. Each line is written from what's on file for that system and hour, as it was saved at one time during the request.
-- Accepting a table puts its size on file for its system and hour, and no other size. A refused table puts none there, and no size is ever taken off.
-- The count and the hash total on file are those of each table that was accepted for that system and hour, and never change. If the table is of some entries, they're the number of those entries, and their hash total as described above.
-
-These stop at the values that a line is written from. The wording is only tested, including `sent` or `unsent`, the figures and the order of the sizes. So is that a request sees every table that was confirmed before it began.
+- `SENT` covers each hour of the range in order, for the system that was asked for. Each line comes from what was on file for that system and hour, at one moment during the request.
+- Accepting a table puts its size on file for its system and hour, and no other size. One that's early, damaged or in conflict puts none there, and no size is ever taken off.
+- The count and the hash total on file are those of every table that was accepted for that system and hour, and never change. For a table that was built from a list, they're that list's count and hash total.
 
 **Uploads**
 - An accepted table is filed under the system and hour in its request, with the cells that arrived.
-- Unless the store fails, a table that has arrived is refused exactly when it's early, damaged or in conflict with that system's own tables for the hour. So neither that answer nor its reason depends on what another system has sent.
-- A true table isn't taken for a damaged one. If the larger of two tables is of some entries, the two are consistent exactly when the smaller is of those entries too. But a larger table can be false in a way that a smaller one can't show (see NOTES.md).
-- No request changes or removes a saved table's cells, adds to them, or takes a table off the list that reports use. That's checked at each save too.
+- The check that files a table refuses it exactly when it's early, damaged or in conflict with that system's own tables for the hour. That nothing else refuses it, and that the sender gets `OK` only if it was accepted, are only tested. After `ERR down` or no reply, it may or may not have been accepted.
+- A table that was built correctly is never called damaged. If the larger of a system's two tables was built from a list, the two conflict exactly when the smaller isn't that list's table too. But a larger table can be false in a way that a smaller one can't show (see NOTES.md).
+- No request changes or removes a saved table, or takes it off the list that reports use. That's checked at each save too.
 
 **Callers**
-- A table is saved only for a system whose token was given on that connection, and found among SYSTEM_TOKENS under its name.
-- A report, an overview or a reconciliation is made only if a token was given on that connection and found among AUDITOR_TOKENS.
-- `SENT` is answered only after such a token, or after the token of the system that it names. A connection has no other way to read the tables.
+- A table is saved only for a system whose own token, from SYSTEM_TOKENS, was given on that connection.
+- A report, an overview or a reconciliation is made only if a token from AUDITOR_TOKENS was given on that connection.
+- `SENT` is answered only after an auditor's token, or the token of the system that it names.
+- The only other request that reads what's saved is an upload. That it tells the sender nothing about another system's tables is only tested.
 
-These stop at the library's check of a token. That `main` hands the tokens and the chain to each connection is only tested.
+**Memory**
+- A request compares two tables only after it has reserved memory for their size, even if they arrived after it began. That the amount is enough is only tested.
 
 ### Checked at run time
 - A saved table has all of its pages when it's read. If not, that request ends with no findings.
 
 ### Only tested
 - That a small enough difference does decode. The loads at the top are measured with drawn identifiers: on 1,000 pairs of tables at each size up to 128 cells, on at least 100 up to 1,024, and on 1 to 10 above that.
-- Reading a request's line, the settings and `summarize`'s input, and working out whether an hour has ended.
+- Reading a request's line, the settings and every line of `summarize`'s input, and working out whether an hour has ended. Also that each connection is given the server's tokens and chain.
+- The text of every reply: its words (including `sent` or `unsent`), its counts, hash totals, sizes and hours, and that every line is sent, in order. The same goes for the `TABLE` line that `summarize` prints, and its messages and exit codes.
+- That a reconciliation is `clear` whenever it should be, which other verdict it gets, and that it lists the hours that aren't decoded. Also that a reply within the limit isn't refused.
+- That a request sees every table that was confirmed before it began.
 - That a caller with the right token is served, and that a damaged table is noticed.
 - That no reply to a stranger or a system depends on another system's tables, over the whole server. Timing isn't covered.
 - That a confirmed table survives a crash, a power loss or a failing disk, and that of two conflicting tables that race, just one is accepted.
@@ -236,9 +235,9 @@ These stop at the library's check of a token. That `main` hands the tokens and t
 - The whole server, against plain lists in small drawn cases, and against plain sets of two million entries.
 
 ### Assumed
-- That different sets of entries don't give the same table. That won't happen by chance. But the checksums have no key and are only added up, so someone who can choose identifiers can find such sets on purpose, in minutes for a small table.
+- That different sets of entries don't give the same table. That won't happen by chance. But the checksums have no key and are only added up, so someone who can choose identifiers can find such sets on purpose, in under a minute for the smallest table.
 - That a system has each identifier in just one hour. If not, a loss can pass for a delay, or an entry that turned up can be called missing.
-- That the store's library saves and returns rows as it says.
+- That the libraries check a token, and save and return rows, as they say.
 - That a system's table is true to its own records, which the server can't tell.
 
 The proofs say nothing of a request that panics, or runs out of time or memory, except that it can't get round the rules on callers and saved tables.
