@@ -24,3 +24,32 @@ README.md or NOTES.md names the first seven, and NOTES.md keeps most of them as 
 
 ### What's called proved
 In a scratch copy, I made the server answer `OK` to a refused table, and refuse a table whenever ledger had sent that hour. `stet prove` still passed. The program does neither, but README.md read as if the proofs ruled both out. The next commit corrects that.
+
+## 2027-01-07, second review, at 561a7bb
+**I found one bug, which costs time.** I saw no wrong finding and no lost table. I looked where the review above didn't, and didn't check what README.md calls proved.
+
+### Bug: a reconciliation waits minutes for ones whose callers have gone
+- **Input.** Run the server in README.md's 128 MB (`STET_MEMORY=128M`), with the chain branch,core,ledger. Save 746 hours from 2024-01-01T00:00Z at 65,536 cells, much as slow/month.py does. Every table has the same 200,000 identifiers. Branch and ledger have 49,000 more in the even hours, and core has those in the odd ones. With README.md's `talk`, ask `RECONCILE 2024-01-01T01:00Z 2024-02-01T00:00Z`, and press Ctrl-C after 5 seconds. Do that once more. Then ask `RECONCILE 2024-01-01T05:00Z 2024-01-01T05:00Z`.
+- **Right answer.** The reply within seconds. That request takes 0.45 s by itself, and nobody else is connected. NOTES.md has reconciliations take turns, but these turns are for replies that nobody can read. A user could well do this, since a month gives no sign of life for two minutes, and README.md says to send a request again after no reply.
+- **What it did.** It gave the right reply after 172 s, with a processor busy throughout. After three abandoned months, it took 309 s.
+- **When it doesn't happen.** In 512 MB the reply took 0.6 s. A reconciliation of 1,024-cell tables for one hour didn't wait. Nor did the request above, once a large `REPORT` had been asked for in between.
+- **Overviews too.** After Ctrl-C on one `OVERVIEW` of that month, `REPORT 2024-01-01T05:00Z` waited 30 s and got `ERR busy`. README.md allows that beside an overview, but this one's caller had gone.
+
+A client that only closes its sending side, as `nc -N` does, gets its reply today, and test/edges.py expects that.
+
+### What else I tried, on the built program
+- **Older data.** A store written by the build at 0f6b261, and then killed or shut down, gave the same reports and the right `SENT` lines. The old build could open it again afterwards.
+- **Time.** An hour's table got `ERR early` half a second before the hour ended, and `OK` just after, with the time zone set to India's. The limits of 30 seconds, 2 minutes and 5 minutes are as NOTES.md says. They cut off neither a slow backlog that took 5½ minutes on one connection, nor four queued reconciliations, of which the last took nearly 8.
+- **Connections, in 128 MB.** 90 left open after the largest uploads and reports, three backlogs at once that ended in a half-close, a conflict in the middle of a backlog, and ten of the largest reports sent together.
+- **`SENT` on a month of the largest tables.** It took 0.01 s with the store's files out of the system's cache, and under a second on an open connection beside 16 overviews and reconciliations, or 48 reports. With no memory limit set, a new connection then waited up to 7 s to sign in, which is the server library holding off callers.
+- **Uploads.** A flipped bit in each byte of a small table, a table that's three bytes short, and one that's cut off and begun again all got `ERR damaged`.
+- **Settings.** Two tokens for one system, one token for two, and odd tokens. A data folder that's a file, holds other files or is inside another store. A token with a space in it, or of 2,000 bytes, is taken at startup but can never sign in.
+- **`summarize`.** Empty, repeated and misspelled options, closed and non-blocking streams, an input that's reset partway, and signals. It never printed a table after a failed read.
+- **The chances of decoding.** README.md's figures match a simulation of my own, with up to 200,000 trials at a size.
+
+### More gaps for the owner to decide
+The nine above still stand.
+
+10. **A sender's slip in the format can be accepted, and stands for good.** Core sent its 1,024-cell table of the one entry `a` after a line that said 16 cells. It got `OK`, and the hour is on file as empty. A table with little-endian words got `OK` too, with `entries=72057594037927936`. Each time, the true table then got `ERR conflict`. `summarize` makes neither slip, but README.md invites other senders.
+11. **A plain copy of the running server's folder isn't a backup.** I made six with `cp -a` during steady uploads, and for three of them `cp` exited with 0. The server refused all six as damaged. Its log names `stet deploy backup`, but README.md doesn't (see gap 8).
+12. **A mistyped or moved `--data` starts an empty store.** Only the log says so. `SENT` then called an accepted hour `unsent`, and a different table for it got `OK`. With `DATA_THERE=1` the server refuses to start, but README.md doesn't mention that.
