@@ -752,6 +752,35 @@ test "summarize reports a line that isn't an identifier, whatever the count" {
   })
 }
 
+const no_line_break = "the last line has no line break, so the export may have been cut"
+
+test "summarize refuses an export whose last identifier has no line break, whatever the count" {
+  last_line = each("JE-1", "JE-103", "JE-103\r", "JE-101")
+  options = each("", "--entries 2", "--entries 3", "--entries 4")
+  without_server(() => {
+    expect run_summarize(options, "JE-101\nJE-102\n{last_line}") == refusal(no_line_break)
+  })
+}
+
+test "summarize takes LF or CR LF as a line break, and drops a byte order mark" {
+  mark = each("", "\u{FEFF}")
+  input =
+    each("JE-101\nJE-102\nJE-103\n", "JE-101\r\nJE-102\r\nJE-103\r\n", "JE-101\nJE-102\nJE-103\n\n")
+  without_server(() => {
+    outcome = run_summarize("--entries 3", "{mark}{input}")
+    expect outcome == printed_table(["JE-101", "JE-102", "JE-103"])
+    expect outcome.stdout.size == 57_378
+    expect run_summarize("--entries 0", mark) == printed_table([])
+  })
+}
+
+test "a last line that isn't an identifier is reported as that, even with no line break" {
+  last_line = each("c d", "\r", "\u{FEFF}", "\u{FEFF}c\n", "c\r\r\n")
+  without_server(() => {
+    expect run_summarize("", "a\n{last_line}") == refusal("line 2 isn't an identifier")
+  })
+}
+
 // A script passes the empty one if its query for the count printed nothing.
 test "summarize takes only a whole number, 0 or more, as a count" {
   count = each("-1", "2.5", "many", "''")
