@@ -781,6 +781,26 @@ test "a last line that isn't an identifier is reported as that, even with no lin
   })
 }
 
+// Numbers of several lengths, so that what's left of one can be another.
+data ExportLine { number: u16, has_cr: Bool }
+
+test "wherever an export is cut, no table has an entry that it didn't" (lines: [ExportLine; 3]) {
+  entries = lines.map(line => Id("{line.number}"))
+  export = lines.map(line => "{line.number}{if line.has_cr { "\r" } else { "" }}\n").join("")
+  without_server(() => {
+    for size in 1..=export.size {
+      arrived = export.first_bytes(size)
+      outcome = run_summarize("--cells 16", arrived)
+      if arrived.ends_with("\n") {
+        expect outcome.stdout
+          == printed_table(Set.of(entries[..arrived.count("\n")]).keys(), 16).stdout
+      } else {
+        expect outcome == refusal(no_line_break)
+      }
+    }
+  })
+}
+
 // A script passes the empty one if its query for the count printed nothing.
 test "summarize takes only a whole number, 0 or more, as a count" {
   count = each("-1", "2.5", "many", "''")

@@ -85,4 +85,9 @@ fn read_summary(hour: Hour, size: TableSize) -> Summary {
   summary
 }
 
-fn parse_id(line: [u8]) -> Id? { Id.of(try line.utf8()) }
+fn parse_id(line: [u8]) -> Id? {
+  // Only its line break shows that an identifier is whole.
+  claim if result is some(id) { line == id.bytes + ['\n'] or line == id.bytes + ['\r', '\n'] }
+
+  Id.of(try line.utf8())
+}
