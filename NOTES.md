@@ -16,12 +16,13 @@
 10. A reconciliation accounts for every sending and arrival in the range exactly once: in one match, or on one `missing`, `extra` or `pending` line.
 11. Once I've had `OK` for a table, `SENT` calls its hour `sent` and lists its size. No size is listed that wasn't accepted.
 12. The count and the hash total on a `sent` line are those of the accepted table, for the system and hour on that line.
+13. `summarize` never prints a table if the last identifier that it read had no line break after it.
 
 ## Other rules
 - A period is a whole UTC hour.
 - An identifier names one entry, so a system has it in just one hour. Rule 3 rests on that, and it's up to the senders. If a system does have one in several hours, a reconciliation wants a match for each. So it may call one `missing` or `extra` that a report calls delayed, but only if the one in the adjacent hour is matched with another.
 - A repeat within an hour is no finding. A table holds an identifier once, and `summarize` leaves out repeats and tells only the sender how many.
-- `summarize` checks the count last. So a line that isn't an identifier is reported whatever the count, and repeats are reported even if the count is then refused.
+- `summarize` checks the count last. So a line that isn't an identifier, or a last one with no line break, is reported whatever the count, and repeats are reported even if the count is then refused. A last line with both faults is reported as not being an identifier.
 - A count of 2^63 or more is a bad setting, since the command line's numbers have 64 bits.
 - No table is ever corrected or withdrawn, even one that was sent by mistake.
 - A system's tables for one hour all have to hold the same entries. So one at a new size is refused unless, for each earlier one, the larger of the two folds to exactly the smaller. Folding adds up the cells that would be one cell at the smaller size.

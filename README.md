@@ -101,13 +101,14 @@ A `sent` hour may still be needed at another size, if an auditor finds it `unres
 It prints `entries=2 total=d0fa9420bb98c24e`, as on core's line for 15:00. If either figure differs, the table isn't of that list. If both match, a wrong list is all but ruled out, unless it was made on purpose: the total has no key, so someone who can choose identifiers or forge a table can match it.
 
 ## Stopping a failed export
-An accepted table stands for good, so `summarize` has to stop a failed export before it's sent. With `--entries N`, it prints a table only if it read exactly N different identifiers, which is the figure that a report shows after `entries=`. Blank lines and repeats don't count. Without `--entries`, it refuses an input that has no identifier. A refusal exits with 1, says why on standard error, and prints nothing on standard output. A count that isn't a whole number, 0 or more, exits with 2.
+An accepted table stands for good, so `summarize` has to stop a failed export before it's sent. With `--entries N`, it prints a table only if it read exactly N different identifiers, which is the figure that a report shows after `entries=`. Blank lines and repeats don't count. Without `--entries`, it refuses an input that has no identifier. With or without it, the last identifier has to be followed by LF or CR LF, since nothing else shows that it's whole. A refusal exits with 1, says why on standard error, and prints nothing on standard output. A count that isn't a whole number, 0 or more, exits with 2.
 
 To send an hour that had no entries, give `--entries 0` and an empty input. In the example above, that's `send core 07 0 < /dev/null`.
 
 The check has limits:
 - The count has to come from the system's records, and not from the export. One that's taken from the export agrees with it however early it stopped.
 - Without `--entries`, a partial export isn't noticed.
+- **A filter that adds the missing line break hides a cut inside the last line.** `grep`, `sort` and `awk` all do. So give `summarize` the export itself, or check that it ends with a line break before you filter it.
 - A wrong list of the right length isn't noticed. Once it has been sent, its [hash total](#an-exports-hash-total) can show that it's wrong.
 - The server makes no such check, and accepts an empty table. So a sender that doesn't use `summarize` needs its own.
 

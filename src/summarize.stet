@@ -1,10 +1,14 @@
 // The sender's side: turns a list of identifiers into the request that uploads their table.
 import io
+import streams
+import system { no_limit }
 import server/config
 import ./chain { SystemName }
 import ./hours { Hour }
 import ./iblt { Table, TableSize }
 import ./ids { Id }
+
+const byte_order_mark = "\u{FEFF}"
 
 pub type EntryCount = Int where it >= 0, "must be a whole number, 0 or more"
 
@@ -68,26 +72,38 @@ fn check_count(found: Int, expected: EntryCount?) {
 fn read_summary(hour: Hour, size: TableSize) -> Summary {
   claim if succeeds {
     every id: Id {
-      result.entries.has(id) == any parse_id(_) returned parsed { parsed == id }
+      result.entries.has(id) == any parse_id(_, _) returned parsed { parsed == id }
     }
   }
 
   var summary = Summary { entries: Set(), table: Table.empty(hour, size) }
-  var line_number = 0, repeats = 0
-  io.each_stdin_line(line => {
-    line_number += 1
-    if line.is_empty() { return }
-    id = parse_id(line) else fail config.exit_error(1, "line {line_number} isn't an identifier")
-    if not summary.add(id) { repeats += 1 }
-  })
+  var lines = streams.LineReader.new(no_limit), repeats = 0
+  while lines.next(io.read_stdin_chunk) {
+    whole = lines.line_with_ending()
+    line = if lines.number == 1 { whole.strip_prefix(byte_order_mark) else whole } else { whole }
+    if line == "" or line == "\n" or line == "\r\n" { continue }
+    if not summary.add(parse_id(line, lines.number)) { repeats += 1 }
+  }
 
   if repeats > 0 { Log.line("repeated identifiers left out: {repeats}") }
   summary
 }
 
-fn parse_id(line: [u8]) -> Id? {
+fn parse_id(line: [u8], number: Int) -> Id {
   // Only its line break shows that an identifier is whole.
-  claim if result is some(id) { line == id.bytes + ['\n'] or line == id.bytes + ['\r', '\n'] }
+  claim if succeeds {
+    line == result.bytes + ['\n'] or line == result.bytes + ['\r', '\n']
+  }
 
-  Id.of(try line.utf8())
+  before_lf = line.strip_suffix("\n")
+  rest = before_lf else line
+  id = id_from(rest.strip_suffix("\r") else rest)
+    else fail config.exit_error(1, "line {number} isn't an identifier")
+  if before_lf is none {
+    fail config.exit_error(1, "the last line has no line break, so the export may have been cut")
+  }
+
+  id
 }
+
+fn id_from(bytes: [u8]) -> Id? { Id.of(try bytes.utf8()) }

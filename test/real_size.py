@@ -56,7 +56,8 @@ def expected_report(records, number):
 def send(system, number, entries):
     command = [os.environ["PROGRAM"], "summarize", "--system", system, "--hour", hour(number), "--cells", str(CELLS)]
     command += ["--entries", str(len(entries))]
-    upload(system, subprocess.run(command, input="\n".join(entries).encode(), stdout=subprocess.PIPE, check=True).stdout)
+    export = "".join(f"{entry}\n" for entry in entries)
+    upload(system, subprocess.run(command, input=export.encode(), stdout=subprocess.PIPE, check=True).stdout)
 
 
 records = {"branch": [{f"JE-{number}-{n:035}" for n in range(ENTRIES[number])} for number in HOURS]}

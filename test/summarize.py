@@ -18,7 +18,7 @@ def summarize(text, hour=HOUR, cells=16, entries=None):
 ids = [f"JE-{n}" for n in range(5000)] + ["~" * size for size in range(1, 41)]
 for cells in (16, 1024, 65536):
     for entries in (None, len(ids)):
-        assert summarize("\n".join(ids), cells=cells, entries=entries).stdout == table_request("core", HOUR, cells, ids), cells
+        assert summarize("\n".join(ids) + "\n", cells=cells, entries=entries).stdout == table_request("core", HOUR, cells, ids), cells
 
 assert summarize("", entries=0).stdout == table_request("core", HOUR, 16, [])
 
@@ -30,6 +30,9 @@ for lines, entries, message in (
     assert (failed.returncode, failed.stdout) == (1, b""), failed
     # The tests' build follows an error with a trace of its calls.
     assert failed.stderr.startswith(f"error: {message}\n".encode()), failed
+
+cut = summarize("\n".join(ids), entries=len(ids))
+assert (cut.returncode, cut.stdout) == (1, b"") and b"the last line has no line break" in cut.stderr, cut
 
 untidy = summarize("a\r\n\r\nb\na\n")
 assert untidy.stdout == table_request("core", HOUR, 16, ["a", "b"])
