@@ -642,6 +642,41 @@ test "a table that's refused, cut off or repeated changes nothing on file, and n
   })
 }
 
+// Core's table of just a for T01, with each word written by `encode`.
+fn table_written_by(encode: fn(u64) -> [u8; 8]) -> List<u8> {
+  var request = concat(["TABLE core 2026-03-02T01:00Z 1024\n"])
+  for cell in table_of("01", ["a"], 1_024).cells {
+    for word in cell { request.extend(encode(word)) }
+  }
+
+  request
+}
+
+test "a table with little-endian or negated words is refused, and leaves room for the true one" {
+  with_server(() => {
+    expect send_as("core", table_written_by(word => word.le_bytes())) == "ERR damaged"
+    expect send_as("core", table_written_by(word => (0 -% word).be_bytes())) == "ERR damaged"
+    expect ask_as("core", "SENT core T01 T01") == reply_of(["unsent T01 core"])
+
+    expect send_as("core", table_written_by(word => word.be_bytes())) == "OK"
+    expect ask_as("core", "SENT core T01 T01")
+      == reply_of(["sent T01 core entries=1 total=a786eff8147c4e72 cells=1024"])
+  })
+}
+
+fn table_counting(count: u64) -> List<u8> {
+  var table = table_of("02", [], 16)
+  for index in [0, 4, 8, 12] { table.cells[index][0] = count }
+  request_for("core", table)
+}
+
+test "a cell may count up to 2^32 - 1 entries" {
+  with_server(() => {
+    expect send_as("core", table_counting(4_294_967_296)) == "ERR damaged"
+    expect send_as("core", table_counting(4_294_967_295)) == "OK"
+  })
+}
+
 test "a system may ask only about itself" {
   with_server(() => {
     send_branch_hours()
