@@ -142,6 +142,11 @@ pub fn State.accept(edit self, system: Str, table: Table, now: Moment) {
   // An accepted table is on file, cell for cell, under its own system, hour and size.
   claim if succeeds { @has_table(system, table) }
 
+  // It counts no more entries than a real hour could have.
+  claim if succeeds {
+    every cell in table.cells { cell[0] < 1 << 32 }
+  }
+
   // Its filing has its total, and lists no new size but its own. A refused table lists nothing.
   claim if succeeds {
     @filing_of(system, table.hour) is some(filed) and table.total() == filed.total

@@ -25,6 +25,16 @@ test "a table that was damaged on its way is refused, and leaves room for the ri
   state.accept("core", table_of(16, ["a", "b"]), later)
 }
 
+// Two counts that cancel out leave every quarter's total at 0, and one of them is at least 2^63.
+test "a table is refused if any cell counts 2^32 entries or more" (count: u64, place: u8) {
+  if count == 0 { return }
+  var state = State {}, damaged = table_of(16, [])
+  damaged.cells[Int(place) % 16][0] = count
+  damaged.cells[(Int(place) % 16) ^ 1][0] = 0 -% count
+  expect state.accept("core", damaged, later) fails Rejection.damaged
+  expect state.filing("core", Hour(9)) is none
+}
+
 test "a table reads back whole, however many pages it takes" {
   var state = State {}
   entries = List.filled_by(3_000, n => Id("JE-{n}"))
