@@ -17,6 +17,7 @@
 11. Once I've had `OK` for a table, `SENT` calls its hour `sent` and lists its size. No size is listed that wasn't accepted.
 12. The count and the hash total on a `sent` line are those of the accepted table, for the system and hour on that line.
 13. `summarize` never prints a table if the last identifier that it read had no line break after it.
+14. No table is accepted with a cell that counts 2^32 entries or more. One that's correctly built from fewer entries than that is never called damaged.
 
 ## Other rules
 - A period is a whole UTC hour.
@@ -24,7 +25,7 @@
 - A repeat within an hour is no finding. A table holds an identifier once, and `summarize` leaves out repeats and tells only the sender how many.
 - `summarize` checks the count last. So a line that isn't an identifier, or a last one with no line break, is reported whatever the count, and repeats are reported even if the count is then refused. A last line with both faults is reported as not being an identifier.
 - A count of 2^63 or more is a bad setting, since the command line's numbers have 64 bits.
-- No table is ever corrected or withdrawn, even one that was sent by mistake.
+- No table is ever corrected or withdrawn, even one that was sent by mistake. So a table that's already on file with a count of 2^32 or more is still reported on, though sending it again gets `ERR damaged`.
 - A system's tables for one hour all have to hold the same entries. So one at a new size is refused unless, for each earlier one, the larger of the two folds to exactly the smaller. Folding adds up the cells that would be one cell at the smaller size.
 - A larger table that's false in a way that the smaller ones can't show is accepted. It then shuts out that system's true tables for the hour, with `ERR conflict`: at its own size, at every larger one, and at each smaller one where it doesn't fold to the true table. That can be every size above the largest true one that was accepted. So with either neighbor, an hour that needed one of those sizes may stay unresolved for good, or, if the table was forged on purpose, name made-up entries in place of the real ones.
 - Neighbors are compared at the smallest size that both have sent, and if that doesn't decode, at each larger one. So once an hour has been decoded, a larger table changes nothing that it names.

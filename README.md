@@ -168,6 +168,8 @@ An identifier is 1 to 40 printable ASCII characters, with no spaces. A table has
 
 [test/sender.py](test/sender.py) does this in ten lines.
 
+A table gets `ERR damaged` if its quarters don't add up to the same total, or if any cell's first word is 2^32 or more, as it is with little-endian words. Other slips can get `OK`, and then stand for good. In particular, **the server can't tell if a `TABLE` line gives too small a size.** It reads only that many cells, which may well pass for an empty table. So before a new sender sends anything, compare its bytes with those that `summarize` prints for the same entries.
+
 ## How sure you can be
 ### Proved
 The proofs cover what the program works out, and not the text that it reads and writes. So a rule below about a reply is proved of the facts that its lines are written from. Putting those into words and sending them is [only tested](#only-tested).
@@ -206,7 +208,8 @@ The proofs cover what the program works out, and not the text that it reads and 
 **Uploads**
 - An accepted table is filed under the system and hour in its request, with the cells that arrived.
 - The check that files a table refuses it exactly when it's early, damaged or in conflict with that system's own tables for the hour. That nothing else refuses it, and that the sender gets `OK` only if it was accepted, are only tested. After `ERR down` or no reply, it may or may not have been accepted.
-- A table that was built correctly is never called damaged. If the larger of a system's two tables was built from a list, the two conflict exactly when the smaller isn't that list's table too. But a larger table can be false in a way that a smaller one can't show (see NOTES.md).
+- No table is accepted with a cell that counts 2^32 entries or more. One that was built correctly from fewer entries than that is never called damaged.
+- If the larger of a system's two tables was built from a list, the two conflict exactly when the smaller isn't that list's table too. But a larger table can be false in a way that a smaller one can't show (see NOTES.md).
 - No request changes or removes a saved table, or takes it off the list that reports use. That's checked at each save too.
 
 **Callers**

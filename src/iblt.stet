@@ -162,6 +162,19 @@ pub fn Table.total(self) -> Cell? {
   if totals.all(total => total == totals[0]) { totals[0] } else { none }
 }
 
+// No real hour has 2^32 entries. A larger count is a sender's slip, such as little-endian words.
+pub fn Table.has_real_counts(self) -> Bool {
+  claim every entries: List<Id> {
+    if summarize(@cells, entries) and entries.size < 1 << 32 { result }
+  }
+
+  prove every id: Id {
+    every index in 0..@cells.size { 0 <= amount_of(id, @cells.size, index, 0) <= 1 }
+  }
+
+  @cells.all(cell => cell[0] < 1 << 32)
+}
+
 // A table counts its entries, so it's empty only if it has none.
 pub proof fn counts_entries(table: Table, entries: List<Id>) {
   require summarize(table.cells, entries)

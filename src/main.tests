@@ -73,8 +73,9 @@ fn upload(system: Str, hour: Str, entries: [Id], size: TableSize = 64) {
   expect send_as(system, table_request(system, hour, entries, size)) == "OK"
 }
 
-fn filled_table(system: Str, hour: Str, byte: u8) -> List<u8> {
-  concat(["TABLE {system} 2027-01-06T{hour}:00Z 16\n", List.filled(16 * 56, byte)])
+fn filled_table(system: Str, hour: Str, word: u64) -> List<u8> {
+  words = List.filled(16 * 7, word).flat_map(it => it.be_bytes())
+  concat(["TABLE {system} 2027-01-06T{hour}:00Z 16\n", words])
 }
 
 test "an accepted table survives a power failure, and can be repeated but not replaced" {
@@ -291,20 +292,16 @@ test "a larger table that decodes to other entries doesn't hide what a smaller o
       for hour in ["08", "10"] { upload(system, hour, []) }
     }
 
-    upload("branch", "09", ["a", "b"], 16)
-    upload("core", "09", ["a"], 16)
-    upload("branch", "09", ["a", "b"], size)
+    upload("branch", "09", decoys_for_b + ["a", "b"], 16)
+    upload("core", "09", decoys_for_b + ["a"], 16)
+    upload("branch", "09", decoys_for_b + ["a", "b"], size)
     expect ask("REPORT 2027-01-06T09:00Z")[2] == "missing b branch>core"
 
-    // Core now says that it has b, and that the difference is in entries that never existed.
-    var forged = table_of("09", decoys_with_b + ["a", "b"], size)
-    for index, cell in table_of("09", decoys_for_b, size).cells {
-      forged.cells[index] = iblt.minus(forged.cells[index], cell)
-    }
-
+    // Core now says that it has b, and that the difference is in the decoys.
+    forged = table_of("09", decoys_with_b + ["a", "b"], size)
     expect send_as("core", request_for("core", forged)) == "OK"
     expect ask("REPORT 2027-01-06T09:00Z")[1..3] == [
-      "differ 2027-01-06T09:00Z branch>core entries=2/1 cells=16,{size}/16,{size} missing=1 extra=0 delayed=0 pending=0",
+      "differ 2027-01-06T09:00Z branch>core entries=11/10 cells=16,{size}/16,{size} missing=1 extra=0 delayed=0 pending=0",
       "missing b branch>core",
     ]
   })

@@ -8,6 +8,6 @@ pub type Rejection =
   | large     // A reconciliation would list more than 200,000 entries. A shorter range may not.
   | denied    // The token is wrong, or the caller isn't signed in as someone who may do this.
   | early     // The hour hasn't ended, so its table can't be complete.
-  | damaged   // The table's quarters don't add up to the same total.
+  | damaged   // The table's quarters add up differently, or a cell counts 2^32 entries or more.
   | conflict  // The table contradicts one that the system sent before.
   | busy      // The server can't take this now, but may later.

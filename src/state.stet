@@ -147,6 +147,13 @@ pub fn State.accept(edit self, system: Str, table: Table, now: Moment) {
     every cell in table.cells { cell[0] < 1 << 32 }
   }
 
+  // A true table of fewer than that is never called damaged.
+  claim every entries: List<Id> {
+    if iblt.summarize(table.cells, entries) and entries.size < 1 << 32 {
+      never (fails Rejection.damaged)
+    }
+  }
+
   // Its filing has its total, and lists no new size but its own. A refused table lists nothing.
   claim if succeeds {
     @filing_of(system, table.hour) is some(filed) and table.total() == filed.total
@@ -162,7 +169,7 @@ pub fn State.accept(edit self, system: Str, table: Table, now: Moment) {
   // nothing about anyone else's.
   claim if table.hour >= hours.containing(now) {
     fails Rejection.early
-  } else if table.total() is none {
+  } else if table.total() is none or not table.has_real_counts() {
     fails Rejection.damaged
   } else if (old self).has_room_for(system, table) {
     succeeds
@@ -175,6 +182,7 @@ pub fn State.accept(edit self, system: Str, table: Table, now: Moment) {
 
   if table.hour >= hours.containing(now) { fail Rejection.early }
   total = table.total() else fail Rejection.damaged
+  if not table.has_real_counts() { fail Rejection.damaged }
   var filing = @filing(system, table.hour) else Filing { total, sizes: [] }
   if filing.total != total { fail Rejection.conflict }
 

@@ -35,6 +35,18 @@ test "a table is refused if any cell counts 2^32 entries or more" (count: u64, p
   expect state.filing("core", Hour(9)) is none
 }
 
+test "a table that an older version accepted with such a count stays as it is" {
+  var state = State {}, swapped = table_of(16, [])
+  for index in [0, 4, 8, 12] { swapped.cells[index][0] = 1 << 56 }
+  filing = Filing { total: swapped.cells[0], sizes: [16] }
+  state.filings.put(("core", Hour(9)), filing)
+  state.save_pages("core", swapped)
+
+  expect state.accept("core", swapped, later) fails Rejection.damaged
+  expect state.accept("core", table_of(16, ["a"]), later) fails Rejection.conflict
+  expect state.filing("core", Hour(9)) == filing and state.table("core", Hour(9), 16) == swapped
+}
+
 test "a table reads back whole, however many pages it takes" {
   var state = State {}
   entries = List.filled_by(3_000, n => Id("JE-{n}"))
