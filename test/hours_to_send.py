@@ -42,8 +42,12 @@ with server():
 
     assert hours_to_send(1, 2) == (0, [])
     assert hours_to_send(0, 3) == (0, [hour(0), hour(3)])
+    reply = pathlib.Path("tmp/reply").read_bytes()
     assert hours_to_send(0, 3, secret="a-wrong-guess") == (1, [])
     assert hours_to_send(3, 0) == (1, [])
 
-assert hours_after(b"OK\n") == (1, [])
+assert hours_after(reply) == (0, [hour(0), hour(3)])
+trusted = [size for size in range(len(reply)) if hours_after(reply[:size]) != (1, [])]
+assert not trusted, f"{len(trusted)} of {len(reply)} partial replies passed for whole ones"
+
 assert hours_to_send(0, 3) == (1, []), "no server is running"
