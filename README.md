@@ -81,7 +81,16 @@ An hour is `sent` once a table for it has been accepted, even an empty one. `ent
 These are the `unsent` ones. An hour that hasn't ended is `unsent` too, and its table would get `ERR early`, so end the range at the last hour that has. This prints that day's hours from 00:00 to 07:00, and from 17:00 on:
 
     echo SENT core 2026-03-02T00:00Z 2026-03-02T23:00Z | talk "SYSTEM core-token-for-a-demo" > tmp/reply
-    awk '$1 == "unsent" { print $2 } $1 == "ERR" { print > "/dev/stderr"; exit 1 }' tmp/reply
+    awk -v arrived="$(wc -l < tmp/reply)" '
+      NR == 2 && $1 == "OK" { is_whole = (arrived + 0 == $2 + 2) }
+      $1 == "unsent" { hours = hours $2 "\n" }
+      $1 == "ERR" { print > "/dev/stderr" }
+      END {
+        if (!is_whole) { print "the whole reply did not arrive" > "/dev/stderr"; exit 1 }
+        printf "%s", hours
+      }' tmp/reply
+
+The reply is whole if both `OK` lines and as many more as the second one gives have arrived, each with its line break. If not, the command prints no hours, says so on standard error, and exits with 1.
 
 A `sent` hour may still be needed at another size, if an auditor finds it `unresolved` or a `mismatch`.
 
