@@ -1,0 +1,76 @@
+#!/usr/bin/env python3
+"""Checks that a long request keeps no other waiting, in 128 MB and on the fullest tables.
+
+slow/month_of_waits.sh runs it at full size, by giving the number of hours and of common entries.
+"""
+import itertools
+import os
+import sys
+import time
+from concurrent.futures import ThreadPoolExecutor
+
+from collector import CHAIN, ask, hour, server, upload
+from sender import table_request
+
+HOURS, COMMON = map(int, sys.argv[1:] or (96, 0))
+CELLS = 65536
+STRAYS = 49_000
+MAX_WAIT = 10
+LINKS = [f"{upstream}>{downstream}" for upstream, downstream in zip(CHAIN, CHAIN[1:])]
+
+
+def cells_of(ids, size=CELLS):
+    return table_request("any", hour(0), size, ids).split(b"\n", 1)[1]
+
+
+def send(system, number, cells):
+    upload(system, f"TABLE {system} {hour(number)} {len(cells) // 56}\n".encode() + cells)
+
+
+def has_strays(system, number):
+    return (system == "core") == (number % 2 == 1)
+
+
+def overview_line(link, number):
+    counts = "/".join(str(COMMON + STRAYS * has_strays(system, number)) for system in link.split(">"))
+    tally = f"missing=0 extra=0 delayed={STRAYS} pending=0"
+    return f"differ {hour(number)} {link} entries={counts} cells={CELLS}/{CELLS} {tally}"
+
+
+OVERVIEW = f"OVERVIEW {hour(1)} {hour(HOURS)}"
+REPLIES = {OVERVIEW: [overview_line(link, number) for link in LINKS for number in range(1, HOURS + 1)]}
+
+ids = [os.urandom(20).hex() for _ in range(STRAYS + COMMON)]
+FULL, QUIET = cells_of(ids), cells_of(ids[STRAYS:])
+new_hours = itertools.count(1000)
+
+
+def promptly(action, *arguments):
+    start = time.monotonic()
+    result = action(*arguments)
+    assert time.monotonic() - start < MAX_WAIT, f"waited {time.monotonic() - start:.0f} s"
+    return result
+
+
+def check_uploads_during(request):
+    """Each system keeps filing until the reply, and none of its tables has to wait for that."""
+    with ThreadPoolExecutor(1 + len(CHAIN)) as pool:
+        reply = pool.submit(ask, request)
+
+        def count_uploads(system):
+            for count in itertools.count():
+                time.sleep(min(3, HOURS / 100))
+                promptly(send, system, next(new_hours), FULL)
+                if reply.done():
+                    return count
+
+        assert all(pool.map(count_uploads, CHAIN)), f"the uploads waited for {request}"
+        assert reply.result() == REPLIES[request]
+
+
+with server(memory="128M"):
+    for number in range(HOURS + 2):
+        for system in CHAIN:
+            send(system, number, FULL if has_strays(system, number) else QUIET)
+
+    check_uploads_during(OVERVIEW)
