@@ -37,11 +37,21 @@ def overview_line(link, number):
     return f"differ {hour(number)} {link} entries={counts} cells={CELLS}/{CELLS} {tally}"
 
 
-OVERVIEW = f"OVERVIEW {hour(1)} {hour(HOURS)}"
-REPLIES = {OVERVIEW: [overview_line(link, number) for link in LINKS for number in range(1, HOURS + 1)]}
+def overview(last):
+    """The request for the hours from 1 to `last`, and its reply."""
+    lines = [overview_line(link, number) for link in LINKS for number in range(1, last + 1)]
+    return f"OVERVIEW {hour(1)} {hour(last)}", lines
+
+
+def reconciliation(last):
+    # Each even hour's strays are matched with the next one's, which leaves hour 1's for hour 0.
+    counts = f"hours={last}/{last} missing=0 extra=0 pending=0 late=0 delayed={STRAYS * (last // 2 + 1)}"
+    return f"RECONCILE {hour(1)} {hour(last)}", [f"clear {hour(1)} {hour(last)} {link} {counts}" for link in LINKS]
+
 
 ids = [os.urandom(20).hex() for _ in range(STRAYS + COMMON)]
 FULL, QUIET = cells_of(ids), cells_of(ids[STRAYS:])
+UPLOADS = [FULL, FULL, *(cells_of(["a"], size) for size in (32768, 4096, 16))]
 new_hours = itertools.count(1000)
 
 
@@ -52,20 +62,21 @@ def promptly(action, *arguments):
     return result
 
 
-def check_uploads_during(request):
-    """Each system keeps filing until the reply, and none of its tables has to wait for that."""
-    with ThreadPoolExecutor(1 + len(CHAIN)) as pool:
-        reply = pool.submit(ask, request)
+def check_uploads_during(*questions):
+    """Each system keeps filing until the replies, and none of its tables has to wait for those."""
+    requests, expected = zip(*questions)
+    with ThreadPoolExecutor(len(requests) + len(CHAIN)) as pool:
+        replies = [pool.submit(ask, request) for request in requests]
 
         def count_uploads(system):
-            for count in itertools.count():
-                time.sleep(min(3, HOURS / 100))
-                promptly(send, system, next(new_hours), FULL)
-                if reply.done():
+            for count, cells in enumerate(itertools.cycle(UPLOADS)):
+                time.sleep(min(3, HOURS / 200))
+                promptly(send, system, next(new_hours), cells)
+                if all(reply.done() for reply in replies):
                     return count
 
-        assert all(pool.map(count_uploads, CHAIN)), f"the uploads waited for {request}"
-        assert reply.result() == REPLIES[request]
+        assert all(pool.map(count_uploads, CHAIN)), f"the uploads waited for {requests}"
+        assert tuple(reply.result() for reply in replies) == expected
 
 
 with server(memory="128M"):
@@ -73,4 +84,7 @@ with server(memory="128M"):
         for system in CHAIN:
             send(system, number, FULL if has_strays(system, number) else QUIET)
 
-    check_uploads_during(OVERVIEW)
+    check_uploads_during(overview(HOURS))
+
+    # These don't fit in memory together, but each has to be answered, and not at the uploads' cost.
+    check_uploads_during(*[overview(HOURS // 16)] * 6, *[reconciliation(HOURS // 16)] * 2)
