@@ -40,7 +40,7 @@ After the `OK` for signing in, the report is:
     delayed 1001000 branch>core sent=2026-03-02T09:00Z received=2026-03-02T10:00Z
     missing 4711 branch>core
 
-The protocol isn't encrypted, so run it on a private network or through a TLS tunnel. Reports on the largest tables need about 128 MB of memory for three systems, and 20 MB more for each further one. An overview needs 128 MB for up to 16 systems, and 1 MB more for each further one. For a month of such tables it can take a minute for each pair. With that little memory, other large reports wait for it, and may get `ERR busy`.
+The protocol isn't encrypted, so run it on a private network or through a TLS tunnel. Reports on the largest tables need about 128 MB of memory for three systems, and 20 MB more for each further one. An overview needs 128 MB for up to 16 systems, and 1 MB more for each further one. For a month of such tables it can take a minute for each pair. Uploads and reports get their turns between its hours, so an upload of any size gets `OK` within 10 seconds. With that little memory, large overviews run one at a time, and a crowd of large reports may get `ERR busy`.
 
 ## Reconciling an outage
 A report looks no further than the adjacent hours, so after an outage it calls the replayed entries `missing` in one hour and `extra` in another. `RECONCILE` follows them through a range of up to 31 days. To go on with the example, say that core is down at 12:00, and gets that hour's entries at 15:00, but for one:

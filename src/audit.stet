@@ -183,14 +183,23 @@ pub spec fn is_audit(link: Link, hour: Hour, audited: Audit) -> Bool {
 }
 
 // Audits each hour from `first` to `last` in turn. Each is decoded once, and only three are held at
-// a time. It fails with TooLarge if it comes to tables of more than `max_size` cells.
-pub fn each_hour(link: Link, first: Hour, last: Hour, max_size: Int, visit: fn(Audit)) {
+// a time. It fails with TooLarge if it comes to tables of more than `max_size` cells. `pause` is
+// called before each hour's audit, when only two are held.
+pub fn each_hour<E>(
+  link: Link,
+  first: Hour,
+  last: Hour,
+  max_size: Int,
+  pause: fn() fails E,
+  visit: fn(Audit),
+) {
   var previous = compare(link, first.previous(), max_size).difference
   var current = compare(link, first, max_size)
   while current.hour <= last {
     invariant was_found(link, current.hour.previous(), previous)
     invariant was_compared(link, current.hour, current)
 
+    pause()
     next = compare(link, current.hour.next(), max_size)
     audited = audit(previous, current, next.difference)
 

@@ -21,6 +21,9 @@ pub fn memory_for_hour(max_sizes: [Size]) -> Int {
 
 pub fn memory_to_audit(max_size: Int) -> Int { bytes_to_audit_a_cell * max_size }
 
+// An overview keeps two hours' strays from one hour to the next.
+pub fn memory_to_keep(max_size: Size) -> Size { Size(2 * bytes_to_keep_a_finding * max_size) }
+
 // For each link, the size of the largest tables that it has so far in or beside these hours.
 pub fn largest_sizes(chain: Chain, first: Hour, last: Hour) -> List<Size> {
   chain.links().map(link => Size(audit.largest_size(link, first.previous(), last.next()) else 0))
@@ -56,7 +59,13 @@ pub fn of_hour(chain: Chain, hour: Hour, max_sizes: [Size]) -> List<Section> {
 }
 
 // Gives a line for each link in each hour, including the hours for which nothing was sent.
-pub fn overview(chain: Chain, first: Hour, last: Hour, max_size: Int) -> List<List<Section>> {
+pub fn overview<E>(
+  chain: Chain,
+  first: Hour,
+  last: Hour,
+  max_size: Int,
+  pause: fn() fails E,
+) -> List<List<Section>> {
   claim if succeeds {
     result.size == chain.links().size
       and every at, link in chain.links() { is_overview(link, first, last, result[at]) }
@@ -68,7 +77,7 @@ pub fn overview(chain: Chain, first: Hour, last: Hour, max_size: Int) -> List<Li
     invariant by_link.size == done
       and every at in 0..done { is_overview(links[at], first, last, by_link[at]) }
 
-    by_link.push(overview_of(link, first, last, max_size))
+    by_link.push(overview_of(link, first, last, max_size, pause))
   }
 
   by_link
@@ -99,18 +108,31 @@ fn report_on(link: Link, hour: Hour, max_size: Int) -> Section {
   claim if succeeds { is_report(link, hour, result) }
 
   var section = Section { link, hour, heading: "", findings: [] }
-  audit.each_hour(link, hour, hour, max_size, audited => {
-    section = Section { link, hour, heading: link_line(audited), findings: audited.findings }
-  })
+  audit.each_hour(
+    link,
+    hour,
+    hour,
+    max_size,
+    () => {},
+    audited => {
+      section = Section { link, hour, heading: link_line(audited), findings: audited.findings }
+    },
+  )
 
   section
 }
 
-fn overview_of(link: Link, first: Hour, last: Hour, max_size: Int) -> List<Section> {
+fn overview_of<E>(
+  link: Link,
+  first: Hour,
+  last: Hour,
+  max_size: Int,
+  pause: fn() fails E,
+) -> List<Section> {
   claim if succeeds { is_overview(link, first, last, result) }
 
   var sections = List<Section>()
-  audit.each_hour(link, first, last, max_size, audited => {
+  audit.each_hour(link, first, last, max_size, pause, audited => {
     sections.push(Section {
       link,
       hour: audited.comparison.hour,

@@ -22,6 +22,11 @@ import ./state { database, State }
 const max_line_size = 1_024
 const bytes_per_send = 64 << 10
 
+// How long an overview keeps its memory before it lets uploads and other requests have a turn. If
+// it did that at every hour, a month of small tables could wait for hundreds of other requests'
+// turns.
+const overview_turn = 100ms
+
 pub const options: listener.Options = listener.Options {
   idle_timeout: 5m,
   read_timeout: 30s,
@@ -98,7 +103,7 @@ fn respond(
 ) -> Reply {
   claim before receive_table(_, sender, _, _) { last Caller.may_send_for(_, sender) returned true }
   claim before report.of_hour(_, _, _) { last Caller.may_read(_) returned true }
-  claim before report.overview(_, _, _, _) { last Caller.may_read(_) returned true }
+  claim before report.overview(_, _, _, _, _) { last Caller.may_read(_) returned true }
   claim before reconcile.of_range(_, _, _, _) { last Caller.may_read(_) returned true }
   claim before on_file.of_range(system, _, _) {
     last Caller.may_see_filings_of(_, system) returned true
@@ -120,7 +125,7 @@ fn respond(
     along == chain and last protocol.parse(_) returned :report(asked) and asked == hour
   }
 
-  claim before report.overview(along, first, final, _) {
+  claim before report.overview(along, first, final, _, _) {
     along == chain
       and last protocol.parse(_) returned :overview(from, to)
       and from == first
@@ -211,14 +216,24 @@ fn make_overview(
 
   loop {
     max_size = report.largest_sizes(chain, first, last).max() else 0
-    reserve_afresh(edit connection, report.memory_to_audit(max_size))
-    by_link = report.overview(chain, first, last, max_size) catch audit.TooLarge(_) { continue }
+    bytes = report.memory_to_audit(max_size)
+    release(edit connection)
+    by_link = in_turn("overviews", report.memory_to_keep(max_size), () => {
+      reserve_afresh(edit connection, bytes)
+      var reserved_at = Clock.monotonic()
+      report.overview(chain, first, last, max_size, () => {
+        if Clock.monotonic() - reserved_at < overview_turn { return }
+        reserve_afresh(edit connection, bytes)
+        reserved_at = Clock.monotonic()
+      })
+    }) catch audit.TooLarge(_) {
+      continue
+    }
+
     return by_link.flat_map(sections => sections)
   }
 }
 
-// A reconciliation keeps its entries while it waits for each hour's memory. Several could fill the
-// memory between them and all be stuck, so only as many start as fit in a sixth of it.
 fn make_reconciliation(
   edit connection: listener.Connection,
   chain: Chain,
@@ -228,17 +243,29 @@ fn make_reconciliation(
   proved require first <= last
 
   kept = reconcile.memory_to_keep(chain, first, last)
-  room = Size((runtime.read(:memory_limit) else Size.max_items()) / 6)
-  connection.flush()
-  slots.run_when_free_by_size("reconciliations", kept, room, forever, () => {
+  release(edit connection)
+  in_turn("reconciliations", kept, () => {
     reconcile.of_range(chain, first, last, bytes => reserve_afresh(edit connection, bytes))
-  }) else fail Rejection.busy
+  })
 }
 
-// A send ends any earlier reservation, so requests don't hold one while they wait for each other's.
+// A long request keeps some memory while it waits for each hour's. Several could fill the memory
+// between them and all be stuck, so only as many of one kind start as fit in a sixth of it.
+fn in_turn<R, E>(kind: Str, kept: Size, work: fn() -> R fails E) -> R {
+  room = Size((runtime.read(:memory_limit) else Size.max_items()) / 6)
+  slots.run_when_free_by_size(kind, kept, room, forever, work) else fail Rejection.busy
+}
+
 fn reserve_afresh(edit connection: listener.Connection, bytes: Int) {
-  connection.send("")
+  release(edit connection)
   connection.reserve_memory(bytes)
+}
+
+// A request mustn't hold a reservation, or an earlier reply, while it waits for other requests. A
+// send ends the reservation.
+fn release(edit connection: listener.Connection) {
+  connection.send("")
+  connection.flush()
 }
 
 fn receive_table(edit connection: listener.Connection, system: Str, hour: Hour, size: TableSize) {

@@ -79,6 +79,15 @@ def check_uploads_during(*questions):
         assert tuple(reply.result() for reply in replies) == expected
 
 
+def check_quick_overview():
+    """An overview with hardly a table to decode doesn't wait for a long request at each of its hours."""
+    request, expected = reconciliation(HOURS // 3)
+    with ThreadPoolExecutor(1) as pool:
+        reply = pool.submit(ask, request)
+        assert len(promptly(ask, f"OVERVIEW {hour(-744)} {hour(-1)}")) == 744 * len(LINKS)
+        assert not reply.done() and reply.result() == expected
+
+
 with server(memory="128M"):
     for number in range(HOURS + 2):
         for system in CHAIN:
@@ -88,3 +97,4 @@ with server(memory="128M"):
 
     # These don't fit in memory together, but each has to be answered, and not at the uploads' cost.
     check_uploads_during(*[overview(HOURS // 16)] * 6, *[reconciliation(HOURS // 16)] * 2)
+    check_quick_overview()
