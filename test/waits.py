@@ -3,8 +3,10 @@
 
 slow/month_of_waits.sh runs it at full size, by giving the number of hours and of common entries.
 """
+import contextlib
 import itertools
 import os
+import random
 import sys
 import time
 from concurrent.futures import ThreadPoolExecutor
@@ -49,10 +51,21 @@ def reconciliation(last):
     return f"RECONCILE {hour(1)} {hour(last)}", [f"clear {hour(1)} {hour(last)} {link} {counts}" for link in LINKS]
 
 
-ids = [os.urandom(20).hex() for _ in range(STRAYS + COMMON)]
+ids = [random.Random(n).randbytes(20).hex() for n in range(STRAYS + COMMON)]
 FULL, QUIET = cells_of(ids), cells_of(ids[STRAYS:])
 UPLOADS = [FULL, FULL, *(cells_of(["a"], size) for size in (32768, 4096, 16))]
 new_hours = itertools.count(1000)
+
+
+@contextlib.contextmanager
+def full_server():
+    """Runs a server that has every hour's tables. They're sent unless an earlier script has left them."""
+    is_new = not os.path.exists("data")
+    with server(memory="128M"):
+        for number in range(HOURS + 2 if is_new else 0):
+            for system in CHAIN:
+                send(system, number, FULL if has_strays(system, number) else QUIET)
+        yield
 
 
 def promptly(action, *arguments):
@@ -88,13 +101,10 @@ def check_quick_overview():
         assert not reply.done() and reply.result() == expected
 
 
-with server(memory="128M"):
-    for number in range(HOURS + 2):
-        for system in CHAIN:
-            send(system, number, FULL if has_strays(system, number) else QUIET)
+if __name__ == "__main__":
+    with full_server():
+        check_uploads_during(overview(HOURS))
 
-    check_uploads_during(overview(HOURS))
-
-    # These don't fit in memory together, but each has to be answered, and not at the uploads' cost.
-    check_uploads_during(*[overview(HOURS // 16)] * 6, *[reconciliation(HOURS // 16)] * 2)
-    check_quick_overview()
+        # These don't fit in memory together, but each has to be answered, and not at the uploads' cost.
+        check_uploads_during(*[overview(HOURS // 16)] * 6, *[reconciliation(HOURS // 16)] * 2)
+        check_quick_overview()
