@@ -5,10 +5,14 @@ It has the server and the arguments of waits.py.
 """
 import os
 import socket
+import struct
 import time
+from concurrent.futures import ThreadPoolExecutor
 
 from collector import ask, hour, token
-from waits import HOURS, full_server, promptly, reconciliation
+from waits import FULL, HOURS, full_server, overview, promptly, reconciliation, send
+
+BUSY = ["ERR busy"]
 
 
 def begin(request):
@@ -20,14 +24,46 @@ def begin(request):
     return connection
 
 
-def abandon(request):
-    with begin(request):
-        time.sleep(HOURS / 150)
+def ask_half_closed(request):
+    """Closes just the sending side, as `nc -N` does, and returns every line that arrives."""
+    with begin(request) as connection:
+        connection.shutdown(socket.SHUT_WR)
+        return connection.makefile("r").read().splitlines()
 
 
-with full_server():
-    one_hour = f"RECONCILE {hour(5)} {hour(5)}"
-    expected = ask(one_hour)
-    for _ in range(3):
-        abandon(reconciliation(HOURS)[0])
-    assert promptly(ask, one_hour) == expected
+def whole(lines):
+    return [f"OK {len(lines)}", *lines]
+
+
+def abandon_thrice(request):
+    """One caller hangs up, one does so after more requests, and one resets its connection."""
+    for more, resets in (("", False), (f"\n{request}\nQUIT", False), ("", True)):
+        with begin(request + more) as connection:
+            time.sleep(HOURS / 150)
+            connection.setsockopt(socket.SOL_SOCKET, socket.SO_LINGER, struct.pack("ii", resets, 0))
+
+
+with full_server(), ThreadPoolExecutor(2) as pool:
+    short_requests = [f"RECONCILE {hour(5)} {hour(5)}", f"REPORT {hour(5)}", f"OVERVIEW {hour(5)} {hour(5)}"]
+    when_idle = {request: ask(request) for request in short_requests}
+
+    for long_request, _ in (reconciliation(HOURS), overview(HOURS)):
+        abandon_thrice(long_request)
+        promptly(send, "core", 900, FULL)
+        for request in short_requests:
+            assert promptly(ask, request) == when_idle[request], (long_request, request)
+
+    # A request gives way even if the other only shares its time, and it then gives no findings.
+    given_up = pool.submit(ask_half_closed, overview(HOURS)[0])
+    time.sleep(0.5)
+    request, expected = reconciliation(HOURS // 2)
+    answered = pool.submit(ask, request)
+    assert promptly(given_up.result) == BUSY
+    assert answered.result() == expected
+
+    # By itself it's answered, and so it is if the only other is an earlier one that was abandoned.
+    abandon_thrice(overview(HOURS)[0])
+    request, expected = reconciliation(HOURS)
+    assert ask_half_closed(request) == whole(expected)
+    request, expected = overview(HOURS // 2)
+    assert ask_half_closed(request) == whole(expected)
