@@ -124,6 +124,8 @@ The check has limits:
 ## The protocol
 A request is a line of words. The reply is `OK`, or `OK n` and then n lines, or `ERR reason`, after which the server closes the connection. [src/rejection.stet](src/rejection.stet) explains each reason but `down`, which means that the store failed. After `ERR down`, `ERR busy` or no reply, send the request again, which is always safe.
 
+**Keep your side of the connection open until a long reply has come.** The server can't tell a caller who has gone from one who has only closed its sending side, as `nc -N` does, so it has one rule for both. Such a caller's overview or reconciliation gets its reply if it's the only request. But it keeps no other request waiting for more than 10 seconds, and may get `ERR busy` instead, with no findings.
+
 | Request | Who | What it does |
 |-|-|-|
 | `SYSTEM token`, `AUDITOR token` | anyone | Signs in |
@@ -190,7 +192,7 @@ The proofs cover what the program works out, and not the text that it reads and 
 - The entries that are named account for the whole difference. If each system added those that it's said to lack, the two would have the same table.
 
 **Summarizing**
-- The table that's printed has each different identifier that was read, once.
+- The table that's printed has each different identifier that was read, once. Each was followed by LF or CR LF.
 - With `--entries N`, it's printed only if exactly N different identifiers were read, and its own count is N.
 - An empty table is printed only with `--entries 0`.
 - A list of valid identifiers isn't refused if its count is right, or if no count is given and it isn't empty.
@@ -235,7 +237,8 @@ The proofs cover what the program works out, and not the text that it reads and 
 
 ### Only tested
 - That a small enough difference does decode. The loads at the top are measured with drawn identifiers: on 1,000 pairs of tables at each size up to 128 cells, on at least 100 up to 1,024, and on 1 to 10 above that.
-- Reading a request's line, the settings and every line of `summarize`'s input, and working out whether an hour has ended. Also that each connection is given the server's tokens and chain.
+- That the command above for the hours still to send gives them only from a whole reply.
+- Reading a request's line, the settings and every line of `summarize`'s input (so also that an unfinished last line is refused, and not skipped), and working out whether an hour has ended. Also that each connection is given the server's tokens and chain.
 - The text of every reply: its words (including `sent` or `unsent`), its counts, hash totals, sizes and hours, and that every line is sent, in order. The same goes for the `TABLE` line that `summarize` prints, and its messages and exit codes.
 - That a reconciliation is `clear` whenever it should be, which other verdict it gets, and that it lists the hours that aren't decoded. Also that a reply within the limit isn't refused.
 - That a request sees every table that was confirmed before it began.
@@ -244,6 +247,7 @@ The proofs cover what the program works out, and not the text that it reads and 
 - That a confirmed table survives a crash, a power loss or a failing disk, and that of two conflicting tables that race, just one is accepted.
 - That the fullest reports fit in the memory given above, for chains of 3, 5 and 16 systems, and that an overview can go on for minutes while tables arrive, or meet larger ones than it began with.
 - That a month of the fullest tables is reconciled in the memory given above while tables arrive, for three systems.
+- That uploads get `OK` within 10 seconds during a month's overview of those tables. That a request whose caller has closed its side gives way within 10 seconds, gives no findings if it does, changes no other request's, and is answered if it's alone.
 - That `SENT` lists a month of the largest tables in under a second, even during a reconciliation and uploads.
 - The whole server, against plain lists in small drawn cases, and against plain sets of two million entries.
 

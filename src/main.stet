@@ -16,6 +16,7 @@ import ./iblt { TableSize }
 import ./state { database }
 import ./summarize { EntryCount }
 import ./talk
+import ./turns
 
 // The claims on handle_connection say who may send and read, and there's no way round them.
 claim never uses saved_state.Database.change except [talk.handle_connection]
@@ -73,7 +74,8 @@ fn serve(options: Serve) {
 
   // No table is ever removed, so rewriting the files to erase removed ones would be wasted work.
   store_options = saved_state.Options { erase_within: forever }
-  with saved_state.Store = saved_state_disk.open_in(database, data, store_options) {
+  with saved_state.Store = saved_state_disk.open_in(database, data, store_options),
+      turns.Requests = turns.UnderWay {} {
     database.upkeep().run(() => listen(options.listen, systems, tokens))
   }
 }

@@ -1,11 +1,9 @@
 // Handles one connection. A table gets its reply only once it's safely on disk.
 import error
 import net
-import runtime
 import server/listener
 import server/rules
 import server/saved_state
-import server/slots
 import ./access { Caller, Tokens }
 import ./audit
 import ./chain { Chain }
@@ -18,6 +16,7 @@ import ./reconcile { Reconciliation }
 import ./rejection { Rejection }
 import ./report { Lines, Section }
 import ./state { database, State }
+import ./turns { Session }
 
 const max_line_size = 1_024
 const bytes_per_send = 64 << 10
@@ -65,7 +64,7 @@ pub fn handle_connection(edit connection: listener.Connection, chain: Chain, tok
     on_file.of_range,
   ]
 
-  var caller = access.stranger()
+  var caller = access.stranger(), session = Session()
   loop {
     // Whoever the caller is taken to be, a token of theirs has been checked.
     invariant if caller.is_auditor() { tokens.has_seen_auditor() }
@@ -74,7 +73,7 @@ pub fn handle_connection(edit connection: listener.Connection, chain: Chain, tok
     }
 
     connection.mark_idle()  // A shutdown doesn't wait for a connection that is between requests.
-    reply = respond(edit connection, edit caller, chain, tokens) catch e {
+    reply = respond(edit connection, edit session, edit caller, chain, tokens) catch e {
       match e {
         Rejection(reason) => return connection.send("ERR {reason.name}\n")
         listener.EndReason(reason) => fail reason
@@ -85,6 +84,7 @@ pub fn handle_connection(edit connection: listener.Connection, chain: Chain, tok
       }
     }
 
+    session.end_request()
     match reply {
       :ok => connection.send("OK\n")
       :listing(sections) => send_listing(edit connection, sections)
@@ -97,6 +97,7 @@ pub fn handle_connection(edit connection: listener.Connection, chain: Chain, tok
 
 fn respond(
   edit connection: listener.Connection,
+  edit session: Session,
   edit caller: Caller,
   chain: Chain,
   tokens: Tokens,
@@ -153,7 +154,9 @@ fn respond(
     is_reserved(reconcile.memory_for_hour(sent.cells.size))
   }
 
-  match protocol.parse(connection.read_line(max_line_size)) {
+  request = protocol.parse(connection.read_line(max_line_size))
+  session.begin_request()
+  match request {
     :sign_in(role, token) => {
       caller = tokens.sign_in(connection.socket, role, token)
       :ok
@@ -165,15 +168,15 @@ fn respond(
     }
     :report(hour) => {
       if not caller.may_read() { fail Rejection.denied }
-      :listing(make_report(edit connection, chain, hour))
+      :listing(make_report(edit connection, edit session, chain, hour))
     }
     :overview(first, last) => {
       if not caller.may_read() { fail Rejection.denied }
-      :listing(make_overview(edit connection, chain, first, last))
+      :listing(make_overview(edit connection, edit session, chain, first, last))
     }
     :reconcile(first, last) => {
       if not caller.may_read() { fail Rejection.denied }
-      :reconciled(make_reconciliation(edit connection, chain, first, last))
+      :reconciled(make_reconciliation(edit connection, edit session, chain, first, last))
     }
     :sent(system, first, last) => {
       if not caller.is_signed_in() { fail Rejection.denied }
@@ -196,18 +199,24 @@ spec fn has_reserved(needed: Int) -> Bool {
 
 // Larger tables may arrive after the memory has been reserved. The work then starts again with room
 // for them, which can only happen once for each link and size.
-fn make_report(edit connection: listener.Connection, chain: Chain, hour: Hour) -> List<Section> {
+fn make_report(
+  edit connection: listener.Connection,
+  edit session: Session,
+  chain: Chain,
+  hour: Hour,
+) -> List<Section> {
   claim before difference.between(sent, _) { is_reserved(report.memory_to_audit(sent.cells.size)) }
 
   loop {
     max_sizes = report.largest_sizes(chain, hour, hour)
-    reserve_afresh(edit connection, report.memory_for_hour(max_sizes))
+    session.reserve(edit connection, report.memory_for_hour(max_sizes))
     return report.of_hour(chain, hour, max_sizes) catch audit.TooLarge(_) { continue }
   }
 }
 
 fn make_overview(
   edit connection: listener.Connection,
+  edit session: Session,
   chain: Chain,
   first: Hour,
   last: Hour,
@@ -217,13 +226,13 @@ fn make_overview(
   loop {
     max_size = report.largest_sizes(chain, first, last).max() else 0
     bytes = report.memory_to_audit(max_size)
-    release(edit connection)
-    by_link = in_turn("overviews", report.memory_to_keep(max_size), () => {
-      reserve_afresh(edit connection, bytes)
+    turns.release(edit connection)
+    by_link = turns.in_turn("overviews", report.memory_to_keep(max_size), () => {
+      session.reserve(edit connection, bytes)
       var reserved_at = Clock.monotonic()
       report.overview(chain, first, last, max_size, () => {
         if Clock.monotonic() - reserved_at < overview_turn { return }
-        reserve_afresh(edit connection, bytes)
+        session.reserve(edit connection, bytes)
         reserved_at = Clock.monotonic()
       })
     }) catch audit.TooLarge(_) {
@@ -236,6 +245,7 @@ fn make_overview(
 
 fn make_reconciliation(
   edit connection: listener.Connection,
+  edit session: Session,
   chain: Chain,
   first: Hour,
   last: Hour,
@@ -243,29 +253,10 @@ fn make_reconciliation(
   proved require first <= last
 
   kept = reconcile.memory_to_keep(chain, first, last)
-  release(edit connection)
-  in_turn("reconciliations", kept, () => {
-    reconcile.of_range(chain, first, last, bytes => reserve_afresh(edit connection, bytes))
+  turns.release(edit connection)
+  turns.in_turn("reconciliations", kept, () => {
+    reconcile.of_range(chain, first, last, bytes => session.reserve(edit connection, bytes))
   })
-}
-
-// A long request keeps some memory while it waits for each hour's. Several could fill the memory
-// between them and all be stuck, so only as many of one kind start as fit in a sixth of it.
-fn in_turn<R, E>(kind: Str, kept: Size, work: fn() -> R fails E) -> R {
-  room = Size((runtime.read(:memory_limit) else Size.max_items()) / 6)
-  slots.run_when_free_by_size(kind, kept, room, forever, work) else fail Rejection.busy
-}
-
-fn reserve_afresh(edit connection: listener.Connection, bytes: Int) {
-  release(edit connection)
-  connection.reserve_memory(bytes)
-}
-
-// A request mustn't hold a reservation, or an earlier reply, while it waits for other requests. A
-// send ends the reservation.
-fn release(edit connection: listener.Connection) {
-  connection.send("")
-  connection.flush()
 }
 
 fn receive_table(edit connection: listener.Connection, system: Str, hour: Hour, size: TableSize) {

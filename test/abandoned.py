@@ -65,5 +65,9 @@ with full_server(), ThreadPoolExecutor(2) as pool:
     abandon_thrice(overview(HOURS)[0])
     request, expected = reconciliation(HOURS)
     assert ask_half_closed(request) == whole(expected)
-    request, expected = overview(HOURS // 2)
-    assert ask_half_closed(request) == whole(expected)
+
+    # A connection that's between requests doesn't count as another, and nor does one that was refused.
+    assert ask_half_closed(f"SENT vault {hour(0)} {hour(0)}") == ["ERR system"]
+    with begin(f"SENT core {hour(0)} {hour(0)}"):
+        request, expected = overview(HOURS // 2)
+        assert ask_half_closed(request) == whole(expected)
