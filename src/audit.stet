@@ -182,32 +182,43 @@ pub spec fn is_audit(link: Link, hour: Hour, audited: Audit) -> Bool {
     }
 }
 
-// Audits each hour from `first` to `last` in turn. Each is decoded once, and only three are held at
-// a time. It fails with TooLarge if it comes to tables of more than `max_size` cells. `pause` is
-// called before each hour's audit, when only two are held.
+// How long a walk through the hours goes on before it lets uploads and other requests have a turn.
+// If it did that at every hour, a month of small tables could wait for hundreds of others' turns.
+const turn_length = 100ms
+
+// Audits each hour from `first` to `last` in order. Each is decoded once, and only three are held
+// at a time. It fails with TooLarge if it comes to tables of more than `max_size` cells. `reserve`
+// is called before each turn, when at most two are held.
 pub fn each_hour<E>(
   link: Link,
   first: Hour,
   last: Hour,
   max_size: Int,
-  pause: fn() fails E,
+  reserve: fn() fails E,
   visit: fn(Audit),
 ) {
+  reserve()
   var previous = compare(link, first.previous(), max_size).difference
   var current = compare(link, first, max_size)
   while current.hour <= last {
     invariant was_found(link, current.hour.previous(), previous)
     invariant was_compared(link, current.hour, current)
 
-    pause()
-    next = compare(link, current.hour.next(), max_size)
-    audited = audit(previous, current, next.difference)
+    reserve()
+    turn_end = Clock.monotonic() + turn_length
+    while current.hour <= last and Clock.monotonic() < turn_end {
+      invariant was_found(link, current.hour.previous(), previous)
+      invariant was_compared(link, current.hour, current)
 
-    // The claims in report.stet are proved through this loop, and rest on this step.
-    prove is_audit(link, current.hour, audited)
-    visit(audited)
-    previous = current.difference
-    current = next
+      next = compare(link, current.hour.next(), max_size)
+      audited = audit(previous, current, next.difference)
+
+      // The claims in report.stet are proved through this loop, and rest on this step.
+      prove is_audit(link, current.hour, audited)
+      visit(audited)
+      previous = current.difference
+      current = next
+    }
   }
 }
 

@@ -64,7 +64,7 @@ pub fn overview<E>(
   first: Hour,
   last: Hour,
   max_size: Int,
-  pause: fn() fails E,
+  reserve: fn() fails E,
 ) -> List<List<Section>> {
   claim if succeeds {
     result.size == chain.links().size
@@ -77,7 +77,7 @@ pub fn overview<E>(
     invariant by_link.size == done
       and every at in 0..done { is_overview(links[at], first, last, by_link[at]) }
 
-    by_link.push(overview_of(link, first, last, max_size, pause))
+    by_link.push(overview_of(link, first, last, max_size, reserve))
   }
 
   by_link
@@ -127,12 +127,12 @@ fn overview_of<E>(
   first: Hour,
   last: Hour,
   max_size: Int,
-  pause: fn() fails E,
+  reserve: fn() fails E,
 ) -> List<Section> {
   claim if succeeds { is_overview(link, first, last, result) }
 
   var sections = List<Section>()
-  audit.each_hour(link, first, last, max_size, pause, audited => {
+  audit.each_hour(link, first, last, max_size, reserve, audited => {
     sections.push(Section {
       link,
       hour: audited.comparison.hour,

@@ -21,11 +21,6 @@ import ./turns { Session }
 const max_line_size = 1_024
 const bytes_per_send = 64 << 10
 
-// How long an overview keeps its memory before it lets uploads and other requests have a turn. If
-// it did that at every hour, a month of small tables could wait for hundreds of other requests'
-// turns.
-const overview_turn = 100ms
-
 pub const options: listener.Options = listener.Options {
   idle_timeout: 5m,
   read_timeout: 30s,
@@ -228,13 +223,7 @@ fn make_overview(
     bytes = report.memory_to_audit(max_size)
     turns.release(edit connection)
     by_link = turns.in_turn("overviews", report.memory_to_keep(max_size), () => {
-      session.reserve(edit connection, bytes)
-      var reserved_at = Clock.monotonic()
-      report.overview(chain, first, last, max_size, () => {
-        if Clock.monotonic() - reserved_at < overview_turn { return }
-        session.reserve(edit connection, bytes)
-        reserved_at = Clock.monotonic()
-      })
+      report.overview(chain, first, last, max_size, () => session.reserve(edit connection, bytes))
     }) catch audit.TooLarge(_) {
       continue
     }
