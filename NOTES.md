@@ -37,7 +37,7 @@ None.
 - A reconciliation looks no further than the hour before its range and the hour after. An entry in one of those can be the match of one in the range, even if a wider range would match it with another. That match counts as delayed.
 - Entries that differ in the first hour ever sent stay pending until both systems send the hour before it, which may be an empty table.
 - A table that arrives while a report or an overview is being made may show in some of its lines and not in others. A reconciliation uses one result for each pair and hour, so such a table may count for one of its system's two pairs and not for the other. If it's larger than those that memory was reserved for, the request starts again, or a reconciliation starts that hour again, and may have to wait for more.
-- A reconciliation waits for memory before each hour, and an overview between hours once it has worked for a tenth of a second, so uploads and other requests get their turns. If memory stays short for 30 seconds, it gets `ERR busy` partway through its work.
+- A reconciliation waits for memory before each hour, and an overview between hours once it has worked for a tenth of a second, so uploads and other requests get their turns. If memory stays short, either gets `ERR busy` partway through its work.
 - Once its caller has closed the sending side, an overview or a reconciliation gets `ERR busy` when it has been under way for 3 seconds beside a later request, or 6 beside an earlier one. So does a report that's still waiting for memory. Any request counts, even an upload that's slow to arrive, but a connection that's between requests doesn't. One that's waiting for its turn is given up only when the turn comes.
 - Reconciliations that could keep more than a sixth of the memory between them take turns, and one waits as long as it has to for its turn. In 128 MB, those that could list 200,000 entries run one at a time. Overviews take turns in the same way, in a sixth of their own, so in 128 MB those of the largest tables run one at a time.
 - `SENT` checks the request's form, then that the caller has signed in, then that the name is in the chain, and last that the caller may ask about it. So a system gets `ERR system` too, and can tell which names are in the chain. The name of a system that was taken out of the chain gets it too, though its tables are kept.

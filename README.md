@@ -192,7 +192,7 @@ The proofs cover what the program works out, and not the text that it reads and 
 - The entries that are named account for the whole difference. If each system added those that it's said to lack, the two would have the same table.
 
 **Summarizing**
-- The table that's printed has each different identifier that was read, once. Each was followed by LF or CR LF.
+- The table that's printed has each different identifier that was read, once. Each came from a line that ended in LF or CR LF.
 - With `--entries N`, it's printed only if exactly N different identifiers were read, and its own count is N.
 - An empty table is printed only with `--entries 0`.
 - A list of valid identifiers isn't refused if its count is right, or if no count is given and it isn't empty.
@@ -237,8 +237,9 @@ The proofs cover what the program works out, and not the text that it reads and 
 
 ### Only tested
 - That a small enough difference does decode. The loads at the top are measured with drawn identifiers: on 1,000 pairs of tables at each size up to 128 cells, on at least 100 up to 1,024, and on 1 to 10 above that.
-- That the command above for the hours still to send gives them only from a whole reply.
-- Reading a request's line, the settings and every line of `summarize`'s input (so also that an unfinished last line is refused, and not skipped), and working out whether an hour has ended. Also that each connection is given the server's tokens and chain.
+- Reading a request's line, the settings and every line of `summarize`'s input, and working out whether an hour has ended. Also that each connection is given the server's tokens and chain.
+- That `summarize` refuses a last line with no line break, and doesn't just skip it.
+- That the command for the hours still to send gives them only from a whole reply.
 - The text of every reply: its words (including `sent` or `unsent`), its counts, hash totals, sizes and hours, and that every line is sent, in order. The same goes for the `TABLE` line that `summarize` prints, and its messages and exit codes.
 - That a reconciliation is `clear` whenever it should be, which other verdict it gets, and that it lists the hours that aren't decoded. Also that a reply within the limit isn't refused.
 - That a request sees every table that was confirmed before it began.
@@ -247,7 +248,8 @@ The proofs cover what the program works out, and not the text that it reads and 
 - That a confirmed table survives a crash, a power loss or a failing disk, and that of two conflicting tables that race, just one is accepted.
 - That the fullest reports fit in the memory given above, for chains of 3, 5 and 16 systems, and that an overview can go on for minutes while tables arrive, or meet larger ones than it began with.
 - That a month of the fullest tables is reconciled in the memory given above while tables arrive, for three systems.
-- That uploads get `OK` within 10 seconds during a month's overview of those tables. That a request whose caller has closed its side gives way within 10 seconds, gives no findings if it does, changes no other request's, and is answered if it's alone.
+- That uploads get `OK` within 10 seconds during a month's overview of those tables.
+- That a request whose caller has closed its side gives way within 10 seconds, gives no findings if it does, changes no other request's, and is answered if it's alone.
 - That `SENT` lists a month of the largest tables in under a second, even during a reconciliation and uploads.
 - The whole server, against plain lists in small drawn cases, and against plain sets of two million entries.
 
