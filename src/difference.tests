@@ -1,11 +1,6 @@
 import random
 import ./hours { Hour }
-
-fn table_of(size: TableSize, entries: [Id]) -> Table {
-  var table = Table.empty(Hour(9), size)
-  for id in entries { table.add(id) }
-  table
-}
+import ./iblt { table_of }
 
 fn numbered(prefix: Str, count: Size) -> List<Id> { List.filled_by(count, n => Id("{prefix}-{n}")) }
 

@@ -1,3 +1,10 @@
+// Other modules' tests build their tables with this too.
+pub fn table_of(size: TableSize, entries: [Id], hour: Hour = Hour(9)) -> Table {
+  var table = Table.empty(hour, size)
+  for id in entries { table.add(id) }
+  table
+}
+
 test "a table reads back as it was sent" (numbers: List<u16>) {
   var table = Table.empty(Hour(9), 32)
   for number in numbers { table.add("JE-{number}") }

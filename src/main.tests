@@ -5,7 +5,8 @@ import server/scenarios {
   close, move_clock, power_loss, send_sigterm, set_disk_fault, start, start_command, wait,
   write_bytes,
 }
-import ./iblt { Table }
+import ./hours { Hour }
+import ./iblt { Table, table_of }
 import ./ids { Id }
 import ./plain_matching { kinds, plain_reconcile, Stray }
 
@@ -28,7 +29,7 @@ fn with_server(chain: Str = "branch,core,ledger", scenario: fn()) {
       "AUDITOR_TOKENS=ann:{token("ann")}",
     ],
     () => {
-      move_clock(Moment.from_seconds(1_799_238_600) - Clock.now())
+      move_clock(Moment.from_seconds(1_772_454_600) - Clock.now())
       scenario()
     },
   )
@@ -54,11 +55,8 @@ fn ask(request: Str) -> List<Text> {
   send_signed_in("AUDITOR", "ann", "{request}\n").lines().map(line => Text(line))
 }
 
-fn table_of(hour: Str, entries: [Id], size: TableSize) -> Table {
-  period = hours.parse("2027-01-06T{hour}:00Z") else panic("a test's hour has two digits")
-  var table = Table.empty(period, size)
-  for id in entries { table.add(id) }
-  table
+fn hour_of(hour: Str) -> Hour {
+  hours.parse("2026-03-02T{hour}:00Z") else panic("a test's hour has two digits")
 }
 
 fn request_for(system: Str, table: Table) -> List<u8> {
@@ -66,7 +64,7 @@ fn request_for(system: Str, table: Table) -> List<u8> {
 }
 
 fn table_request(system: Str, hour: Str, entries: [Id], size: TableSize = 64) -> List<u8> {
-  request_for(system, table_of(hour, entries, size))
+  request_for(system, table_of(size, entries, hour_of(hour)))
 }
 
 fn upload(system: Str, hour: Str, entries: [Id], size: TableSize = 64) {
@@ -75,7 +73,7 @@ fn upload(system: Str, hour: Str, entries: [Id], size: TableSize = 64) {
 
 fn filled_table(system: Str, hour: Str, word: u64) -> List<u8> {
   words = List.filled(16 * 7, word).flat_map(it => it.be_bytes())
-  concat(["TABLE {system} 2027-01-06T{hour}:00Z 16\n", words])
+  concat(["TABLE {system} 2026-03-02T{hour}:00Z 16\n", words])
 }
 
 test "an accepted table survives a power failure, and can be repeated but not replaced" {
@@ -101,12 +99,12 @@ test "a table is accepted only once its hour has ended" {
 test "a bad line closes the connection, and what follows it isn't run" {
   (line, reason) = each(
     ("HELLO", "command"),
-    ("TABLE core 2027-01-06T09:00Z", "command"),
-    ("TABLE core 2027-01-06T09:30Z 16", "hour"),
-    ("TABLE core 2027-01-06T09:00Z 8", "size"),
-    ("TABLE core 2027-01-06T09:00Z 48", "size"),
-    ("TABLE core 2027-01-06T09:00Z 131072", "size"),
-    ("TABLE mint 2027-01-06T09:00Z 16", "denied"),
+    ("TABLE core 2026-03-02T09:00Z", "command"),
+    ("TABLE core 2026-03-02T09:30Z 16", "hour"),
+    ("TABLE core 2026-03-02T09:00Z 8", "size"),
+    ("TABLE core 2026-03-02T09:00Z 48", "size"),
+    ("TABLE core 2026-03-02T09:00Z 131072", "size"),
+    ("TABLE mint 2026-03-02T09:00Z 16", "denied"),
   )
   with_server(() => {
     expect send("a", "SYSTEM {token("core")}\n") == "OK"
@@ -141,20 +139,20 @@ test "a report says which entries are missing, where they disappeared and which 
     upload("branch", "10", [])
     for system in ["core", "ledger"] { upload(system, "10", ["late"]) }
 
-    expect ask("REPORT 2027-01-06T09:00Z") == [
+    expect ask("REPORT 2026-03-02T09:00Z") == [
       "OK 6",
-      "differ 2027-01-06T09:00Z branch>core entries=4/2 cells=64/64 missing=1 extra=0 delayed=1 pending=0",
-      "delayed late branch>core sent=2027-01-06T09:00Z received=2027-01-06T10:00Z",
+      "differ 2026-03-02T09:00Z branch>core entries=4/2 cells=64/64 missing=1 extra=0 delayed=1 pending=0",
+      "delayed late branch>core sent=2026-03-02T09:00Z received=2026-03-02T10:00Z",
       "missing lost-1 branch>core",
-      "differ 2027-01-06T09:00Z core>ledger entries=2/2 cells=64/64 missing=1 extra=1 delayed=0 pending=0",
+      "differ 2026-03-02T09:00Z core>ledger entries=2/2 cells=64/64 missing=1 extra=1 delayed=0 pending=0",
       "missing lost-2 core>ledger",
       "extra unknown core>ledger",
     ]
-    expect ask("REPORT 2027-01-06T10:00Z") == [
+    expect ask("REPORT 2026-03-02T10:00Z") == [
       "OK 3",
-      "differ 2027-01-06T10:00Z branch>core entries=0/1 cells=64/64 missing=0 extra=0 delayed=1 pending=0",
-      "delayed late branch>core sent=2027-01-06T09:00Z received=2027-01-06T10:00Z",
-      "agree 2027-01-06T10:00Z core>ledger entries=1/1 cells=64/64",
+      "differ 2026-03-02T10:00Z branch>core entries=0/1 cells=64/64 missing=0 extra=0 delayed=1 pending=0",
+      "delayed late branch>core sent=2026-03-02T09:00Z received=2026-03-02T10:00Z",
+      "agree 2026-03-02T10:00Z core>ledger entries=1/1 cells=64/64",
     ]
   })
 }
@@ -164,18 +162,18 @@ test "an entry is pending until both adjacent hours are in" {
     upload("branch", "09", ["a"])
     upload("core", "09", [])
     upload("branch", "10", [])
-    expect ask("REPORT 2027-01-06T09:00Z") == [
+    expect ask("REPORT 2026-03-02T09:00Z") == [
       "OK 3",
-      "differ 2027-01-06T09:00Z branch>core entries=1/0 cells=64/64 missing=0 extra=0 delayed=0 pending=1",
-      "pending a branch>core only=branch needs=2027-01-06T10:00Z",
-      "waiting 2027-01-06T09:00Z core>ledger entries=0/- cells=64/-",
+      "differ 2026-03-02T09:00Z branch>core entries=1/0 cells=64/64 missing=0 extra=0 delayed=0 pending=1",
+      "pending a branch>core only=branch needs=2026-03-02T10:00Z",
+      "waiting 2026-03-02T09:00Z core>ledger entries=0/- cells=64/-",
     ]
 
     upload("core", "10", [])
-    expect ask("REPORT 2027-01-06T09:00Z")[2]
-      == "pending a branch>core only=branch needs=2027-01-06T08:00Z"
+    expect ask("REPORT 2026-03-02T09:00Z")[2]
+      == "pending a branch>core only=branch needs=2026-03-02T08:00Z"
     for system in ["branch", "core"] { upload(system, "08", []) }
-    expect ask("REPORT 2027-01-06T09:00Z")[2] == "missing a branch>core"
+    expect ask("REPORT 2026-03-02T09:00Z")[2] == "missing a branch>core"
   })
 }
 
@@ -191,14 +189,14 @@ test "an entry that either system has is pending beside any hour that can't be r
     upload("branch", unread, batch, 16)
     if size_at_core is some(size) { upload("core", unread, [], size) }
 
-    expect ask("REPORT 2027-01-06T{unread}:00Z")[1].starts_with("{status} ")
-    lines = ask("REPORT 2027-01-06T09:00Z")
+    expect ask("REPORT 2026-03-02T{unread}:00Z")[1].starts_with("{status} ")
+    lines = ask("REPORT 2026-03-02T09:00Z")
     expect lines[1].ends_with(" missing=0 extra=0 delayed=0 pending=1")
-    expect lines[2] == "pending a branch>core only={holder} needs=2027-01-06T{unread}:00Z"
+    expect lines[2] == "pending a branch>core only={holder} needs=2026-03-02T{unread}:00Z"
 
     upload("branch", unread, batch, 256)
     upload("core", unread, [], 256)
-    expect ask("REPORT 2027-01-06T09:00Z")[2] == "{fate} a branch>core"
+    expect ask("REPORT 2026-03-02T09:00Z")[2] == "{fate} a branch>core"
   })
 }
 
@@ -209,8 +207,8 @@ test "an entry that was received in the hour before it was sent is delayed in bo
     upload("branch", "09", ["early"])
     upload("core", "09", [])
     for hour in ["08", "09"] {
-      expect ask("REPORT 2027-01-06T{hour}:00Z")[2]
-        == "delayed early branch>core sent=2027-01-06T09:00Z received=2027-01-06T08:00Z"
+      expect ask("REPORT 2026-03-02T{hour}:00Z")[2]
+        == "delayed early branch>core sent=2026-03-02T09:00Z received=2026-03-02T08:00Z"
     }
   })
 }
@@ -221,17 +219,17 @@ test "an hour is unresolved until both neighbors send larger tables" {
     upload("branch", "09", batch, 16)
     for system in ["core", "ledger"] { upload(system, "09", [], 16) }
     upload("core", "09", [], 256)
-    expect ask("REPORT 2027-01-06T09:00Z") == [
+    expect ask("REPORT 2026-03-02T09:00Z") == [
       "OK 2",
-      "unresolved 2027-01-06T09:00Z branch>core entries=20/0 cells=16/16,256",
-      "agree 2027-01-06T09:00Z core>ledger entries=0/0 cells=16,256/16",
+      "unresolved 2026-03-02T09:00Z branch>core entries=20/0 cells=16/16,256",
+      "agree 2026-03-02T09:00Z core>ledger entries=0/0 cells=16,256/16",
     ]
 
     upload("branch", "09", batch, 256)
-    lines = ask("REPORT 2027-01-06T09:00Z")
+    lines = ask("REPORT 2026-03-02T09:00Z")
     expect lines[..2] == [
       "OK 22",
-      "differ 2027-01-06T09:00Z branch>core entries=20/0 cells=16,256/16,256 missing=0 extra=0 delayed=0 pending=20",
+      "differ 2026-03-02T09:00Z branch>core entries=20/0 cells=16,256/16,256 missing=0 extra=0 delayed=0 pending=20",
     ]
   })
 }
@@ -245,18 +243,18 @@ fn lose_b() {
   upload("branch", "09", ["a", "b"])
   upload("core", "09", ["a"])
   upload("branch", "09", ["a", "b"], 65_536)
-  expect ask("REPORT 2027-01-06T09:00Z")[2] == "missing b branch>core"
+  expect ask("REPORT 2026-03-02T09:00Z")[2] == "missing b branch>core"
 }
 
 test "a larger table with the right total in the wrong cells is refused, and the true one isn't" {
   with_server(() => {
     lose_b()
-    var forged = table_of("09", ["a"], 65_536)
+    var forged = table_of(65_536, ["a"], hour_of("09"))
     forged.cells[..16_384].reverse()
     expect send_as("core", request_for("core", forged)) == "ERR conflict"
 
     upload("core", "09", ["a"], 65_536)
-    expect ask("REPORT 2027-01-06T09:00Z")[2] == "missing b branch>core"
+    expect ask("REPORT 2026-03-02T09:00Z")[2] == "missing b branch>core"
   })
 }
 
@@ -265,12 +263,12 @@ test "a larger table that can't be decoded doesn't hide what a smaller one named
     lose_b()
 
     // This moves a by 16 cells, which core's table of 64 can't show.
-    var forged = table_of("09", ["a"], 65_536)
+    var forged = table_of(65_536, ["a"], hour_of("09"))
     place = iblt.mark_of("a", 65_536).places[0]
     forged.cells.swap(place, place ^ 16)
     expect send_as("core", request_for("core", forged)) == "OK"
-    expect ask("REPORT 2027-01-06T09:00Z")[1..3] == [
-      "differ 2027-01-06T09:00Z branch>core entries=2/1 cells=64,65536/64,65536 missing=1 extra=0 delayed=0 pending=0",
+    expect ask("REPORT 2026-03-02T09:00Z")[1..3] == [
+      "differ 2026-03-02T09:00Z branch>core entries=2/1 cells=64,65536/64,65536 missing=1 extra=0 delayed=0 pending=0",
       "missing b branch>core",
     ]
   })
@@ -295,13 +293,13 @@ test "a larger table that decodes to other entries doesn't hide what a smaller o
     upload("branch", "09", decoys_for_b + ["a", "b"], 16)
     upload("core", "09", decoys_for_b + ["a"], 16)
     upload("branch", "09", decoys_for_b + ["a", "b"], size)
-    expect ask("REPORT 2027-01-06T09:00Z")[2] == "missing b branch>core"
+    expect ask("REPORT 2026-03-02T09:00Z")[2] == "missing b branch>core"
 
     // Core now says that it has b, and that the difference is in the decoys.
-    forged = table_of("09", decoys_with_b + ["a", "b"], size)
+    forged = table_of(size, decoys_with_b + ["a", "b"], hour_of("09"))
     expect send_as("core", request_for("core", forged)) == "OK"
-    expect ask("REPORT 2027-01-06T09:00Z")[1..3] == [
-      "differ 2027-01-06T09:00Z branch>core entries=11/10 cells=16,{size}/16,{size} missing=1 extra=0 delayed=0 pending=0",
+    expect ask("REPORT 2026-03-02T09:00Z")[1..3] == [
+      "differ 2026-03-02T09:00Z branch>core entries=11/10 cells=16,{size}/16,{size} missing=1 extra=0 delayed=0 pending=0",
       "missing b branch>core",
     ]
   })
@@ -312,19 +310,19 @@ test "the same entries in tables of different sizes or hours aren't called agree
     upload("branch", "09", ["a"], 16)
     upload("core", "09", ["a"], 32)
     upload("ledger", "10", ["a"], 32)
-    expect ask("REPORT 2027-01-06T09:00Z") == [
+    expect ask("REPORT 2026-03-02T09:00Z") == [
       "OK 2",
-      "mismatch 2027-01-06T09:00Z branch>core entries=1/1 cells=16/32",
-      "waiting 2027-01-06T09:00Z core>ledger entries=1/- cells=32/-",
+      "mismatch 2026-03-02T09:00Z branch>core entries=1/1 cells=16/32",
+      "waiting 2026-03-02T09:00Z core>ledger entries=1/- cells=32/-",
     ]
   })
 }
 
 test "only an auditor can read the findings" {
   request = each(
-    "REPORT 2027-01-06T09:00Z\n",
-    "OVERVIEW 2027-01-06T09:00Z 2027-01-06T10:00Z\n",
-    "RECONCILE 2027-01-06T09:00Z 2027-01-06T10:00Z\n",
+    "REPORT 2026-03-02T09:00Z\n",
+    "OVERVIEW 2026-03-02T09:00Z 2026-03-02T10:00Z\n",
+    "RECONCILE 2026-03-02T09:00Z 2026-03-02T10:00Z\n",
   )
   with_server(() => {
     expect send("stranger", request) == "ERR denied"
@@ -335,12 +333,12 @@ test "only an auditor can read the findings" {
 // Tries each kind of request as a stranger and as core, and returns all of the replies.
 fn replies_to_outsiders() -> List<Text> {
   requests = [
-    concat(["REPORT 2027-01-06T09:00Z\n"]),
-    concat(["OVERVIEW 2027-01-06T08:00Z 2027-01-06T10:00Z\n"]),
-    concat(["RECONCILE 2027-01-06T08:00Z 2027-01-06T10:00Z\n"]),
-    concat(["SENT branch 2027-01-06T09:00Z 2027-01-06T09:00Z\n"]),
+    concat(["REPORT 2026-03-02T09:00Z\n"]),
+    concat(["OVERVIEW 2026-03-02T08:00Z 2026-03-02T10:00Z\n"]),
+    concat(["RECONCILE 2026-03-02T08:00Z 2026-03-02T10:00Z\n"]),
+    concat(["SENT branch 2026-03-02T09:00Z 2026-03-02T09:00Z\n"]),
     table_request("branch", "09", ["a"]),
-    concat(["SENT core 2027-01-06T09:00Z 2027-01-06T09:00Z\n"]),
+    concat(["SENT core 2026-03-02T09:00Z 2026-03-02T09:00Z\n"]),
     table_request("core", "09", ["a"]),
     table_request("core", "09", ["a"], 16),
     table_request("core", "09", ["b"]),
@@ -358,17 +356,17 @@ test "nobody but an auditor can tell what another system has sent" {
 
     expect replies_to_outsiders()
       == List.filled(14, Text("ERR denied"))
-        + ["OK 1\nunsent 2027-01-06T09:00Z core", "OK", "OK", "ERR conflict"]
+        + ["OK 1\nunsent 2026-03-02T09:00Z core", "OK", "OK", "ERR conflict"]
   })
 }
 
 test "signing in again gives up the earlier role" {
   (first, second, request) = each(
-    ("AUDITOR {token("ann")}", "SYSTEM {token("core")}", concat(["REPORT 2027-01-06T09:00Z\n"])),
+    ("AUDITOR {token("ann")}", "SYSTEM {token("core")}", concat(["REPORT 2026-03-02T09:00Z\n"])),
     (
       "AUDITOR {token("ann")}",
       "SYSTEM {token("core")}",
-      concat(["SENT branch 2027-01-06T09:00Z 2027-01-06T09:00Z\n"]),
+      concat(["SENT branch 2026-03-02T09:00Z 2026-03-02T09:00Z\n"]),
     ),
     ("SYSTEM {token("core")}", "AUDITOR {token("ann")}", filled_table("core", "09", 0)),
     ("SYSTEM {token("core")}", "SYSTEM {token("branch")}", filled_table("core", "09", 0)),
@@ -391,14 +389,14 @@ test "an overview has a line for every link and hour, even one that nobody sent"
     upload("core", "09", [])
     upload("branch", "10", [])
     upload("core", "10", ["late"])
-    expect ask("OVERVIEW 2027-01-06T08:00Z 2027-01-06T10:00Z") == [
+    expect ask("OVERVIEW 2026-03-02T08:00Z 2026-03-02T10:00Z") == [
       "OK 6",
-      "agree 2027-01-06T08:00Z branch>core entries=0/0 cells=64/64",
-      "differ 2027-01-06T09:00Z branch>core entries=2/0 cells=64/64 missing=1 extra=0 delayed=1 pending=0",
-      "differ 2027-01-06T10:00Z branch>core entries=0/1 cells=64/64 missing=0 extra=0 delayed=1 pending=0",
-      "waiting 2027-01-06T08:00Z core>ledger entries=0/- cells=64/-",
-      "waiting 2027-01-06T09:00Z core>ledger entries=0/- cells=64/-",
-      "waiting 2027-01-06T10:00Z core>ledger entries=1/- cells=64/-",
+      "agree 2026-03-02T08:00Z branch>core entries=0/0 cells=64/64",
+      "differ 2026-03-02T09:00Z branch>core entries=2/0 cells=64/64 missing=1 extra=0 delayed=1 pending=0",
+      "differ 2026-03-02T10:00Z branch>core entries=0/1 cells=64/64 missing=0 extra=0 delayed=1 pending=0",
+      "waiting 2026-03-02T08:00Z core>ledger entries=0/- cells=64/-",
+      "waiting 2026-03-02T09:00Z core>ledger entries=0/- cells=64/-",
+      "waiting 2026-03-02T10:00Z core>ledger entries=1/- cells=64/-",
     ]
   })
 }
@@ -408,7 +406,7 @@ test "an overview covers from one hour to 31 days, anywhere in the calendar" {
     expect ask("OVERVIEW 1970-01-01T00:00Z 1970-01-01T00:00Z")[0] == "OK 2"
     expect ask("OVERVIEW 9999-12-01T00:00Z 9999-12-31T23:00Z")[0] == "OK 1488"
     expect ask("OVERVIEW 2027-01-01T00:00Z 2027-02-01T00:00Z") == ["ERR range"]
-    expect ask("OVERVIEW 2027-01-06T09:00Z 2027-01-06T08:00Z") == ["ERR range"]
+    expect ask("OVERVIEW 2026-03-02T09:00Z 2026-03-02T08:00Z") == ["ERR range"]
   })
 }
 
@@ -438,13 +436,13 @@ fn upload_hours(
   }
 }
 
-// In the request and the reply, T02 stands for 2027-01-06T02:00Z.
+// In the request and the reply, T02 stands for 2026-03-02T02:00Z.
 fn ask_briefly(request: Str) -> List<Text> {
   words = request.words().map(word => {
-    if word.starts_with("T") { "2027-01-06{word}:00Z" } else { Text(word) }
+    if word.starts_with("T") { "2026-03-02{word}:00Z" } else { Text(word) }
   })
 
-  ask(words.join(" ")).map(line => line.replace("2027-01-06", "").replace(":00Z", ""))
+  ask(words.join(" ")).map(line => line.replace("2026-03-02", "").replace(":00Z", ""))
 }
 
 test "a reconciliation follows an entry to any later hour of its range, and a report doesn't" {
@@ -577,18 +575,12 @@ fn ask_as_auditor(request: Str) -> Text { ask(in_full(request)).join("\n") }
 
 fn ask_as(system: Str, request: Str) -> Text { send_as(system, "{in_full(request)}\n") }
 
-fn march_table(system: Str, hour: Str, entries: [Id], size: TableSize = 1_024) -> List<u8> {
-  var table = Table.empty(hours.parse(in_full(hour)) else panic("an hour is like T01"), size)
-  for id in entries { table.add(id) }
-  request_for(system, table)
-}
-
 // Branch sends two hours on a connection that stays open.
 fn send_branch_hours() {
   expect send("branch", "SYSTEM {token("branch")}\n") == "OK"
-  expect send("branch", march_table("branch", "T01", ["a", "b", "c"])) == "OK"
-  expect send("branch", march_table("branch", "T01", ["a", "b", "c"], 64)) == "OK"
-  expect send("branch", march_table("branch", "T03", [])) == "OK"
+  expect send("branch", table_request("branch", "01", ["a", "b", "c"], 1_024)) == "OK"
+  expect send("branch", table_request("branch", "01", ["a", "b", "c"], 64)) == "OK"
+  expect send("branch", table_request("branch", "03", [], 1_024)) == "OK"
 }
 
 const branch_hours = [
@@ -609,7 +601,7 @@ test "SENT gives each hour's count, hash total and sizes, or says that it's unse
 test "SENT shows only the named system's tables, for up to 31 days and for hours to come" {
   with_server(() => {
     send_branch_hours()
-    expect send_as("core", march_table("core", "T02", ["JE-109"])) == "OK"
+    expect send_as("core", table_request("core", "02", ["JE-109"], 1_024)) == "OK"
     sent = "sent T02 core entries=1 total=00e62a7ee5985720 cells=1024"
     expect ask_as("core", "SENT core T01 T02") == reply_of(["unsent T01 core", sent])
 
@@ -628,9 +620,11 @@ test "SENT shows only the named system's tables, for up to 31 days and for hours
 test "a table that's refused, cut off or repeated changes nothing on file, and nor does a restart" {
   with_server(() => {
     send_branch_hours()
-    expect send_as("branch", march_table("branch", "T01", ["a", "b", "x"], 4_096)) == "ERR conflict"
-    expect send_as("branch", march_table("branch", "T02", ["d"]).first_items(512 * 56)) == ""
-    expect send_as("branch", march_table("branch", "T03", [])) == "OK"
+    expect send_as("branch", table_request("branch", "01", ["a", "b", "x"], 4_096))
+      == "ERR conflict"
+    expect send_as("branch", table_request("branch", "02", ["d"], 1_024).first_items(512 * 56))
+      == ""
+    expect send_as("branch", table_request("branch", "03", [], 1_024)) == "OK"
     expect ask_as("branch", "SENT branch T01 T04") == reply_of(branch_hours)
 
     power_loss()
@@ -642,7 +636,7 @@ test "a table that's refused, cut off or repeated changes nothing on file, and n
 // Core's table of just a for T01, with each word written by `encode`.
 fn table_written_by(encode: fn(u64) -> [u8; 8]) -> List<u8> {
   var request = concat(["TABLE core 2026-03-02T01:00Z 1024\n"])
-  for cell in table_of("01", ["a"], 1_024).cells {
+  for cell in table_of(1_024, ["a"], hour_of("01")).cells {
     for word in cell { request.extend(encode(word)) }
   }
 
@@ -662,7 +656,7 @@ test "a table with little-endian or negated words is refused, and leaves room fo
 }
 
 fn table_counting(count: u64) -> List<u8> {
-  var table = table_of("02", [], 16)
+  var table = table_of(16, [], hour_of("02"))
   for index in [0, 4, 8, 12] { table.cells[index][0] = count }
   request_for("core", table)
 }
@@ -688,7 +682,7 @@ test "a system may ask only about itself" {
 test "a hash total has 16 digits, even with its top bit set" {
   with_server(() => {
     entries = List.filled_by(100_000, n => Id("{n + 1}"))
-    expect send_as("ledger", march_table("ledger", "T05", entries, 65_536)) == "OK"
+    expect send_as("ledger", table_request("ledger", "05", entries, 65_536)) == "OK"
     expect ask_as_auditor("SENT ledger T05 T05")
       == reply_of(["sent T05 ledger entries=100000 total=a204fd445be729f1 cells=65536"])
   })
@@ -739,7 +733,7 @@ fn wrong_count(expected: Int, found: Int) -> Outcome {
 
 fn printed_table(entries: [Id], size: TableSize = 1_024) -> Outcome {
   header = "TABLE core 2026-03-02T02:00Z {size}\n"
-  Outcome { stdout: concat([header, table_of("02", entries, size).encode()]) }
+  Outcome { stdout: concat([header, table_of(size, entries, hour_of("02")).encode()]) }
 }
 
 test "summarize prints an empty table for a count of 0, and the server accepts it" {
@@ -897,7 +891,7 @@ fn recorded(world: World, system: Int, hour: Int) -> Recorded {
     else Recorded { has_a: false, has_b: false, has_batch: false, sizes: :nothing }
 }
 
-fn stamp(hour: Int) -> Text { "2027-01-06T{hour.zero_pad(2)}:00Z" }
+fn stamp(hour: Int) -> Text { "2026-03-02T{hour.zero_pad(2)}:00Z" }
 
 fn plain_status(world: World, first: Int, hour: Int) -> Str {
   (a, b) = (recorded(world, first, hour), recorded(world, first + 1, hour))
@@ -1054,7 +1048,7 @@ test "of two senders that race with different entries, just one is accepted" {
 
 test "of two tables that race with the same total in other cells, just one is accepted" {
   with_server(() => {
-    var shuffled = table_of("09", ["a"], 64)
+    var shuffled = table_of(64, ["a"], hour_of("09"))
     shuffled.cells[..16].reverse()
     requests = [table_request("core", "09", ["a"], 16), request_for("core", shuffled)]
     replies = simulate(only: [], () => tasks.map(requests, request => send_as("core", request)))
@@ -1073,18 +1067,18 @@ test "a report that races with uploads never calls a delayed entry missing" {
       () => tasks.all(
         () => upload("branch", "10", []),
         () => upload("core", "10", ["late"]),
-        () => ask("REPORT 2027-01-06T09:00Z"),
+        () => ask("REPORT 2026-03-02T09:00Z"),
       ),
     )
-    expect lines[2] == "pending late branch>core only=branch needs=2027-01-06T10:00Z"
-      or lines[2] == "delayed late branch>core sent=2027-01-06T09:00Z received=2027-01-06T10:00Z"
+    expect lines[2] == "pending late branch>core only=branch needs=2026-03-02T10:00Z"
+      or lines[2] == "delayed late branch>core sent=2026-03-02T09:00Z received=2026-03-02T10:00Z"
   })
 }
 
 test "a request that races with larger tables than it began with is answered in full" {
   (request, count) = each(
-    ("REPORT 2027-01-06T09:00Z", "OK 3"),
-    ("OVERVIEW 2027-01-06T09:00Z 2027-01-06T09:00Z", "OK 2"),
+    ("REPORT 2026-03-02T09:00Z", "OK 3"),
+    ("OVERVIEW 2026-03-02T09:00Z 2026-03-02T09:00Z", "OK 2"),
   )
   with_server(() => {
     for system in ["branch", "core"] { upload(system, "08", []) }
@@ -1096,7 +1090,7 @@ test "a request that races with larger tables than it began with is answered in 
       () => tasks.all(() => upload("core", "10", ["late"], 256), () => ask(request)),
     )
 
-    heading = "differ 2027-01-06T09:00Z branch>core entries=1/0 cells=64/64 missing=0 extra=0"
+    heading = "differ 2026-03-02T09:00Z branch>core entries=1/0 cells=64/64 missing=0 extra=0"
     expect lines[0] == count
     expect lines[1] == "{heading} delayed=0 pending=1"
       or lines[1] == "{heading} delayed=1 pending=0"
@@ -1139,9 +1133,9 @@ test "a reconciliation that races with uploads uses one result for each hour" {
 
 // What core's line in SENT lists for 09:00, where the tests below send just a.
 fn sizes_on_file() -> Text? {
-  line = ask("SENT core 2027-01-06T09:00Z 2027-01-06T09:00Z")[1]
-  if line == "unsent 2027-01-06T09:00Z core" { return none }
-  heading = "sent 2027-01-06T09:00Z core entries=1 total=a786eff8147c4e72 cells="
+  line = ask("SENT core 2026-03-02T09:00Z 2026-03-02T09:00Z")[1]
+  if line == "unsent 2026-03-02T09:00Z core" { return none }
+  heading = "sent 2026-03-02T09:00Z core entries=1 total=a786eff8147c4e72 cells="
   expect line.starts_with(heading)
   line.trim_prefix(heading)
 }
@@ -1173,8 +1167,8 @@ test "a table that can't be saved isn't confirmed or reported" {
     upload("branch", "09", ["a"])
     set_disk_fault(:full)
     expect send_as("core", table_request("core", "09", ["a"])) == "ERR down"
-    expect ask("REPORT 2027-01-06T09:00Z")[1]
-      == "waiting 2027-01-06T09:00Z branch>core entries=1/- cells=64/-"
+    expect ask("REPORT 2026-03-02T09:00Z")[1]
+      == "waiting 2026-03-02T09:00Z branch>core entries=1/- cells=64/-"
     expect sizes_on_file() is none
 
     set_disk_fault(:ok)
@@ -1203,16 +1197,16 @@ test "whatever fails, a confirmed table is kept, and any other can be sent again
     upload("branch", "09", ["a"])
     reply = simulate(() => send_as("core", table_request("core", "09", ["a"])))
 
-    agreed = "agree 2027-01-06T09:00Z branch>core entries=1/1 cells=64/64"
-    waiting = "waiting 2027-01-06T09:00Z branch>core entries=1/- cells=64/-"
-    line = ask("REPORT 2027-01-06T09:00Z")[1]
+    agreed = "agree 2026-03-02T09:00Z branch>core entries=1/1 cells=64/64"
+    waiting = "waiting 2026-03-02T09:00Z branch>core entries=1/- cells=64/-"
+    line = ask("REPORT 2026-03-02T09:00Z")[1]
     expect line == agreed or (line == waiting and reply != "OK")
     expect sizes_on_file() == if line == agreed { some("64") } else { none }
 
     upload("core", "09", ["a"])
     power_loss()
     start([])
-    expect ask("REPORT 2027-01-06T09:00Z")[1] == agreed
+    expect ask("REPORT 2026-03-02T09:00Z")[1] == agreed
   })
 }
 
@@ -1222,13 +1216,13 @@ test "whatever fails, a second table of several pages is saved whole or not at a
     upload("core", "09", ["a"])
     reply = simulate(() => send_as("core", table_request("core", "09", ["a"], 2_048)))
 
-    agreed = "agree 2027-01-06T09:00Z branch>core entries=1/1 cells=2048/64,2048"
-    mismatched = "mismatch 2027-01-06T09:00Z branch>core entries=1/1 cells=2048/64"
-    line = ask("REPORT 2027-01-06T09:00Z")[1]
+    agreed = "agree 2026-03-02T09:00Z branch>core entries=1/1 cells=2048/64,2048"
+    mismatched = "mismatch 2026-03-02T09:00Z branch>core entries=1/1 cells=2048/64"
+    line = ask("REPORT 2026-03-02T09:00Z")[1]
     expect line == agreed or (line == mismatched and reply != "OK")
     expect sizes_on_file() == if line == agreed { "64,2048" } else { "64" }
 
     upload("core", "09", ["a"], 2_048)
-    expect ask("REPORT 2027-01-06T09:00Z")[1] == agreed
+    expect ask("REPORT 2026-03-02T09:00Z")[1] == agreed
   })
 }

@@ -1,12 +1,7 @@
+import ./iblt { table_of }
 import ./ids { Id }
 
 const later = Moment.from_seconds(100 * 3600)
-
-fn table_of(size: TableSize, entries: [Id]) -> Table {
-  var table = Table.empty(Hour(9), size)
-  for id in entries { table.add(id) }
-  table
-}
 
 test "a system may send the same entries at more sizes, but not other entries" {
   var state = State {}
