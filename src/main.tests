@@ -12,6 +12,8 @@ import ./plain_matching { kinds, plain_reconcile, Stray }
 
 with scenarios
 
+const auditor = "ann"
+
 fn token(name: Str) -> Text { "{name}-0123456789abcdef" }
 
 // Starts the server at 12:30 on the day that the tests' tables are from.
@@ -26,7 +28,7 @@ fn with_server(chain: Str = "branch,core,ledger", scenario: fn()) {
       "--chain",
       chain,
       "SYSTEM_TOKENS={system_tokens}",
-      "AUDITOR_TOKENS=ann:{token("ann")}",
+      "AUDITOR_TOKENS={auditor}:{token(auditor)}",
     ],
     () => {
       move_clock(Moment.from_seconds(1_772_454_600) - Clock.now())
@@ -35,25 +37,47 @@ fn with_server(chain: Str = "branch,core,ledger", scenario: fn()) {
   )
 }
 
-// Sends bytes on the named connection, and returns the reply, which is empty if there wasn't one.
-fn send(connection: Str, bytes: [u8]) -> Text {
-  write_bytes(connection, bytes, 10s).bytes().utf8_lossy().trim_end()
+// The tests write T02 for 2026-03-02T02:00Z, and so on, in requests and replies alike.
+const test_day = "2026-03-02"
+
+fn is_short_hour(word: Str) -> Bool { word.size == 3 and word[0] == 'T' and word[1].is_digit() }
+
+fn in_full(line: Str) -> Text {
+  map_words(line, word => if is_short_hour(word) { "{test_day}{word}:00Z" } else { Text(word) })
 }
 
-// Signs in on a new connection, and returns the reply to one request.
-fn send_signed_in(command: Str, name: Str, request: [u8]) -> Text {
-  connection = "{name}-{Random.below(1 << 40)}"
-  _ = send(connection, "{command} {token(name)}\n")
+fn in_short(line: Str) -> Text {
+  map_words(line, word => {
+    expect not is_short_hour(word)  // The server has to write its hours in full.
+    hour = word.strip_prefix(test_day)?.strip_suffix(":00Z") else word
+    Text(if is_short_hour(hour) { hour } else { word })
+  })
+}
+
+// What follows an equals sign counts as a word too.
+fn map_words(line: Str, change: fn(Str) -> Text) -> Text {
+  line.split(' ').map(word => word.split('=').map(change).join("=")).join(" ")
+}
+
+fn request_line(line: Str) -> List<u8> { concat([in_full(line), "\n"]) }
+
+// Sends bytes on the named connection, and returns the lines that come back, if there are any.
+fn send(connection: Str, bytes: [u8]) -> List<Text> {
+  reply = write_bytes(connection, bytes, 10s).bytes().utf8_lossy()
+  if reply.is_empty() { return [] }
+  reply.trim_suffix("\n").split('\n').map(line => in_short(line))
+}
+
+// Signs in on a new connection, as the auditor or a system, and returns the reply to one request.
+fn send_as(caller: Str, request: [u8]) -> List<Text> {
+  connection = "{caller}-{Random.below(1 << 40)}"
+  _ = send(connection, "{if caller == auditor { "AUDITOR" } else { "SYSTEM" }} {token(caller)}\n")
   reply = send(connection, request)
   close(connection)
   reply
 }
 
-fn send_as(system: Str, request: [u8]) -> Text { send_signed_in("SYSTEM", system, request) }
-
-fn ask(request: Str) -> List<Text> {
-  send_signed_in("AUDITOR", "ann", "{request}\n").lines().map(line => Text(line))
-}
+fn ask(line: Str, caller: Str = auditor) -> List<Text> { send_as(caller, request_line(line)) }
 
 fn hour_of(hour: Str) -> Hour {
   hours.parse("2026-03-02T{hour}:00Z") else panic("a test's hour has two digits")
@@ -68,7 +92,7 @@ fn table_request(system: Str, hour: Str, entries: [Id], size: TableSize = 64) ->
 }
 
 fn upload(system: Str, hour: Str, entries: [Id], size: TableSize = 64) {
-  expect send_as(system, table_request(system, hour, entries, size)) == "OK"
+  expect send_as(system, table_request(system, hour, entries, size)) == ["OK"]
 }
 
 fn filled_table(system: Str, hour: Str, word: u64) -> List<u8> {
@@ -78,21 +102,21 @@ fn filled_table(system: Str, hour: Str, word: u64) -> List<u8> {
 
 test "an accepted table survives a power failure, and can be repeated but not replaced" {
   with_server(() => {
-    expect send_as("core", filled_table("core", "09", 0)) == "OK"
+    expect send_as("core", filled_table("core", "09", 0)) == ["OK"]
 
     power_loss()
     start([])
-    expect send_as("core", filled_table("core", "09", 1)) == "ERR conflict"
-    expect send_as("core", filled_table("core", "09", 0)) == "OK"
+    expect send_as("core", filled_table("core", "09", 1)) == ["ERR conflict"]
+    expect send_as("core", filled_table("core", "09", 0)) == ["OK"]
   })
 }
 
 test "a table is accepted only once its hour has ended" {
   with_server(() => {
-    expect send_as("core", filled_table("core", "11", 0)) == "OK"
-    expect send_as("core", filled_table("core", "12", 0)) == "ERR early"
+    expect send_as("core", filled_table("core", "11", 0)) == ["OK"]
+    expect send_as("core", filled_table("core", "12", 0)) == ["ERR early"]
     move_clock(30m)
-    expect send_as("core", filled_table("core", "12", 0)) == "OK"
+    expect send_as("core", filled_table("core", "12", 0)) == ["OK"]
   })
 }
 
@@ -107,11 +131,11 @@ test "a bad line closes the connection, and what follows it isn't run" {
     ("TABLE mint 2026-03-02T09:00Z 16", "denied"),
   )
   with_server(() => {
-    expect send("a", "SYSTEM {token("core")}\n") == "OK"
+    expect send("a", "SYSTEM {token("core")}\n") == ["OK"]
     reply = write_bytes("a", concat(["{line}\n", filled_table("core", "09", 1)]), 1s)
     expect reply.bytes() == "ERR {reason}\n"
     expect reply.is_closed()
-    expect send_as("core", filled_table("core", "09", 0)) == "OK"
+    expect send_as("core", filled_table("core", "09", 0)) == ["OK"]
   })
 }
 
@@ -119,14 +143,14 @@ test "only a system itself can send its tables" {
   (sign_in, replies) = each(
     ("", "ERR denied"),
     ("SYSTEM guess\n", "ERR denied"),
-    ("SYSTEM {token("ann")}\n", "ERR denied"),
+    ("SYSTEM {token(auditor)}\n", "ERR denied"),
     ("SYSTEM {token("branch")}\n", "OK\nERR denied"),
-    ("AUDITOR {token("ann")}\n", "OK\nERR denied"),
+    ("AUDITOR {token(auditor)}\n", "OK\nERR denied"),
     ("AUDITOR {token("core")}\n", "ERR denied"),
   )
   with_server(() => {
-    expect send("a", concat([sign_in, filled_table("core", "09", 1)])) == replies
-    expect send_as("core", filled_table("core", "09", 0)) == "OK"
+    expect send("a", concat([sign_in, filled_table("core", "09", 1)])).join("\n") == replies
+    expect send_as("core", filled_table("core", "09", 0)) == ["OK"]
   })
 }
 
@@ -139,20 +163,20 @@ test "a report says which entries are missing, where they disappeared and which 
     upload("branch", "10", [])
     for system in ["core", "ledger"] { upload(system, "10", ["late"]) }
 
-    expect ask("REPORT 2026-03-02T09:00Z") == [
+    expect ask("REPORT T09") == [
       "OK 6",
-      "differ 2026-03-02T09:00Z branch>core entries=4/2 cells=64/64 missing=1 extra=0 delayed=1 pending=0",
-      "delayed late branch>core sent=2026-03-02T09:00Z received=2026-03-02T10:00Z",
+      "differ T09 branch>core entries=4/2 cells=64/64 missing=1 extra=0 delayed=1 pending=0",
+      "delayed late branch>core sent=T09 received=T10",
       "missing lost-1 branch>core",
-      "differ 2026-03-02T09:00Z core>ledger entries=2/2 cells=64/64 missing=1 extra=1 delayed=0 pending=0",
+      "differ T09 core>ledger entries=2/2 cells=64/64 missing=1 extra=1 delayed=0 pending=0",
       "missing lost-2 core>ledger",
       "extra unknown core>ledger",
     ]
-    expect ask("REPORT 2026-03-02T10:00Z") == [
+    expect ask("REPORT T10") == [
       "OK 3",
-      "differ 2026-03-02T10:00Z branch>core entries=0/1 cells=64/64 missing=0 extra=0 delayed=1 pending=0",
-      "delayed late branch>core sent=2026-03-02T09:00Z received=2026-03-02T10:00Z",
-      "agree 2026-03-02T10:00Z core>ledger entries=1/1 cells=64/64",
+      "differ T10 branch>core entries=0/1 cells=64/64 missing=0 extra=0 delayed=1 pending=0",
+      "delayed late branch>core sent=T09 received=T10",
+      "agree T10 core>ledger entries=1/1 cells=64/64",
     ]
   })
 }
@@ -162,18 +186,17 @@ test "an entry is pending until both adjacent hours are in" {
     upload("branch", "09", ["a"])
     upload("core", "09", [])
     upload("branch", "10", [])
-    expect ask("REPORT 2026-03-02T09:00Z") == [
+    expect ask("REPORT T09") == [
       "OK 3",
-      "differ 2026-03-02T09:00Z branch>core entries=1/0 cells=64/64 missing=0 extra=0 delayed=0 pending=1",
-      "pending a branch>core only=branch needs=2026-03-02T10:00Z",
-      "waiting 2026-03-02T09:00Z core>ledger entries=0/- cells=64/-",
+      "differ T09 branch>core entries=1/0 cells=64/64 missing=0 extra=0 delayed=0 pending=1",
+      "pending a branch>core only=branch needs=T10",
+      "waiting T09 core>ledger entries=0/- cells=64/-",
     ]
 
     upload("core", "10", [])
-    expect ask("REPORT 2026-03-02T09:00Z")[2]
-      == "pending a branch>core only=branch needs=2026-03-02T08:00Z"
+    expect ask("REPORT T09")[2] == "pending a branch>core only=branch needs=T08"
     for system in ["branch", "core"] { upload(system, "08", []) }
-    expect ask("REPORT 2026-03-02T09:00Z")[2] == "missing a branch>core"
+    expect ask("REPORT T09")[2] == "missing a branch>core"
   })
 }
 
@@ -189,14 +212,14 @@ test "an entry that either system has is pending beside any hour that can't be r
     upload("branch", unread, batch, 16)
     if size_at_core is some(size) { upload("core", unread, [], size) }
 
-    expect ask("REPORT 2026-03-02T{unread}:00Z")[1].starts_with("{status} ")
-    lines = ask("REPORT 2026-03-02T09:00Z")
+    expect ask("REPORT T{unread}")[1].starts_with("{status} ")
+    lines = ask("REPORT T09")
     expect lines[1].ends_with(" missing=0 extra=0 delayed=0 pending=1")
-    expect lines[2] == "pending a branch>core only={holder} needs=2026-03-02T{unread}:00Z"
+    expect lines[2] == "pending a branch>core only={holder} needs=T{unread}"
 
     upload("branch", unread, batch, 256)
     upload("core", unread, [], 256)
-    expect ask("REPORT 2026-03-02T09:00Z")[2] == "{fate} a branch>core"
+    expect ask("REPORT T09")[2] == "{fate} a branch>core"
   })
 }
 
@@ -207,8 +230,7 @@ test "an entry that was received in the hour before it was sent is delayed in bo
     upload("branch", "09", ["early"])
     upload("core", "09", [])
     for hour in ["08", "09"] {
-      expect ask("REPORT 2026-03-02T{hour}:00Z")[2]
-        == "delayed early branch>core sent=2026-03-02T09:00Z received=2026-03-02T08:00Z"
+      expect ask("REPORT T{hour}")[2] == "delayed early branch>core sent=T09 received=T08"
     }
   })
 }
@@ -219,17 +241,17 @@ test "an hour is unresolved until both neighbors send larger tables" {
     upload("branch", "09", batch, 16)
     for system in ["core", "ledger"] { upload(system, "09", [], 16) }
     upload("core", "09", [], 256)
-    expect ask("REPORT 2026-03-02T09:00Z") == [
+    expect ask("REPORT T09") == [
       "OK 2",
-      "unresolved 2026-03-02T09:00Z branch>core entries=20/0 cells=16/16,256",
-      "agree 2026-03-02T09:00Z core>ledger entries=0/0 cells=16,256/16",
+      "unresolved T09 branch>core entries=20/0 cells=16/16,256",
+      "agree T09 core>ledger entries=0/0 cells=16,256/16",
     ]
 
     upload("branch", "09", batch, 256)
-    lines = ask("REPORT 2026-03-02T09:00Z")
+    lines = ask("REPORT T09")
     expect lines[..2] == [
       "OK 22",
-      "differ 2026-03-02T09:00Z branch>core entries=20/0 cells=16,256/16,256 missing=0 extra=0 delayed=0 pending=20",
+      "differ T09 branch>core entries=20/0 cells=16,256/16,256 missing=0 extra=0 delayed=0 pending=20",
     ]
   })
 }
@@ -243,7 +265,7 @@ fn lose_b() {
   upload("branch", "09", ["a", "b"])
   upload("core", "09", ["a"])
   upload("branch", "09", ["a", "b"], 65_536)
-  expect ask("REPORT 2026-03-02T09:00Z")[2] == "missing b branch>core"
+  expect ask("REPORT T09")[2] == "missing b branch>core"
 }
 
 test "a larger table with the right total in the wrong cells is refused, and the true one isn't" {
@@ -251,10 +273,10 @@ test "a larger table with the right total in the wrong cells is refused, and the
     lose_b()
     var forged = table_of(65_536, ["a"], hour_of("09"))
     forged.cells[..16_384].reverse()
-    expect send_as("core", request_for("core", forged)) == "ERR conflict"
+    expect send_as("core", request_for("core", forged)) == ["ERR conflict"]
 
     upload("core", "09", ["a"], 65_536)
-    expect ask("REPORT 2026-03-02T09:00Z")[2] == "missing b branch>core"
+    expect ask("REPORT T09")[2] == "missing b branch>core"
   })
 }
 
@@ -266,9 +288,9 @@ test "a larger table that can't be decoded doesn't hide what a smaller one named
     var forged = table_of(65_536, ["a"], hour_of("09"))
     place = iblt.mark_of("a", 65_536).places[0]
     forged.cells.swap(place, place ^ 16)
-    expect send_as("core", request_for("core", forged)) == "OK"
-    expect ask("REPORT 2026-03-02T09:00Z")[1..3] == [
-      "differ 2026-03-02T09:00Z branch>core entries=2/1 cells=64,65536/64,65536 missing=1 extra=0 delayed=0 pending=0",
+    expect send_as("core", request_for("core", forged)) == ["OK"]
+    expect ask("REPORT T09")[1..3] == [
+      "differ T09 branch>core entries=2/1 cells=64,65536/64,65536 missing=1 extra=0 delayed=0 pending=0",
       "missing b branch>core",
     ]
   })
@@ -293,13 +315,13 @@ test "a larger table that decodes to other entries doesn't hide what a smaller o
     upload("branch", "09", decoys_for_b + ["a", "b"], 16)
     upload("core", "09", decoys_for_b + ["a"], 16)
     upload("branch", "09", decoys_for_b + ["a", "b"], size)
-    expect ask("REPORT 2026-03-02T09:00Z")[2] == "missing b branch>core"
+    expect ask("REPORT T09")[2] == "missing b branch>core"
 
     // Core now says that it has b, and that the difference is in the decoys.
     forged = table_of(size, decoys_with_b + ["a", "b"], hour_of("09"))
-    expect send_as("core", request_for("core", forged)) == "OK"
-    expect ask("REPORT 2026-03-02T09:00Z")[1..3] == [
-      "differ 2026-03-02T09:00Z branch>core entries=11/10 cells=16,{size}/16,{size} missing=1 extra=0 delayed=0 pending=0",
+    expect send_as("core", request_for("core", forged)) == ["OK"]
+    expect ask("REPORT T09")[1..3] == [
+      "differ T09 branch>core entries=11/10 cells=16,{size}/16,{size} missing=1 extra=0 delayed=0 pending=0",
       "missing b branch>core",
     ]
   })
@@ -310,35 +332,31 @@ test "the same entries in tables of different sizes or hours aren't called agree
     upload("branch", "09", ["a"], 16)
     upload("core", "09", ["a"], 32)
     upload("ledger", "10", ["a"], 32)
-    expect ask("REPORT 2026-03-02T09:00Z") == [
+    expect ask("REPORT T09") == [
       "OK 2",
-      "mismatch 2026-03-02T09:00Z branch>core entries=1/1 cells=16/32",
-      "waiting 2026-03-02T09:00Z core>ledger entries=1/- cells=32/-",
+      "mismatch T09 branch>core entries=1/1 cells=16/32",
+      "waiting T09 core>ledger entries=1/- cells=32/-",
     ]
   })
 }
 
 test "only an auditor can read the findings" {
-  request = each(
-    "REPORT 2026-03-02T09:00Z\n",
-    "OVERVIEW 2026-03-02T09:00Z 2026-03-02T10:00Z\n",
-    "RECONCILE 2026-03-02T09:00Z 2026-03-02T10:00Z\n",
-  )
+  line = each("REPORT T09", "OVERVIEW T09 T10", "RECONCILE T09 T10")
   with_server(() => {
-    expect send("stranger", request) == "ERR denied"
-    expect send_as("core", request) == "ERR denied"
+    expect send("stranger", request_line(line)) == ["ERR denied"]
+    expect ask(line, caller: "core") == ["ERR denied"]
   })
 }
 
 // Tries each kind of request as a stranger and as core, and returns all of the replies.
-fn replies_to_outsiders() -> List<Text> {
+fn replies_to_outsiders() -> List<List<Text>> {
   requests = [
-    concat(["REPORT 2026-03-02T09:00Z\n"]),
-    concat(["OVERVIEW 2026-03-02T08:00Z 2026-03-02T10:00Z\n"]),
-    concat(["RECONCILE 2026-03-02T08:00Z 2026-03-02T10:00Z\n"]),
-    concat(["SENT branch 2026-03-02T09:00Z 2026-03-02T09:00Z\n"]),
+    request_line("REPORT T09"),
+    request_line("OVERVIEW T08 T10"),
+    request_line("RECONCILE T08 T10"),
+    request_line("SENT branch T09 T09"),
     table_request("branch", "09", ["a"]),
-    concat(["SENT core 2026-03-02T09:00Z 2026-03-02T09:00Z\n"]),
+    request_line("SENT core T09 T09"),
     table_request("core", "09", ["a"]),
     table_request("core", "09", ["a"], 16),
     table_request("core", "09", ["b"]),
@@ -349,36 +367,32 @@ fn replies_to_outsiders() -> List<Text> {
 
 test "nobody but an auditor can tell what another system has sent" {
   entries: List<Id>? = each(none, [], ["a"], ["a", "b"])
+  denied: List<Text> = ["ERR denied"]
   with_server(() => {
     if entries is some(sent) {
       for system in ["branch", "ledger"] { upload(system, "09", sent) }
     }
 
     expect replies_to_outsiders()
-      == List.filled(14, Text("ERR denied"))
-        + ["OK 1\nunsent 2026-03-02T09:00Z core", "OK", "OK", "ERR conflict"]
+      == List.filled(14, denied) + [["OK 1", "unsent T09 core"], ["OK"], ["OK"], ["ERR conflict"]]
   })
 }
 
 test "signing in again gives up the earlier role" {
   (first, second, request) = each(
-    ("AUDITOR {token("ann")}", "SYSTEM {token("core")}", concat(["REPORT 2026-03-02T09:00Z\n"])),
-    (
-      "AUDITOR {token("ann")}",
-      "SYSTEM {token("core")}",
-      concat(["SENT branch 2026-03-02T09:00Z 2026-03-02T09:00Z\n"]),
-    ),
-    ("SYSTEM {token("core")}", "AUDITOR {token("ann")}", filled_table("core", "09", 0)),
+    ("AUDITOR {token(auditor)}", "SYSTEM {token("core")}", request_line("REPORT T09")),
+    ("AUDITOR {token(auditor)}", "SYSTEM {token("core")}", request_line("SENT branch T09 T09")),
+    ("SYSTEM {token("core")}", "AUDITOR {token(auditor)}", filled_table("core", "09", 0)),
     ("SYSTEM {token("core")}", "SYSTEM {token("branch")}", filled_table("core", "09", 0)),
   )
   with_server(() => {
-    expect send("a", concat(["{first}\n{second}\n", request])) == "OK\nOK\nERR denied"
+    expect send("a", concat(["{first}\n{second}\n", request])) == ["OK", "OK", "ERR denied"]
   })
 }
 
 test "an auditor can't send a table under their own name" {
   with_server(() => {
-    expect send_signed_in("AUDITOR", "ann", filled_table("ann", "09", 0)) == "ERR denied"
+    expect send_as(auditor, filled_table(auditor, "09", 0)) == ["ERR denied"]
   })
 }
 
@@ -389,14 +403,14 @@ test "an overview has a line for every link and hour, even one that nobody sent"
     upload("core", "09", [])
     upload("branch", "10", [])
     upload("core", "10", ["late"])
-    expect ask("OVERVIEW 2026-03-02T08:00Z 2026-03-02T10:00Z") == [
+    expect ask("OVERVIEW T08 T10") == [
       "OK 6",
-      "agree 2026-03-02T08:00Z branch>core entries=0/0 cells=64/64",
-      "differ 2026-03-02T09:00Z branch>core entries=2/0 cells=64/64 missing=1 extra=0 delayed=1 pending=0",
-      "differ 2026-03-02T10:00Z branch>core entries=0/1 cells=64/64 missing=0 extra=0 delayed=1 pending=0",
-      "waiting 2026-03-02T08:00Z core>ledger entries=0/- cells=64/-",
-      "waiting 2026-03-02T09:00Z core>ledger entries=0/- cells=64/-",
-      "waiting 2026-03-02T10:00Z core>ledger entries=1/- cells=64/-",
+      "agree T08 branch>core entries=0/0 cells=64/64",
+      "differ T09 branch>core entries=2/0 cells=64/64 missing=1 extra=0 delayed=1 pending=0",
+      "differ T10 branch>core entries=0/1 cells=64/64 missing=0 extra=0 delayed=1 pending=0",
+      "waiting T08 core>ledger entries=0/- cells=64/-",
+      "waiting T09 core>ledger entries=0/- cells=64/-",
+      "waiting T10 core>ledger entries=1/- cells=64/-",
     ]
   })
 }
@@ -406,7 +420,7 @@ test "an overview covers from one hour to 31 days, anywhere in the calendar" {
     expect ask("OVERVIEW 1970-01-01T00:00Z 1970-01-01T00:00Z")[0] == "OK 2"
     expect ask("OVERVIEW 9999-12-01T00:00Z 9999-12-31T23:00Z")[0] == "OK 1488"
     expect ask("OVERVIEW 2027-01-01T00:00Z 2027-02-01T00:00Z") == ["ERR range"]
-    expect ask("OVERVIEW 2026-03-02T09:00Z 2026-03-02T08:00Z") == ["ERR range"]
+    expect ask("OVERVIEW T09 T08") == ["ERR range"]
   })
 }
 
@@ -436,20 +450,11 @@ fn upload_hours(
   }
 }
 
-// In the request and the reply, T02 stands for 2026-03-02T02:00Z.
-fn ask_briefly(request: Str) -> List<Text> {
-  words = request.words().map(word => {
-    if word.starts_with("T") { "2026-03-02{word}:00Z" } else { Text(word) }
-  })
-
-  ask(words.join(" ")).map(line => line.replace("2026-03-02", "").replace(":00Z", ""))
-}
-
 test "a reconciliation follows an entry to any later hour of its range, and a report doesn't" {
   with_server(chain: "branch,core", () => {
     upload_hours("branch", [(2, ["a", "b", "c", "d", "e"])])
     upload_hours("core", [(2, ["a"]), (3, ["b"]), (4, ["x"]), (5, ["d"]), (6, ["c"])])
-    expect ask_briefly("RECONCILE T01 T08") == [
+    expect ask("RECONCILE T01 T08") == [
       "OK 5",
       "open T01 T08 branch>core hours=8/8 missing=1 extra=1 pending=0 late=2 delayed=1",
       "missing e branch>core sent=T02",
@@ -457,8 +462,8 @@ test "a reconciliation follows an entry to any later hour of its range, and a re
       "late c branch>core sent=T02 received=T06",
       "late d branch>core sent=T02 received=T05",
     ]
-    expect ask_briefly("REPORT T02")[3..5] == ["missing c branch>core", "missing d branch>core"]
-    expect ask_briefly("RECONCILE T01 T04") == [
+    expect ask("REPORT T02")[3..5] == ["missing c branch>core", "missing d branch>core"]
+    expect ask("RECONCILE T01 T04") == [
       "OK 5",
       "open T01 T04 branch>core hours=4/4 missing=3 extra=1 pending=0 late=0 delayed=1",
       "missing c branch>core sent=T02",
@@ -473,7 +478,7 @@ test "a pair is clear if all was late or delayed, even across the range's ends" 
   with_server(chain: "branch,core", () => {
     upload_hours("branch", [(0, ["a"]), (3, ["d"]), (5, ["c"]), (8, ["b"])])
     upload_hours("core", [(1, ["a"]), (4, ["c"]), (7, ["d"]), (9, ["b"])])
-    expect ask_briefly("RECONCILE T01 T08") == [
+    expect ask("RECONCILE T01 T08") == [
       "OK 2",
       "clear T01 T08 branch>core hours=8/8 missing=0 extra=0 pending=0 late=1 delayed=3",
       "late d branch>core sent=T03 received=T07",
@@ -485,7 +490,7 @@ test "an identifier that's sent or received twice needs a match each time" {
   with_server(chain: "branch,core", () => {
     upload_hours("branch", [(1, ["d"]), (2, ["a"]), (3, ["d"]), (4, ["b"]), (7, ["c"])])
     upload_hours("core", [(2, ["c"]), (3, ["a", "b"]), (5, ["b"]), (6, ["a", "d"])])
-    expect ask_briefly("RECONCILE T01 T08") == [
+    expect ask("RECONCILE T01 T08") == [
       "OK 7",
       "open T01 T08 branch>core hours=8/8 missing=2 extra=3 pending=0 late=1 delayed=2",
       "missing d branch>core sent=T03",
@@ -502,7 +507,7 @@ test "an hour that wasn't sent leaves earlier sendings and later arrivals pendin
   with_server(chain: "branch,core", () => {
     upload_hours("branch", [(2, ["a"]), (7, ["b"])])
     upload_hours("core", [(2, ["x"]), (7, ["y"])], except: [4])
-    expect ask_briefly("RECONCILE T01 T08") == [
+    expect ask("RECONCILE T01 T08") == [
       "OK 6",
       "incomplete T01 T08 branch>core hours=7/8 missing=1 extra=1 pending=2 late=0 delayed=0",
       "waiting T04 branch>core entries=0/- cells=1024/-",
@@ -519,7 +524,7 @@ test "a range with unresolved or mismatched hours is incomplete, though it names
     upload_hours("branch", [(3, List.filled_by(2_000, n => Id("{n + 1}")))])
     upload_hours("core", [], except: [6])
     upload("core", "06", [], 64)
-    expect ask_briefly("RECONCILE T01 T08") == [
+    expect ask("RECONCILE T01 T08") == [
       "OK 3",
       "incomplete T01 T08 branch>core hours=6/8 missing=0 extra=0 pending=0 late=0 delayed=0",
       "unresolved T03 branch>core entries=2000/0 cells=1024/1024",
@@ -533,7 +538,7 @@ test "each pair of neighbors is reconciled separately" {
     upload_hours("branch", [(2, ["a", "b"]), (8, ["c"])], except: [9])
     upload_hours("core", [(5, ["a", "b"])], except: [9])
     upload_hours("ledger", [(5, ["a"])], except: [9])
-    expect ask_briefly("RECONCILE T01 T08") == [
+    expect ask("RECONCILE T01 T08") == [
       "OK 6",
       "open T01 T08 branch>core hours=8/8 missing=0 extra=0 pending=1 late=2 delayed=0",
       "pending c branch>core only=branch hour=T08 needs=T09",
@@ -549,41 +554,25 @@ test "a reconciliation has an overview's range and errors" {
   with_server(() => {
     expect ask("RECONCILE 1970-01-01T00:00Z 1970-01-01T00:00Z")[0] == "OK 4"
     expect ask("RECONCILE 9999-12-01T00:00Z 9999-12-31T23:00Z")[0] == "OK 1490"
-    expect ask_briefly("RECONCILE T08 T01") == ["ERR range"]
+    expect ask("RECONCILE T08 T01") == ["ERR range"]
     expect ask("RECONCILE 2026-03-01T00:00Z 2026-04-01T00:00Z") == ["ERR range"]
-    expect ask_briefly("RECONCILE T01 today") == ["ERR hour"]
-    expect ask_briefly("RECONCILE T01") == ["ERR command"]
+    expect ask("RECONCILE T01 today") == ["ERR hour"]
+    expect ask("RECONCILE T01") == ["ERR command"]
   })
 }
 
 // ## What's on file
 
-// T01 stands for 2026-03-02T01:00Z, and so on.
-fn in_full(text: Str) -> Text {
-  text.split(' ')
-    .map(word => {
-      if word.starts_with("T") { "2026-03-02{word}:00Z" } else { Text(word) }
-    })
-    .join(" ")
-}
-
-fn reply_of(lines: [Str]) -> Text {
-  "OK {lines.size}\n{lines.map(line => in_full(line)).join("\n")}"
-}
-
-fn ask_as_auditor(request: Str) -> Text { ask(in_full(request)).join("\n") }
-
-fn ask_as(system: Str, request: Str) -> Text { send_as(system, "{in_full(request)}\n") }
-
 // Branch sends two hours on a connection that stays open.
 fn send_branch_hours() {
-  expect send("branch", "SYSTEM {token("branch")}\n") == "OK"
-  expect send("branch", table_request("branch", "01", ["a", "b", "c"], 1_024)) == "OK"
-  expect send("branch", table_request("branch", "01", ["a", "b", "c"], 64)) == "OK"
-  expect send("branch", table_request("branch", "03", [], 1_024)) == "OK"
+  expect send("branch", "SYSTEM {token("branch")}\n") == ["OK"]
+  expect send("branch", table_request("branch", "01", ["a", "b", "c"], 1_024)) == ["OK"]
+  expect send("branch", table_request("branch", "01", ["a", "b", "c"], 64)) == ["OK"]
+  expect send("branch", table_request("branch", "03", [], 1_024)) == ["OK"]
 }
 
-const branch_hours = [
+const branch_hours: List<Text> = [
+  "OK 4",
   "sent T01 branch entries=3 total=66d80bfb3a748e50 cells=64,1024",
   "unsent T02 branch",
   "sent T03 branch entries=0 total=0000000000000000 cells=1024",
@@ -593,27 +582,27 @@ const branch_hours = [
 test "SENT gives each hour's count, hash total and sizes, or says that it's unsent" {
   with_server(() => {
     send_branch_hours()
-    expect send("branch", "{in_full("SENT branch T01 T04")}\n") == reply_of(branch_hours)
-    expect ask_as_auditor("SENT branch T01 T04") == reply_of(branch_hours)
+    expect send("branch", request_line("SENT branch T01 T04")) == branch_hours
+    expect ask("SENT branch T01 T04") == branch_hours
   })
 }
 
 test "SENT shows only the named system's tables, for up to 31 days and for hours to come" {
   with_server(() => {
     send_branch_hours()
-    expect send_as("core", table_request("core", "02", ["JE-109"], 1_024)) == "OK"
+    expect send_as("core", table_request("core", "02", ["JE-109"], 1_024)) == ["OK"]
     sent = "sent T02 core entries=1 total=00e62a7ee5985720 cells=1024"
-    expect ask_as("core", "SENT core T01 T02") == reply_of(["unsent T01 core", sent])
+    expect ask("SENT core T01 T02", caller: "core") == ["OK 2", "unsent T01 core", sent]
 
     month = List.filled_by(744, at => {
       hour = "2026-03-{(1 + at / 24).zero_pad(2)}T{(at % 24).zero_pad(2)}:00Z"
-      if at == 26 { in_full(sent) } else { "unsent {hour} core" }
+      if at == 26 { Text(sent) } else { in_short("unsent {hour} core") }
     })
 
-    expect ask_as("core", "SENT core 2026-03-01T00:00Z 2026-03-31T23:00Z")
-      == "OK 744\n{month.join("\n")}"
-    expect ask_as("core", "SENT core 2999-01-01T00:00Z 2999-01-01T00:00Z")
-      == "OK 1\nunsent 2999-01-01T00:00Z core"
+    expect ask("SENT core 2026-03-01T00:00Z 2026-03-31T23:00Z", caller: "core")
+      == ["OK 744"] + month
+    expect ask("SENT core 2999-01-01T00:00Z 2999-01-01T00:00Z", caller: "core")
+      == ["OK 1", "unsent 2999-01-01T00:00Z core"]
   })
 }
 
@@ -621,15 +610,15 @@ test "a table that's refused, cut off or repeated changes nothing on file, and n
   with_server(() => {
     send_branch_hours()
     expect send_as("branch", table_request("branch", "01", ["a", "b", "x"], 4_096))
-      == "ERR conflict"
+      == ["ERR conflict"]
     expect send_as("branch", table_request("branch", "02", ["d"], 1_024).first_items(512 * 56))
-      == ""
-    expect send_as("branch", table_request("branch", "03", [], 1_024)) == "OK"
-    expect ask_as("branch", "SENT branch T01 T04") == reply_of(branch_hours)
+      .is_empty()
+    expect send_as("branch", table_request("branch", "03", [], 1_024)) == ["OK"]
+    expect ask("SENT branch T01 T04", caller: "branch") == branch_hours
 
     power_loss()
     start([])
-    expect ask_as("branch", "SENT branch T01 T04") == reply_of(branch_hours)
+    expect ask("SENT branch T01 T04", caller: "branch") == branch_hours
   })
 }
 
@@ -645,13 +634,13 @@ fn table_written_by(encode: fn(u64) -> [u8; 8]) -> List<u8> {
 
 test "a table with little-endian or negated words is refused, and leaves room for the true one" {
   with_server(() => {
-    expect send_as("core", table_written_by(word => word.le_bytes())) == "ERR damaged"
-    expect send_as("core", table_written_by(word => (0 -% word).be_bytes())) == "ERR damaged"
-    expect ask_as("core", "SENT core T01 T01") == reply_of(["unsent T01 core"])
+    expect send_as("core", table_written_by(word => word.le_bytes())) == ["ERR damaged"]
+    expect send_as("core", table_written_by(word => (0 -% word).be_bytes())) == ["ERR damaged"]
+    expect ask("SENT core T01 T01", caller: "core") == ["OK 1", "unsent T01 core"]
 
-    expect send_as("core", table_written_by(word => word.be_bytes())) == "OK"
-    expect ask_as("core", "SENT core T01 T01")
-      == reply_of(["sent T01 core entries=1 total=a786eff8147c4e72 cells=1024"])
+    expect send_as("core", table_written_by(word => word.be_bytes())) == ["OK"]
+    expect ask("SENT core T01 T01", caller: "core")
+      == ["OK 1", "sent T01 core entries=1 total=a786eff8147c4e72 cells=1024"]
   })
 }
 
@@ -663,8 +652,8 @@ fn table_counting(count: u64) -> List<u8> {
 
 test "a cell may count up to 2^32 - 1 entries" {
   with_server(() => {
-    expect send_as("core", table_counting(4_294_967_296)) == "ERR damaged"
-    expect send_as("core", table_counting(4_294_967_295)) == "OK"
+    expect send_as("core", table_counting(4_294_967_296)) == ["ERR damaged"]
+    expect send_as("core", table_counting(4_294_967_295)) == ["OK"]
   })
 }
 
@@ -672,33 +661,33 @@ test "a system may ask only about itself" {
   with_server(() => {
     send_branch_hours()
     for system in ["core", "ledger"] {
-      expect ask_as(system, "SENT branch T01 T04") == "ERR denied"
+      expect ask("SENT branch T01 T04", caller: system) == ["ERR denied"]
     }
 
-    expect ask_as("core", "SENT vault T01 T04") == "ERR system"
+    expect ask("SENT vault T01 T04", caller: "core") == ["ERR system"]
   })
 }
 
 test "a hash total has 16 digits, even with its top bit set" {
   with_server(() => {
     entries = List.filled_by(100_000, n => Id("{n + 1}"))
-    expect send_as("ledger", table_request("ledger", "05", entries, 65_536)) == "OK"
-    expect ask_as_auditor("SENT ledger T05 T05")
-      == reply_of(["sent T05 ledger entries=100000 total=a204fd445be729f1 cells=65536"])
+    expect send_as("ledger", table_request("ledger", "05", entries, 65_536)) == ["OK"]
+    expect ask("SENT ledger T05 T05")
+      == ["OK 1", "sent T05 ledger entries=100000 total=a204fd445be729f1 cells=65536"]
   })
 }
 
 test "SENT needs a sign-in, a name in the chain and an overview's range" {
   with_server(() => {
     for system in ["branch", "vault"] {
-      expect send("stranger-{system}", "{in_full("SENT {system} T01 T04")}\n") == "ERR denied"
+      expect send("stranger-{system}", request_line("SENT {system} T01 T04")) == ["ERR denied"]
     }
 
-    expect ask_as_auditor("SENT vault T01 T04") == "ERR system"
-    expect ask_as_auditor("SENT core T04 T01") == "ERR range"
-    expect ask_as_auditor("SENT core 2026-03-01T00:00Z 2026-04-01T00:00Z") == "ERR range"
-    expect ask_as_auditor("SENT core T01 today") == "ERR hour"
-    expect ask_as_auditor("SENT T01 T04") == "ERR command"
+    expect ask("SENT vault T01 T04") == ["ERR system"]
+    expect ask("SENT core T04 T01") == ["ERR range"]
+    expect ask("SENT core 2026-03-01T00:00Z 2026-04-01T00:00Z") == ["ERR range"]
+    expect ask("SENT core T01 today") == ["ERR hour"]
+    expect ask("SENT T01 T04") == ["ERR command"]
     expect ask("SENT core 1970-01-01T00:00Z 1970-01-01T00:00Z")[0] == "OK 1"
     expect ask("SENT core 9999-12-01T00:00Z 9999-12-31T23:00Z")[0] == "OK 744"
   })
@@ -741,7 +730,7 @@ test "summarize prints an empty table for a count of 0, and the server accepts i
   with_server(() => {
     request = concat(["TABLE core 2026-03-02T02:00Z 16\n", List.filled(896, u8(0))])
     expect run_summarize("--entries 0 --cells 16", input) == Outcome { stdout: request }
-    expect send_as("core", request) == "OK"
+    expect send_as("core", request) == ["OK"]
   })
 }
 
@@ -840,22 +829,21 @@ test "summarize refuses an export that stopped early, so the whole one can still
   with_server(chain: "branch,core", () => {
     for system in ["branch", "core"] {
       for hour in ["01", "03"] {
-        expect send_as(system, run_summarize("--entries 0", "", system, hour).stdout) == "OK"
+        expect send_as(system, run_summarize("--entries 0", "", system, hour).stdout) == ["OK"]
       }
     }
 
     lines = List.filled_by(1_000, index => "{index + 1}\n")
-    expect send_as("branch", run_summarize("", lines.join(""), "branch").stdout) == "OK"
+    expect send_as("branch", run_summarize("", lines.join(""), "branch").stdout) == ["OK"]
 
     export = lines.filter(line => line != "7\n")
     expect run_summarize("--entries 999", export[..300].join("")) == wrong_count(999, 300)
-    expect ask("REPORT 2026-03-02T02:00Z")
-      == ["OK 1", "waiting 2026-03-02T02:00Z branch>core entries=1000/- cells=1024/-"]
+    expect ask("REPORT T02") == ["OK 1", "waiting T02 branch>core entries=1000/- cells=1024/-"]
 
-    expect send_as("core", run_summarize("--entries 999", export.join("")).stdout) == "OK"
-    expect ask("REPORT 2026-03-02T02:00Z") == [
+    expect send_as("core", run_summarize("--entries 999", export.join("")).stdout) == ["OK"]
+    expect ask("REPORT T02") == [
       "OK 2",
-      "differ 2026-03-02T02:00Z branch>core entries=1000/999 cells=1024/1024 missing=1 extra=0 delayed=0 pending=0",
+      "differ T02 branch>core entries=1000/999 cells=1024/1024 missing=1 extra=0 delayed=0 pending=0",
       "missing 7 branch>core",
     ]
   })
@@ -891,7 +879,7 @@ fn recorded(world: World, system: Int, hour: Int) -> Recorded {
     else Recorded { has_a: false, has_b: false, has_batch: false, sizes: :nothing }
 }
 
-fn stamp(hour: Int) -> Text { "2026-03-02T{hour.zero_pad(2)}:00Z" }
+fn stamp(hour: Int) -> Text { "T{hour.zero_pad(2)}" }
 
 fn plain_status(world: World, first: Int, hour: Int) -> Str {
   (a, b) = (recorded(world, first, hour), recorded(world, first + 1, hour))
@@ -1041,7 +1029,7 @@ test "of two senders that race with different entries, just one is accepted" {
   with_server(() => {
     requests = [table_request("core", "09", ["a"], 16), table_request("core", "09", ["b"], size)]
     replies = simulate(only: [], () => tasks.map(requests, request => send_as("core", request)))
-    expect replies.sorted() == ["ERR conflict", "OK"]
+    expect replies.sorted() == [["ERR conflict"], ["OK"]]
     for index, request in requests { expect send_as("core", request) == replies[index] }
   })
 }
@@ -1052,7 +1040,7 @@ test "of two tables that race with the same total in other cells, just one is ac
     shuffled.cells[..16].reverse()
     requests = [table_request("core", "09", ["a"], 16), request_for("core", shuffled)]
     replies = simulate(only: [], () => tasks.map(requests, request => send_as("core", request)))
-    expect replies.sorted() == ["ERR conflict", "OK"]
+    expect replies.sorted() == [["ERR conflict"], ["OK"]]
     for index, request in requests { expect send_as("core", request) == replies[index] }
   })
 }
@@ -1067,19 +1055,16 @@ test "a report that races with uploads never calls a delayed entry missing" {
       () => tasks.all(
         () => upload("branch", "10", []),
         () => upload("core", "10", ["late"]),
-        () => ask("REPORT 2026-03-02T09:00Z"),
+        () => ask("REPORT T09"),
       ),
     )
-    expect lines[2] == "pending late branch>core only=branch needs=2026-03-02T10:00Z"
-      or lines[2] == "delayed late branch>core sent=2026-03-02T09:00Z received=2026-03-02T10:00Z"
+    expect lines[2] == "pending late branch>core only=branch needs=T10"
+      or lines[2] == "delayed late branch>core sent=T09 received=T10"
   })
 }
 
 test "a request that races with larger tables than it began with is answered in full" {
-  (request, count) = each(
-    ("REPORT 2026-03-02T09:00Z", "OK 3"),
-    ("OVERVIEW 2026-03-02T09:00Z 2026-03-02T09:00Z", "OK 2"),
-  )
+  (request, count) = each(("REPORT T09", "OK 3"), ("OVERVIEW T09 T09", "OK 2"))
   with_server(() => {
     for system in ["branch", "core"] { upload(system, "08", []) }
     upload("branch", "09", ["late"])
@@ -1090,7 +1075,7 @@ test "a request that races with larger tables than it began with is answered in 
       () => tasks.all(() => upload("core", "10", ["late"], 256), () => ask(request)),
     )
 
-    heading = "differ 2026-03-02T09:00Z branch>core entries=1/0 cells=64/64 missing=0 extra=0"
+    heading = "differ T09 branch>core entries=1/0 cells=64/64 missing=0 extra=0"
     expect lines[0] == count
     expect lines[1] == "{heading} delayed=0 pending=1"
       or lines[1] == "{heading} delayed=1 pending=0"
@@ -1109,8 +1094,8 @@ test "a reconciliation that races with uploads uses one result for each hour" {
       only: [],
       () => tasks.all(
         () => upload("core", "09", ["delayed"], 256),
-        () => ask_briefly("RECONCILE T08 T10"),
-        () => ask_briefly("RECONCILE T08 T10"),
+        () => ask("RECONCILE T08 T10"),
+        () => ask("RECONCILE T08 T10"),
       ),
     )
 
@@ -1127,15 +1112,15 @@ test "a reconciliation that races with uploads uses one result for each hour" {
       "missing lost branch>core sent=T08",
     ]
     for reply in [first_reply, second_reply] { expect reply == without_it or reply == with_it }
-    expect ask_briefly("RECONCILE T08 T10") == with_it
+    expect ask("RECONCILE T08 T10") == with_it
   })
 }
 
 // What core's line in SENT lists for 09:00, where the tests below send just a.
 fn sizes_on_file() -> Text? {
-  line = ask("SENT core 2026-03-02T09:00Z 2026-03-02T09:00Z")[1]
-  if line == "unsent 2026-03-02T09:00Z core" { return none }
-  heading = "sent 2026-03-02T09:00Z core entries=1 total=a786eff8147c4e72 cells="
+  line = ask("SENT core T09 T09")[1]
+  if line == "unsent T09 core" { return none }
+  heading = "sent T09 core entries=1 total=a786eff8147c4e72 cells="
   expect line.starts_with(heading)
   line.trim_prefix(heading)
 }
@@ -1157,7 +1142,7 @@ test "each of several senders that race finds its size on file as soon as it has
 test "a table that's cut off leaves nothing behind" {
   with_server(() => {
     request = table_request("core", "09", ["a"])
-    expect send_as("core", request[..request.size - 1]) == ""
+    expect send_as("core", request[..request.size - 1]).is_empty()
     upload("core", "09", ["b"])
   })
 }
@@ -1166,9 +1151,8 @@ test "a table that can't be saved isn't confirmed or reported" {
   with_server(() => {
     upload("branch", "09", ["a"])
     set_disk_fault(:full)
-    expect send_as("core", table_request("core", "09", ["a"])) == "ERR down"
-    expect ask("REPORT 2026-03-02T09:00Z")[1]
-      == "waiting 2026-03-02T09:00Z branch>core entries=1/- cells=64/-"
+    expect send_as("core", table_request("core", "09", ["a"])) == ["ERR down"]
+    expect ask("REPORT T09")[1] == "waiting T09 branch>core entries=1/- cells=64/-"
     expect sizes_on_file() is none
 
     set_disk_fault(:ok)
@@ -1178,7 +1162,7 @@ test "a table that can't be saved isn't confirmed or reported" {
 
 test "a shutdown waits for a table that's being saved" {
   with_server(() => {
-    expect send("a", "SYSTEM {token("core")}\n") == "OK"
+    expect send("a", "SYSTEM {token("core")}\n") == ["OK"]
     set_disk_fault(:slow(1s))
     (reply, _) = tasks.all(
       () => send("a", table_request("core", "09", ["a"])),
@@ -1187,7 +1171,7 @@ test "a shutdown waits for a table that's being saved" {
         send_sigterm()
       },
     )
-    expect reply == "OK"
+    expect reply == ["OK"]
   })
 }
 
@@ -1197,16 +1181,16 @@ test "whatever fails, a confirmed table is kept, and any other can be sent again
     upload("branch", "09", ["a"])
     reply = simulate(() => send_as("core", table_request("core", "09", ["a"])))
 
-    agreed = "agree 2026-03-02T09:00Z branch>core entries=1/1 cells=64/64"
-    waiting = "waiting 2026-03-02T09:00Z branch>core entries=1/- cells=64/-"
-    line = ask("REPORT 2026-03-02T09:00Z")[1]
-    expect line == agreed or (line == waiting and reply != "OK")
+    agreed = "agree T09 branch>core entries=1/1 cells=64/64"
+    waiting = "waiting T09 branch>core entries=1/- cells=64/-"
+    line = ask("REPORT T09")[1]
+    expect line == agreed or (line == waiting and reply != ["OK"])
     expect sizes_on_file() == if line == agreed { some("64") } else { none }
 
     upload("core", "09", ["a"])
     power_loss()
     start([])
-    expect ask("REPORT 2026-03-02T09:00Z")[1] == agreed
+    expect ask("REPORT T09")[1] == agreed
   })
 }
 
@@ -1216,13 +1200,13 @@ test "whatever fails, a second table of several pages is saved whole or not at a
     upload("core", "09", ["a"])
     reply = simulate(() => send_as("core", table_request("core", "09", ["a"], 2_048)))
 
-    agreed = "agree 2026-03-02T09:00Z branch>core entries=1/1 cells=2048/64,2048"
-    mismatched = "mismatch 2026-03-02T09:00Z branch>core entries=1/1 cells=2048/64"
-    line = ask("REPORT 2026-03-02T09:00Z")[1]
-    expect line == agreed or (line == mismatched and reply != "OK")
+    agreed = "agree T09 branch>core entries=1/1 cells=2048/64,2048"
+    mismatched = "mismatch T09 branch>core entries=1/1 cells=2048/64"
+    line = ask("REPORT T09")[1]
+    expect line == agreed or (line == mismatched and reply != ["OK"])
     expect sizes_on_file() == if line == agreed { "64,2048" } else { "64" }
 
     upload("core", "09", ["a"], 2_048)
-    expect ask("REPORT 2026-03-02T09:00Z")[1] == agreed
+    expect ask("REPORT T09")[1] == agreed
   })
 }
