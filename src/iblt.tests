@@ -1,6 +1,6 @@
 // Other modules' tests build their tables with this too.
-pub fn table_of(size: TableSize, entries: [Id], hour: Hour = Hour(9)) -> Table {
-  var table = Table.empty(hour, size)
+pub fn table_of(size: TableSize, entries: [Id]) -> Table {
+  var table = Table.empty(Hour(9), size)
   for id in entries { table.add(id) }
   table
 }

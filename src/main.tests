@@ -5,7 +5,6 @@ import server/scenarios {
   close, move_clock, power_loss, send_sigterm, set_disk_fault, start, start_command, wait,
   write_bytes,
 }
-import ./hours { Hour }
 import ./iblt { Table, table_of }
 import ./ids { Id }
 import ./plain_matching { kinds, plain_reconcile, Stray }
@@ -39,6 +38,8 @@ fn with_server(chain: Str = "branch,core,ledger", scenario: fn()) {
 
 // The tests write T02 for 2026-03-02T02:00Z, and so on, in requests and replies alike.
 const test_day = "2026-03-02"
+
+fn short_hour(number: Int) -> Text { "T{number.zero_pad(2)}" }
 
 fn is_short_hour(word: Str) -> Bool { word.size == 3 and word[0] == 'T' and word[1].is_digit() }
 
@@ -79,16 +80,13 @@ fn send_as(caller: Str, request: [u8]) -> List<Text> {
 
 fn ask(line: Str, caller: Str = auditor) -> List<Text> { send_as(caller, request_line(line)) }
 
-fn hour_of(hour: Str) -> Hour {
-  hours.parse("2026-03-02T{hour}:00Z") else panic("a test's hour has two digits")
-}
-
-fn request_for(system: Str, table: Table) -> List<u8> {
-  concat(["TABLE {system} {table.hour.text()} {table.cells.size}\n", table.encode()])
+// The cells go with whichever hour the request's line names.
+fn request_for(system: Str, hour: Str, table: Table) -> List<u8> {
+  request_line("TABLE {system} {hour} {table.cells.size}") + table.encode()
 }
 
 fn table_request(system: Str, hour: Str, entries: [Id], size: TableSize = 64) -> List<u8> {
-  request_for(system, table_of(size, entries, hour_of(hour)))
+  request_for(system, hour, table_of(size, entries))
 }
 
 fn upload(system: Str, hour: Str, entries: [Id], size: TableSize = 64) {
@@ -97,45 +95,45 @@ fn upload(system: Str, hour: Str, entries: [Id], size: TableSize = 64) {
 
 fn filled_table(system: Str, hour: Str, word: u64) -> List<u8> {
   words = List.filled(16 * 7, word).flat_map(it => it.be_bytes())
-  concat(["TABLE {system} 2026-03-02T{hour}:00Z 16\n", words])
+  request_line("TABLE {system} {hour} 16") + words
 }
 
 test "an accepted table survives a power failure, and can be repeated but not replaced" {
   with_server(() => {
-    expect send_as("core", filled_table("core", "09", 0)) == ["OK"]
+    expect send_as("core", filled_table("core", "T09", 0)) == ["OK"]
 
     power_loss()
     start([])
-    expect send_as("core", filled_table("core", "09", 1)) == ["ERR conflict"]
-    expect send_as("core", filled_table("core", "09", 0)) == ["OK"]
+    expect send_as("core", filled_table("core", "T09", 1)) == ["ERR conflict"]
+    expect send_as("core", filled_table("core", "T09", 0)) == ["OK"]
   })
 }
 
 test "a table is accepted only once its hour has ended" {
   with_server(() => {
-    expect send_as("core", filled_table("core", "11", 0)) == ["OK"]
-    expect send_as("core", filled_table("core", "12", 0)) == ["ERR early"]
+    expect send_as("core", filled_table("core", "T11", 0)) == ["OK"]
+    expect send_as("core", filled_table("core", "T12", 0)) == ["ERR early"]
     move_clock(30m)
-    expect send_as("core", filled_table("core", "12", 0)) == ["OK"]
+    expect send_as("core", filled_table("core", "T12", 0)) == ["OK"]
   })
 }
 
 test "a bad line closes the connection, and what follows it isn't run" {
   (line, reason) = each(
     ("HELLO", "command"),
-    ("TABLE core 2026-03-02T09:00Z", "command"),
+    ("TABLE core T09", "command"),
     ("TABLE core 2026-03-02T09:30Z 16", "hour"),
-    ("TABLE core 2026-03-02T09:00Z 8", "size"),
-    ("TABLE core 2026-03-02T09:00Z 48", "size"),
-    ("TABLE core 2026-03-02T09:00Z 131072", "size"),
-    ("TABLE mint 2026-03-02T09:00Z 16", "denied"),
+    ("TABLE core T09 8", "size"),
+    ("TABLE core T09 48", "size"),
+    ("TABLE core T09 131072", "size"),
+    ("TABLE mint T09 16", "denied"),
   )
   with_server(() => {
     expect send("a", "SYSTEM {token("core")}\n") == ["OK"]
-    reply = write_bytes("a", concat(["{line}\n", filled_table("core", "09", 1)]), 1s)
+    reply = write_bytes("a", request_line(line) + filled_table("core", "T09", 1), 1s)
     expect reply.bytes() == "ERR {reason}\n"
     expect reply.is_closed()
-    expect send_as("core", filled_table("core", "09", 0)) == ["OK"]
+    expect send_as("core", filled_table("core", "T09", 0)) == ["OK"]
   })
 }
 
@@ -149,19 +147,19 @@ test "only a system itself can send its tables" {
     ("AUDITOR {token("core")}\n", "ERR denied"),
   )
   with_server(() => {
-    expect send("a", concat([sign_in, filled_table("core", "09", 1)])).join("\n") == replies
-    expect send_as("core", filled_table("core", "09", 0)) == ["OK"]
+    expect send("a", concat([sign_in, filled_table("core", "T09", 1)])).join("\n") == replies
+    expect send_as("core", filled_table("core", "T09", 0)) == ["OK"]
   })
 }
 
 test "a report says which entries are missing, where they disappeared and which were only delayed" {
   with_server(() => {
-    for system in ["branch", "core", "ledger"] { upload(system, "08", ["old"]) }
-    upload("branch", "09", ["fine", "late", "lost-1", "lost-2"])
-    upload("core", "09", ["fine", "lost-2"])
-    upload("ledger", "09", ["fine", "unknown"])
-    upload("branch", "10", [])
-    for system in ["core", "ledger"] { upload(system, "10", ["late"]) }
+    for system in ["branch", "core", "ledger"] { upload(system, "T08", ["old"]) }
+    upload("branch", "T09", ["fine", "late", "lost-1", "lost-2"])
+    upload("core", "T09", ["fine", "lost-2"])
+    upload("ledger", "T09", ["fine", "unknown"])
+    upload("branch", "T10", [])
+    for system in ["core", "ledger"] { upload(system, "T10", ["late"]) }
 
     expect ask("REPORT T09") == [
       "OK 6",
@@ -183,9 +181,9 @@ test "a report says which entries are missing, where they disappeared and which 
 
 test "an entry is pending until both adjacent hours are in" {
   with_server(() => {
-    upload("branch", "09", ["a"])
-    upload("core", "09", [])
-    upload("branch", "10", [])
+    upload("branch", "T09", ["a"])
+    upload("core", "T09", [])
+    upload("branch", "T10", [])
     expect ask("REPORT T09") == [
       "OK 3",
       "differ T09 branch>core entries=1/0 cells=64/64 missing=0 extra=0 delayed=0 pending=1",
@@ -193,29 +191,29 @@ test "an entry is pending until both adjacent hours are in" {
       "waiting T09 core>ledger entries=0/- cells=64/-",
     ]
 
-    upload("core", "10", [])
+    upload("core", "T10", [])
     expect ask("REPORT T09")[2] == "pending a branch>core only=branch needs=T08"
-    for system in ["branch", "core"] { upload(system, "08", []) }
+    for system in ["branch", "core"] { upload(system, "T08", []) }
     expect ask("REPORT T09")[2] == "missing a branch>core"
   })
 }
 
 test "an entry that either system has is pending beside any hour that can't be read" {
   (holder, other, fate) = each(("branch", "core", "missing"), ("core", "branch", "extra"))
-  (unread, agreed) = each(("08", "10"), ("10", "08"))
+  (unread, agreed) = each(("T08", "T10"), ("T10", "T08"))
   (status, size_at_core) = each(("unresolved", some(16)), ("mismatch", some(32)), ("waiting", none))
   with_server(() => {
-    upload(holder, "09", ["a"])
-    upload(other, "09", [])
+    upload(holder, "T09", ["a"])
+    upload(other, "T09", [])
     for system in ["branch", "core"] { upload(system, agreed, []) }
     batch = List.filled_by(20, n => Id("JE-{n}"))
     upload("branch", unread, batch, 16)
     if size_at_core is some(size) { upload("core", unread, [], size) }
 
-    expect ask("REPORT T{unread}")[1].starts_with("{status} ")
+    expect ask("REPORT {unread}")[1].starts_with("{status} ")
     lines = ask("REPORT T09")
     expect lines[1].ends_with(" missing=0 extra=0 delayed=0 pending=1")
-    expect lines[2] == "pending a branch>core only={holder} needs=T{unread}"
+    expect lines[2] == "pending a branch>core only={holder} needs={unread}"
 
     upload("branch", unread, batch, 256)
     upload("core", unread, [], 256)
@@ -225,12 +223,12 @@ test "an entry that either system has is pending beside any hour that can't be r
 
 test "an entry that was received in the hour before it was sent is delayed in both hours" {
   with_server(() => {
-    upload("branch", "08", [])
-    upload("core", "08", ["early"])
-    upload("branch", "09", ["early"])
-    upload("core", "09", [])
-    for hour in ["08", "09"] {
-      expect ask("REPORT T{hour}")[2] == "delayed early branch>core sent=T09 received=T08"
+    upload("branch", "T08", [])
+    upload("core", "T08", ["early"])
+    upload("branch", "T09", ["early"])
+    upload("core", "T09", [])
+    for hour in ["T08", "T09"] {
+      expect ask("REPORT {hour}")[2] == "delayed early branch>core sent=T09 received=T08"
     }
   })
 }
@@ -238,16 +236,16 @@ test "an entry that was received in the hour before it was sent is delayed in bo
 test "an hour is unresolved until both neighbors send larger tables" {
   with_server(() => {
     batch = List.filled_by(20, n => Id("JE-{n}"))
-    upload("branch", "09", batch, 16)
-    for system in ["core", "ledger"] { upload(system, "09", [], 16) }
-    upload("core", "09", [], 256)
+    upload("branch", "T09", batch, 16)
+    for system in ["core", "ledger"] { upload(system, "T09", [], 16) }
+    upload("core", "T09", [], 256)
     expect ask("REPORT T09") == [
       "OK 2",
       "unresolved T09 branch>core entries=20/0 cells=16/16,256",
       "agree T09 core>ledger entries=0/0 cells=16,256/16",
     ]
 
-    upload("branch", "09", batch, 256)
+    upload("branch", "T09", batch, 256)
     lines = ask("REPORT T09")
     expect lines[..2] == [
       "OK 22",
@@ -259,23 +257,23 @@ test "an hour is unresolved until both neighbors send larger tables" {
 // Branch has a and b, and core has only a. Branch has also sent its entries in the largest table.
 fn lose_b() {
   for system in ["branch", "core"] {
-    for hour in ["08", "10"] { upload(system, hour, []) }
+    for hour in ["T08", "T10"] { upload(system, hour, []) }
   }
 
-  upload("branch", "09", ["a", "b"])
-  upload("core", "09", ["a"])
-  upload("branch", "09", ["a", "b"], 65_536)
+  upload("branch", "T09", ["a", "b"])
+  upload("core", "T09", ["a"])
+  upload("branch", "T09", ["a", "b"], 65_536)
   expect ask("REPORT T09")[2] == "missing b branch>core"
 }
 
 test "a larger table with the right total in the wrong cells is refused, and the true one isn't" {
   with_server(() => {
     lose_b()
-    var forged = table_of(65_536, ["a"], hour_of("09"))
+    var forged = table_of(65_536, ["a"])
     forged.cells[..16_384].reverse()
-    expect send_as("core", request_for("core", forged)) == ["ERR conflict"]
+    expect send_as("core", request_for("core", "T09", forged)) == ["ERR conflict"]
 
-    upload("core", "09", ["a"], 65_536)
+    upload("core", "T09", ["a"], 65_536)
     expect ask("REPORT T09")[2] == "missing b branch>core"
   })
 }
@@ -285,10 +283,10 @@ test "a larger table that can't be decoded doesn't hide what a smaller one named
     lose_b()
 
     // This moves a by 16 cells, which core's table of 64 can't show.
-    var forged = table_of(65_536, ["a"], hour_of("09"))
+    var forged = table_of(65_536, ["a"])
     place = iblt.mark_of("a", 65_536).places[0]
     forged.cells.swap(place, place ^ 16)
-    expect send_as("core", request_for("core", forged)) == ["OK"]
+    expect send_as("core", request_for("core", "T09", forged)) == ["OK"]
     expect ask("REPORT T09")[1..3] == [
       "differ T09 branch>core entries=2/1 cells=64,65536/64,65536 missing=1 extra=0 delayed=0 pending=0",
       "missing b branch>core",
@@ -309,17 +307,17 @@ test "a larger table that decodes to other entries doesn't hide what a smaller o
   size = each(TableSize(1_024), TableSize(65_536))
   with_server(() => {
     for system in ["branch", "core"] {
-      for hour in ["08", "10"] { upload(system, hour, []) }
+      for hour in ["T08", "T10"] { upload(system, hour, []) }
     }
 
-    upload("branch", "09", decoys_for_b + ["a", "b"], 16)
-    upload("core", "09", decoys_for_b + ["a"], 16)
-    upload("branch", "09", decoys_for_b + ["a", "b"], size)
+    upload("branch", "T09", decoys_for_b + ["a", "b"], 16)
+    upload("core", "T09", decoys_for_b + ["a"], 16)
+    upload("branch", "T09", decoys_for_b + ["a", "b"], size)
     expect ask("REPORT T09")[2] == "missing b branch>core"
 
     // Core now says that it has b, and that the difference is in the decoys.
-    forged = table_of(size, decoys_with_b + ["a", "b"], hour_of("09"))
-    expect send_as("core", request_for("core", forged)) == ["OK"]
+    forged = table_of(size, decoys_with_b + ["a", "b"])
+    expect send_as("core", request_for("core", "T09", forged)) == ["OK"]
     expect ask("REPORT T09")[1..3] == [
       "differ T09 branch>core entries=11/10 cells=16,{size}/16,{size} missing=1 extra=0 delayed=0 pending=0",
       "missing b branch>core",
@@ -329,9 +327,9 @@ test "a larger table that decodes to other entries doesn't hide what a smaller o
 
 test "the same entries in tables of different sizes or hours aren't called agreement" {
   with_server(() => {
-    upload("branch", "09", ["a"], 16)
-    upload("core", "09", ["a"], 32)
-    upload("ledger", "10", ["a"], 32)
+    upload("branch", "T09", ["a"], 16)
+    upload("core", "T09", ["a"], 32)
+    upload("ledger", "T10", ["a"], 32)
     expect ask("REPORT T09") == [
       "OK 2",
       "mismatch T09 branch>core entries=1/1 cells=16/32",
@@ -355,11 +353,11 @@ fn replies_to_outsiders() -> List<List<Text>> {
     request_line("OVERVIEW T08 T10"),
     request_line("RECONCILE T08 T10"),
     request_line("SENT branch T09 T09"),
-    table_request("branch", "09", ["a"]),
+    table_request("branch", "T09", ["a"]),
     request_line("SENT core T09 T09"),
-    table_request("core", "09", ["a"]),
-    table_request("core", "09", ["a"], 16),
-    table_request("core", "09", ["b"]),
+    table_request("core", "T09", ["a"]),
+    table_request("core", "T09", ["a"], 16),
+    table_request("core", "T09", ["b"]),
   ]
   requests.map(request => send("stranger-{Random.below(1 << 40)}", request))
     + requests.map(request => send_as("core", request))
@@ -370,7 +368,7 @@ test "nobody but an auditor can tell what another system has sent" {
   denied: List<Text> = ["ERR denied"]
   with_server(() => {
     if entries is some(sent) {
-      for system in ["branch", "ledger"] { upload(system, "09", sent) }
+      for system in ["branch", "ledger"] { upload(system, "T09", sent) }
     }
 
     expect replies_to_outsiders()
@@ -382,8 +380,8 @@ test "signing in again gives up the earlier role" {
   (first, second, request) = each(
     ("AUDITOR {token(auditor)}", "SYSTEM {token("core")}", request_line("REPORT T09")),
     ("AUDITOR {token(auditor)}", "SYSTEM {token("core")}", request_line("SENT branch T09 T09")),
-    ("SYSTEM {token("core")}", "AUDITOR {token(auditor)}", filled_table("core", "09", 0)),
-    ("SYSTEM {token("core")}", "SYSTEM {token("branch")}", filled_table("core", "09", 0)),
+    ("SYSTEM {token("core")}", "AUDITOR {token(auditor)}", filled_table("core", "T09", 0)),
+    ("SYSTEM {token("core")}", "SYSTEM {token("branch")}", filled_table("core", "T09", 0)),
   )
   with_server(() => {
     expect send("a", concat(["{first}\n{second}\n", request])) == ["OK", "OK", "ERR denied"]
@@ -392,17 +390,17 @@ test "signing in again gives up the earlier role" {
 
 test "an auditor can't send a table under their own name" {
   with_server(() => {
-    expect send_as(auditor, filled_table(auditor, "09", 0)) == ["ERR denied"]
+    expect send_as(auditor, filled_table(auditor, "T09", 0)) == ["ERR denied"]
   })
 }
 
 test "an overview has a line for every link and hour, even one that nobody sent" {
   with_server(() => {
-    for system in ["branch", "core"] { upload(system, "08", []) }
-    upload("branch", "09", ["late", "lost"])
-    upload("core", "09", [])
-    upload("branch", "10", [])
-    upload("core", "10", ["late"])
+    for system in ["branch", "core"] { upload(system, "T08", []) }
+    upload("branch", "T09", ["late", "lost"])
+    upload("core", "T09", [])
+    upload("branch", "T10", [])
+    upload("core", "T10", ["late"])
     expect ask("OVERVIEW T08 T10") == [
       "OK 6",
       "agree T08 branch>core entries=0/0 cells=64/64",
@@ -426,7 +424,7 @@ test "an overview covers from one hour to 31 days, anywhere in the calendar" {
 
 test "requests may be sent together, and QUIT closes the connection after their replies" {
   with_server(() => {
-    tables = ["08", "09"].map(hour => table_request("core", hour, ["a"]))
+    tables = ["T08", "T09"].map(hour => table_request("core", hour, ["a"]))
     reply =
       write_bytes("a", concat(["SYSTEM {token("core")}\r\n", tables[0], tables[1], "QUIT\n"]), 10s)
     expect reply.bytes() == "OK\nOK\nOK\n"
@@ -436,24 +434,25 @@ test "requests may be sent together, and QUIT closes the connection after their 
 
 // ## Reconciling a range
 
-// Uploads the hours from 00 to 09, but for those in `except`. An hour that isn't given is empty.
-fn upload_hours(
-  system: Str,
-  entries: [(Int, List<Id>)],
-  except: [Int] = [],
-  size: TableSize = 1_024,
-) {
-  for hour in 0..=9 {
+// Uploads the hours from T00 to T09, but for those in `except`. An hour that isn't given is empty.
+fn upload_hours(system: Str, entries: [(Str, List<Id>)], except: [Str] = []) {
+  for number in 0..=9 {
+    hour = short_hour(number)
     if except.has(hour) { continue }
-    recorded = entries.filter(it => it.0 == hour).flat_map(it => it.1)
-    upload(system, hour.zero_pad(2), recorded, size)
+    upload(system, hour, entries.filter(it => it.0 == hour).flat_map(it => it.1), 1_024)
   }
 }
 
 test "a reconciliation follows an entry to any later hour of its range, and a report doesn't" {
   with_server(chain: "branch,core", () => {
-    upload_hours("branch", [(2, ["a", "b", "c", "d", "e"])])
-    upload_hours("core", [(2, ["a"]), (3, ["b"]), (4, ["x"]), (5, ["d"]), (6, ["c"])])
+    upload_hours("branch", [("T02", ["a", "b", "c", "d", "e"])])
+    upload_hours("core", [
+      ("T02", ["a"]),
+      ("T03", ["b"]),
+      ("T04", ["x"]),
+      ("T05", ["d"]),
+      ("T06", ["c"]),
+    ])
     expect ask("RECONCILE T01 T08") == [
       "OK 5",
       "open T01 T08 branch>core hours=8/8 missing=1 extra=1 pending=0 late=2 delayed=1",
@@ -476,8 +475,8 @@ test "a reconciliation follows an entry to any later hour of its range, and a re
 
 test "a pair is clear if all was late or delayed, even across the range's ends" {
   with_server(chain: "branch,core", () => {
-    upload_hours("branch", [(0, ["a"]), (3, ["d"]), (5, ["c"]), (8, ["b"])])
-    upload_hours("core", [(1, ["a"]), (4, ["c"]), (7, ["d"]), (9, ["b"])])
+    upload_hours("branch", [("T00", ["a"]), ("T03", ["d"]), ("T05", ["c"]), ("T08", ["b"])])
+    upload_hours("core", [("T01", ["a"]), ("T04", ["c"]), ("T07", ["d"]), ("T09", ["b"])])
     expect ask("RECONCILE T01 T08") == [
       "OK 2",
       "clear T01 T08 branch>core hours=8/8 missing=0 extra=0 pending=0 late=1 delayed=3",
@@ -488,8 +487,14 @@ test "a pair is clear if all was late or delayed, even across the range's ends" 
 
 test "an identifier that's sent or received twice needs a match each time" {
   with_server(chain: "branch,core", () => {
-    upload_hours("branch", [(1, ["d"]), (2, ["a"]), (3, ["d"]), (4, ["b"]), (7, ["c"])])
-    upload_hours("core", [(2, ["c"]), (3, ["a", "b"]), (5, ["b"]), (6, ["a", "d"])])
+    upload_hours("branch", [
+      ("T01", ["d"]),
+      ("T02", ["a"]),
+      ("T03", ["d"]),
+      ("T04", ["b"]),
+      ("T07", ["c"]),
+    ])
+    upload_hours("core", [("T02", ["c"]), ("T03", ["a", "b"]), ("T05", ["b"]), ("T06", ["a", "d"])])
     expect ask("RECONCILE T01 T08") == [
       "OK 7",
       "open T01 T08 branch>core hours=8/8 missing=2 extra=3 pending=0 late=1 delayed=2",
@@ -505,8 +510,8 @@ test "an identifier that's sent or received twice needs a match each time" {
 
 test "an hour that wasn't sent leaves earlier sendings and later arrivals pending" {
   with_server(chain: "branch,core", () => {
-    upload_hours("branch", [(2, ["a"]), (7, ["b"])])
-    upload_hours("core", [(2, ["x"]), (7, ["y"])], except: [4])
+    upload_hours("branch", [("T02", ["a"]), ("T07", ["b"])])
+    upload_hours("core", [("T02", ["x"]), ("T07", ["y"])], except: ["T04"])
     expect ask("RECONCILE T01 T08") == [
       "OK 6",
       "incomplete T01 T08 branch>core hours=7/8 missing=1 extra=1 pending=2 late=0 delayed=0",
@@ -521,9 +526,9 @@ test "an hour that wasn't sent leaves earlier sendings and later arrivals pendin
 
 test "a range with unresolved or mismatched hours is incomplete, though it names no entry" {
   with_server(chain: "branch,core", () => {
-    upload_hours("branch", [(3, List.filled_by(2_000, n => Id("{n + 1}")))])
-    upload_hours("core", [], except: [6])
-    upload("core", "06", [], 64)
+    upload_hours("branch", [("T03", List.filled_by(2_000, n => Id("{n + 1}")))])
+    upload_hours("core", [], except: ["T06"])
+    upload("core", "T06", [], 64)
     expect ask("RECONCILE T01 T08") == [
       "OK 3",
       "incomplete T01 T08 branch>core hours=6/8 missing=0 extra=0 pending=0 late=0 delayed=0",
@@ -535,9 +540,9 @@ test "a range with unresolved or mismatched hours is incomplete, though it names
 
 test "each pair of neighbors is reconciled separately" {
   with_server(() => {
-    upload_hours("branch", [(2, ["a", "b"]), (8, ["c"])], except: [9])
-    upload_hours("core", [(5, ["a", "b"])], except: [9])
-    upload_hours("ledger", [(5, ["a"])], except: [9])
+    upload_hours("branch", [("T02", ["a", "b"]), ("T08", ["c"])], except: ["T09"])
+    upload_hours("core", [("T05", ["a", "b"])], except: ["T09"])
+    upload_hours("ledger", [("T05", ["a"])], except: ["T09"])
     expect ask("RECONCILE T01 T08") == [
       "OK 6",
       "open T01 T08 branch>core hours=8/8 missing=0 extra=0 pending=1 late=2 delayed=0",
@@ -566,9 +571,9 @@ test "a reconciliation has an overview's range and errors" {
 // Branch sends two hours on a connection that stays open.
 fn send_branch_hours() {
   expect send("branch", "SYSTEM {token("branch")}\n") == ["OK"]
-  expect send("branch", table_request("branch", "01", ["a", "b", "c"], 1_024)) == ["OK"]
-  expect send("branch", table_request("branch", "01", ["a", "b", "c"], 64)) == ["OK"]
-  expect send("branch", table_request("branch", "03", [], 1_024)) == ["OK"]
+  expect send("branch", table_request("branch", "T01", ["a", "b", "c"], 1_024)) == ["OK"]
+  expect send("branch", table_request("branch", "T01", ["a", "b", "c"], 64)) == ["OK"]
+  expect send("branch", table_request("branch", "T03", [], 1_024)) == ["OK"]
 }
 
 const branch_hours: List<Text> = [
@@ -590,7 +595,7 @@ test "SENT gives each hour's count, hash total and sizes, or says that it's unse
 test "SENT shows only the named system's tables, for up to 31 days and for hours to come" {
   with_server(() => {
     send_branch_hours()
-    expect send_as("core", table_request("core", "02", ["JE-109"], 1_024)) == ["OK"]
+    expect send_as("core", table_request("core", "T02", ["JE-109"], 1_024)) == ["OK"]
     sent = "sent T02 core entries=1 total=00e62a7ee5985720 cells=1024"
     expect ask("SENT core T01 T02", caller: "core") == ["OK 2", "unsent T01 core", sent]
 
@@ -609,11 +614,11 @@ test "SENT shows only the named system's tables, for up to 31 days and for hours
 test "a table that's refused, cut off or repeated changes nothing on file, and nor does a restart" {
   with_server(() => {
     send_branch_hours()
-    expect send_as("branch", table_request("branch", "01", ["a", "b", "x"], 4_096))
+    expect send_as("branch", table_request("branch", "T01", ["a", "b", "x"], 4_096))
       == ["ERR conflict"]
-    expect send_as("branch", table_request("branch", "02", ["d"], 1_024).first_items(512 * 56))
+    expect send_as("branch", table_request("branch", "T02", ["d"], 1_024).first_items(512 * 56))
       .is_empty()
-    expect send_as("branch", table_request("branch", "03", [], 1_024)) == ["OK"]
+    expect send_as("branch", table_request("branch", "T03", [], 1_024)) == ["OK"]
     expect ask("SENT branch T01 T04", caller: "branch") == branch_hours
 
     power_loss()
@@ -624,8 +629,8 @@ test "a table that's refused, cut off or repeated changes nothing on file, and n
 
 // Core's table of just a for T01, with each word written by `encode`.
 fn table_written_by(encode: fn(u64) -> [u8; 8]) -> List<u8> {
-  var request = concat(["TABLE core 2026-03-02T01:00Z 1024\n"])
-  for cell in table_of(1_024, ["a"], hour_of("01")).cells {
+  var request = request_line("TABLE core T01 1024")
+  for cell in table_of(1_024, ["a"]).cells {
     for word in cell { request.extend(encode(word)) }
   }
 
@@ -645,9 +650,9 @@ test "a table with little-endian or negated words is refused, and leaves room fo
 }
 
 fn table_counting(count: u64) -> List<u8> {
-  var table = table_of(16, [], hour_of("02"))
+  var table = table_of(16, [])
   for index in [0, 4, 8, 12] { table.cells[index][0] = count }
-  request_for("core", table)
+  request_for("core", "T02", table)
 }
 
 test "a cell may count up to 2^32 - 1 entries" {
@@ -671,7 +676,7 @@ test "a system may ask only about itself" {
 test "a hash total has 16 digits, even with its top bit set" {
   with_server(() => {
     entries = List.filled_by(100_000, n => Id("{n + 1}"))
-    expect send_as("ledger", table_request("ledger", "05", entries, 65_536)) == ["OK"]
+    expect send_as("ledger", table_request("ledger", "T05", entries, 65_536)) == ["OK"]
     expect ask("SENT ledger T05 T05")
       == ["OK 1", "sent T05 ledger entries=100000 total=a204fd445be729f1 cells=65536"]
   })
@@ -697,8 +702,8 @@ test "SENT needs a sign-in, a name in the chain and an overview's range" {
 
 data Outcome { exit_code: Int = 0, stdout: List<u8> = [], stderr: Text = "" }
 
-fn run_summarize(options: Str, input: Str, system: Str = "core", hour: Str = "02") -> Outcome {
-  process = start_command("summarize --system {system} --hour 2026-03-02T{hour}:00Z {options}")
+fn run_summarize(options: Str, input: Str, system: Str = "core", hour: Str = "T02") -> Outcome {
+  process = start_command("summarize --system {system} --hour {in_full(hour)} {options}")
   process.type_text(input)
   process.close_input()
   exit_code = process.wait_for_exit(10s) else panic("summarize ends when its input does")
@@ -721,14 +726,13 @@ fn wrong_count(expected: Int, found: Int) -> Outcome {
 }
 
 fn printed_table(entries: [Id], size: TableSize = 1_024) -> Outcome {
-  header = "TABLE core 2026-03-02T02:00Z {size}\n"
-  Outcome { stdout: concat([header, table_of(size, entries, hour_of("02")).encode()]) }
+  Outcome { stdout: table_request("core", "T02", entries, size) }
 }
 
 test "summarize prints an empty table for a count of 0, and the server accepts it" {
   input = each("", "\n\r\n\n")
   with_server(() => {
-    request = concat(["TABLE core 2026-03-02T02:00Z 16\n", List.filled(896, u8(0))])
+    request = request_line("TABLE core T02 16") + List.filled(896, u8(0))
     expect run_summarize("--entries 0 --cells 16", input) == Outcome { stdout: request }
     expect send_as("core", request) == ["OK"]
   })
@@ -828,7 +832,7 @@ test "summarize takes only a whole number, 0 or more, as a count" {
 test "summarize refuses an export that stopped early, so the whole one can still be sent" {
   with_server(chain: "branch,core", () => {
     for system in ["branch", "core"] {
-      for hour in ["01", "03"] {
+      for hour in ["T01", "T03"] {
         expect send_as(system, run_summarize("--entries 0", "", system, hour).stdout) == ["OK"]
       }
     }
@@ -861,7 +865,7 @@ table Sizes | cells: List<TableSize> {
   nothing   | []
 }
 
-// The hours from 08:00 to 10:00, at each system in the chain.
+// The hours from T08 to T10, at each system in the chain.
 type World = [[Recorded; 3]; 3]
 
 const system_names = ["branch", "core", "ledger"]
@@ -878,8 +882,6 @@ fn recorded(world: World, system: Int, hour: Int) -> Recorded {
   world[system].get(hour - 8)
     else Recorded { has_a: false, has_b: false, has_batch: false, sizes: :nothing }
 }
-
-fn stamp(hour: Int) -> Text { "T{hour.zero_pad(2)}" }
 
 fn plain_status(world: World, first: Int, hour: Int) -> Str {
   (a, b) = (recorded(world, first, hour), recorded(world, first + 1, hour))
@@ -901,12 +903,12 @@ fn plain_finding(world: World, first: Int, hour: Int, id: Id) -> Text {
     } else if recorded(world, other, near).entries().has(id)
         and not recorded(world, holder, near).entries().has(id) {
       (sent, received) = if was_sent { (hour, near) } else { (near, hour) }
-      return "delayed {entry} sent={stamp(sent)} received={stamp(received)}"
+      return "delayed {entry} sent={short_hour(sent)} received={short_hour(received)}"
     }
   }
 
   if unread.first() is some(near) {
-    return "pending {entry} only={system_names[holder]} needs={stamp(near)}"
+    return "pending {entry} only={system_names[holder]} needs={short_hour(near)}"
   }
 
   if was_sent { "missing {entry}" } else { "extra {entry}" }
@@ -924,7 +926,7 @@ fn plain_lines(world: World, first: Int, hour: Int) -> List<Text> {
     })
     .join("/")
   status = plain_status(world, first, hour)
-  line = "{status} {stamp(hour)} {system_names[first]}>{system_names[first + 1]} entries={counts} cells={cells}"
+  line = "{status} {short_hour(hour)} {system_names[first]}>{system_names[first + 1]} entries={counts} cells={cells}"
   if status != "differ" { return [line] }
 
   either = pair[0].entries() + pair[1].entries()
@@ -957,7 +959,7 @@ fn plain_reconciliation(world: World, first: Int, from: Int, to: Int) -> List<Te
   (delayed, found) = plain_reconcile(from, to, strays, undecoded)
   link = "{system_names[first]}>{system_names[first + 1]}"
   lines = found.map(it => {
-    (hour, second) = (stamp(it.hour), stamp(it.second_hour else 0))
+    (hour, second) = (short_hour(it.hour), short_hour(it.second_hour else 0))
     was_sent = recorded(world, first, it.hour).entries().has(it.id)
     holder = system_names[if was_sent { first } else { first + 1 }]
     match it.kind {
@@ -974,13 +976,15 @@ fn plain_reconciliation(world: World, first: Int, from: Int, to: Int) -> List<Te
   verdict = if not gaps.is_empty() { "incomplete" } else if is_open { "open" } else { "clear" }
   decoded = "hours={to - from + 1 - gaps.size}/{to - from + 1}"
   tally = kinds.map(kind => "{kind}={found.count(it => it.kind == kind)}").join(" ")
-  ["{verdict} {stamp(from)} {stamp(to)} {link} {decoded} {tally} delayed={delayed}"] + gaps + lines
+  ["{verdict} {short_hour(from)} {short_hour(to)} {link} {decoded} {tally} delayed={delayed}"]
+    + gaps
+    + lines
 }
 
 // The line that SENT gives for one system and hour.
 fn plain_filing(world: World, system: Int, hour: Int) -> Text {
   it = recorded(world, system, hour)
-  subject = "{stamp(hour)} {system_names[system]}"
+  subject = "{short_hour(hour)} {system_names[system]}"
   if it.sizes is :nothing { return "unsent {subject}" }
 
   var total: u64 = 0
@@ -997,27 +1001,27 @@ test "every listing says what the plain lists of entries do" (world: World) {
     for system, name in system_names {
       for hour in 8..=10 {
         it = recorded(world, system, hour)
-        for size in it.sizes.cells { upload(name, hour.zero_pad(2), it.entries(), size) }
+        for size in it.sizes.cells { upload(name, short_hour(hour), it.entries(), size) }
       }
     }
 
     for hour in 8..=10 {
       lines = plain_lines(world, 0, hour) + plain_lines(world, 1, hour)
-      expect ask("REPORT {stamp(hour)}") == ["OK {lines.size}"] + lines
+      expect ask("REPORT {short_hour(hour)}") == ["OK {lines.size}"] + lines
     }
 
     lines =
       [0, 1].flat_map(first => [7, 8, 9, 10, 11].map(hour => plain_lines(world, first, hour)[0]))
-    expect ask("OVERVIEW {stamp(7)} {stamp(11)}") == ["OK 10"] + lines
+    expect ask("OVERVIEW {short_hour(7)} {short_hour(11)}") == ["OK 10"] + lines
 
     for (from, to) in [(9, 9), (8, 9), (8, 10), (7, 11)] {
       pairs = [0, 1].flat_map(first => plain_reconciliation(world, first, from, to))
-      expect ask("RECONCILE {stamp(from)} {stamp(to)}") == ["OK {pairs.size}"] + pairs
+      expect ask("RECONCILE {short_hour(from)} {short_hour(to)}") == ["OK {pairs.size}"] + pairs
     }
 
     for system, name in system_names {
       filings = [7, 8, 9, 10, 11].map(hour => plain_filing(world, system, hour))
-      expect ask("SENT {name} {stamp(7)} {stamp(11)}") == ["OK 5"] + filings
+      expect ask("SENT {name} {short_hour(7)} {short_hour(11)}") == ["OK 5"] + filings
     }
   })
 }
@@ -1027,7 +1031,7 @@ test "every listing says what the plain lists of entries do" (world: World) {
 test "of two senders that race with different entries, just one is accepted" {
   size = each(TableSize(16), TableSize(64))
   with_server(() => {
-    requests = [table_request("core", "09", ["a"], 16), table_request("core", "09", ["b"], size)]
+    requests = [table_request("core", "T09", ["a"], 16), table_request("core", "T09", ["b"], size)]
     replies = simulate(only: [], () => tasks.map(requests, request => send_as("core", request)))
     expect replies.sorted() == [["ERR conflict"], ["OK"]]
     for index, request in requests { expect send_as("core", request) == replies[index] }
@@ -1036,9 +1040,9 @@ test "of two senders that race with different entries, just one is accepted" {
 
 test "of two tables that race with the same total in other cells, just one is accepted" {
   with_server(() => {
-    var shuffled = table_of(64, ["a"], hour_of("09"))
+    var shuffled = table_of(64, ["a"])
     shuffled.cells[..16].reverse()
-    requests = [table_request("core", "09", ["a"], 16), request_for("core", shuffled)]
+    requests = [table_request("core", "T09", ["a"], 16), request_for("core", "T09", shuffled)]
     replies = simulate(only: [], () => tasks.map(requests, request => send_as("core", request)))
     expect replies.sorted() == [["ERR conflict"], ["OK"]]
     for index, request in requests { expect send_as("core", request) == replies[index] }
@@ -1047,14 +1051,14 @@ test "of two tables that race with the same total in other cells, just one is ac
 
 test "a report that races with uploads never calls a delayed entry missing" {
   with_server(() => {
-    for system in ["branch", "core"] { upload(system, "08", []) }
-    upload("branch", "09", ["late"])
-    upload("core", "09", [])
+    for system in ["branch", "core"] { upload(system, "T08", []) }
+    upload("branch", "T09", ["late"])
+    upload("core", "T09", [])
     (_, _, lines) = simulate(
       only: [],
       () => tasks.all(
-        () => upload("branch", "10", []),
-        () => upload("core", "10", ["late"]),
+        () => upload("branch", "T10", []),
+        () => upload("core", "T10", ["late"]),
         () => ask("REPORT T09"),
       ),
     )
@@ -1066,13 +1070,13 @@ test "a report that races with uploads never calls a delayed entry missing" {
 test "a request that races with larger tables than it began with is answered in full" {
   (request, count) = each(("REPORT T09", "OK 3"), ("OVERVIEW T09 T09", "OK 2"))
   with_server(() => {
-    for system in ["branch", "core"] { upload(system, "08", []) }
-    upload("branch", "09", ["late"])
-    upload("core", "09", [])
-    upload("branch", "10", [], 256)
+    for system in ["branch", "core"] { upload(system, "T08", []) }
+    upload("branch", "T09", ["late"])
+    upload("core", "T09", [])
+    upload("branch", "T10", [], 256)
     (_, lines) = simulate(
       only: [],
-      () => tasks.all(() => upload("core", "10", ["late"], 256), () => ask(request)),
+      () => tasks.all(() => upload("core", "T10", ["late"], 256), () => ask(request)),
     )
 
     heading = "differ T09 branch>core entries=1/0 cells=64/64 missing=0 extra=0"
@@ -1084,16 +1088,16 @@ test "a request that races with larger tables than it began with is answered in 
 
 test "a reconciliation that races with uploads uses one result for each hour" {
   with_server(chain: "branch,core", () => {
-    for hour in ["07", "08", "10", "11"] {
-      upload("branch", hour, if hour == "08" { ["delayed", "lost"] } else { [] })
+    for hour in ["T07", "T08", "T10", "T11"] {
+      upload("branch", hour, if hour == "T08" { ["delayed", "lost"] } else { [] })
       upload("core", hour, [])
     }
 
-    upload("branch", "09", [], 256)
+    upload("branch", "T09", [], 256)
     (_, first_reply, second_reply) = simulate(
       only: [],
       () => tasks.all(
-        () => upload("core", "09", ["delayed"], 256),
+        () => upload("core", "T09", ["delayed"], 256),
         () => ask("RECONCILE T08 T10"),
         () => ask("RECONCILE T08 T10"),
       ),
@@ -1116,7 +1120,7 @@ test "a reconciliation that races with uploads uses one result for each hour" {
   })
 }
 
-// What core's line in SENT lists for 09:00, where the tests below send just a.
+// What core's line in SENT lists for T09, where the tests below send just a.
 fn sizes_on_file() -> Text? {
   line = ask("SENT core T09 T09")[1]
   if line == "unsent T09 core" { return none }
@@ -1130,7 +1134,7 @@ test "each of several senders that race finds its size on file as soon as it has
   with_server(() => {
     set_disk_fault(each(:ok, :slow(1s)))
     listed = simulate(only: [], () => tasks.map(sizes, size => {
-      upload("core", "09", ["a"], size)
+      upload("core", "T09", ["a"], size)
       sizes_on_file()
     }))
 
@@ -1141,22 +1145,22 @@ test "each of several senders that race finds its size on file as soon as it has
 
 test "a table that's cut off leaves nothing behind" {
   with_server(() => {
-    request = table_request("core", "09", ["a"])
+    request = table_request("core", "T09", ["a"])
     expect send_as("core", request[..request.size - 1]).is_empty()
-    upload("core", "09", ["b"])
+    upload("core", "T09", ["b"])
   })
 }
 
 test "a table that can't be saved isn't confirmed or reported" {
   with_server(() => {
-    upload("branch", "09", ["a"])
+    upload("branch", "T09", ["a"])
     set_disk_fault(:full)
-    expect send_as("core", table_request("core", "09", ["a"])) == ["ERR down"]
+    expect send_as("core", table_request("core", "T09", ["a"])) == ["ERR down"]
     expect ask("REPORT T09")[1] == "waiting T09 branch>core entries=1/- cells=64/-"
     expect sizes_on_file() is none
 
     set_disk_fault(:ok)
-    upload("core", "09", ["a"])
+    upload("core", "T09", ["a"])
   })
 }
 
@@ -1165,7 +1169,7 @@ test "a shutdown waits for a table that's being saved" {
     expect send("a", "SYSTEM {token("core")}\n") == ["OK"]
     set_disk_fault(:slow(1s))
     (reply, _) = tasks.all(
-      () => send("a", table_request("core", "09", ["a"])),
+      () => send("a", table_request("core", "T09", ["a"])),
       () => {
         wait(100ms)
         send_sigterm()
@@ -1178,8 +1182,8 @@ test "a shutdown waits for a table that's being saved" {
 // This runs many times, with a crash, a power loss or a failing disk at each write in turn.
 test "whatever fails, a confirmed table is kept, and any other can be sent again" {
   with_server(() => {
-    upload("branch", "09", ["a"])
-    reply = simulate(() => send_as("core", table_request("core", "09", ["a"])))
+    upload("branch", "T09", ["a"])
+    reply = simulate(() => send_as("core", table_request("core", "T09", ["a"])))
 
     agreed = "agree T09 branch>core entries=1/1 cells=64/64"
     waiting = "waiting T09 branch>core entries=1/- cells=64/-"
@@ -1187,7 +1191,7 @@ test "whatever fails, a confirmed table is kept, and any other can be sent again
     expect line == agreed or (line == waiting and reply != ["OK"])
     expect sizes_on_file() == if line == agreed { some("64") } else { none }
 
-    upload("core", "09", ["a"])
+    upload("core", "T09", ["a"])
     power_loss()
     start([])
     expect ask("REPORT T09")[1] == agreed
@@ -1196,9 +1200,9 @@ test "whatever fails, a confirmed table is kept, and any other can be sent again
 
 test "whatever fails, a second table of several pages is saved whole or not at all" {
   with_server(() => {
-    upload("branch", "09", ["a"], 2_048)
-    upload("core", "09", ["a"])
-    reply = simulate(() => send_as("core", table_request("core", "09", ["a"], 2_048)))
+    upload("branch", "T09", ["a"], 2_048)
+    upload("core", "T09", ["a"])
+    reply = simulate(() => send_as("core", table_request("core", "T09", ["a"], 2_048)))
 
     agreed = "agree T09 branch>core entries=1/1 cells=2048/64,2048"
     mismatched = "mismatch T09 branch>core entries=1/1 cells=2048/64"
@@ -1206,7 +1210,7 @@ test "whatever fails, a second table of several pages is saved whole or not at a
     expect line == agreed or (line == mismatched and reply != ["OK"])
     expect sizes_on_file() == if line == agreed { "64,2048" } else { "64" }
 
-    upload("core", "09", ["a"], 2_048)
+    upload("core", "T09", ["a"], 2_048)
     expect ask("REPORT T09")[1] == agreed
   })
 }
