@@ -1,15 +1,13 @@
 // These tests run the real main on a simulated network, disk and clock.
-import sha256
 import tasks
 import server/scenarios {
   move_clock, power_loss, send_sigterm, set_disk_fault, start, start_command, wait, write_bytes,
 }
 import ./iblt { table_of }
 import ./ids { Id }
-import ./plain_matching { kinds, plain_reconcile, Stray }
 import ./scenes/harness {
   ask, auditor, filled_table, in_full, in_short, request_for, request_line, send, send_as,
-  short_hour, table_request, token, upload, upload_hours, with_server, without_server,
+  table_request, token, upload, upload_hours, with_server, without_server,
 }
 
 with scenarios
@@ -755,179 +753,6 @@ test "summarize refuses an export that stopped early, so the whole one can still
       "differ T02 branch>core entries=1000/999 cells=1024/1024 missing=1 extra=0 delayed=0 pending=0",
       "missing 7 branch>core",
     ]
-  })
-}
-
-// ## A plain model
-
-// What one system records in one hour, and the sizes at which it sends that.
-data Recorded { has_a: Bool, has_b: Bool, has_batch: Bool, sizes: Sizes }
-
-table Sizes | cells: List<TableSize> {
-  large     | [256]
-  both      | [16, 256]
-  small     | [16]
-  nothing   | []
-}
-
-// The hours from T08 to T10, at each system in the chain.
-type World = [[Recorded; 3]; 3]
-
-const system_names = ["branch", "core", "ledger"]
-
-// The batch is too large for 16 cells, and all other differences here decode.
-fn Recorded.entries(self) -> List<Id> {
-  var entries = List.filled_by(if @has_batch { 17 } else { 0 }, n => Id("JE-{n}"))
-  if @has_a { entries.push("a") }
-  if @has_b { entries.push("b") }
-  entries
-}
-
-fn recorded(world: World, system: Int, hour: Int) -> Recorded {
-  world[system].get(hour - 8)
-    else Recorded { has_a: false, has_b: false, has_batch: false, sizes: :nothing }
-}
-
-fn plain_status(world: World, first: Int, hour: Int) -> Str {
-  (a, b) = (recorded(world, first, hour), recorded(world, first + 1, hour))
-  if a.sizes is :nothing or b.sizes is :nothing { return "waiting" }
-  shared = a.sizes.cells.filter(size => b.sizes.cells.has(size))
-  if shared.is_empty() { return "mismatch" }
-  if a.entries() == b.entries() { return "agree" }
-  if a.has_batch != b.has_batch and not shared.has(256) { "unresolved" } else { "differ" }
-}
-
-fn plain_finding(world: World, first: Int, hour: Int, id: Id) -> Text {
-  entry = "{id} {system_names[first]}>{system_names[first + 1]}"
-  was_sent = recorded(world, first, hour).entries().has(id)
-  (holder, other) = if was_sent { (first, first + 1) } else { (first + 1, first) }
-  var unread = List<Int>()
-  for near in [hour + 1, hour - 1] {
-    if plain_status(world, first, near) is not "agree" | "differ" {
-      unread.push(near)
-    } else if recorded(world, other, near).entries().has(id)
-        and not recorded(world, holder, near).entries().has(id) {
-      (sent, received) = if was_sent { (hour, near) } else { (near, hour) }
-      return "delayed {entry} sent={short_hour(sent)} received={short_hour(received)}"
-    }
-  }
-
-  if unread.first() is some(near) {
-    return "pending {entry} only={system_names[holder]} needs={short_hour(near)}"
-  }
-
-  if was_sent { "missing {entry}" } else { "extra {entry}" }
-}
-
-// The lines of a report about the system at `first` and the next one.
-fn plain_lines(world: World, first: Int, hour: Int) -> List<Text> {
-  pair = [recorded(world, first, hour), recorded(world, first + 1, hour)]
-  counts = pair.map(it => if it.sizes is :nothing { "-" } else { "{it.entries().size}" }).join("/")
-  cells = pair
-    .map(it => if it.sizes is :nothing {
-      "-"
-    } else {
-      it.sizes.cells.map(size => "{size}").join(",")
-    })
-    .join("/")
-  status = plain_status(world, first, hour)
-  line = "{status} {short_hour(hour)} {system_names[first]}>{system_names[first + 1]} entries={counts} cells={cells}"
-  if status != "differ" { return [line] }
-
-  either = pair[0].entries() + pair[1].entries()
-  strays = either.filter(id => either.count(other => other == id) == 1).sorted()
-  found = strays.map(id => plain_finding(world, first, hour, id))
-  tally = ["missing", "extra", "delayed", "pending"].map(
-    fate => "{fate}={found.count(it => it.starts_with(fate))}"
-  )
-  ["{line} {tally.join(" ")}"] + found
-}
-
-// The lines of a reconciliation of the system at `first` and the next one.
-fn plain_reconciliation(world: World, first: Int, from: Int, to: Int) -> List<Text> {
-  var strays = List<Stray>(), undecoded = List<Int>()
-  for hour in from - 1..=to + 1 {
-    if plain_status(world, first, hour) is not "agree" | "differ" {
-      undecoded.push(hour)
-      continue
-    }
-
-    sent = recorded(world, first, hour).entries()
-    received = recorded(world, first + 1, hour).entries()
-    for id in sent + received {
-      if sent.has(id) != received.has(id) {
-        strays.push(Stray { id, hour, is_sending: sent.has(id) })
-      }
-    }
-  }
-
-  (delayed, found) = plain_reconcile(from, to, strays, undecoded)
-  link = "{system_names[first]}>{system_names[first + 1]}"
-  lines = found.map(it => {
-    (hour, second) = (short_hour(it.hour), short_hour(it.second_hour else 0))
-    was_sent = recorded(world, first, it.hour).entries().has(it.id)
-    holder = system_names[if was_sent { first } else { first + 1 }]
-    match it.kind {
-      "missing" => "missing {it.id} {link} sent={hour}"
-      "extra" => "extra {it.id} {link} received={hour}"
-      "pending" => "pending {it.id} {link} only={holder} hour={hour} needs={second}"
-      else => "late {it.id} {link} sent={hour} received={second}"
-    }
-  })
-
-  gaps =
-    undecoded.filter(hour => from <= hour <= to).map(hour => plain_lines(world, first, hour)[0])
-  is_open = found.any(it => it.kind != "late")
-  verdict = if not gaps.is_empty() { "incomplete" } else if is_open { "open" } else { "clear" }
-  decoded = "hours={to - from + 1 - gaps.size}/{to - from + 1}"
-  tally = kinds.map(kind => "{kind}={found.count(it => it.kind == kind)}").join(" ")
-  ["{verdict} {short_hour(from)} {short_hour(to)} {link} {decoded} {tally} delayed={delayed}"]
-    + gaps
-    + lines
-}
-
-// The line that SENT gives for one system and hour.
-fn plain_filing(world: World, system: Int, hour: Int) -> Text {
-  it = recorded(world, system, hour)
-  subject = "{short_hour(hour)} {system_names[system]}"
-  if it.sizes is :nothing { return "unsent {subject}" }
-
-  var total: u64 = 0
-  for id in it.entries() {
-    total = total +% (sha256.sha256(id).be64(16) else panic("a digest has 32 bytes"))
-  }
-
-  cells = it.sizes.cells.map(size => "{size}").join(",")
-  "sent {subject} entries={it.entries().size} total={total.hex(16)} cells={cells}"
-}
-
-test "every listing says what the plain lists of entries do" (world: World) {
-  with_server(() => {
-    for system, name in system_names {
-      for hour in 8..=10 {
-        it = recorded(world, system, hour)
-        for size in it.sizes.cells { upload(name, short_hour(hour), it.entries(), size) }
-      }
-    }
-
-    for hour in 8..=10 {
-      lines = plain_lines(world, 0, hour) + plain_lines(world, 1, hour)
-      expect ask("REPORT {short_hour(hour)}") == ["OK {lines.size}"] + lines
-    }
-
-    lines =
-      [0, 1].flat_map(first => [7, 8, 9, 10, 11].map(hour => plain_lines(world, first, hour)[0]))
-    expect ask("OVERVIEW {short_hour(7)} {short_hour(11)}") == ["OK 10"] + lines
-
-    for (from, to) in [(9, 9), (8, 9), (8, 10), (7, 11)] {
-      pairs = [0, 1].flat_map(first => plain_reconciliation(world, first, from, to))
-      expect ask("RECONCILE {short_hour(from)} {short_hour(to)}") == ["OK {pairs.size}"] + pairs
-    }
-
-    for system, name in system_names {
-      filings = [7, 8, 9, 10, 11].map(hour => plain_filing(world, system, hour))
-      expect ask("SENT {name} {short_hour(7)} {short_hour(11)}") == ["OK 5"] + filings
-    }
   })
 }
 

@@ -1,5 +1,5 @@
 import ./ids { Id }
-import ./plain_matching { Line, plain_reconcile, Stray }
+import ./plain_model { Line, plain_reconcile, Stray }
 
 // The differences are those of the hours from 0 on, so the range begins at 1.
 fn outcome_of(differences: [Difference], max_entries: Int) -> Outcome {
