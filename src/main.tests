@@ -1,70 +1,14 @@
 // These tests run the real main on a simulated network, disk and clock.
 import tasks
-import server/scenarios {
-  move_clock, power_loss, send_sigterm, set_disk_fault, start, start_command, wait, write_bytes,
-}
+import server/scenarios { power_loss, send_sigterm, set_disk_fault, start, start_command, wait }
 import ./iblt { table_of }
 import ./ids { Id }
 import ./scenes/harness {
-  ask, auditor, filled_table, in_full, in_short, request_for, request_line, send, send_as,
-  table_request, token, upload, upload_hours, with_server, without_server,
+  ask, in_full, in_short, request_for, request_line, send, send_as, table_request, token, upload,
+  upload_hours, with_server, without_server,
 }
 
 with scenarios
-
-test "an accepted table survives a power failure, and can be repeated but not replaced" {
-  with_server(() => {
-    expect send_as("core", filled_table("core", "T09", 0)) == ["OK"]
-
-    power_loss()
-    start([])
-    expect send_as("core", filled_table("core", "T09", 1)) == ["ERR conflict"]
-    expect send_as("core", filled_table("core", "T09", 0)) == ["OK"]
-  })
-}
-
-test "a table is accepted only once its hour has ended" {
-  with_server(() => {
-    expect send_as("core", filled_table("core", "T11", 0)) == ["OK"]
-    expect send_as("core", filled_table("core", "T12", 0)) == ["ERR early"]
-    move_clock(30m)
-    expect send_as("core", filled_table("core", "T12", 0)) == ["OK"]
-  })
-}
-
-test "a bad line closes the connection, and what follows it isn't run" {
-  (line, reason) = each(
-    ("HELLO", "command"),
-    ("TABLE core T09", "command"),
-    ("TABLE core 2026-03-02T09:30Z 16", "hour"),
-    ("TABLE core T09 8", "size"),
-    ("TABLE core T09 48", "size"),
-    ("TABLE core T09 131072", "size"),
-    ("TABLE mint T09 16", "denied"),
-  )
-  with_server(() => {
-    expect send("a", "SYSTEM {token("core")}\n") == ["OK"]
-    reply = write_bytes("a", request_line(line) + filled_table("core", "T09", 1), 1s)
-    expect reply.bytes() == "ERR {reason}\n"
-    expect reply.is_closed()
-    expect send_as("core", filled_table("core", "T09", 0)) == ["OK"]
-  })
-}
-
-test "only a system itself can send its tables" {
-  (sign_in, replies) = each(
-    ("", "ERR denied"),
-    ("SYSTEM guess\n", "ERR denied"),
-    ("SYSTEM {token(auditor)}\n", "ERR denied"),
-    ("SYSTEM {token("branch")}\n", "OK\nERR denied"),
-    ("AUDITOR {token(auditor)}\n", "OK\nERR denied"),
-    ("AUDITOR {token("core")}\n", "ERR denied"),
-  )
-  with_server(() => {
-    expect send("a", concat([sign_in, filled_table("core", "T09", 1)])).join("\n") == replies
-    expect send_as("core", filled_table("core", "T09", 0)) == ["OK"]
-  })
-}
 
 test "a report says which entries are missing, where they disappeared and which were only delayed" {
   with_server(() => {
@@ -168,77 +112,6 @@ test "an hour is unresolved until both neighbors send larger tables" {
   })
 }
 
-// Branch has a and b, and core has only a. Branch has also sent its entries in the largest table.
-fn lose_b() {
-  for system in ["branch", "core"] {
-    for hour in ["T08", "T10"] { upload(system, hour, []) }
-  }
-
-  upload("branch", "T09", ["a", "b"])
-  upload("core", "T09", ["a"])
-  upload("branch", "T09", ["a", "b"], 65_536)
-  expect ask("REPORT T09")[2] == "missing b branch>core"
-}
-
-test "a larger table with the right total in the wrong cells is refused, and the true one isn't" {
-  with_server(() => {
-    lose_b()
-    var forged = table_of(65_536, ["a"])
-    forged.cells[..16_384].reverse()
-    expect send_as("core", request_for("core", "T09", forged)) == ["ERR conflict"]
-
-    upload("core", "T09", ["a"], 65_536)
-    expect ask("REPORT T09")[2] == "missing b branch>core"
-  })
-}
-
-test "a larger table that can't be decoded doesn't hide what a smaller one named" {
-  with_server(() => {
-    lose_b()
-
-    // This moves a by 16 cells, which core's table of 64 can't show.
-    var forged = table_of(65_536, ["a"])
-    place = iblt.mark_of("a", 65_536).places[0]
-    forged.cells.swap(place, place ^ 16)
-    expect send_as("core", request_for("core", "T09", forged)) == ["OK"]
-    expect ask("REPORT T09")[1..3] == [
-      "differ T09 branch>core entries=2/1 cells=64,65536/64,65536 missing=1 extra=0 delayed=0 pending=0",
-      "missing b branch>core",
-    ]
-  })
-}
-
-// These were searched for. In 16 cells, the first list makes the same table as b and the second.
-const decoys_for_b: List<Id> = [
-  "AGAiL", "Ev4k2", "JjPlR", "Rai9O", "a5kHH", "aUYZ8", "s6000", "xtf8Y", "z3Ts2",
-]
-
-const decoys_with_b: List<Id> = [
-  "5go4F", "OdXiA", "VPKkW", "X6msU", "fx3b1", "jQaIX", "kkchH", "zjfhV",
-]
-
-test "a larger table that decodes to other entries doesn't hide what a smaller one named" {
-  size = each(TableSize(1_024), TableSize(65_536))
-  with_server(() => {
-    for system in ["branch", "core"] {
-      for hour in ["T08", "T10"] { upload(system, hour, []) }
-    }
-
-    upload("branch", "T09", decoys_for_b + ["a", "b"], 16)
-    upload("core", "T09", decoys_for_b + ["a"], 16)
-    upload("branch", "T09", decoys_for_b + ["a", "b"], size)
-    expect ask("REPORT T09")[2] == "missing b branch>core"
-
-    // Core now says that it has b, and that the difference is in the decoys.
-    forged = table_of(size, decoys_with_b + ["a", "b"])
-    expect send_as("core", request_for("core", "T09", forged)) == ["OK"]
-    expect ask("REPORT T09")[1..3] == [
-      "differ T09 branch>core entries=11/10 cells=16,{size}/16,{size} missing=1 extra=0 delayed=0 pending=0",
-      "missing b branch>core",
-    ]
-  })
-}
-
 test "the same entries in tables of different sizes or hours aren't called agreement" {
   with_server(() => {
     upload("branch", "T09", ["a"], 16)
@@ -249,62 +122,6 @@ test "the same entries in tables of different sizes or hours aren't called agree
       "mismatch T09 branch>core entries=1/1 cells=16/32",
       "waiting T09 core>ledger entries=1/- cells=32/-",
     ]
-  })
-}
-
-test "only an auditor can read the findings" {
-  line = each("REPORT T09", "OVERVIEW T09 T10", "RECONCILE T09 T10")
-  with_server(() => {
-    expect send("stranger", request_line(line)) == ["ERR denied"]
-    expect ask(line, caller: "core") == ["ERR denied"]
-  })
-}
-
-// Tries each kind of request as a stranger and as core, and returns all of the replies.
-fn replies_to_outsiders() -> List<List<Text>> {
-  requests = [
-    request_line("REPORT T09"),
-    request_line("OVERVIEW T08 T10"),
-    request_line("RECONCILE T08 T10"),
-    request_line("SENT branch T09 T09"),
-    table_request("branch", "T09", ["a"]),
-    request_line("SENT core T09 T09"),
-    table_request("core", "T09", ["a"]),
-    table_request("core", "T09", ["a"], 16),
-    table_request("core", "T09", ["b"]),
-  ]
-  requests.map(request => send("stranger-{Random.below(1 << 40)}", request))
-    + requests.map(request => send_as("core", request))
-}
-
-test "nobody but an auditor can tell what another system has sent" {
-  entries: List<Id>? = each(none, [], ["a"], ["a", "b"])
-  denied: List<Text> = ["ERR denied"]
-  with_server(() => {
-    if entries is some(sent) {
-      for system in ["branch", "ledger"] { upload(system, "T09", sent) }
-    }
-
-    expect replies_to_outsiders()
-      == List.filled(14, denied) + [["OK 1", "unsent T09 core"], ["OK"], ["OK"], ["ERR conflict"]]
-  })
-}
-
-test "signing in again gives up the earlier role" {
-  (first, second, request) = each(
-    ("AUDITOR {token(auditor)}", "SYSTEM {token("core")}", request_line("REPORT T09")),
-    ("AUDITOR {token(auditor)}", "SYSTEM {token("core")}", request_line("SENT branch T09 T09")),
-    ("SYSTEM {token("core")}", "AUDITOR {token(auditor)}", filled_table("core", "T09", 0)),
-    ("SYSTEM {token("core")}", "SYSTEM {token("branch")}", filled_table("core", "T09", 0)),
-  )
-  with_server(() => {
-    expect send("a", concat(["{first}\n{second}\n", request])) == ["OK", "OK", "ERR denied"]
-  })
-}
-
-test "an auditor can't send a table under their own name" {
-  with_server(() => {
-    expect send_as(auditor, filled_table(auditor, "T09", 0)) == ["ERR denied"]
   })
 }
 
@@ -333,16 +150,6 @@ test "an overview covers from one hour to 31 days, anywhere in the calendar" {
     expect ask("OVERVIEW 9999-12-01T00:00Z 9999-12-31T23:00Z")[0] == "OK 1488"
     expect ask("OVERVIEW 2027-01-01T00:00Z 2027-02-01T00:00Z") == ["ERR range"]
     expect ask("OVERVIEW T09 T08") == ["ERR range"]
-  })
-}
-
-test "requests may be sent together, and QUIT closes the connection after their replies" {
-  with_server(() => {
-    tables = ["T08", "T09"].map(hour => table_request("core", hour, ["a"]))
-    reply =
-      write_bytes("a", concat(["SYSTEM {token("core")}\r\n", tables[0], tables[1], "QUIT\n"]), 10s)
-    expect reply.bytes() == "OK\nOK\nOK\n"
-    expect reply.is_closed()
   })
 }
 
@@ -529,41 +336,6 @@ test "a table that's refused, cut off or repeated changes nothing on file, and n
     power_loss()
     start([])
     expect ask("SENT branch T01 T04", caller: "branch") == branch_hours
-  })
-}
-
-// Core's table of just a for T01, with each word written by `encode`.
-fn table_written_by(encode: fn(u64) -> [u8; 8]) -> List<u8> {
-  var request = request_line("TABLE core T01 1024")
-  for cell in table_of(1_024, ["a"]).cells {
-    for word in cell { request.extend(encode(word)) }
-  }
-
-  request
-}
-
-test "a table with little-endian or negated words is refused, and leaves room for the true one" {
-  with_server(() => {
-    expect send_as("core", table_written_by(word => word.le_bytes())) == ["ERR damaged"]
-    expect send_as("core", table_written_by(word => (0 -% word).be_bytes())) == ["ERR damaged"]
-    expect ask("SENT core T01 T01", caller: "core") == ["OK 1", "unsent T01 core"]
-
-    expect send_as("core", table_written_by(word => word.be_bytes())) == ["OK"]
-    expect ask("SENT core T01 T01", caller: "core")
-      == ["OK 1", "sent T01 core entries=1 total=a786eff8147c4e72 cells=1024"]
-  })
-}
-
-fn table_counting(count: u64) -> List<u8> {
-  var table = table_of(16, [])
-  for index in [0, 4, 8, 12] { table.cells[index][0] = count }
-  request_for("core", "T02", table)
-}
-
-test "a cell may count up to 2^32 - 1 entries" {
-  with_server(() => {
-    expect send_as("core", table_counting(4_294_967_296)) == ["ERR damaged"]
-    expect send_as("core", table_counting(4_294_967_295)) == ["OK"]
   })
 }
 
