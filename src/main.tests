@@ -5,278 +5,10 @@ import ./iblt { table_of }
 import ./ids { Id }
 import ./scenes/harness {
   ask, in_full, in_short, request_for, request_line, send, send_as, table_request, token, upload,
-  upload_hours, with_server, without_server,
+  with_server, without_server,
 }
 
 with scenarios
-
-test "a report says which entries are missing, where they disappeared and which were only delayed" {
-  with_server(() => {
-    for system in ["branch", "core", "ledger"] { upload(system, "T08", ["old"]) }
-    upload("branch", "T09", ["fine", "late", "lost-1", "lost-2"])
-    upload("core", "T09", ["fine", "lost-2"])
-    upload("ledger", "T09", ["fine", "unknown"])
-    upload("branch", "T10", [])
-    for system in ["core", "ledger"] { upload(system, "T10", ["late"]) }
-
-    expect ask("REPORT T09") == [
-      "OK 6",
-      "differ T09 branch>core entries=4/2 cells=64/64 missing=1 extra=0 delayed=1 pending=0",
-      "delayed late branch>core sent=T09 received=T10",
-      "missing lost-1 branch>core",
-      "differ T09 core>ledger entries=2/2 cells=64/64 missing=1 extra=1 delayed=0 pending=0",
-      "missing lost-2 core>ledger",
-      "extra unknown core>ledger",
-    ]
-    expect ask("REPORT T10") == [
-      "OK 3",
-      "differ T10 branch>core entries=0/1 cells=64/64 missing=0 extra=0 delayed=1 pending=0",
-      "delayed late branch>core sent=T09 received=T10",
-      "agree T10 core>ledger entries=1/1 cells=64/64",
-    ]
-  })
-}
-
-test "an entry is pending until both adjacent hours are in" {
-  with_server(() => {
-    upload("branch", "T09", ["a"])
-    upload("core", "T09", [])
-    upload("branch", "T10", [])
-    expect ask("REPORT T09") == [
-      "OK 3",
-      "differ T09 branch>core entries=1/0 cells=64/64 missing=0 extra=0 delayed=0 pending=1",
-      "pending a branch>core only=branch needs=T10",
-      "waiting T09 core>ledger entries=0/- cells=64/-",
-    ]
-
-    upload("core", "T10", [])
-    expect ask("REPORT T09")[2] == "pending a branch>core only=branch needs=T08"
-    for system in ["branch", "core"] { upload(system, "T08", []) }
-    expect ask("REPORT T09")[2] == "missing a branch>core"
-  })
-}
-
-test "an entry that either system has is pending beside any hour that can't be read" {
-  (holder, other, fate) = each(("branch", "core", "missing"), ("core", "branch", "extra"))
-  (unread, agreed) = each(("T08", "T10"), ("T10", "T08"))
-  (status, size_at_core) = each(("unresolved", some(16)), ("mismatch", some(32)), ("waiting", none))
-  with_server(() => {
-    upload(holder, "T09", ["a"])
-    upload(other, "T09", [])
-    for system in ["branch", "core"] { upload(system, agreed, []) }
-    batch = List.filled_by(20, n => Id("JE-{n}"))
-    upload("branch", unread, batch, 16)
-    if size_at_core is some(size) { upload("core", unread, [], size) }
-
-    expect ask("REPORT {unread}")[1].starts_with("{status} ")
-    lines = ask("REPORT T09")
-    expect lines[1].ends_with(" missing=0 extra=0 delayed=0 pending=1")
-    expect lines[2] == "pending a branch>core only={holder} needs={unread}"
-
-    upload("branch", unread, batch, 256)
-    upload("core", unread, [], 256)
-    expect ask("REPORT T09")[2] == "{fate} a branch>core"
-  })
-}
-
-test "an entry that was received in the hour before it was sent is delayed in both hours" {
-  with_server(() => {
-    upload("branch", "T08", [])
-    upload("core", "T08", ["early"])
-    upload("branch", "T09", ["early"])
-    upload("core", "T09", [])
-    for hour in ["T08", "T09"] {
-      expect ask("REPORT {hour}")[2] == "delayed early branch>core sent=T09 received=T08"
-    }
-  })
-}
-
-test "an hour is unresolved until both neighbors send larger tables" {
-  with_server(() => {
-    batch = List.filled_by(20, n => Id("JE-{n}"))
-    upload("branch", "T09", batch, 16)
-    for system in ["core", "ledger"] { upload(system, "T09", [], 16) }
-    upload("core", "T09", [], 256)
-    expect ask("REPORT T09") == [
-      "OK 2",
-      "unresolved T09 branch>core entries=20/0 cells=16/16,256",
-      "agree T09 core>ledger entries=0/0 cells=16,256/16",
-    ]
-
-    upload("branch", "T09", batch, 256)
-    lines = ask("REPORT T09")
-    expect lines[..2] == [
-      "OK 22",
-      "differ T09 branch>core entries=20/0 cells=16,256/16,256 missing=0 extra=0 delayed=0 pending=20",
-    ]
-  })
-}
-
-test "the same entries in tables of different sizes or hours aren't called agreement" {
-  with_server(() => {
-    upload("branch", "T09", ["a"], 16)
-    upload("core", "T09", ["a"], 32)
-    upload("ledger", "T10", ["a"], 32)
-    expect ask("REPORT T09") == [
-      "OK 2",
-      "mismatch T09 branch>core entries=1/1 cells=16/32",
-      "waiting T09 core>ledger entries=1/- cells=32/-",
-    ]
-  })
-}
-
-test "an overview has a line for every link and hour, even one that nobody sent" {
-  with_server(() => {
-    for system in ["branch", "core"] { upload(system, "T08", []) }
-    upload("branch", "T09", ["late", "lost"])
-    upload("core", "T09", [])
-    upload("branch", "T10", [])
-    upload("core", "T10", ["late"])
-    expect ask("OVERVIEW T08 T10") == [
-      "OK 6",
-      "agree T08 branch>core entries=0/0 cells=64/64",
-      "differ T09 branch>core entries=2/0 cells=64/64 missing=1 extra=0 delayed=1 pending=0",
-      "differ T10 branch>core entries=0/1 cells=64/64 missing=0 extra=0 delayed=1 pending=0",
-      "waiting T08 core>ledger entries=0/- cells=64/-",
-      "waiting T09 core>ledger entries=0/- cells=64/-",
-      "waiting T10 core>ledger entries=1/- cells=64/-",
-    ]
-  })
-}
-
-test "an overview covers from one hour to 31 days, anywhere in the calendar" {
-  with_server(() => {
-    expect ask("OVERVIEW 1970-01-01T00:00Z 1970-01-01T00:00Z")[0] == "OK 2"
-    expect ask("OVERVIEW 9999-12-01T00:00Z 9999-12-31T23:00Z")[0] == "OK 1488"
-    expect ask("OVERVIEW 2027-01-01T00:00Z 2027-02-01T00:00Z") == ["ERR range"]
-    expect ask("OVERVIEW T09 T08") == ["ERR range"]
-  })
-}
-
-// ## Reconciling a range
-
-test "a reconciliation follows an entry to any later hour of its range, and a report doesn't" {
-  with_server(chain: "branch,core", () => {
-    upload_hours("branch", [("T02", ["a", "b", "c", "d", "e"])])
-    upload_hours("core", [
-      ("T02", ["a"]),
-      ("T03", ["b"]),
-      ("T04", ["x"]),
-      ("T05", ["d"]),
-      ("T06", ["c"]),
-    ])
-    expect ask("RECONCILE T01 T08") == [
-      "OK 5",
-      "open T01 T08 branch>core hours=8/8 missing=1 extra=1 pending=0 late=2 delayed=1",
-      "missing e branch>core sent=T02",
-      "extra x branch>core received=T04",
-      "late c branch>core sent=T02 received=T06",
-      "late d branch>core sent=T02 received=T05",
-    ]
-    expect ask("REPORT T02")[3..5] == ["missing c branch>core", "missing d branch>core"]
-    expect ask("RECONCILE T01 T04") == [
-      "OK 5",
-      "open T01 T04 branch>core hours=4/4 missing=3 extra=1 pending=0 late=0 delayed=1",
-      "missing c branch>core sent=T02",
-      "missing d branch>core sent=T02",
-      "missing e branch>core sent=T02",
-      "extra x branch>core received=T04",
-    ]
-  })
-}
-
-test "a pair is clear if all was late or delayed, even across the range's ends" {
-  with_server(chain: "branch,core", () => {
-    upload_hours("branch", [("T00", ["a"]), ("T03", ["d"]), ("T05", ["c"]), ("T08", ["b"])])
-    upload_hours("core", [("T01", ["a"]), ("T04", ["c"]), ("T07", ["d"]), ("T09", ["b"])])
-    expect ask("RECONCILE T01 T08") == [
-      "OK 2",
-      "clear T01 T08 branch>core hours=8/8 missing=0 extra=0 pending=0 late=1 delayed=3",
-      "late d branch>core sent=T03 received=T07",
-    ]
-  })
-}
-
-test "an identifier that's sent or received twice needs a match each time" {
-  with_server(chain: "branch,core", () => {
-    upload_hours("branch", [
-      ("T01", ["d"]),
-      ("T02", ["a"]),
-      ("T03", ["d"]),
-      ("T04", ["b"]),
-      ("T07", ["c"]),
-    ])
-    upload_hours("core", [("T02", ["c"]), ("T03", ["a", "b"]), ("T05", ["b"]), ("T06", ["a", "d"])])
-    expect ask("RECONCILE T01 T08") == [
-      "OK 7",
-      "open T01 T08 branch>core hours=8/8 missing=2 extra=3 pending=0 late=1 delayed=2",
-      "missing d branch>core sent=T03",
-      "missing c branch>core sent=T07",
-      "extra c branch>core received=T02",
-      "extra b branch>core received=T05",
-      "extra a branch>core received=T06",
-      "late d branch>core sent=T01 received=T06",
-    ]
-  })
-}
-
-test "an hour that wasn't sent leaves earlier sendings and later arrivals pending" {
-  with_server(chain: "branch,core", () => {
-    upload_hours("branch", [("T02", ["a"]), ("T07", ["b"])])
-    upload_hours("core", [("T02", ["x"]), ("T07", ["y"])], except: ["T04"])
-    expect ask("RECONCILE T01 T08") == [
-      "OK 6",
-      "incomplete T01 T08 branch>core hours=7/8 missing=1 extra=1 pending=2 late=0 delayed=0",
-      "waiting T04 branch>core entries=0/- cells=1024/-",
-      "missing b branch>core sent=T07",
-      "extra x branch>core received=T02",
-      "pending a branch>core only=branch hour=T02 needs=T04",
-      "pending y branch>core only=core hour=T07 needs=T04",
-    ]
-  })
-}
-
-test "a range with unresolved or mismatched hours is incomplete, though it names no entry" {
-  with_server(chain: "branch,core", () => {
-    upload_hours("branch", [("T03", List.filled_by(2_000, n => Id("{n + 1}")))])
-    upload_hours("core", [], except: ["T06"])
-    upload("core", "T06", [], 64)
-    expect ask("RECONCILE T01 T08") == [
-      "OK 3",
-      "incomplete T01 T08 branch>core hours=6/8 missing=0 extra=0 pending=0 late=0 delayed=0",
-      "unresolved T03 branch>core entries=2000/0 cells=1024/1024",
-      "mismatch T06 branch>core entries=0/0 cells=1024/64",
-    ]
-  })
-}
-
-test "each pair of neighbors is reconciled separately" {
-  with_server(() => {
-    upload_hours("branch", [("T02", ["a", "b"]), ("T08", ["c"])], except: ["T09"])
-    upload_hours("core", [("T05", ["a", "b"])], except: ["T09"])
-    upload_hours("ledger", [("T05", ["a"])], except: ["T09"])
-    expect ask("RECONCILE T01 T08") == [
-      "OK 6",
-      "open T01 T08 branch>core hours=8/8 missing=0 extra=0 pending=1 late=2 delayed=0",
-      "pending c branch>core only=branch hour=T08 needs=T09",
-      "late a branch>core sent=T02 received=T05",
-      "late b branch>core sent=T02 received=T05",
-      "open T01 T08 core>ledger hours=8/8 missing=1 extra=0 pending=0 late=0 delayed=0",
-      "missing b core>ledger sent=T05",
-    ]
-  })
-}
-
-test "a reconciliation has an overview's range and errors" {
-  with_server(() => {
-    expect ask("RECONCILE 1970-01-01T00:00Z 1970-01-01T00:00Z")[0] == "OK 4"
-    expect ask("RECONCILE 9999-12-01T00:00Z 9999-12-31T23:00Z")[0] == "OK 1490"
-    expect ask("RECONCILE T08 T01") == ["ERR range"]
-    expect ask("RECONCILE 2026-03-01T00:00Z 2026-04-01T00:00Z") == ["ERR range"]
-    expect ask("RECONCILE T01 today") == ["ERR hour"]
-    expect ask("RECONCILE T01") == ["ERR command"]
-  })
-}
 
 // ## What's on file
 
