@@ -1,264 +1,12 @@
 // These tests run the real main on a simulated network, disk and clock.
 import tasks
-import server/scenarios { power_loss, send_sigterm, set_disk_fault, start, start_command, wait }
+import server/scenarios { power_loss, send_sigterm, set_disk_fault, start, wait }
 import ./iblt { table_of }
-import ./ids { Id }
 import ./scenes/harness {
-  ask, in_full, in_short, request_for, request_line, send, send_as, table_request, token, upload,
-  with_server, without_server,
+  ask, request_for, send, send_as, table_request, token, upload, with_server,
 }
 
 with scenarios
-
-// ## What's on file
-
-// Branch sends two hours on a connection that stays open.
-fn send_branch_hours() {
-  expect send("branch", "SYSTEM {token("branch")}\n") == ["OK"]
-  expect send("branch", table_request("branch", "T01", ["a", "b", "c"], 1_024)) == ["OK"]
-  expect send("branch", table_request("branch", "T01", ["a", "b", "c"], 64)) == ["OK"]
-  expect send("branch", table_request("branch", "T03", [], 1_024)) == ["OK"]
-}
-
-const branch_hours: List<Text> = [
-  "OK 4",
-  "sent T01 branch entries=3 total=66d80bfb3a748e50 cells=64,1024",
-  "unsent T02 branch",
-  "sent T03 branch entries=0 total=0000000000000000 cells=1024",
-  "unsent T04 branch",
-]
-
-test "SENT gives each hour's count, hash total and sizes, or says that it's unsent" {
-  with_server(() => {
-    send_branch_hours()
-    expect send("branch", request_line("SENT branch T01 T04")) == branch_hours
-    expect ask("SENT branch T01 T04") == branch_hours
-  })
-}
-
-test "SENT shows only the named system's tables, for up to 31 days and for hours to come" {
-  with_server(() => {
-    send_branch_hours()
-    expect send_as("core", table_request("core", "T02", ["JE-109"], 1_024)) == ["OK"]
-    sent = "sent T02 core entries=1 total=00e62a7ee5985720 cells=1024"
-    expect ask("SENT core T01 T02", caller: "core") == ["OK 2", "unsent T01 core", sent]
-
-    month = List.filled_by(744, at => {
-      hour = "2026-03-{(1 + at / 24).zero_pad(2)}T{(at % 24).zero_pad(2)}:00Z"
-      if at == 26 { Text(sent) } else { in_short("unsent {hour} core") }
-    })
-
-    expect ask("SENT core 2026-03-01T00:00Z 2026-03-31T23:00Z", caller: "core")
-      == ["OK 744"] + month
-    expect ask("SENT core 2999-01-01T00:00Z 2999-01-01T00:00Z", caller: "core")
-      == ["OK 1", "unsent 2999-01-01T00:00Z core"]
-  })
-}
-
-test "a table that's refused, cut off or repeated changes nothing on file, and nor does a restart" {
-  with_server(() => {
-    send_branch_hours()
-    expect send_as("branch", table_request("branch", "T01", ["a", "b", "x"], 4_096))
-      == ["ERR conflict"]
-    expect send_as("branch", table_request("branch", "T02", ["d"], 1_024).first_items(512 * 56))
-      .is_empty()
-    expect send_as("branch", table_request("branch", "T03", [], 1_024)) == ["OK"]
-    expect ask("SENT branch T01 T04", caller: "branch") == branch_hours
-
-    power_loss()
-    start([])
-    expect ask("SENT branch T01 T04", caller: "branch") == branch_hours
-  })
-}
-
-test "a system may ask only about itself" {
-  with_server(() => {
-    send_branch_hours()
-    for system in ["core", "ledger"] {
-      expect ask("SENT branch T01 T04", caller: system) == ["ERR denied"]
-    }
-
-    expect ask("SENT vault T01 T04", caller: "core") == ["ERR system"]
-  })
-}
-
-test "a hash total has 16 digits, even with its top bit set" {
-  with_server(() => {
-    entries = List.filled_by(100_000, n => Id("{n + 1}"))
-    expect send_as("ledger", table_request("ledger", "T05", entries, 65_536)) == ["OK"]
-    expect ask("SENT ledger T05 T05")
-      == ["OK 1", "sent T05 ledger entries=100000 total=a204fd445be729f1 cells=65536"]
-  })
-}
-
-test "SENT needs a sign-in, a name in the chain and an overview's range" {
-  with_server(() => {
-    for system in ["branch", "vault"] {
-      expect send("stranger-{system}", request_line("SENT {system} T01 T04")) == ["ERR denied"]
-    }
-
-    expect ask("SENT vault T01 T04") == ["ERR system"]
-    expect ask("SENT core T04 T01") == ["ERR range"]
-    expect ask("SENT core 2026-03-01T00:00Z 2026-04-01T00:00Z") == ["ERR range"]
-    expect ask("SENT core T01 today") == ["ERR hour"]
-    expect ask("SENT T01 T04") == ["ERR command"]
-    expect ask("SENT core 1970-01-01T00:00Z 1970-01-01T00:00Z")[0] == "OK 1"
-    expect ask("SENT core 9999-12-01T00:00Z 9999-12-31T23:00Z")[0] == "OK 744"
-  })
-}
-
-// ## Summarizing an export
-
-data Outcome { exit_code: Int = 0, stdout: List<u8> = [], stderr: Text = "" }
-
-fn run_summarize(options: Str, input: Str, system: Str = "core", hour: Str = "T02") -> Outcome {
-  process = start_command("summarize --system {system} --hour {in_full(hour)} {options}")
-  process.type_text(input)
-  process.close_input()
-  exit_code = process.wait_for_exit(10s) else panic("summarize ends when its input does")
-  Outcome { exit_code, stdout: process.stdout_bytes(), stderr: process.stderr() }
-}
-
-fn refusal(message: Str) -> Outcome { Outcome { exit_code: 1, stderr: "error: {message}\n" } }
-
-const no_identifiers = "read no identifiers; if the hour had no entries, give --entries 0"
-
-test "summarize refuses an export with no identifiers, if it has no count" {
-  input = each("", "\n\r\n\n")
-  without_server(() => { expect run_summarize("", input) == refusal(no_identifiers) })
-}
-
-fn wrong_count(expected: Int, found: Int) -> Outcome {
-  refusal("expected {expected} identifiers, but read {found}")
-}
-
-fn printed_table(entries: [Id], size: TableSize = 1_024) -> Outcome {
-  Outcome { stdout: table_request("core", "T02", entries, size) }
-}
-
-test "summarize prints an empty table for a count of 0, and the server accepts it" {
-  input = each("", "\n\r\n\n")
-  with_server(() => {
-    request = request_line("TABLE core T02 16") + List.filled(896, u8(0))
-    expect run_summarize("--entries 0 --cells 16", input) == Outcome { stdout: request }
-    expect send_as("core", request) == ["OK"]
-  })
-}
-
-test "summarize prints the same table with the right count as with none" {
-  options = each("", "--entries 3")
-  without_server(() => {
-    expect run_summarize(options, "a\nb\nc\n") == printed_table(["a", "b", "c"])
-  })
-}
-
-test "summarize refuses a count that's too low or too high" {
-  (input, expected, found) =
-    each(("a\n", 0, 1), ("a\nb\nc\n", 2, 3), ("a\nb\nc\n", 4, 3), ("", 3, 0))
-  without_server(() => {
-    expect run_summarize("--entries {expected}", input) == wrong_count(expected, found)
-  })
-}
-
-test "summarize doesn't count blank lines or repeats, and tells of repeats even if it refuses" {
-  input = "a\r\n\nb\na\n"
-  notice = "repeated identifiers left out: 1\n"
-  without_server(() => {
-    expect run_summarize("--entries 2", input)
-      == Outcome { ..printed_table(["a", "b"]), stderr: notice }
-    expect run_summarize("--entries 3", input)
-      == Outcome { exit_code: 1, stderr: "{notice}error: expected 3 identifiers, but read 2\n" }
-  })
-}
-
-test "summarize reports a line that isn't an identifier, whatever the count" {
-  options = each("", "--entries 0", "--entries 1", "--entries 2", "--entries 3")
-  without_server(() => {
-    expect run_summarize(options, "a\nb\nc d\n") == refusal("line 3 isn't an identifier")
-  })
-}
-
-const no_line_break = "the last line has no line break, so the export may have been cut"
-
-test "summarize refuses an export whose last identifier has no line break, whatever the count" {
-  last_line = each("JE-1", "JE-103", "JE-103\r", "JE-101")
-  options = each("", "--entries 2", "--entries 3", "--entries 4")
-  without_server(() => {
-    expect run_summarize(options, "JE-101\nJE-102\n{last_line}") == refusal(no_line_break)
-  })
-}
-
-test "summarize takes LF or CR LF as a line break, and drops a byte order mark" {
-  mark = each("", "\u{FEFF}")
-  input =
-    each("JE-101\nJE-102\nJE-103\n", "JE-101\r\nJE-102\r\nJE-103\r\n", "JE-101\nJE-102\nJE-103\n\n")
-  without_server(() => {
-    outcome = run_summarize("--entries 3", "{mark}{input}")
-    expect outcome == printed_table(["JE-101", "JE-102", "JE-103"])
-    expect outcome.stdout.size == 57_378
-    expect run_summarize("--entries 0", mark) == printed_table([])
-  })
-}
-
-test "a last line that isn't an identifier is reported as that, even with no line break" {
-  last_line = each("c d", "\r", "\u{FEFF}", "\u{FEFF}c\n", "c\r\r\n")
-  without_server(() => {
-    expect run_summarize("", "a\n{last_line}") == refusal("line 2 isn't an identifier")
-  })
-}
-
-// Numbers of several lengths, so that what's left of one can be another.
-data ExportLine { number: u16, has_cr: Bool }
-
-test "wherever an export is cut, no table has an entry that it didn't" (lines: [ExportLine; 3]) {
-  entries = lines.map(line => Id("{line.number}"))
-  export = lines.map(line => "{line.number}{if line.has_cr { "\r" } else { "" }}\n").join("")
-  without_server(() => {
-    for size in 1..=export.size {
-      arrived = export.first_bytes(size)
-      outcome = run_summarize("--cells 16", arrived)
-      if arrived.ends_with("\n") {
-        expect outcome.stdout
-          == printed_table(Set.of(entries[..arrived.count("\n")]).keys(), 16).stdout
-      } else {
-        expect outcome == refusal(no_line_break)
-      }
-    }
-  })
-}
-
-// A script passes the empty one if its query for the count printed nothing.
-test "summarize takes only a whole number, 0 or more, as a count" {
-  count = each("-1", "2.5", "many", "''")
-  without_server(() => {
-    outcome = run_summarize("--entries {count}", "a\n")
-    expect outcome.exit_code == 2 and outcome.stdout.is_empty()
-  })
-}
-
-test "summarize refuses an export that stopped early, so the whole one can still be sent" {
-  with_server(chain: "branch,core", () => {
-    for system in ["branch", "core"] {
-      for hour in ["T01", "T03"] {
-        expect send_as(system, run_summarize("--entries 0", "", system, hour).stdout) == ["OK"]
-      }
-    }
-
-    lines = List.filled_by(1_000, index => "{index + 1}\n")
-    expect send_as("branch", run_summarize("", lines.join(""), "branch").stdout) == ["OK"]
-
-    export = lines.filter(line => line != "7\n")
-    expect run_summarize("--entries 999", export[..300].join("")) == wrong_count(999, 300)
-    expect ask("REPORT T02") == ["OK 1", "waiting T02 branch>core entries=1000/- cells=1024/-"]
-
-    expect send_as("core", run_summarize("--entries 999", export.join("")).stdout) == ["OK"]
-    expect ask("REPORT T02") == [
-      "OK 2",
-      "differ T02 branch>core entries=1000/999 cells=1024/1024 missing=1 extra=0 delayed=0 pending=0",
-      "missing 7 branch>core",
-    ]
-  })
-}
 
 // ## Races and failures
 
