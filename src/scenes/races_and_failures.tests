@@ -1,14 +1,10 @@
-// These tests run the real main on a simulated network, disk and clock.
+// Callers who act at the same time, and a connection, a disk or a process that fails.
 import tasks
 import server/scenarios { power_loss, send_sigterm, set_disk_fault, start, wait }
-import ./iblt { table_of }
-import ./scenes/harness {
-  ask, request_for, send, send_as, table_request, token, upload, with_server,
-}
+import ../iblt { table_of, TableSize }
+import ./harness { ask, request_for, send, send_as, table_request, token, upload, with_server }
 
 with scenarios
-
-// ## Races and failures
 
 test "of two senders that race with different entries, just one is accepted" {
   size = each(TableSize(16), TableSize(64))
@@ -124,6 +120,8 @@ test "each of several senders that race finds its size on file as soon as it has
     expect sizes_on_file() == "16,64"
   })
 }
+
+// ## Failures
 
 test "a table that's cut off leaves nothing behind" {
   with_server(() => {
