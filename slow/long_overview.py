@@ -14,29 +14,19 @@ import time
 from concurrent.futures import ThreadPoolExecutor
 
 sys.path.insert(0, os.path.join(os.path.dirname(os.path.abspath(__file__)), "..", "test"))
-from collector import ask, hour, server, upload
-from sender import table_request
+from collector import ask, hour, send, server
+from sender import table_of
 
 CELLS = 65536
 HOURS = 96
 SECONDS = 100
 OVERVIEW = f"OVERVIEW {hour(0)} {hour(HOURS - 1)}"
-
-
-def cells_of(ids):
-    return table_request("any", hour(0), CELLS, ids).split(b"\n", 1)[1]
-
-
-def send(system, numbers, cells):
-    for number in numbers:
-        upload(system, f"TABLE {system} {hour(number)} {CELLS}\n".encode() + cells)
-
-
-FULL = cells_of(f"JE-{n}" for n in range(40_000))
+FULL, EMPTY = table_of(CELLS, (f"JE-{n}" for n in range(40_000))), table_of(CELLS, [])
 
 with server(memory="128M", chain=["branch", "core"]) as process, ThreadPoolExecutor(2) as pool:
-    send("branch", range(HOURS), FULL)
-    send("core", range(HOURS), cells_of([]))
+    for number in range(HOURS):
+        send("branch", number, FULL)
+        send("core", number, EMPTY)
 
     start = time.monotonic()
     expected = ask(OVERVIEW)
@@ -45,7 +35,7 @@ with server(memory="128M", chain=["branch", "core"]) as process, ThreadPoolExecu
 
     start = time.monotonic()
     overview = pool.submit(ask, OVERVIEW)
-    uploads = pool.submit(send, "branch", range(1000, 1030), FULL)
+    uploads = pool.submit(lambda: [send("branch", number, FULL) for number in range(1000, 1030)])
     while not overview.done():
         time.sleep(share)
         process.send_signal(signal.SIGSTOP)

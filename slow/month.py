@@ -15,8 +15,8 @@ import time
 from concurrent.futures import ThreadPoolExecutor
 
 sys.path.insert(0, os.path.join(os.path.dirname(os.path.abspath(__file__)), "..", "test"))
-from collector import CHAIN, ask, hour, server, upload
-from sender import hash_total, table_request
+from collector import CHAIN, ask, hour, send, server
+from sender import hash_total, table_of
 
 CELLS = 65536
 MONTH = 31 * 24
@@ -26,16 +26,8 @@ STRAYS = 49_000
 COMMON = [os.urandom(20).hex() for _ in range(200_000)]
 
 
-def cells_of(ids):
-    return table_request("any", hour(0), CELLS, COMMON + ids).split(b"\n", 1)[1]
-
-
-def send(system, number, cells):
-    upload(system, f"TABLE {system} {hour(number)} {CELLS}\n".encode() + cells)
-
-
 batches = [[f"{letter}{n:039}" for n in range(count)] for letter, count in zip("abcdef", [STRAYS] * 4 + [4_000, STRAYS])]
-quiet, *outage, delay = [cells_of(ids) for ids in [[]] + batches]
+quiet, *outage, delay = [table_of(CELLS, COMMON + ids) for ids in [[]] + batches]
 even, odd = ({number: delay for number in range(start, MONTH + 2, 2)} for start in (12, 13))
 tables = {
     "branch": {**dict(enumerate(outage, 1)), **even},

@@ -3,32 +3,26 @@
 
 It has the server and the arguments of waits.py.
 """
-import os
 import socket
 import struct
 import time
 from concurrent.futures import ThreadPoolExecutor
 
-from collector import ask, hour, token
-from waits import FULL, HOURS, full_server, overview, promptly, reconciliation, send
+from collector import AUDITOR, ask, half_close, hour, send, sign_in
+from waits import FULL, HOURS, full_server, overview, promptly, reconciliation
 
 BUSY = ["ERR busy"]
 
 
 def begin(request):
     """Sends an auditor's request, and returns the connection."""
-    connection = socket.create_connection(("127.0.0.1", int(os.environ["PORT"])), timeout=600)
-    connection.sendall(f"AUDITOR {token('ann')}\n".encode())
-    assert connection.recv(3) == b"OK\n"
+    connection = sign_in(AUDITOR)
     connection.sendall(f"{request}\n".encode())
     return connection
 
 
 def ask_half_closed(request):
-    """Closes just the sending side, as `nc -N` does, and returns every line that arrives."""
-    with begin(request) as connection:
-        connection.shutdown(socket.SHUT_WR)
-        return connection.makefile("r").read().splitlines()
+    return half_close(sign_in(AUDITOR), f"{request}\n".encode())
 
 
 def whole(lines):

@@ -5,7 +5,10 @@ import os
 import socket
 import subprocess
 
+from sender import table_request
+
 CHAIN = ["branch", "core", "ledger"]
+AUDITOR = "ann"
 
 
 def hour(number):
@@ -23,7 +26,7 @@ def server(memory="512M", chain=CHAIN):
         os.environ,
         STET_MEMORY=memory,
         SYSTEM_TOKENS=",".join(f"{name}:{token(name)}" for name in chain),
-        AUDITOR_TOKENS=f"ann:{token('ann')}",
+        AUDITOR_TOKENS=f"{AUDITOR}:{token(AUDITOR)}",
     )
     command = [os.environ["PROGRAM"], "serve", "--listen", f"127.0.0.1:{os.environ['PORT']}", "--chain", ",".join(chain)]
     with subprocess.Popen(command, env=environment, stdout=subprocess.PIPE) as process:
@@ -34,16 +37,29 @@ def server(memory="512M", chain=CHAIN):
             process.kill()
 
 
+def connect(timeout=300):
+    return socket.create_connection(("127.0.0.1", int(os.environ["PORT"])), timeout=timeout)
+
+
+def sign_in_line(caller):
+    return f"{'AUDITOR' if caller == AUDITOR else 'SYSTEM'} {token(caller)}\n".encode()
+
+
+def sign_in(caller):
+    """Returns a new connection, on which the auditor or a system has signed in."""
+    connection = connect()
+    connection.sendall(sign_in_line(caller))
+    assert connection.recv(3) == b"OK\n"
+    return connection
+
+
 class Refused(Exception):
     """The reply wasn't OK. The arguments are its words."""
 
 
-def exchange(sign_in, request):
+def exchange(caller, request):
     """Returns the lines that follow the reply's OK."""
-    with socket.create_connection(("127.0.0.1", int(os.environ["PORT"])), timeout=300) as connection:
-        replies = connection.makefile("r")
-        connection.sendall(sign_in.encode() + b"\n")
-        assert replies.readline() == "OK\n"
+    with sign_in(caller) as connection, connection.makefile("r") as replies:
         connection.sendall(request)
         status = replies.readline().split()
         if status[:1] != ["OK"]:
@@ -51,9 +67,17 @@ def exchange(sign_in, request):
         return [replies.readline().rstrip("\n") for _ in range(int(status[1]) if status[1:] else 0)]
 
 
-def upload(system, request):
-    exchange(f"SYSTEM {token(system)}", request)
+def send(system, number, table):
+    exchange(system, table_request(system, hour(number), table))
 
 
-def ask(request):
-    return exchange(f"AUDITOR {token('ann')}", request.encode() + b"\n")
+def ask(line):
+    return exchange(AUDITOR, f"{line}\n".encode())
+
+
+def half_close(connection, requests):
+    """Sends the bytes, closes just the sending side as `nc -N` does, and returns every line that arrives."""
+    with connection:
+        connection.sendall(requests)
+        connection.shutdown(socket.SHUT_WR)
+        return connection.makefile("r").read().splitlines()

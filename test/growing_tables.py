@@ -3,33 +3,28 @@
 import time
 from concurrent.futures import ThreadPoolExecutor
 
-from collector import ask, hour, server, upload
-from sender import table_request
+from collector import ask, hour, send, server
+from sender import table_of
 
 AUDITORS = 5
 SMALL_HOURS = range(300)
 LARGE_HOURS = range(300, 304)
 
 
-def table(cells, entries):
-    ids = (f"{n:040}" for n in range(entries))
-    return cells, table_request("any", hour(0), cells, ids).split(b"\n", 1)[1]
-
-
-def send(numbers, sent, received):
+def send_losses(numbers, sent, received):
     for number in numbers:
-        for system, (cells, body) in (("branch", sent), ("core", received)):
-            upload(system, f"TABLE {system} {hour(number)} {cells}\n".encode() + body)
+        send("branch", number, sent)
+        send("core", number, received)
 
 
-SMALL = table(2048, 1300), table(2048, 0)
-LARGE = table(65536, 49_000), table(65536, 0)
+SMALL = table_of(2048, (f"{n:040}" for n in range(1300))), table_of(2048, [])
+LARGE = table_of(65536, (f"{n:040}" for n in range(49_000))), table_of(65536, [])
 
 with server(memory="128M", chain=["branch", "core"]), ThreadPoolExecutor(AUDITORS) as pool:
-    send(SMALL_HOURS, *SMALL)
+    send_losses(SMALL_HOURS, *SMALL)
     overviews = [pool.submit(ask, f"OVERVIEW {hour(0)} {hour(LARGE_HOURS[-1])}") for _ in range(AUDITORS)]
     time.sleep(0.2)
-    send(LARGE_HOURS, *LARGE)
+    send_losses(LARGE_HOURS, *LARGE)
 
     for overview in overviews:
         lines = [" ".join(line.split()[:4]) for line in overview.result()]

@@ -7,8 +7,8 @@ import socket
 import subprocess
 from concurrent.futures import ThreadPoolExecutor
 
-from collector import hour, server, token, upload
-from sender import table_request
+from collector import hour, send, server, token
+from sender import table_of
 
 README = (pathlib.Path(__file__).resolve().parent.parent / "README.md").read_text()
 TALK = re.search(r"^    talk\(\) .*\n", README, re.MULTILINE)[0]
@@ -38,7 +38,7 @@ def hours_after(arrived):
 
 with server():
     for number in (1, 2):
-        upload("core", table_request("core", hour(number), 16, ["a"]))
+        send("core", number, table_of(16, ["a"]))
 
     assert hours_to_send(1, 2) == (0, [])
     assert hours_to_send(0, 3) == (0, [hour(0), hour(3)])

@@ -2,20 +2,15 @@
 """Checks that the largest reports are answered in the memory that README.md says they need."""
 import shutil
 
-from collector import ask, hour, server, upload
-from sender import table_request
+from collector import ask, hour, send, server
+from sender import table_of
 
 CELLS = 65536
 STRAYS = 49_000  # This is about as many as the largest table can name.
 MONTH = 31 * 24
 
-
-def cells_of(ids):
-    return table_request("any", hour(0), CELLS, ids).split(b"\n", 1)[1]
-
-
-EMPTY = cells_of([])
-EARLY, LATE = (cells_of(f"{letter}{n:039}" for n in range(STRAYS)) for letter in "ab")
+EMPTY = table_of(CELLS, [])
+EARLY, LATE = (table_of(CELLS, (f"{letter}{n:039}" for n in range(STRAYS))) for letter in "ab")
 
 
 def check(systems, name_size):
@@ -24,8 +19,8 @@ def check(systems, name_size):
     with server(memory=f"{128 + 20 * (systems - 3)}M", chain=chain):
         # Every pair differs as much as it can in all three hours, and in the longest kind of line.
         for at, system in enumerate(chain):
-            for number, cells in enumerate([EARLY, EMPTY, LATE] if at % 2 else [EMPTY, LATE, EMPTY]):
-                upload(system, f"TABLE {system} {hour(number)} {CELLS}\n".encode() + cells)
+            for number, table in enumerate([EARLY, EMPTY, LATE] if at % 2 else [EMPTY, LATE, EMPTY]):
+                send(system, number, table)
 
         # The first report fills the store's cache, which leaves less for the second.
         for _ in range(2):

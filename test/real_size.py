@@ -6,7 +6,7 @@ import random
 import subprocess
 from concurrent.futures import ThreadPoolExecutor
 
-from collector import CHAIN, ask, hour, server, upload
+from collector import CHAIN, ask, exchange, hour, server
 from sender import hash_total
 
 CELLS = 65536
@@ -53,11 +53,11 @@ def expected_report(records, number):
     return lines
 
 
-def send(system, number, entries):
+def summarize_and_send(system, number, entries):
     command = [os.environ["PROGRAM"], "summarize", "--system", system, "--hour", hour(number), "--cells", str(CELLS)]
     command += ["--entries", str(len(entries))]
     export = "".join(f"{entry}\n" for entry in entries)
-    upload(system, subprocess.run(command, input=export.encode(), stdout=subprocess.PIPE, check=True).stdout)
+    exchange(system, subprocess.run(command, input=export.encode(), stdout=subprocess.PIPE, check=True).stdout)
 
 
 records = {"branch": [{f"JE-{number}-{n:035}" for n in range(ENTRIES[number])} for number in HOURS]}
@@ -66,11 +66,12 @@ records["ledger"] = copied(records["core"], "ledger")
 reports = {number: expected_report(records, number) for number in (1, 2, 3)}
 
 with server(), ThreadPoolExecutor(3) as pool:
-    list(pool.map(lambda job: send(*job), [(name, number, records[name][number]) for number in HOURS for name in CHAIN]))
+    jobs = [(name, number, records[name][number]) for number in HOURS for name in CHAIN]
+    list(pool.map(lambda job: summarize_and_send(*job), jobs))
 
     # A whole hour's batch that went nowhere is far more than a table can decode.
-    send("branch", 10, records["branch"][3])
-    send("core", 10, [])
+    summarize_and_send("branch", 10, records["branch"][3])
+    summarize_and_send("core", 10, [])
 
 # A server with too little memory for the largest reports still answers about other hours.
 with server(memory="48M"):

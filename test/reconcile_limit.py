@@ -4,23 +4,12 @@ import itertools
 import shutil
 from concurrent.futures import ThreadPoolExecutor
 
-from collector import Refused, ask, hour, server, upload
-from sender import table_request
+from collector import Refused, ask, hour, send, server
+from sender import table_of
 
 CELLS = 65536
 AUDITORS = 6
-
-
-def cells_of(ids):
-    return table_request("any", hour(0), CELLS, ids).split(b"\n", 1)[1]
-
-
-EMPTY = cells_of([])
-
-
-def send(system, tables, numbers):
-    for number in numbers:
-        upload(system, f"TABLE {system} {hour(number)} {CELLS}\n".encode() + tables.get(number, EMPTY))
+EMPTY = table_of(CELLS, [])
 
 
 def reconcile(first, last):
@@ -38,8 +27,10 @@ def heading(verdict, first, last, link, missing=0, late=0, delayed=0):
 
 lost = {number: sorted(f"{number}-{n}" for n in range(1, 40_001)) for number in range(1, 6)}
 with server(memory="128M", chain=["branch", "core"]):
-    send("branch", {number: cells_of(ids) for number, ids in {**lost, 6: ["a"]}.items()}, range(10))
-    send("core", {}, range(10))
+    for number in range(10):
+        send("branch", number, table_of(CELLS, {**lost, 6: ["a"]}.get(number, [])))
+        send("core", number, EMPTY)
+
     assert reconcile(1, 6) == "ERR large"
     assert reconcile(1, 5) == [heading("open", 1, 5, "branch>core", missing=200_000)] + [
         f"missing {entry} branch>core sent={hour(number)}" for number, ids in lost.items() for entry in ids
@@ -50,9 +41,9 @@ shutil.rmtree("data")
 # This takes the most memory: the first pair's 200,000 entries have the longest identifiers, and
 # they're all held while both pairs' fullest tables are decoded.
 batches = [[f"{letter}{n:039}" for n in range(count)] for letter, count in zip("abcdef", [49_000] * 4 + [4_000, 49_000])]
-*outage, delay = [cells_of(ids) for ids in batches]
+*outage, delay = [table_of(CELLS, ids) for ids in batches]
 branch = {**dict(enumerate(outage, 1)), 12: delay}
-core = {**dict(enumerate(outage, 7)), 13: delay, 16: cells_of(["a"])}
+core = {**dict(enumerate(outage, 7)), 13: delay, 16: table_of(CELLS, ["a"])}
 branch[16] = core[16]
 ledger = {**dict(enumerate(outage, 7)), 14: delay}
 expected = [
@@ -67,11 +58,13 @@ expected = [
 
 with server(memory="128M"), ThreadPoolExecutor(AUDITORS) as pool:
     for system, tables in (("branch", branch), ("core", core), ("ledger", ledger)):
-        send(system, tables, range(17))
+        for number in range(17):
+            send(system, number, tables.get(number, EMPTY))
 
     # The limit is on the whole reply. Hour 16 adds just one entry, and it's the second pair's.
     replies = pool.submit(lambda: [reconcile(1, 15), reconcile(1, 15), reconcile(1, 16)])
-    send("branch", {}, itertools.takewhile(lambda _: not replies.done(), range(100, 200)))
+    for number in itertools.takewhile(lambda _: not replies.done(), range(100, 200)):
+        send("branch", number, EMPTY)
     assert replies.result() == [expected, expected, "ERR large"]
 
     # These don't fit in memory together, so they have to take turns.

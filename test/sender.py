@@ -3,7 +3,7 @@ import hashlib
 import struct
 
 
-def table_request(system, hour, size, ids):
+def table_of(size, ids):
     cells = [[0] * 7 for _ in range(size)]
     for entry in set(ids):
         digest = hashlib.sha256(entry.encode()).digest()
@@ -11,7 +11,11 @@ def table_request(system, hour, size, ids):
         for quarter, hashed in enumerate(struct.unpack(">4I", digest[:16])):
             place = quarter * (size // 4) + hashed % (size // 4)
             cells[place] = [(a + b) % 2**64 for a, b in zip(cells[place], value)]
-    return f"TABLE {system} {hour} {size}\n".encode() + b"".join(struct.pack(">7Q", *cell) for cell in cells)
+    return b"".join(struct.pack(">7Q", *cell) for cell in cells)
+
+
+def table_request(system, hour, table):
+    return f"TABLE {system} {hour} {len(table) // 56}\n".encode() + table
 
 
 def hash_total(ids):

@@ -3,7 +3,7 @@
 import os
 import subprocess
 
-from sender import table_request
+from sender import table_of, table_request
 
 HOUR = "2027-01-05T09:00Z"
 
@@ -15,12 +15,16 @@ def summarize(text, hour=HOUR, cells=16, entries=None):
     return subprocess.run(command, input=text.encode(), capture_output=True, timeout=30)
 
 
+def expected_request(cells, ids):
+    return table_request("core", HOUR, table_of(cells, ids))
+
+
 ids = [f"JE-{n}" for n in range(5000)] + ["~" * size for size in range(1, 41)]
 for cells in (16, 1024, 65536):
     for entries in (None, len(ids)):
-        assert summarize("\n".join(ids) + "\n", cells=cells, entries=entries).stdout == table_request("core", HOUR, cells, ids), cells
+        assert summarize("\n".join(ids) + "\n", cells=cells, entries=entries).stdout == expected_request(cells, ids), cells
 
-assert summarize("", entries=0).stdout == table_request("core", HOUR, 16, [])
+assert summarize("", entries=0).stdout == expected_request(16, [])
 
 for lines, entries, message in (
     (0, None, "read no identifiers; if the hour had no entries, give --entries 0"),
@@ -35,7 +39,7 @@ cut = summarize("\n".join(ids), entries=len(ids))
 assert (cut.returncode, cut.stdout) == (1, b"") and b"the last line has no line break" in cut.stderr, cut
 
 untidy = summarize("a\r\n\r\nb\na\n")
-assert untidy.stdout == table_request("core", HOUR, 16, ["a", "b"])
+assert untidy.stdout == expected_request(16, ["a", "b"])
 assert b"repeated identifiers left out: 1\n" in untidy.stderr, untidy.stderr
 
 for bad in ("a b", "x" * 41, "é"):

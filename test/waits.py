@@ -11,22 +11,14 @@ import sys
 import time
 from concurrent.futures import ThreadPoolExecutor
 
-from collector import CHAIN, ask, hour, server, upload
-from sender import table_request
+from collector import CHAIN, ask, hour, send, server
+from sender import table_of
 
 HOURS, COMMON = map(int, sys.argv[1:] or (96, 0))
 CELLS = 65536
 STRAYS = 49_000
 MAX_WAIT = 10
 LINKS = [f"{upstream}>{downstream}" for upstream, downstream in zip(CHAIN, CHAIN[1:])]
-
-
-def cells_of(ids, size=CELLS):
-    return table_request("any", hour(0), size, ids).split(b"\n", 1)[1]
-
-
-def send(system, number, cells):
-    upload(system, f"TABLE {system} {hour(number)} {len(cells) // 56}\n".encode() + cells)
 
 
 def has_strays(system, number):
@@ -52,8 +44,8 @@ def reconciliation(last):
 
 
 ids = [random.Random(n).randbytes(20).hex() for n in range(STRAYS + COMMON)]
-FULL, QUIET = cells_of(ids), cells_of(ids[STRAYS:])
-UPLOADS = [FULL, FULL, *(cells_of(["a"], size) for size in (32768, 4096, 16))]
+FULL, QUIET = table_of(CELLS, ids), table_of(CELLS, ids[STRAYS:])
+UPLOADS = [FULL, FULL, *(table_of(size, ["a"]) for size in (32768, 4096, 16))]
 new_hours = itertools.count(1000)
 
 
@@ -82,9 +74,9 @@ def check_uploads_during(*questions):
         replies = [pool.submit(ask, request) for request in requests]
 
         def count_uploads(system):
-            for count, cells in enumerate(itertools.cycle(UPLOADS)):
+            for count, table in enumerate(itertools.cycle(UPLOADS)):
                 time.sleep(min(3, HOURS / 200))
-                promptly(send, system, next(new_hours), cells)
+                promptly(send, system, next(new_hours), table)
                 if all(reply.done() for reply in replies):
                     return count
 
