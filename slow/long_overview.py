@@ -15,13 +15,12 @@ from concurrent.futures import ThreadPoolExecutor
 
 sys.path.insert(0, os.path.join(os.path.dirname(os.path.abspath(__file__)), "..", "test"))
 from collector import ask, hour, send, server
-from sender import table_of
+from fullest import largest_table
 
-CELLS = 65536
 HOURS = 96
 SECONDS = 100
 OVERVIEW = f"OVERVIEW {hour(0)} {hour(HOURS - 1)}"
-FULL, EMPTY = table_of(CELLS, (f"JE-{n}" for n in range(40_000))), table_of(CELLS, [])
+FULL, EMPTY = largest_table(f"JE-{n}" for n in range(40_000)), largest_table([])
 
 with server(memory="128M", chain=["branch", "core"]) as process, ThreadPoolExecutor(2) as pool:
     for number in range(HOURS):

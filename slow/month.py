@@ -16,40 +16,30 @@ from concurrent.futures import ThreadPoolExecutor
 
 sys.path.insert(0, os.path.join(os.path.dirname(os.path.abspath(__file__)), "..", "test"))
 from collector import CHAIN, ask, hour, send, server
-from sender import hash_total, table_of
-
-CELLS = 65536
-MONTH = 31 * 24
-STRAYS = 49_000
+from fullest import CELLS, MONTH, STRAYS, Outage, heading, largest_table, longest_ids
+from sender import hash_total
 
 # Every system has these in every hour. They fill the cells, so that the store can't compress them.
 COMMON = [os.urandom(20).hex() for _ in range(200_000)]
+DELAYED = longest_ids("f")
 
-
-batches = [[f"{letter}{n:039}" for n in range(count)] for letter, count in zip("abcdef", [STRAYS] * 4 + [4_000, STRAYS])]
-quiet, *outage, delay = [table_of(CELLS, COMMON + ids) for ids in [[]] + batches]
+outage, quiet, delay = Outage(COMMON), largest_table(COMMON), largest_table(COMMON + DELAYED)
 even, odd = ({number: delay for number in range(start, MONTH + 2, 2)} for start in (12, 13))
 tables = {
-    "branch": {**dict(enumerate(outage, 1)), **even},
-    "core": {**dict(enumerate(outage, 7)), **odd},
-    "ledger": {**dict(enumerate(outage, 7)), **even},
+    "branch": {**outage.tables_by_hour("branch"), **even},
+    "core": {**outage.tables_by_hour("core"), **odd},
+    "ledger": {**outage.tables_by_hour("ledger"), **even},
 }
 
-
-def heading(link, late):
-    counts = f"missing=0 extra=0 pending=0 late={late} delayed={STRAYS * len(even)}"
-    return f"clear {hour(1)} {hour(MONTH)} {link} hours={MONTH}/{MONTH} {counts}"
-
-
-late = [
-    f"late {entry} branch>core sent={hour(number)} received={hour(number + 6)}"
-    for number, ids in enumerate(batches[:5], 1)
-    for entry in ids
+expected = [
+    heading("clear", 1, MONTH, "branch>core", late=200_000, delayed=STRAYS * len(even)),
+    *outage.late_lines(),
+    heading("clear", 1, MONTH, "core>ledger", delayed=STRAYS * len(even)),
 ]
 
 totals = {
-    cells: f"entries={len(COMMON + ids)} total={hash_total(COMMON + ids)}"
-    for cells, ids in zip([quiet, *outage, delay], [[]] + batches)
+    table: f"entries={len(COMMON + ids)} total={hash_total(COMMON + ids)}"
+    for table, ids in [(quiet, []), (delay, DELAYED), *zip(outage.tables, outage.batches)]
 }
 
 
@@ -78,5 +68,5 @@ with server(memory="128M"), ThreadPoolExecutor(len(CHAIN) + 1) as pool:
             time.sleep(1)
 
     list(pool.map(keep_sending, CHAIN))
-    assert reply.result() == [heading("branch>core", len(late)), *late, heading("core>ledger", 0)]
+    assert reply.result() == expected
     print(f"reconciled in {time.monotonic() - start:.0f} s")

@@ -4,6 +4,7 @@ import time
 from concurrent.futures import ThreadPoolExecutor
 
 from collector import ask, hour, send, server
+from fullest import largest_table, longest_ids
 from sender import table_of
 
 AUDITORS = 5
@@ -17,8 +18,8 @@ def send_losses(numbers, sent, received):
         send("core", number, received)
 
 
-SMALL = table_of(2048, (f"{n:040}" for n in range(1300))), table_of(2048, [])
-LARGE = table_of(65536, (f"{n:040}" for n in range(49_000))), table_of(65536, [])
+SMALL = table_of(2048, longest_ids("0", 1300)), table_of(2048, [])
+LARGE = largest_table(longest_ids("0")), largest_table([])
 
 with server(memory="128M", chain=["branch", "core"]), ThreadPoolExecutor(AUDITORS) as pool:
     send_losses(SMALL_HOURS, *SMALL)

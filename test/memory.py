@@ -3,14 +3,10 @@
 import shutil
 
 from collector import ask, hour, send, server
-from sender import table_of
+from fullest import MONTH, STRAYS, largest_table, longest_ids
 
-CELLS = 65536
-STRAYS = 49_000  # This is about as many as the largest table can name.
-MONTH = 31 * 24
-
-EMPTY = table_of(CELLS, [])
-EARLY, LATE = (table_of(CELLS, (f"{letter}{n:039}" for n in range(STRAYS))) for letter in "ab")
+EMPTY = largest_table([])
+EARLY, LATE = (largest_table(longest_ids(letter)) for letter in "ab")
 
 
 def check(systems, name_size):

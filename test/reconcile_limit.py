@@ -5,11 +5,10 @@ import shutil
 from concurrent.futures import ThreadPoolExecutor
 
 from collector import Refused, ask, hour, send, server
-from sender import table_of
+from fullest import STRAYS, Outage, heading, largest_table, longest_ids
 
-CELLS = 65536
 AUDITORS = 6
-EMPTY = table_of(CELLS, [])
+EMPTY = largest_table([])
 
 
 def reconcile(first, last):
@@ -19,16 +18,10 @@ def reconcile(first, last):
         return " ".join(refusal.args)
 
 
-def heading(verdict, first, last, link, missing=0, late=0, delayed=0):
-    hours = last - first + 1
-    counts = f"missing={missing} extra=0 pending=0 late={late} delayed={delayed}"
-    return f"{verdict} {hour(first)} {hour(last)} {link} hours={hours}/{hours} {counts}"
-
-
 lost = {number: sorted(f"{number}-{n}" for n in range(1, 40_001)) for number in range(1, 6)}
 with server(memory="128M", chain=["branch", "core"]):
     for number in range(10):
-        send("branch", number, table_of(CELLS, {**lost, 6: ["a"]}.get(number, [])))
+        send("branch", number, largest_table({**lost, 6: ["a"]}.get(number, [])))
         send("core", number, EMPTY)
 
     assert reconcile(1, 6) == "ERR large"
@@ -38,22 +31,15 @@ with server(memory="128M", chain=["branch", "core"]):
 
 shutil.rmtree("data")
 
-# This takes the most memory: the first pair's 200,000 entries have the longest identifiers, and
-# they're all held while both pairs' fullest tables are decoded.
-batches = [[f"{letter}{n:039}" for n in range(count)] for letter, count in zip("abcdef", [49_000] * 4 + [4_000, 49_000])]
-*outage, delay = [table_of(CELLS, ids) for ids in batches]
-branch = {**dict(enumerate(outage, 1)), 12: delay}
-core = {**dict(enumerate(outage, 7)), 13: delay, 16: table_of(CELLS, ["a"])}
-branch[16] = core[16]
-ledger = {**dict(enumerate(outage, 7)), 14: delay}
+# After the outage, each pair has a full table of delayed entries to decode.
+outage, delay, just_a = Outage(), largest_table(longest_ids("f")), largest_table(["a"])
+branch = {**outage.tables_by_hour("branch"), 12: delay, 16: just_a}
+core = {**outage.tables_by_hour("core"), 13: delay, 16: just_a}
+ledger = {**outage.tables_by_hour("ledger"), 14: delay}
 expected = [
-    heading("clear", 1, 15, "branch>core", late=200_000, delayed=49_000),
-    *(
-        f"late {entry} branch>core sent={hour(number)} received={hour(number + 6)}"
-        for number, ids in enumerate(batches[:5], 1)
-        for entry in ids
-    ),
-    heading("clear", 1, 15, "core>ledger", delayed=49_000),
+    heading("clear", 1, 15, "branch>core", late=200_000, delayed=STRAYS),
+    *outage.late_lines(),
+    heading("clear", 1, 15, "core>ledger", delayed=STRAYS),
 ]
 
 with server(memory="128M"), ThreadPoolExecutor(AUDITORS) as pool:

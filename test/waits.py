@@ -12,11 +12,10 @@ import time
 from concurrent.futures import ThreadPoolExecutor
 
 from collector import CHAIN, ask, hour, send, server
+from fullest import CELLS, STRAYS, heading, largest_table
 from sender import table_of
 
 HOURS, COMMON = map(int, sys.argv[1:] or (96, 0))
-CELLS = 65536
-STRAYS = 49_000
 MAX_WAIT = 10
 LINKS = [f"{upstream}>{downstream}" for upstream, downstream in zip(CHAIN, CHAIN[1:])]
 
@@ -39,12 +38,12 @@ def overview(last):
 
 def reconciliation(last):
     # Each even hour's strays are matched with the next one's, which leaves hour 1's for hour 0.
-    counts = f"hours={last}/{last} missing=0 extra=0 pending=0 late=0 delayed={STRAYS * (last // 2 + 1)}"
-    return f"RECONCILE {hour(1)} {hour(last)}", [f"clear {hour(1)} {hour(last)} {link} {counts}" for link in LINKS]
+    lines = [heading("clear", 1, last, link, delayed=STRAYS * (last // 2 + 1)) for link in LINKS]
+    return f"RECONCILE {hour(1)} {hour(last)}", lines
 
 
 ids = [random.Random(n).randbytes(20).hex() for n in range(STRAYS + COMMON)]
-FULL, QUIET = table_of(CELLS, ids), table_of(CELLS, ids[STRAYS:])
+FULL, QUIET = largest_table(ids), largest_table(ids[STRAYS:])
 UPLOADS = [FULL, FULL, *(table_of(size, ["a"]) for size in (32768, 4096, 16))]
 new_hours = itertools.count(1000)
 
