@@ -78,3 +78,15 @@ test "an auditor can't send a table under their own name" {
     expect send_as(auditor, filled_table(auditor, "T09", 0)) == ["ERR denied"]
   })
 }
+
+test "a request's form is checked before its caller" {
+  (line, reason) = each(
+    ("SENT vault T04 T01", "range"),
+    ("RECONCILE T04 T01", "range"),
+    ("REPORT today", "hour"),
+    ("TABLE core T01 48", "size"),
+  )
+  with_server(() => {
+    expect send("stranger", request_line(line)) == ["ERR {reason}"]
+  })
+}

@@ -1,6 +1,6 @@
 // What the scenes in this folder share. A scene runs the real main on a simulated network, disk and
 // clock.
-import server/scenarios { close, move_clock, write_bytes }
+import server/scenarios { close, move_clock, start, write_bytes }
 import ../iblt { Table, table_of, TableSize }
 import ../ids { Id }
 import ../main
@@ -9,26 +9,28 @@ pub const auditor = "ann"
 
 pub fn token(name: Str) -> Text { "{name}-0123456789abcdef" }
 
+fn settings_for(chain: Str) -> List<Text> {
+  system_tokens = chain.split(',').map(name => "{name}:{token(name)}").join(",")
+  [
+    "serve",
+    "--listen",
+    "127.0.0.1:8090",
+    "--chain",
+    chain,
+    "SYSTEM_TOKENS={system_tokens}",
+    "AUDITOR_TOKENS={auditor}:{token(auditor)}",
+  ]
+}
+
 // Starts the server at 12:30 on the day that the tests' tables are from.
 pub fn with_server(chain: Str = "branch,core,ledger", scenario: fn()) {
-  system_tokens = chain.split(',').map(name => "{name}:{token(name)}").join(",")
-  scenarios.run(
-    main.main,
-    settings: [
-      "serve",
-      "--listen",
-      "127.0.0.1:8090",
-      "--chain",
-      chain,
-      "SYSTEM_TOKENS={system_tokens}",
-      "AUDITOR_TOKENS={auditor}:{token(auditor)}",
-    ],
-    () => {
-      move_clock(Moment.from_seconds(1_772_454_600) - Clock.now())
-      scenario()
-    },
-  )
+  scenarios.run(main.main, settings: settings_for(chain).map(setting => setting[..]), () => {
+    move_clock(Moment.from_seconds(1_772_454_600) - Clock.now())
+    scenario()
+  })
 }
+
+pub fn restart_with(chain: Str) { start(settings_for(chain)) }
 
 pub fn without_server(scenario: fn()) { scenarios.run(main.main, autostart: false, scenario) }
 

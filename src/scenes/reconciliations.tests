@@ -70,6 +70,23 @@ test "an identifier that's sent or received twice needs a match each time" {
   })
 }
 
+test "a wider range may give an adjacent hour's arrival to another sending" {
+  with_server(chain: "branch,core", () => {
+    upload_hours("branch", [("T01", ["x"]), ("T03", ["x"])])
+    upload_hours("core", [("T02", ["x"])])
+    expect ask("REPORT T03")[2] == "delayed x branch>core sent=T03 received=T02"
+    expect ask("RECONCILE T03 T03") == [
+      "OK 1",
+      "clear T03 T03 branch>core hours=1/1 missing=0 extra=0 pending=0 late=0 delayed=1",
+    ]
+    expect ask("RECONCILE T01 T03") == [
+      "OK 2",
+      "open T01 T03 branch>core hours=3/3 missing=1 extra=0 pending=0 late=0 delayed=1",
+      "missing x branch>core sent=T03",
+    ]
+  })
+}
+
 test "an hour that wasn't sent leaves earlier sendings and later arrivals pending" {
   with_server(chain: "branch,core", () => {
     upload_hours("branch", [("T02", ["a"]), ("T07", ["b"])])

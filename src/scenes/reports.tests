@@ -1,7 +1,7 @@
 // Reports and overviews.
 import server/scenarios
 import ../ids { Id }
-import ./harness { ask, upload, with_server }
+import ./harness { ask, restart_with, upload, upload_hours, with_server }
 
 with scenarios
 
@@ -145,5 +145,36 @@ test "an overview covers from one hour to 31 days, anywhere in the calendar" {
     expect ask("OVERVIEW 9999-12-01T00:00Z 9999-12-31T23:00Z")[0] == "OK 1488"
     expect ask("OVERVIEW 2027-01-01T00:00Z 2027-02-01T00:00Z") == ["ERR range"]
     expect ask("OVERVIEW T09 T08") == ["ERR range"]
+  })
+}
+
+test "old hours are compared along today's chain, and a system that's put back has its tables" {
+  with_server(() => {
+    upload_hours("branch", [("T01", ["x"])])
+    upload_hours("core", [("T02", ["x"])])
+    upload_hours("ledger", [("T03", ["x"])])
+
+    restart_with(chain: "branch,ledger")
+    expect ask("SENT core T02 T02") == ["ERR system"]
+    expect ask("REPORT T01") == [
+      "OK 2",
+      "differ T01 branch>ledger entries=1/0 cells=1024/1024 missing=1 extra=0 delayed=0 pending=0",
+      "missing x branch>ledger",
+    ]
+    expect ask("RECONCILE T01 T03") == [
+      "OK 2",
+      "clear T01 T03 branch>ledger hours=3/3 missing=0 extra=0 pending=0 late=1 delayed=0",
+      "late x branch>ledger sent=T01 received=T03",
+    ]
+
+    restart_with(chain: "branch,core,ledger")
+    expect ask("SENT core T02 T02")
+      == ["OK 1", "sent T02 core entries=1 total=c8530fb1903cc4db cells=1024"]
+    expect ask("REPORT T01") == [
+      "OK 3",
+      "differ T01 branch>core entries=1/0 cells=1024/1024 missing=0 extra=0 delayed=1 pending=0",
+      "delayed x branch>core sent=T01 received=T02",
+      "agree T01 core>ledger entries=0/0 cells=1024/1024",
+    ]
   })
 }

@@ -75,6 +75,12 @@ test "summarize reports a line that isn't an identifier, whatever the count" {
   })
 }
 
+test "a line of just a space isn't blank" {
+  without_server(() => {
+    expect run_summarize("", "a\n \nb\n") == refusal("line 2 isn't an identifier")
+  })
+}
+
 const no_line_break = "the last line has no line break, so the export may have been cut"
 
 test "summarize refuses an export whose last identifier has no line break, whatever the count" {
@@ -129,6 +135,14 @@ test "summarize takes only a whole number, 0 or more, as a count" {
   count = each("-1", "2.5", "many", "''")
   without_server(() => {
     exit = run_summarize("--entries {count}", "a\n")
+    expect exit.exit_code == 2 and exit.stdout.is_empty()
+  })
+}
+
+test "summarize takes a count of up to 2^63 - 1" {
+  without_server(() => {
+    expect run_summarize("--entries 9223372036854775807", "a\n") == wrong_count(Int.max_value(), 1)
+    exit = run_summarize("--entries 9223372036854775808", "a\n")
     expect exit.exit_code == 2 and exit.stdout.is_empty()
   })
 }
