@@ -19,17 +19,28 @@ def token(name):
     return f"{name}-0123456789abcdef"
 
 
+def serve_arguments(chain, port, data, variables):
+    """What subprocess needs to start a server. A variable that's None is left unset."""
+    tokens = {
+        "SYSTEM_TOKENS": ",".join(f"{name}:{token(name)}" for name in chain),
+        "AUDITOR_TOKENS": f"{AUDITOR}:{token(AUDITOR)}",
+    }
+    return {
+        "args": [os.environ["PROGRAM"], "serve", "--listen", f"127.0.0.1:{port}", "--chain", ",".join(chain), "--data", data],
+        "env": {name: value for name, value in {**os.environ, **tokens, **variables}.items() if value is not None},
+    }
+
+
+def failed_start(chain=CHAIN, data="data", **variables):
+    """Runs a server that's expected to exit at once, on a port of its own, and returns how it ended."""
+    return subprocess.run(**serve_arguments(chain, 0, data, variables), capture_output=True, text=True, timeout=30)
+
+
 @contextlib.contextmanager
-def server(memory="512M", chain=CHAIN):
-    """Runs the server on the folder data, and kills it at the end."""
-    environment = dict(
-        os.environ,
-        STET_MEMORY=memory,
-        SYSTEM_TOKENS=",".join(f"{name}:{token(name)}" for name in chain),
-        AUDITOR_TOKENS=f"{AUDITOR}:{token(AUDITOR)}",
-    )
-    command = [os.environ["PROGRAM"], "serve", "--listen", f"127.0.0.1:{os.environ['PORT']}", "--chain", ",".join(chain)]
-    with subprocess.Popen(command, env=environment, stdout=subprocess.PIPE) as process:
+def server(memory="512M", chain=CHAIN, data="data", **variables):
+    """Runs the server, and kills it at the end."""
+    arguments = serve_arguments(chain, os.environ["PORT"], data, {"STET_MEMORY": memory, **variables})
+    with subprocess.Popen(**arguments, stdout=subprocess.PIPE) as process:
         try:
             assert process.stdout.readline().startswith(b"listening on"), "the server didn't start"
             yield process

@@ -1,17 +1,11 @@
 #!/usr/bin/env python3
 """Checks what only real sockets and a real process show: bad settings, and clients that don't wait."""
-import os
-import subprocess
-
-from collector import AUDITOR, connect, half_close, hour, server, sign_in_line, token
+from collector import AUDITOR, connect, failed_start, half_close, hour, server, sign_in_line, token
 from sender import table_of, table_request
 
 
 def refusal(chain, **variables):
-    tokens = {"SYSTEM_TOKENS": f"core:{token('core')}", "AUDITOR_TOKENS": f"ann:{token('ann')}", **variables}
-    environment = {**os.environ, **{name: value for name, value in tokens.items() if value}}
-    command = [os.environ["PROGRAM"], "serve", "--listen", "127.0.0.1:0", "--chain", chain]
-    result = subprocess.run(command, env=environment, capture_output=True, text=True, timeout=20)
+    result = failed_start(chain.split(","), **{"SYSTEM_TOKENS": f"core:{token('core')}", **variables})
     assert result.returncode == 2, result
     return result.stderr
 
