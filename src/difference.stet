@@ -60,7 +60,7 @@ pub fn between(upstream: Table, downstream: Table) -> Difference {
 
 // Systems that have the same entries agree, in whatever order they added them.
 pub proof fn same_entries_agree(upstream: Table, downstream: Table, sent: [Id], received: [Id]) {
-  require iblt.summarize(upstream.cells, sent), iblt.summarize(downstream.cells, received)
+  require iblt.are_cells_of(upstream.cells, sent), iblt.are_cells_of(downstream.cells, received)
   require upstream.hour == downstream.hour, upstream.cells.size == downstream.cells.size
   require is_permutation(sent, received)
   claim between(upstream, downstream) is :decoded(strays) and strays.is_empty()
@@ -79,7 +79,7 @@ pub proof fn strays_make_up_the_difference(
   received: [Id],
   strays: Strays,
 ) {
-  require iblt.summarize(upstream.cells, sent), iblt.summarize(downstream.cells, received)
+  require iblt.are_cells_of(upstream.cells, sent), iblt.are_cells_of(downstream.cells, received)
   require between(upstream, downstream) is :decoded(found) and identical(found, strays)
   claim every index in 0..upstream.cells.size {
     every word in 0..7 {

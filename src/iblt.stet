@@ -37,7 +37,7 @@ pub fn minus(a: Cell, b: Cell) -> Cell {
   rest
 }
 
-// From here to `summarize` is README.md's recipe for a table. This is one of an entry's seven
+// From here to `are_cells_of` is README.md's recipe for a table. This is one of an entry's seven
 // words.
 pub spec fn word_of(id: Id, word: Int) -> Int {
   opaque
@@ -72,7 +72,7 @@ pub spec fn sum_of(entries: [Id], size: Int, index: Int, word: Int) -> Int {
 }
 
 // Whether these are the cells that the entries make.
-pub spec fn summarize(cells: [Cell], entries: [Id]) -> Bool {
+pub spec fn are_cells_of(cells: [Cell], entries: [Id]) -> Bool {
   every index in 0..cells.size {
     every word in 0..words_per_cell {
       (cells[index][word] - sum_of(entries, cells.size, index, word)) % (1 << 64) == 0
@@ -104,7 +104,7 @@ pub fn mark_of(id: Id, size: TableSize) -> Mark {
 pub data Table { hour: Hour, cells: List<Cell> } where TableSize.of(cells.size) is not none
 
 pub fn Table.empty(hour: Hour, size: TableSize) -> Table {
-  claim result.hour == hour and result.cells.size == size and summarize(result.cells, [])
+  claim result.hour == hour and result.cells.size == size and are_cells_of(result.cells, [])
 
   Table { hour, cells: List.filled(size, empty_cell) }
 }
@@ -112,7 +112,7 @@ pub fn Table.empty(hour: Hour, size: TableSize) -> Table {
 pub fn Table.add(edit self, id: Id) {
   claim @hour == old @hour and @cells.size == old @cells.size
   claim every entries: List<Id> {
-    if summarize(old @cells, entries) { summarize(@cells, entries + [id]) }
+    if are_cells_of(old @cells, entries) { are_cells_of(@cells, entries + [id]) }
   }
 
   mark = mark_of(id, @cells.size)
@@ -139,7 +139,7 @@ pub fn Table.add(edit self, id: Id) {
 pub fn Table.total(self) -> Cell? {
   // A true table is never taken for a damaged one.
   claim every entries: List<Id> {
-    if summarize(@cells, entries) {
+    if are_cells_of(@cells, entries) {
       result is some(total) and every word in 0..words_per_cell {
         (total[word] - entries.sum(id => word_of(id, word))) % (1 << 64) == 0
       }
@@ -148,7 +148,7 @@ pub fn Table.total(self) -> Cell? {
 
   totals = fold(@cells, 4)
   prove every entries: List<Id> {
-    if summarize(@cells, entries) {
+    if are_cells_of(@cells, entries) {
       every quarter in 0..4 {
         totals[quarter] == totals[0] and every word in 0..words_per_cell {
           (totals[quarter][word] - entries.sum(id => word_of(id, word))) % (1 << 64) == 0
@@ -165,7 +165,7 @@ pub fn Table.total(self) -> Cell? {
 // No real hour has 2^32 entries. A larger count is a sender's slip, such as little-endian words.
 pub fn Table.has_real_counts(self) -> Bool {
   claim every entries: List<Id> {
-    if summarize(@cells, entries) and entries.size < 1 << 32 { result }
+    if are_cells_of(@cells, entries) and entries.size < 1 << 32 { result }
   }
 
   prove every id: Id {
@@ -177,27 +177,27 @@ pub fn Table.has_real_counts(self) -> Bool {
 
 // A table counts its entries, so it's empty only if it has none.
 pub proof fn counts_entries(table: Table, entries: List<Id>) {
-  require summarize(table.cells, entries)
+  require are_cells_of(table.cells, entries)
   claim table.total() is some(total) and total[0] == entries.size
   claim entries.is_empty() or any cell in table.cells { cell != empty_cell }
 
   prove every id: Id { word_of(id, 0) == 1 } by { unfold word_of(id, 0) }
   prove entries.sum(id => word_of(id, 0)) == entries.size
-  prove if every cell in table.cells { cell == empty_cell } { summarize(table.cells, []) }
+  prove if every cell in table.cells { cell == empty_cell } { are_cells_of(table.cells, []) }
 }
 
 // Whether two tables of one hour could be of the same entries, going by all that the smaller says.
 pub fn Table.is_consistent_with(self, other: Table) -> Bool {
   // If the larger is of some entries, the smaller passes exactly when it's of those entries too.
   claim every entries: List<Id> {
-    if @cells.size >= other.cells.size and summarize(@cells, entries) {
-      result == summarize(other.cells, entries)
+    if @cells.size >= other.cells.size and are_cells_of(@cells, entries) {
+      result == are_cells_of(other.cells, entries)
     }
   }
 
   claim every entries: List<Id> {
-    if @cells.size < other.cells.size and summarize(other.cells, entries) {
-      result == summarize(@cells, entries)
+    if @cells.size < other.cells.size and are_cells_of(other.cells, entries) {
+      result == are_cells_of(@cells, entries)
     }
   }
 
@@ -213,7 +213,7 @@ fn folds_to(larger: [Cell], smaller: [Cell]) -> Bool {
     FoldSize.of(smaller.size) is not none,
     smaller.size <= larger.size
   claim every entries: List<Id> {
-    if summarize(larger, entries) { result == summarize(smaller, entries) }
+    if are_cells_of(larger, entries) { result == are_cells_of(smaller, entries) }
   }
 
   fold(larger, smaller.size) == smaller
@@ -228,28 +228,28 @@ fn fold(cells: [Cell], size: FoldSize) -> List<Cell> {
   require FoldSize.of(cells.size) is not none, size <= cells.size
   claim result.size == size
   claim every entries: List<Id> {
-    if summarize(cells, entries) { summarize(result, entries) }
+    if are_cells_of(cells, entries) { are_cells_of(result, entries) }
   }
 
   var folded = List.filled(size, empty_cell)
   proof nothing_is_folded_at_first(cells.size, size)
   for index, cell in cells {
     invariant every entries: List<Id> {
-      if summarize(cells, entries) { is_folded_up_to(folded, entries, cells.size, index) }
+      if are_cells_of(cells, entries) { is_folded_up_to(folded, entries, cells.size, index) }
     }
 
     place = index / (cells.size / 4) * (size / 4) + index % (size / 4)
     spec before = folded
     folded[place] = plus(folded[place], cell)
     prove every entries: List<Id> {
-      if summarize(cells, entries) { is_folded_up_to(folded, entries, cells.size, index + 1) }
+      if are_cells_of(cells, entries) { is_folded_up_to(folded, entries, cells.size, index + 1) }
     } by {
       fold_one_cell(cells, before, folded, entries, index)
     }
   }
 
   prove every entries: List<Id> {
-    if summarize(cells, entries) { summarize(folded, entries) }
+    if are_cells_of(cells, entries) { are_cells_of(folded, entries) }
   } by {
     all_is_folded_at_last(folded, entries, cells.size)
   }

@@ -9,7 +9,7 @@ import ./rejection { Rejection }
 // An hour, counted from the one before the range. So the range begins at 1.
 pub type Offset = u16
 
-pub type Fate =
+pub type EntryKind =
   | missing                 // A sending that has no match.
   | extra                   // An arrival that has no match.
   | pending(needs: Offset)  // Either, while an hour that could hold its match isn't decoded.
@@ -19,9 +19,10 @@ pub type Fate =
 //
 // This takes 48 bytes. With an Id and Hours it would take twice that, and the fullest reply would
 // leave too little of 128 MB for an upload.
-pub data Entry { id: Words, holder: Side, hour: Offset, fate: Fate }
+pub data Entry { id: Words, holder: Side, hour: Offset, kind: EntryKind }
 
-type Strays = Map<Words, Side>
+// An hour's strays, with each identifier in words as an Entry has it.
+type PackedStrays = Map<Words, Side>
 
 // The entries are in the order in which they're listed. `undecoded` has only the range's hours.
 pub type Outcome {
@@ -33,7 +34,7 @@ pub type Outcome {
   claim @history.has_right_delays() and @delayed == @history.delays.sum(strays => strays.size)
   claim @history.is_accounted_for(@entries, @history.last_in_range())
   claim has_right_late_matches(@entries)
-  claim every entry in @entries { @history.has_right_fate(entry, @history.last_in_range()) }
+  claim every entry in @entries { @history.has_right_kind(entry, @history.last_in_range()) }
   claim every hour: Offset {
     @undecoded.has(hour) == (1 <= hour <= @history.last_in_range() and @history.is_undecoded(hour))
   }
@@ -51,7 +52,7 @@ pub fn Outcome.verdict(self) -> Verdict {
           if @history.has(id, hour, side) {
             @history.matches_next(id, hour, side)
               or @history.matches_previous(id, hour, side)
-              or any entry in @entries { entry.fate is :late(_) and covers(entry, id, hour, side) }
+              or any entry in @entries { entry.kind is :late(_) and covers(entry, id, hour, side) }
           }
         }
       }
@@ -59,14 +60,14 @@ pub fn Outcome.verdict(self) -> Verdict {
   }
 
   if not @undecoded.is_empty() { return :incomplete }
-  if @entries.all(entry => entry.fate is :late(_)) { :clear } else { :open }
+  if @entries.all(entry => entry.kind is :late(_)) { :clear } else { :open }
 }
 
 // Takes each hour's difference in turn, from the hour before the range to the hour after it. A
 // month can have tens of millions of strays, so the delayed ones are only counted.
 pub type Matcher {
   pub readonly hour: Offset,  // The latest that has been added.
-  unmatched: Strays,          // That hour's strays, less those that matched the hour before.
+  unmatched: PackedStrays,    // That hour's strays, less those that matched the hour before.
   entries: List<Entry>,       // For the range's hours before that one, earliest first.
   delayed: Int,
   undecoded: List<Offset>,  // Earliest first.
@@ -91,7 +92,7 @@ pub fn Matcher.new(before: Difference) -> Matcher {
 
   history: ProofOnly<History> = proof_only(History { differences: [before], delays: [] })
   undecoded: List<Offset> = if before is :decoded(_) { [] } else { [0] }
-  Matcher { hour: 0, unmatched: strays_of(before), entries: [], delayed: 0, undecoded, history }
+  Matcher { hour: 0, unmatched: packed_strays(before), entries: [], delayed: 0, undecoded, history }
 }
 
 // Adds the next hour, which settles the one before it. No later hour takes an entry away, so this
@@ -100,7 +101,7 @@ pub fn Matcher.add(edit self, difference: Difference, max_entries: Int) {
   claim identical(@history.differences, old @history.differences + [difference])
   claim fails == (@entry_count() > max_entries)
 
-  var next = strays_of(difference)
+  var next = packed_strays(difference)
   delays = take_out_delayed(edit @unmatched, edit next)
   @delayed += delays.size
   @history = proof_only(
@@ -119,12 +120,12 @@ pub fn Matcher.add(edit self, difference: Difference, max_entries: Int) {
 
 pub spec fn Matcher.entry_count(self) -> Int { @entries.size }
 
-fn strays_of(difference: Difference) -> Strays {
+fn packed_strays(difference: Difference) -> PackedStrays {
   claim every id: Words {
     every side: Side { (result.get(id) == side) == holds(difference, id, side) }
   }
 
-  var packed = Strays()
+  var packed = PackedStrays()
   if difference is :decoded(strays) {
     for id, holder in strays {
       invariant every text, side in strays {
@@ -151,7 +152,7 @@ fn strays_of(difference: Difference) -> Strays {
 }
 
 // Takes the strays that match out of both hours, and returns the earlier hour's.
-fn take_out_delayed(edit earlier: Strays, edit later: Strays) -> Strays {
+fn take_out_delayed(edit earlier: PackedStrays, edit later: PackedStrays) -> PackedStrays {
   claim every id: Words {
     if (old earlier).get(id) is some(side) and (old later).get(id) == opposite(side) {
       result.get(id) == side and not earlier.has(id) and not later.has(id)
@@ -171,7 +172,7 @@ fn take_out_delayed(edit earlier: Strays, edit later: Strays) -> Strays {
 // Takes each arrival that matches an earlier sending out of `strays`. An hour has at most one
 // arrival of an identifier, so the earliest sending gets it. An index of the sendings would double
 // their memory, and looking up each of them takes less time than decoding a full table does.
-fn take_out_late(edit entries: List<Entry>, edit strays: Strays, hour: Offset) {
+fn take_out_late(edit entries: List<Entry>, edit strays: PackedStrays, hour: Offset) {
   proved require every entry in entries { is_before(entry, hour) }
   proved require is_in_order(entries) and has_right_late_matches(entries)
   claim every entry in entries { is_before(entry, hour + 1) and entry.hour < hour }
@@ -185,8 +186,8 @@ fn take_out_late(edit entries: List<Entry>, edit strays: Strays, hour: Offset) {
     invariant every i in 0..entries.size {
       entries[i] == (old entries)[i]
         or (i < at
-          and (old entries)[i].fate is :missing
-          and entries[i] == Entry { ..(old entries)[i], fate: :late(hour) })
+          and (old entries)[i].kind is :missing
+          and entries[i] == Entry { ..(old entries)[i], kind: :late(hour) })
     }
 
     invariant every i in 0..at { not has_arrived(entries[i], strays, hour) }
@@ -194,7 +195,7 @@ fn take_out_late(edit entries: List<Entry>, edit strays: Strays, hour: Offset) {
     invariant has_right_late_matches(entries)
     invariant every i in 0..at {
       every j in 0..entries.size {
-        if entries[j].fate == :late(hour) and entries[i].id == entries[j].id {
+        if entries[j].kind == :late(hour) and entries[i].id == entries[j].id {
           strays.get(entries[i].id) is none
         }
       }
@@ -202,14 +203,14 @@ fn take_out_late(edit entries: List<Entry>, edit strays: Strays, hour: Offset) {
 
     invariant is_moved(old entries, old strays, entries, strays, hour)
 
-    if entry.fate is :missing and strays.get(entry.id) == :downstream {
+    if entry.kind is :missing and strays.get(entry.id) == :downstream {
       strays.swap_remove(entry.id)
-      entry.fate = :late(hour)
+      entry.kind = :late(hour)
     }
   }
 }
 
-fn add_entries(edit entries: List<Entry>, strays: Strays, hour: Offset) {
+fn add_entries(edit entries: List<Entry>, strays: PackedStrays, hour: Offset) {
   proved require hour >= 1
     and every entry in entries { is_before(entry, hour + 1) and entry.hour < hour }
   proved require is_in_order(entries) and has_right_late_matches(entries)
@@ -230,7 +231,7 @@ fn add_entries(edit entries: List<Entry>, strays: Strays, hour: Offset) {
       id,
       holder,
       hour,
-      fate: if holder is :upstream { :missing } else { :extra },
+      kind: if holder is :upstream { :missing } else { :extra },
     })
   }
 }
@@ -245,16 +246,16 @@ pub fn Matcher.finish(take self) -> Outcome {
   spec before = entries
   for at, edit entry in entries {
     invariant entries.size == before.size and entries[at..] == before[at..]
-    invariant every i in 0..at { history.has_right_fate(entries[i], last) }
+    invariant every i in 0..at { history.has_right_kind(entries[i], last) }
 
-    if entry.fate is :late(_) { continue }
+    if entry.kind is :late(_) { continue }
     if @undecoded.last_where(hour => could_hold_match(hour, entry, last)) is some(needs) {
-      entry.fate = :pending(needs)
+      entry.kind = :pending(needs)
     }
   }
 
   // An identifier's words are in the same order as its text.
-  entries.sort_by(entry => (rank(entry.fate), entry.hour, entry.id[..]))
+  entries.sort_by(entry => (rank(entry.kind), entry.hour, entry.id[..]))
   entries.shrink_to_fit()
   undecoded = @undecoded.filter(hour => 1 <= hour <= last)
   Outcome { entries, delayed: @delayed, undecoded, history: @history }
@@ -267,7 +268,7 @@ fn could_hold_match(hour: Int, entry: Entry, last: Int) -> Bool {
   }
 }
 
-table rank(fate: Fate) -> Int {
+table rank(kind: EntryKind) -> Int {
   :missing    => 0
   :extra      => 1
   :pending(_) => 2

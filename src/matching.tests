@@ -24,42 +24,42 @@ fn outcome_for(hours: Str, max_entries: Int = 100) -> Outcome {
   outcome_of(differences_for(hours), max_entries)
 }
 
-// Returns the number of delayed matches, and each entry's hour and fate.
-fn fates(hours: Str) -> (Int, List<(Int, Fate)>) {
+// Returns the number of delayed matches, and each entry's hour and kind.
+fn kinds_in(hours: Str) -> (Int, List<(Int, EntryKind)>) {
   outcome = outcome_for(hours)
-  (outcome.delayed, outcome.entries.map(entry => (Int(entry.hour), entry.fate)))
+  (outcome.delayed, outcome.entries.map(entry => (Int(entry.hour), entry.kind)))
 }
 
 test "strays in adjacent hours are delayed, whichever came first, even at the range's ends" {
-  expect fates(each(".sr.", ".rs.", "sr..", "rs..", "..sr", "..rs")) == (1, [])
+  expect kinds_in(each(".sr.", ".rs.", "sr..", "rs..", "..sr", "..rs")) == (1, [])
 }
 
 test "a stray is used once, and the earliest hours are matched first" {
-  expect fates(".srs.") == (1, [(3, :missing)])
-  expect fates(".rsr.") == (1, [(3, :extra)])
-  expect fates("srs.") == (1, [(2, :missing)])
-  expect fates(".srsr.") == (2, [])
-  expect fates(".ss.") == (0, [(1, :missing), (2, :missing)])
+  expect kinds_in(".srs.") == (1, [(3, :missing)])
+  expect kinds_in(".rsr.") == (1, [(3, :extra)])
+  expect kinds_in("srs.") == (1, [(2, :missing)])
+  expect kinds_in(".srsr.") == (2, [])
+  expect kinds_in(".ss.") == (0, [(1, :missing), (2, :missing)])
 }
 
 test "a late arrival is matched with the earliest sending that's left" {
-  expect fates(".s.s.r.") == (0, [(3, :missing), (1, :late(5))])
-  expect fates(".ss.rr.") == (0, [(1, :late(4)), (2, :late(5))])
-  expect fates(".s.r.r.") == (0, [(5, :extra), (1, :late(3))])
+  expect kinds_in(".s.s.r.") == (0, [(3, :missing), (1, :late(5))])
+  expect kinds_in(".ss.rr.") == (0, [(1, :late(4)), (2, :late(5))])
+  expect kinds_in(".s.r.r.") == (0, [(5, :extra), (1, :late(3))])
 }
 
 test "an arrival goes to a sending in the next hour before an earlier one" {
-  expect fates(".s.rs.") == (1, [(1, :missing)])
+  expect kinds_in(".s.rs.") == (1, [(1, :missing)])
 }
 
 test "an arrival two hours before its sending isn't matched" {
-  expect fates(".r.s.") == (0, [(3, :missing), (1, :extra)])
+  expect kinds_in(".r.s.") == (0, [(3, :missing), (1, :extra)])
 }
 
 test "the hours beside the range get no entries, and no late matches" {
-  expect fates("s.r.") == (0, [(2, :extra)])
-  expect fates(".s.r") == (0, [(1, :missing)])
-  expect fates("s.r") == (0, [])
+  expect kinds_in("s.r.") == (0, [(2, :extra)])
+  expect kinds_in(".s.r") == (0, [(1, :missing)])
+  expect kinds_in("s.r") == (0, [])
 }
 
 test "a stray is pending on the latest undecoded hour that could hold its match" {
@@ -72,16 +72,16 @@ test "a stray is pending on the latest undecoded hour that could hold its match"
     ("??-.r.?.", 4, 2),
     (".?r?.", 2, 3),
   )
-  expect fates(hours) == (0, [(at, :pending(Offset(needs)))])
+  expect kinds_in(hours) == (0, [(at, :pending(Offset(needs)))])
 }
 
 test "an undecoded hour that couldn't hold the match leaves nothing pending" {
-  expect fates("??.s.?") == (0, [(3, :missing)])
-  expect fates("?.r.??") == (0, [(2, :extra)])
+  expect kinds_in("??.s.?") == (0, [(3, :missing)])
+  expect kinds_in("?.r.??") == (0, [(2, :extra)])
 }
 
 test "a match is made across an hour that isn't decoded" {
-  expect fates(".s?r.") == (0, [(1, :late(3))])
+  expect kinds_in(".s?r.") == (0, [(1, :late(3))])
 }
 
 test "a pair is clear only if the range is decoded and everything in it is matched" {
@@ -120,7 +120,7 @@ fn expect_as_model(differences: [Difference]) {
 }
 
 fn line_for(entry: Entry) -> Line {
-  (kind, second_hour): (Str, Int?) = match entry.fate {
+  (kind, second_hour): (Str, Int?) = match entry.kind {
     :missing => ("missing", none)
     :extra => ("extra", none)
     :pending(needs) => ("pending", Int(needs))

@@ -3,7 +3,7 @@ part of matching
 
 // What the proofs know of the hours so far. `delays` has, for each hour but the latest, its strays
 // that are matched with the next hour's.
-pub spec data History { differences: List<Difference>, delays: List<Strays> }
+pub spec data History { differences: List<Difference>, delays: List<PackedStrays> }
 
 pub spec fn History.last_in_range(self) -> Int { @differences.size - 2 }
 
@@ -54,7 +54,7 @@ spec fn History.has_right_delays(self) -> Bool {
 // Whether the entry is of this stray, or is the late sending that it's matched with.
 spec fn covers(entry: Entry, id: Words, hour: Int, side: Side) -> Bool {
   is_its_own = entry.hour == hour and entry.holder == side
-  is_its_match = side is :downstream and entry.fate is :late(received) and received == hour
+  is_its_match = side is :downstream and entry.kind is :late(received) and received == hour
   entry.id == id and (is_its_own or is_its_match)
 }
 
@@ -88,14 +88,14 @@ spec fn has_right_late_matches(entries: [Entry]) -> Bool {
     every other in entries {
       if sending.holder is :upstream and other.id == sending.id and other.hour > sending.hour {
         (other.holder is :upstream or is_received_before(sending, other.hour))
-          and if other.fate is :late(received) { is_received_before(sending, received) }
+          and if other.kind is :late(received) { is_received_before(sending, received) }
       }
     }
   }
 }
 
 spec fn is_received_before(sending: Entry, hour: Int) -> Bool {
-  sending.fate is :late(received) and received < hour
+  sending.kind is :late(received) and received < hour
 }
 
 spec fn could_match(entry: Entry, hour: Int, last: Int) -> Bool {
@@ -109,9 +109,9 @@ spec fn History.is_needed(self, entry: Entry, hour: Int, last: Int) -> Bool {
   @is_undecoded(hour) and could_match(entry, hour, last)
 }
 
-spec fn History.has_right_fate(self, entry: Entry, last: Int) -> Bool {
+spec fn History.has_right_kind(self, entry: Entry, last: Int) -> Bool {
   is_settled = every hour: Int { not @is_needed(entry, hour, last) }
-  match entry.fate {
+  match entry.kind {
     :missing => entry.holder is :upstream and is_settled
     :extra => entry.holder is :downstream and is_settled
     :pending(needs) => @is_needed(entry, needs, last) and every hour: Int {
@@ -125,7 +125,7 @@ spec fn History.has_right_fate(self, entry: Entry, last: Int) -> Bool {
 
 // Whether this is an entry as it stands once the hours before `hour` are settled.
 spec fn is_before(entry: Entry, hour: Int) -> Bool {
-  1 <= entry.hour < hour and match entry.fate {
+  1 <= entry.hour < hour and match entry.kind {
     :missing => entry.holder is :upstream
     :extra => entry.holder is :downstream
     :pending(_) => false
@@ -140,7 +140,13 @@ spec fn is_in_order(entries: [Entry]) -> Bool {
 }
 
 // Whether each stray that's gone from an hour's strays is now covered by one more entry.
-spec fn is_moved(entries: [Entry], strays: Strays, now: [Entry], left: Strays, from: Int) -> Bool {
+spec fn is_moved(
+  entries: [Entry],
+  strays: PackedStrays,
+  now: [Entry],
+  left: PackedStrays,
+  from: Int,
+) -> Bool {
   every id: Words {
     every hour: Int {
       every side: Side {
@@ -153,7 +159,7 @@ spec fn is_moved(entries: [Entry], strays: Strays, now: [Entry], left: Strays, f
 
 // Whether the entry is a sending that had no match before this hour, whose strays have an arrival
 // for it.
-spec fn has_arrived(entry: Entry, strays: Strays, hour: Int) -> Bool {
+spec fn has_arrived(entry: Entry, strays: PackedStrays, hour: Int) -> Bool {
   entry.holder is :upstream
     and not is_received_before(entry, hour)
     and strays.get(entry.id) == :downstream

@@ -149,10 +149,10 @@ fn Reconciliation.heading(self) -> Text {
 }
 
 fn tally(outcome: Outcome) -> Text {
-  missing = outcome.entries.count(entry => entry.fate is :missing)
-  extra = outcome.entries.count(entry => entry.fate is :extra)
-  pending = outcome.entries.count(entry => entry.fate is :pending(_))
-  late = outcome.entries.count(entry => entry.fate is :late(_))
+  missing = outcome.entries.count(entry => entry.kind is :missing)
+  extra = outcome.entries.count(entry => entry.kind is :extra)
+  pending = outcome.entries.count(entry => entry.kind is :pending(_))
+  late = outcome.entries.count(entry => entry.kind is :late(_))
   "missing={missing} extra={extra} pending={pending} late={late} delayed={outcome.delayed}"
 }
 
@@ -160,7 +160,7 @@ fn entry_line(link: Link, first: Hour, entry: Entry) -> Text {
   id = ids.from_words(entry.id) else panic("an entry's words were made from an identifier")
   name = "{id} {link.text()}"
   hour = hour_at(first, entry.hour).text()
-  match entry.fate {
+  match entry.kind {
     :missing => "missing {name} sent={hour}"
     :extra => "extra {name} received={hour}"
     :pending(needs) => {

@@ -16,7 +16,7 @@ pub fn Filing.hash_total(self) -> u64 { @total[6] }
 
 // If a table is of some entries, its filing has their count and their hash total, at any size.
 pub proof fn filing_totals_entries(filing: Filing, table: Table, entries: List<Id>) {
-  require iblt.summarize(table.cells, entries), table.total() == filing.total
+  require iblt.are_cells_of(table.cells, entries), table.total() == filing.total
   claim filing.total[0] == entries.size
   claim filing.hash_total() == entries.sum(id => sha256.sha256(id).be64(16) else 0) % (1 << 64)
 
@@ -149,7 +149,7 @@ pub fn State.accept(edit self, system: Str, table: Table, now: Moment) {
 
   // A true table of fewer than that is never called damaged.
   claim every entries: List<Id> {
-    if iblt.summarize(table.cells, entries) and entries.size < 1 << 32 {
+    if iblt.are_cells_of(table.cells, entries) and entries.size < 1 << 32 {
       never (fails Rejection.damaged)
     }
   }

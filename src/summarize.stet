@@ -14,7 +14,7 @@ pub type EntryCount = Int where it >= 0, "must be a whole number, 0 or more"
 
 type Summary { entries: Set<Id>, table: Table }
   // The table is of just these entries, each of them once.
-  claim iblt.summarize(@table.cells, @entries.keys())
+  claim iblt.are_cells_of(@table.cells, @entries.keys())
 
 // Whether there are this many entries, and a report on the table would show that after `entries=`.
 spec fn Summary.has_exactly(self, count: Int) -> Bool {

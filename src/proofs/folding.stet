@@ -112,7 +112,7 @@ proof fn fold_entries(
 proof fn fold_one_cell(cells: [Cell], before: [Cell], after: [Cell], entries: [Id], done: Int) {
   require FoldSize.of(cells.size) is not none, FoldSize.of(before.size) is not none
   require after.size == before.size <= cells.size, 0 <= done < cells.size
-  require summarize(cells, entries), is_folded_up_to(before, entries, cells.size, done)
+  require are_cells_of(cells, entries), is_folded_up_to(before, entries, cells.size, done)
   require every place in 0..before.size {
     every word in 0..words_per_cell {
       after[place][word]
@@ -139,7 +139,7 @@ proof fn fold_one_cell(cells: [Cell], before: [Cell], after: [Cell], entries: [I
 
 proof fn all_is_folded_at_last(folded: [Cell], entries: [Id], from: FoldSize) {
   require FoldSize.of(folded.size) is not none, is_folded_up_to(folded, entries, from, from)
-  claim summarize(folded, entries)
+  claim are_cells_of(folded, entries)
 
   to = FoldSize(folded.size)
   prove every id: Id {
