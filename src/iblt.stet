@@ -21,6 +21,10 @@ pub type Cell = [u64; words_per_cell]
 
 pub const empty_cell: Cell = [0; words_per_cell]
 
+pub fn count_of(cell: Cell) -> u64 { cell[0] }
+
+pub fn checksum_of(cell: Cell) -> u64 { cell[6] }
+
 fn plus(a: Cell, b: Cell) -> Cell {
   claim every word in 0..words_per_cell { result[word] == a[word] +% b[word] }
 
@@ -136,22 +140,22 @@ pub fn Table.add(edit self, id: Id) {
 
 // The sum of all the entries, which doesn't depend on the table's size. Each quarter adds up to it,
 // so this returns none for a table whose quarters differ.
-pub fn Table.total(self) -> Cell? {
+pub fn Table.entry_sum(self) -> Cell? {
   // A true table is never taken for a damaged one.
   claim every entries: List<Id> {
     if are_cells_of(@cells, entries) {
-      result is some(total) and every word in 0..words_per_cell {
-        (total[word] - entries.sum(id => word_of(id, word))) % (1 << 64) == 0
+      result is some(sum) and every word in 0..words_per_cell {
+        (sum[word] - entries.sum(id => word_of(id, word))) % (1 << 64) == 0
       }
     }
   }
 
-  totals = fold(@cells, 4)
+  sums = fold(@cells, 4)
   prove every entries: List<Id> {
     if are_cells_of(@cells, entries) {
       every quarter in 0..4 {
-        totals[quarter] == totals[0] and every word in 0..words_per_cell {
-          (totals[quarter][word] - entries.sum(id => word_of(id, word))) % (1 << 64) == 0
+        sums[quarter] == sums[0] and every word in 0..words_per_cell {
+          (sums[quarter][word] - entries.sum(id => word_of(id, word))) % (1 << 64) == 0
         }
       }
     }
@@ -159,7 +163,7 @@ pub fn Table.total(self) -> Cell? {
     every_entry_is_in_each_quarter(entries)
   }
 
-  if totals.all(total => total == totals[0]) { totals[0] } else { none }
+  if sums.all(sum => sum == sums[0]) { sums[0] } else { none }
 }
 
 // No real hour has 2^32 entries. A larger count is a sender's slip, such as little-endian words.
@@ -172,13 +176,13 @@ pub fn Table.has_real_counts(self) -> Bool {
     every index in 0..@cells.size { 0 <= amount_of(id, @cells.size, index, 0) <= 1 }
   }
 
-  @cells.all(cell => cell[0] < 1 << 32)
+  @cells.all(cell => count_of(cell) < 1 << 32)
 }
 
 // A table counts its entries, so it's empty only if it has none.
 pub proof fn counts_entries(table: Table, entries: List<Id>) {
   require are_cells_of(table.cells, entries)
-  claim table.total() is some(total) and total[0] == entries.size
+  claim table.entry_sum() is some(sum) and count_of(sum) == entries.size
   claim entries.is_empty() or any cell in table.cells { cell != empty_cell }
 
   prove every id: Id { word_of(id, 0) == 1 } by { unfold word_of(id, 0) }

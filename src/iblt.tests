@@ -16,14 +16,16 @@ test "only a whole table of an allowed size is read" {
     is none
 }
 
-test "a table's total is the same at any size, and counts its entries" (numbers: List<u16>) {
+test "a table's sum is the same at any size, and counts its entries" (numbers: List<u16>) {
   var small = Table.empty(Hour(9), 16), large = Table.empty(Hour(9), 256)
   for number in numbers {
     small.add("JE-{number}")
     large.add("JE-{number}")
   }
 
-  expect small.total() is some(total) and large.total() == total and total[0] == numbers.size
+  expect small.entry_sum() is some(sum)
+    and large.entry_sum() == sum
+    and count_of(sum) == numbers.size
 }
 
 test "a table folds to the one that its entries make at any smaller size" (numbers: List<u16>) {

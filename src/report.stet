@@ -177,7 +177,7 @@ fn tally(found: [Finding]) -> Text {
   "missing={missing} extra={extra} delayed={delayed} pending={pending}"
 }
 
-pub fn entry_count(filing: Filing?) -> Text { "{(filing else return "-").total[0]}" }
+pub fn entry_count(filing: Filing?) -> Text { "{(filing else return "-").entry_count()}" }
 
 pub fn sizes(filing: Filing?) -> Text {
   (filing else return "-").sizes.map(size => "{size}").join(",")

@@ -8,16 +8,21 @@ import ./ids { Id }
 import ./rejection { Rejection }
 
 // What one system has sent for one hour. After an unresolved hour it sends a larger table, and the
-// smaller one is kept, since its other neighbor may have only that size.
-pub data Filing { total: Cell, sizes: List<TableSize> }
+// smaller one is kept, since its other neighbor may have only that size. `entry_sum` is what all of
+// the hour's entries would add up to in one cell.
+pub data Filing { entry_sum: Cell, sizes: List<TableSize> }
 
-// The sum of the entries' checksums, which are the last word of each.
-pub fn Filing.hash_total(self) -> u64 { @total[6] }
+// This is the name that saved rows have. A reply's `total=` is something else, the hash total.
+pub Filing is store.Row { entry_sum as "total" }
+
+pub fn Filing.entry_count(self) -> u64 { iblt.count_of(@entry_sum) }
+
+pub fn Filing.hash_total(self) -> u64 { iblt.checksum_of(@entry_sum) }
 
 // If a table is of some entries, its filing has their count and their hash total, at any size.
 pub proof fn filing_totals_entries(filing: Filing, table: Table, entries: List<Id>) {
-  require iblt.are_cells_of(table.cells, entries), table.total() == filing.total
-  claim filing.total[0] == entries.size
+  require iblt.are_cells_of(table.cells, entries), table.entry_sum() == filing.entry_sum
+  claim filing.entry_count() == entries.size
   claim filing.hash_total() == entries.sum(id => sha256.sha256(id).be64(16) else 0) % (1 << 64)
 
   iblt.counts_entries(table, entries)
@@ -49,7 +54,7 @@ pub State is saved_state.Stored {
 
     // Reports find a table only through its filing.
     filings_only_grow = after.filings.all_changes(before.filings, (_, was, now) => keeps(was, now))
-    kept_filings_only_grow = tx.keeps_rule("a filing keeps its total and sizes", filings_only_grow)
+    kept_filings_only_grow = tx.keeps_rule("a filing keeps its sum and sizes", filings_only_grow)
     proved require kept_filings_only_grow
 
     pages_are_filed = after.pages.all_changes(before.pages, (key, _, _) => {
@@ -66,7 +71,7 @@ pub State is saved_state.Stored {
 fn keeps(was: Filing?, now: Filing?) -> Bool {
   earlier = was else return true
   now is some(later)
-    and later.total == earlier.total
+    and later.entry_sum == earlier.entry_sum
     and earlier.sizes.all(size => later.sizes.has(size))
 }
 
@@ -122,10 +127,10 @@ pub spec fn State.has_table(self, system: Str, table: Table) -> Bool {
   @has_sent(system, table.hour, table.cells.size) and @holds(system, table)
 }
 
-// The total can't change. A repeat has to be the same table, and one at a new size has to be
+// The sum can't change. A repeat has to be the same table, and one at a new size has to be
 // consistent with all the rest.
 spec fn State.has_room_for(self, system: Str, table: Table) -> Bool {
-  if @filing_of(system, table.hour) is some(filing) and table.total() != filing.total {
+  if @filing_of(system, table.hour) is some(filing) and table.entry_sum() != filing.entry_sum {
     return false
   }
 
@@ -154,9 +159,9 @@ pub fn State.accept(edit self, system: Str, table: Table, now: Moment) {
     }
   }
 
-  // Its filing has its total, and lists no new size but its own. A refused table lists nothing.
+  // Its filing has its sum, and lists no new size but its own. A refused table lists nothing.
   claim if succeeds {
-    @filing_of(system, table.hour) is some(filed) and table.total() == filed.total
+    @filing_of(system, table.hour) is some(filed) and table.entry_sum() == filed.entry_sum
   }
 
   claim every listed: Int {
@@ -169,7 +174,7 @@ pub fn State.accept(edit self, system: Str, table: Table, now: Moment) {
   // nothing about anyone else's.
   claim if table.hour >= hours.containing(now) {
     fails Rejection.early
-  } else if table.total() is none or not table.has_real_counts() {
+  } else if table.entry_sum() is none or not table.has_real_counts() {
     fails Rejection.damaged
   } else if (old self).has_room_for(system, table) {
     succeeds
@@ -181,10 +186,10 @@ pub fn State.accept(edit self, system: Str, table: Table, now: Moment) {
   claim @filings.differs_only_at(old @filings, (system, table.hour))
 
   if table.hour >= hours.containing(now) { fail Rejection.early }
-  total = table.total() else fail Rejection.damaged
+  entry_sum = table.entry_sum() else fail Rejection.damaged
   if not table.has_real_counts() { fail Rejection.damaged }
-  var filing = @filing(system, table.hour) else Filing { total, sizes: [] }
-  if filing.total != total { fail Rejection.conflict }
+  var filing = @filing(system, table.hour) else Filing { entry_sum, sizes: [] }
+  if filing.entry_sum != entry_sum { fail Rejection.conflict }
 
   size = TableSize(table.cells.size)
   if filing.sizes.has(size) {

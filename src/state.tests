@@ -20,7 +20,7 @@ test "a table that was damaged on its way is refused, and leaves room for the ri
   state.accept("core", table_of(16, ["a", "b"]), later)
 }
 
-// Two counts that cancel out leave every quarter's total at 0, and one of them is at least 2^63.
+// Two counts that cancel out leave every quarter's sum at 0, and one of them is at least 2^63.
 test "a table is refused if any cell counts 2^32 entries or more" (count: u64, place: u8) {
   if count == 0 { return }
   var state = State {}, damaged = table_of(16, [])
@@ -33,7 +33,7 @@ test "a table is refused if any cell counts 2^32 entries or more" (count: u64, p
 test "a table that an older version accepted with such a count stays as it is" {
   var state = State {}, swapped = table_of(16, [])
   for index in [0, 4, 8, 12] { swapped.cells[index][0] = 1 << 56 }
-  filing = Filing { total: swapped.cells[0], sizes: [16] }
+  filing = Filing { entry_sum: swapped.cells[0], sizes: [16] }
   state.filings.put(("core", Hour(9)), filing)
   state.save_pages("core", swapped)
 
@@ -52,7 +52,7 @@ test "a table reads back whole, however many pages it takes" {
   }
 }
 
-test "a table with the same total in other cells doesn't replace the first" {
+test "a table with the same sum in other cells doesn't replace the first" {
   var state = State {}, shuffled = table_of(16, ["a"])
   state.accept("core", shuffled, later)
   shuffled.cells[..4].reverse()
@@ -60,7 +60,7 @@ test "a table with the same total in other cells doesn't replace the first" {
   expect state.table("core", Hour(9), 16) == table_of(16, ["a"])
 }
 
-test "a table with the same total in other cells is refused at any other size too" {
+test "a table with the same sum in other cells is refused at any other size too" {
   (first, second) = each((16, 64), (64, 16), (64, 2_048), (2_048, 1_024))
   var state = State {}, shuffled = table_of(second, ["a"])
   state.accept("core", table_of(first, ["a"]), later)
@@ -127,8 +127,8 @@ test "a page can't be changed or removed" {
   expect rule_broken_by(state => state.pages.put(page, Page { cells: [] })) == rule
 }
 
-test "a filing can't be dropped, lose a size or change its total" {
-  rule = "a filing keeps its total and sizes"
+test "a filing can't be dropped, lose a size or change its sum" {
+  rule = "a filing keeps its sum and sizes"
   expect rule_broken_by(state => state.filings.remove(key)) == rule
 
   sizes: List<TableSize> = each([], [16], [64], [16, 32])
@@ -137,7 +137,7 @@ test "a filing can't be dropped, lose a size or change its total" {
   }) == rule
 
   expect rule_broken_by(state => {
-    _ = state.filings.update(key, it => { it.total[0] = 2 })
+    _ = state.filings.update(key, it => { it.entry_sum[0] = 2 })
   }) == rule
 }
 

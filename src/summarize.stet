@@ -18,7 +18,7 @@ type Summary { entries: Set<Id>, table: Table }
 
 // Whether there are this many entries, and a report on the table would show that after `entries=`.
 spec fn Summary.has_exactly(self, count: Int) -> Bool {
-  @entries.size == count and @table.total() is some(total) and total[0] == count
+  @entries.size == count and @table.entry_sum() is some(sum) and iblt.count_of(sum) == count
 }
 
 // Returns false for a repeat, which is left out.
