@@ -9,7 +9,10 @@ import ./rejection { Rejection }
 // An hour, counted from the one before the range. So the range begins at 1.
 pub type Offset = u16
 
+// A Matcher's entries are `unmatched` or `late`. When it finishes, each unmatched one becomes
+// `missing`, `extra` or `pending`.
 pub type EntryKind =
+  | unmatched               // It has no match yet.
   | missing                 // A sending that has no match.
   | extra                   // An arrival that has no match.
   | pending(needs: Offset)  // Either, while an hour that could hold its match isn't decoded.
@@ -20,6 +23,9 @@ pub type EntryKind =
 // This takes 48 bytes. With an Id and Hours it would take twice that, and the fullest reply would
 // leave too little of 128 MB for an upload.
 pub data Entry { id: Words, holder: Side, hour: Offset, kind: EntryKind }
+
+// Whether it's a sending that a later arrival could still match.
+fn Entry.is_awaited(self) -> Bool { @kind is :unmatched and @holder is :upstream }
 
 // An hour's strays, with each identifier in words as an Entry has it.
 type PackedStrays = Map<Words, Side>
@@ -186,7 +192,7 @@ fn take_out_late(edit entries: List<Entry>, edit strays: PackedStrays, hour: Off
     invariant every i in 0..entries.size {
       entries[i] == (old entries)[i]
         or (i < at
-          and (old entries)[i].kind is :missing
+          and (old entries)[i].is_awaited()
           and entries[i] == Entry { ..(old entries)[i], kind: :late(hour) })
     }
 
@@ -203,7 +209,7 @@ fn take_out_late(edit entries: List<Entry>, edit strays: PackedStrays, hour: Off
 
     invariant is_moved(old entries, old strays, entries, strays, hour)
 
-    if entry.kind is :missing and strays.get(entry.id) == :downstream {
+    if entry.is_awaited() and strays.get(entry.id) == :downstream {
       strays.swap_remove(entry.id)
       entry.kind = :late(hour)
     }
@@ -226,14 +232,7 @@ fn add_entries(edit entries: List<Entry>, strays: PackedStrays, hour: Offset) {
     }
   }
 
-  for id, holder in strays {
-    entries.push(Entry {
-      id,
-      holder,
-      hour,
-      kind: if holder is :upstream { :missing } else { :extra },
-    })
-  }
+  for id, holder in strays { entries.push(Entry { id, holder, hour, kind: :unmatched }) }
 }
 
 // The latest hour that was added is the one after the range.
@@ -249,8 +248,10 @@ pub fn Matcher.finish(take self) -> Outcome {
     invariant every i in 0..at { history.has_right_kind(entries[i], last) }
 
     if entry.kind is :late(_) { continue }
-    if @undecoded.last_where(hour => could_hold_match(hour, entry, last)) is some(needs) {
-      entry.kind = :pending(needs)
+    needed = @undecoded.last_where(hour => could_hold_match(hour, entry, last))
+    entry.kind = match needed {
+      some(hour) => :pending(hour)
+      none => if entry.holder is :upstream { :missing } else { :extra }
     }
   }
 
@@ -273,4 +274,5 @@ table rank(kind: EntryKind) -> Int {
   :extra      => 1
   :pending(_) => 2
   :late(_)    => 3
+  :unmatched  => panic("entries are classed before they're sorted")
 }

@@ -121,6 +121,7 @@ fn expect_as_model(differences: [Difference]) {
 
 fn line_for(entry: Entry) -> Line {
   (kind, second_hour): (Str, Int?) = match entry.kind {
+    :unmatched => ("unmatched", none)
     :missing => ("missing", none)
     :extra => ("extra", none)
     :pending(needs) => ("pending", Int(needs))

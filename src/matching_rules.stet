@@ -112,6 +112,7 @@ spec fn History.is_needed(self, entry: Entry, hour: Int, last: Int) -> Bool {
 spec fn History.has_right_kind(self, entry: Entry, last: Int) -> Bool {
   is_settled = every hour: Int { not @is_needed(entry, hour, last) }
   match entry.kind {
+    :unmatched => false
     :missing => entry.holder is :upstream and is_settled
     :extra => entry.holder is :downstream and is_settled
     :pending(needs) => @is_needed(entry, needs, last) and every hour: Int {
@@ -126,9 +127,8 @@ spec fn History.has_right_kind(self, entry: Entry, last: Int) -> Bool {
 // Whether this is an entry as it stands once the hours before `hour` are settled.
 spec fn is_before(entry: Entry, hour: Int) -> Bool {
   1 <= entry.hour < hour and match entry.kind {
-    :missing => entry.holder is :upstream
-    :extra => entry.holder is :downstream
-    :pending(_) => false
+    :unmatched => true
+    :missing | :extra | :pending(_) => false
     :late(received) => entry.holder is :upstream and entry.hour < received < hour
   }
 }

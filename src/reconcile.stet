@@ -161,6 +161,7 @@ fn entry_line(link: Link, first: Hour, entry: Entry) -> Text {
   name = "{id} {link.text()}"
   hour = hour_at(first, entry.hour).text()
   match entry.kind {
+    :unmatched => panic("an outcome's entries have all been classed")
     :missing => "missing {name} sent={hour}"
     :extra => "extra {name} received={hour}"
     :pending(needs) => {
