@@ -72,7 +72,7 @@ fn check_count(found: Int, expected: EntryCount?) {
 fn read_summary(hour: Hour, size: TableSize) -> Summary {
   claim if succeeds {
     every id: Id {
-      result.entries.has(id) == any parse_id(_, _) returned parsed { parsed == id }
+      result.entries.has(id) == any parse_line(_, _) returned parsed { parsed == id }
     }
   }
 
@@ -81,29 +81,38 @@ fn read_summary(hour: Hour, size: TableSize) -> Summary {
   while lines.next(io.read_stdin_chunk) {
     whole = lines.line_with_ending()
     line = if lines.number == 1 { whole.strip_prefix(byte_order_mark) else whole } else { whole }
-    if line == "" or line == "\n" or line == "\r\n" { continue }
-    if not summary.add(parse_id(line, lines.number)) { repeats += 1 }
+    id = parse_line(line, lines.number) else continue
+    if not summary.add(id) { repeats += 1 }
   }
 
   if repeats > 0 { Log.line("repeated identifiers left out: {repeats}") }
   summary
 }
 
-fn parse_id(line: [u8], number: Int) -> Id {
-  // Only its line break shows that an identifier is whole.
+// Takes a line with its ending, and returns none if it's blank.
+fn parse_line(line: [u8], number: Int) -> Id? {
+  // Only its line break shows that an identifier is whole, and no line but a blank one is skipped.
   claim if succeeds {
-    line == result.bytes + ['\n'] or line == result.bytes + ['\r', '\n']
+    match result {
+      some(id) => line == id.bytes + ['\n'] or line == id.bytes + ['\r', '\n']
+      none => line.is_empty() or line == ['\n'] or line == ['\r', '\n']
+    }
   }
 
-  before_lf = line.strip_suffix("\n")
-  rest = before_lf else line
-  id = id_from(rest.strip_suffix("\r") else rest)
-    else fail config.exit_error(1, "line {number} isn't an identifier")
-  if before_lf is none {
+  text = without_suffix(without_suffix(line, "\n"), "\r")
+  has_line_break = line.ends_with("\n")
+  if line.is_empty() or (has_line_break and text.is_empty()) { return none }
+
+  // The order of these two refusals matters. A last line with both faults has to be reported as not
+  // being an identifier, so that a bad line gets the same message wherever it is.
+  id = id_from(text) else fail config.exit_error(1, "line {number} isn't an identifier")
+  if not has_line_break {
     fail config.exit_error(1, "the last line has no line break, so the export may have been cut")
   }
 
   id
 }
+
+fn without_suffix(bytes: [u8], suffix: [u8]) -> [u8] { bytes.strip_suffix(suffix) else bytes }
 
 fn id_from(bytes: [u8]) -> Id? { Id.of(try bytes.utf8()) }
