@@ -41,6 +41,17 @@ pub fn Comparison.status(self) -> Status {
   }
 }
 
+// The line that replies give for a link and an hour, before any counts of findings.
+pub fn Comparison.text(self) -> Text {
+  entries = "entries={count_or_dash(@upstream)}/{count_or_dash(@downstream)}"
+  cells = "cells={sizes_or_dash(@upstream)}/{sizes_or_dash(@downstream)}"
+  "{@status().name} {@hour.text()} {@link.text()} {entries} {cells}"
+}
+
+fn count_or_dash(filing: Filing?) -> Text { "{(filing else return "-").entry_count()}" }
+
+fn sizes_or_dash(filing: Filing?) -> Text { filing?.sizes_text() else "-" }
+
 spec fn both_sent(state: State, link: Link, hour: Hour, size: Int) -> Bool {
   state.has_sent(link.upstream, hour, size) and state.has_sent(link.downstream, hour, size)
 }

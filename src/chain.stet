@@ -1,4 +1,5 @@
 // The systems that entries are copied through, in order.
+import ./difference { Side }
 
 pub type SystemName = Text where 1 <= it.size <= 64 and it.bytes.all(byte => is_name_byte(byte))
 
@@ -26,6 +27,13 @@ pub fn Chain.has(self, name: Str) -> Bool { @systems.any(system => system == nam
 pub data Link { upstream: SystemName, downstream: SystemName }
 
 pub fn Link.text(self) -> Text { "{@upstream}>{@downstream}" }
+
+pub fn Link.system_at(self, side: Side) -> Str {
+  match side {
+    :upstream => @upstream
+    :downstream => @downstream
+  }
+}
 
 pub fn Chain.links(self) -> List<Link> {
   claim result.size == @systems.size - 1

@@ -2,7 +2,7 @@
 import server/saved_state
 import server/store
 import ./hours { Hour }
-import ./report { Lines }
+import ./listing { Lines }
 import ./state { database, Filing, State }
 
 // `filings` has an item for each hour from `first` on, which is none if that hour wasn't sent.
@@ -50,5 +50,5 @@ fn hour_line(system: Str, hour: Hour, filing: Filing?) -> Text {
   subject = "{hour.text()} {system}"
   sent = filing else return "unsent {subject}"
   total = sent.hash_total().hex(16)
-  "sent {subject} entries={report.entry_count(sent)} total={total} cells={report.sizes(sent)}"
+  "sent {subject} entries={sent.entry_count()} total={total} cells={sent.sizes_text()}"
 }

@@ -3,8 +3,9 @@ import ./audit { Comparison }
 import ./chain { Chain, Link }
 import ./hours { Hour }
 import ./ids
+import ./listing { Lines }
 import ./matching { Entry, History, Matcher, Offset, Outcome }
-import ./report { Lines }
+import ./report
 
 // The most entries that one reply may list, over all of its links.
 const max_entries = 200_000
@@ -97,7 +98,7 @@ fn of_link<E>(
 
     comparison = compare(link, hour_at(first, matcher.hour + 1), reserve)
     if comparison.hour <= last and comparison.difference is not :decoded(_) {
-      gaps.push(report.status_line(comparison))
+      gaps.push(comparison.text())
     }
 
     matcher.add(comparison.difference, room)
@@ -165,7 +166,7 @@ fn entry_line(link: Link, first: Hour, entry: Entry) -> Text {
     :missing => "missing {name} sent={hour}"
     :extra => "extra {name} received={hour}"
     :pending(needs) => {
-      holder = report.system_at(link, entry.holder)
+      holder = link.system_at(entry.holder)
       "pending {name} only={holder} hour={hour} needs={hour_at(first, needs).text()}"
     }
     :late(received) => "late {name} sent={hour} received={hour_at(first, received).text()}"

@@ -1,10 +1,9 @@
 // Writes the replies that auditors read.
-import ./audit { Audit, Comparison }
+import ./audit { Audit }
 import ./chain { Chain, Link }
-import ./difference { Side }
 import ./findings { Adjacent, Finding }
 import ./hours { Hour }
-import ./state { Filing }
+import ./listing { Lines }
 
 // These leave room for tables that are as full of differences as they can be.
 const bytes_to_audit_a_cell = 640
@@ -27,12 +26,6 @@ pub fn memory_to_keep(max_size: Size) -> Size { Size(2 * bytes_to_keep_a_finding
 // For each link, the size of the largest tables that it has so far in or beside these hours.
 pub fn largest_sizes(chain: Chain, first: Hour, last: Hour) -> List<Size> {
   chain.links().map(link => Size(audit.largest_size(link, first.previous(), last.next()) else 0))
-}
-
-// A part of a reply, whose lines are numbered from 0.
-pub trait Lines {
-  line_count(self) -> Int
-  line(self, number: Int) -> Text
 }
 
 // What a reply says of one link in one hour. The findings' lines take several times their memory,
@@ -158,15 +151,8 @@ pub Section is Lines {
 }
 
 fn link_line(result: Audit) -> Text {
-  line = status_line(result.comparison)
+  line = result.comparison.text()
   if result.comparison.status() is :differ { "{line} {tally(result.findings)}" } else { line }
-}
-
-pub fn status_line(comparison: Comparison) -> Text {
-  Comparison { link, hour, upstream, downstream, .. } = comparison
-  entries = "entries={entry_count(upstream)}/{entry_count(downstream)}"
-  cells = "cells={sizes(upstream)}/{sizes(downstream)}"
-  "{comparison.status().name} {hour.text()} {link.text()} {entries} {cells}"
 }
 
 fn tally(found: [Finding]) -> Text {
@@ -175,12 +161,6 @@ fn tally(found: [Finding]) -> Text {
   delayed = found.count(finding => finding.fate is :delayed(_))
   pending = found.count(finding => finding.fate is :pending(_))
   "missing={missing} extra={extra} delayed={delayed} pending={pending}"
-}
-
-pub fn entry_count(filing: Filing?) -> Text { "{(filing else return "-").entry_count()}" }
-
-pub fn sizes(filing: Filing?) -> Text {
-  (filing else return "-").sizes.map(size => "{size}").join(",")
 }
 
 fn finding_line(link: Link, hour: Hour, finding: Finding) -> Text {
@@ -197,16 +177,9 @@ fn finding_line(link: Link, hour: Hour, finding: Finding) -> Text {
       "delayed {entry} sent={sent.text()} received={received.text()}"
     }
     :pending(adjacent) => {
-      holder = system_at(link, finding.holder)
+      holder = link.system_at(finding.holder)
       "pending {entry} only={holder} needs={hour_beside(hour, adjacent).text()}"
     }
-  }
-}
-
-pub fn system_at(link: Link, side: Side) -> Str {
-  match side {
-    :upstream => link.upstream
-    :downstream => link.downstream
   }
 }
 

@@ -19,6 +19,8 @@ pub fn Filing.entry_count(self) -> u64 { iblt.count_of(@entry_sum) }
 
 pub fn Filing.hash_total(self) -> u64 { iblt.checksum_of(@entry_sum) }
 
+pub fn Filing.sizes_text(self) -> Text { @sizes.map(size => "{size}").join(",") }
+
 // If a table is of some entries, its filing has their count and their hash total, at any size.
 pub proof fn filing_totals_entries(filing: Filing, table: Table, entries: List<Id>) {
   require iblt.are_cells_of(table.cells, entries), table.entry_sum() == filing.entry_sum

@@ -10,16 +10,16 @@ import ./chain { Chain }
 import ./difference
 import ./hours { Hour }
 import ./iblt { TableSize }
+import ./listing
 import ./on_file { Statement }
 import ./protocol
 import ./reconcile { Reconciliation }
 import ./rejection { Rejection }
-import ./report { Lines, Section }
+import ./report { Section }
 import ./state { database, State }
 import ./turns { Session }
 
 const max_line_size = 1_024
-const bytes_per_send = 64 << 10
 
 pub const options: listener.Options = listener.Options {
   idle_timeout: 5m,
@@ -30,7 +30,7 @@ pub const options: listener.Options = listener.Options {
 
 type Reply =
   | ok
-  | listing(List<Section>)
+  | sections(List<Section>)
   | reconciled(List<Reconciliation>)
   | statement(Statement)
   | goodbye
@@ -82,9 +82,9 @@ pub fn handle_connection(edit connection: listener.Connection, chain: Chain, tok
     session.end_request()
     match reply {
       :ok => connection.send("OK\n")
-      :listing(sections) => send_listing(edit connection, sections)
-      :reconciled(pairs) => send_listing(edit connection, pairs)
-      :statement(statement) => send_listing(edit connection, [statement])
+      :sections(sections) => listing.send(edit connection, sections)
+      :reconciled(pairs) => listing.send(edit connection, pairs)
+      :statement(statement) => listing.send(edit connection, [statement])
       :goodbye => return
     }
   }
@@ -163,11 +163,11 @@ fn respond(
     }
     :report(hour) => {
       if not caller.may_read() { fail Rejection.denied }
-      :listing(make_report(edit connection, edit session, chain, hour))
+      :sections(make_report(edit connection, edit session, chain, hour))
     }
     :overview(first, last) => {
       if not caller.may_read() { fail Rejection.denied }
-      :listing(make_overview(edit connection, edit session, chain, first, last))
+      :sections(make_overview(edit connection, edit session, chain, first, last))
     }
     :reconcile(first, last) => {
       if not caller.may_read() { fail Rejection.denied }
@@ -261,19 +261,6 @@ fn receive_table(edit connection: listener.Connection, system: Str, hour: Hour, 
   bytes = connection.read_exact(size * iblt.bytes_per_cell)
   table = iblt.decode(hour, bytes) else panic("exactly one table was read")
   database.change(rules.no_caller(), (state, tx) => state.accept(system, table, tx.now))
-}
-
-// The count comes first, so that a reply that's cut short can't pass for a clean one.
-fn send_listing<T: Lines>(edit connection: listener.Connection, sections: [T]) {
-  var unsent = "OK {sections.sum(section => section.line_count())}\n"
-  for section in sections {
-    for number in 0..section.line_count() {
-      if unsent.size >= bytes_per_send { connection.send(replace(edit unsent, "")) }
-      unsent.add("{section.line(number)}\n")
-    }
-  }
-
-  connection.send(unsent)
 }
 
 pub fn send_goodbye(socket: net.Conn, reason: listener.EndReason) {
