@@ -193,6 +193,15 @@ pub spec fn is_audit(link: Link, hour: Hour, audited: Audit) -> Bool {
     }
 }
 
+// This fails with TooLarge if it comes to tables of more than `max_size` cells.
+pub fn of_hour(link: Link, hour: Hour, max_size: Int) -> Audit {
+  claim if succeeds { is_audit(link, hour, result) }
+
+  previous = compare(link, hour.previous(), max_size).difference
+  current = compare(link, hour, max_size)
+  audit(previous, current, compare(link, hour.next(), max_size).difference)
+}
+
 // How long a walk through the hours goes on before it lets uploads and other requests have a turn.
 // If it did that at every hour, a month of small tables could wait for hundreds of others' turns.
 const turn_length = 100ms
@@ -224,7 +233,7 @@ pub fn each_hour<E>(
       next = compare(link, current.hour.next(), max_size)
       audited = audit(previous, current, next.difference)
 
-      // The claims in report.stet are proved through this loop, and rest on this step.
+      // The claims in overview.stet are proved through this loop, and rest on this step.
       prove is_audit(link, current.hour, audited)
       visit(audited)
       previous = current.difference

@@ -1,4 +1,4 @@
-// Writes the replies that auditors read.
+// Answers REPORT, which names the entries that differ in one hour.
 import ./audit { Audit }
 import ./chain { Chain, Link }
 import ./findings { Adjacent, Finding }
@@ -28,7 +28,7 @@ pub fn largest_sizes(chain: Chain, first: Hour, last: Hour) -> List<Size> {
   chain.links().map(link => Size(audit.largest_size(link, first.previous(), last.next()) else 0))
 }
 
-// What a reply says of one link in one hour. The findings' lines take several times their memory,
+// What a report says of one link. The findings' lines take several times their memory,
 // so they're only written as they're sent.
 pub data Section { link: Link, hour: Hour, heading: Text, findings: List<Finding> }
 
@@ -51,31 +51,6 @@ pub fn of_hour(chain: Chain, hour: Hour, max_sizes: [Size]) -> List<Section> {
   sections
 }
 
-// Gives a line for each link in each hour, including the hours for which nothing was sent.
-pub fn overview<E>(
-  chain: Chain,
-  first: Hour,
-  last: Hour,
-  max_size: Int,
-  reserve: fn() fails E,
-) -> List<List<Section>> {
-  claim if succeeds {
-    result.size == chain.links().size
-      and every at, link in chain.links() { is_overview(link, first, last, result[at]) }
-  }
-
-  var by_link = List<List<Section>>()
-  links = chain.links()
-  for done, link in links {
-    invariant by_link.size == done
-      and every at in 0..done { is_overview(links[at], first, last, by_link[at]) }
-
-    by_link.push(overview_of(link, first, last, max_size, reserve))
-  }
-
-  by_link
-}
-
 spec fn is_report(link: Link, hour: Hour, section: Section) -> Bool {
   section.link == link and section.hour == hour and any audited: Audit {
     audit.is_audit(link, hour, audited)
@@ -84,57 +59,12 @@ spec fn is_report(link: Link, hour: Hour, section: Section) -> Bool {
   }
 }
 
-spec fn is_heading_for(link: Link, number: Int, section: Section) -> Bool {
-  section.findings.is_empty() and any audited: Audit {
-    Int(audited.comparison.hour) == number
-      and audit.is_audit(link, audited.comparison.hour, audited)
-      and section.heading == link_line(audited)
-  }
-}
-
-spec fn is_overview(link: Link, first: Hour, last: Hour, sections: [Section]) -> Bool {
-  sections.size == max(Int(last) - Int(first) + 1, 0)
-    and every at, section in sections { is_heading_for(link, Int(first) + at, section) }
-}
-
 fn report_on(link: Link, hour: Hour, max_size: Int) -> Section {
   claim if succeeds { is_report(link, hour, result) }
 
-  var section = Section { link, hour, heading: "", findings: [] }
-  audit.each_hour(
-    link,
-    hour,
-    hour,
-    max_size,
-    () => {},
-    audited => {
-      section = Section { link, hour, heading: link_line(audited), findings: audited.findings }
-    },
-  )
-
-  section
-}
-
-fn overview_of<E>(
-  link: Link,
-  first: Hour,
-  last: Hour,
-  max_size: Int,
-  reserve: fn() fails E,
-) -> List<Section> {
-  claim if succeeds { is_overview(link, first, last, result) }
-
-  var sections = List<Section>()
-  audit.each_hour(link, first, last, max_size, reserve, audited => {
-    sections.push(Section {
-      link,
-      hour: audited.comparison.hour,
-      heading: link_line(audited),
-      findings: [],
-    })
-  })
-
-  sections
+  audited = audit.of_hour(link, hour, max_size)
+  heading = link_line(audited)
+  Section { link, hour, heading, findings: take audited.findings }
 }
 
 pub Section is Lines {
@@ -150,9 +80,10 @@ pub Section is Lines {
   }
 }
 
-fn link_line(result: Audit) -> Text {
-  line = result.comparison.text()
-  if result.comparison.status() is :differ { "{line} {tally(result.findings)}" } else { line }
+// The line that begins a section, which is all that an overview gives.
+pub fn link_line(audited: Audit) -> Text {
+  line = audited.comparison.text()
+  if audited.comparison.status() is :differ { "{line} {tally(audited.findings)}" } else { line }
 }
 
 fn tally(found: [Finding]) -> Text {

@@ -12,6 +12,7 @@ import ./hours { Hour }
 import ./iblt { TableSize }
 import ./listing
 import ./on_file { Statement }
+import ./overview { Overview }
 import ./protocol
 import ./reconcile { Reconciliation }
 import ./rejection { Rejection }
@@ -30,7 +31,8 @@ pub const options: listener.Options = listener.Options {
 
 type Reply =
   | ok
-  | sections(List<Section>)
+  | report(List<Section>)
+  | overview(List<Overview>)
   | reconciled(List<Reconciliation>)
   | statement(Statement)
   | goodbye
@@ -82,7 +84,8 @@ pub fn handle_connection(edit connection: listener.Connection, chain: Chain, tok
     session.end_request()
     match reply {
       :ok => connection.send("OK\n")
-      :sections(sections) => listing.send(edit connection, sections)
+      :report(sections) => listing.send(edit connection, sections)
+      :overview(links) => listing.send(edit connection, links)
       :reconciled(pairs) => listing.send(edit connection, pairs)
       :statement(statement) => listing.send(edit connection, [statement])
       :goodbye => return
@@ -99,7 +102,7 @@ fn respond(
 ) -> Reply {
   claim before receive_table(_, sender, _, _) { last Caller.may_send_for(_, sender) returned true }
   claim before report.of_hour(_, _, _) { last Caller.may_read(_) returned true }
-  claim before report.overview(_, _, _, _, _) { last Caller.may_read(_) returned true }
+  claim before overview.of_range(_, _, _, _, _) { last Caller.may_read(_) returned true }
   claim before reconcile.of_range(_, _, _, _) { last Caller.may_read(_) returned true }
   claim before on_file.of_range(system, _, _) {
     last Caller.may_see_filings_of(_, system) returned true
@@ -121,7 +124,7 @@ fn respond(
     along == chain and last protocol.parse(_) returned :report(asked) and asked == hour
   }
 
-  claim before report.overview(along, first, final, _, _) {
+  claim before overview.of_range(along, first, final, _, _) {
     along == chain
       and last protocol.parse(_) returned :overview(from, to)
       and from == first
@@ -163,11 +166,11 @@ fn respond(
     }
     :report(hour) => {
       if not caller.may_read() { fail Rejection.denied }
-      :sections(make_report(edit connection, edit session, chain, hour))
+      :report(make_report(edit connection, edit session, chain, hour))
     }
     :overview(first, last) => {
       if not caller.may_read() { fail Rejection.denied }
-      :sections(make_overview(edit connection, edit session, chain, first, last))
+      :overview(make_overview(edit connection, edit session, chain, first, last))
     }
     :reconcile(first, last) => {
       if not caller.may_read() { fail Rejection.denied }
@@ -215,20 +218,18 @@ fn make_overview(
   chain: Chain,
   first: Hour,
   last: Hour,
-) -> List<Section> {
+) -> List<Overview> {
   claim before difference.between(sent, _) { is_reserved(report.memory_to_audit(sent.cells.size)) }
 
   loop {
     max_size = report.largest_sizes(chain, first, last).max() else 0
     bytes = report.memory_to_audit(max_size)
     turns.release(edit connection)
-    by_link = turns.in_turn("overviews", report.memory_to_keep(max_size), () => {
-      report.overview(chain, first, last, max_size, () => session.reserve(edit connection, bytes))
+    return turns.in_turn("overviews", report.memory_to_keep(max_size), () => {
+      overview.of_range(chain, first, last, max_size, () => session.reserve(edit connection, bytes))
     }) catch audit.TooLarge(_) {
       continue
     }
-
-    return by_link.flat_map(sections => sections)
   }
 }
 
