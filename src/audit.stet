@@ -250,6 +250,19 @@ fn audit(previous: Difference, comparison: Comparison, next: Difference) -> Audi
 // A comparison needs larger tables than its caller has the memory for.
 pub data TooLarge {}
 
+// Calls `work` with the size of each link's largest tables in these hours. Larger ones may arrive
+// meanwhile. It's then called again with their sizes, which can happen once for each link and size.
+pub fn with_largest_sizes<R: Owned, E>(
+  links: [Link],
+  first: Hour,
+  last: Hour,
+  work: fn([Size]) -> R fails E | TooLarge,
+) -> R {
+  loop {
+    return work(largest_sizes(links, first, last)) catch TooLarge(_) { continue }
+  }
+}
+
 pub fn compare(link: Link, hour: Hour, max_size: Int) -> Comparison {
   claim if succeeds { was_compared(link, hour, result) }
 
@@ -305,8 +318,12 @@ fn difference_at(snapshot: Frozen<State>, link: Link, hour: Hour, size: TableSiz
   cores.compute(() => difference.between(sent, received)) else fail Rejection.busy
 }
 
-// The size of the largest tables that may be compared in any of these hours.
-pub fn largest_size(link: Link, first: Hour, last: Hour) -> TableSize? {
+// For each link, the size of the largest tables that may be compared in any of these hours, or 0.
+pub fn largest_sizes(links: [Link], first: Hour, last: Hour) -> List<Size> {
+  links.map(link => Size(largest_size(link, first, last) else 0))
+}
+
+fn largest_size(link: Link, first: Hour, last: Hour) -> TableSize? {
   store.read_state(database.state(), state => {
     var sizes = List<TableSize>()
     for number in Int(first)..=Int(last) {

@@ -5,7 +5,6 @@ import ./hours { Hour }
 import ./ids
 import ./listing { Lines }
 import ./matching { Entry, History, Matcher, Offset, Outcome }
-import ./report
 
 // The most entries that one reply may list, over all of its links.
 const max_entries = 200_000
@@ -22,7 +21,7 @@ const bytes_to_keep_a_stray = 64
 // About the most that a reconciliation keeps from one hour to the next: its entries, and the latest
 // hour's strays. An hour has at most one stray for each cell of the tables that are there so far.
 pub fn memory_to_keep(chain: Chain, first: Hour, last: Hour) -> Size {
-  max_sizes = report.largest_sizes(chain, first, last)
+  max_sizes = audit.largest_sizes(chain.links(), first.previous(), last.next())
   entries = min(max_sizes.sum() * (Int(last) - Int(first) + 1), max_entries)
   Size(bytes_to_keep_a_stray * (entries + (max_sizes.max() else 0)))
 }
@@ -116,11 +115,10 @@ fn compare<E>(link: Link, hour: Hour, reserve: fn(Int) fails E) -> Comparison {
     result.hour == hour and audit.was_found(link, hour, result.difference)
   }
 
-  loop {
-    max_size = audit.largest_size(link, hour, hour) else 0
-    reserve(memory_for_hour(max_size))
-    return audit.compare(link, hour, max_size) catch audit.TooLarge(_) { continue }
-  }
+  audit.with_largest_sizes([link], hour, hour, max_sizes => {
+    reserve(memory_for_hour(max_sizes[0]))
+    audit.compare(link, hour, max_sizes[0])
+  })
 }
 
 pub Reconciliation is Lines {

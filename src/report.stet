@@ -23,11 +23,6 @@ pub fn memory_to_audit(max_size: Int) -> Int { bytes_to_audit_a_cell * max_size 
 // An overview keeps two hours' strays from one hour to the next.
 pub fn memory_to_keep(max_size: Size) -> Size { Size(2 * bytes_to_keep_a_finding * max_size) }
 
-// For each link, the size of the largest tables that it has so far in or beside these hours.
-pub fn largest_sizes(chain: Chain, first: Hour, last: Hour) -> List<Size> {
-  chain.links().map(link => Size(audit.largest_size(link, first.previous(), last.next()) else 0))
-}
-
 // What a report says of one link. The findings' lines take several times their memory,
 // so they're only written as they're sent.
 pub data Section { link: Link, hour: Hour, heading: Text, findings: List<Finding> }

@@ -195,8 +195,6 @@ spec fn has_reserved(needed: Int) -> Bool {
   any listener.Connection.reserve_memory(_, bytes) returned _ { bytes >= needed }
 }
 
-// Larger tables may arrive after the memory has been reserved. The work then starts again with room
-// for them, which can only happen once for each link and size.
 fn make_report(
   edit connection: listener.Connection,
   edit session: Session,
@@ -205,11 +203,10 @@ fn make_report(
 ) -> List<Section> {
   claim before difference.between(sent, _) { is_reserved(report.memory_to_audit(sent.cells.size)) }
 
-  loop {
-    max_sizes = report.largest_sizes(chain, hour, hour)
+  audit.with_largest_sizes(chain.links(), hour.previous(), hour.next(), max_sizes => {
     session.reserve(edit connection, report.memory_for_hour(max_sizes))
-    return report.of_hour(chain, hour, max_sizes) catch audit.TooLarge(_) { continue }
-  }
+    report.of_hour(chain, hour, max_sizes)
+  })
 }
 
 fn make_overview(
@@ -221,16 +218,14 @@ fn make_overview(
 ) -> List<Overview> {
   claim before difference.between(sent, _) { is_reserved(report.memory_to_audit(sent.cells.size)) }
 
-  loop {
-    max_size = report.largest_sizes(chain, first, last).max() else 0
+  audit.with_largest_sizes(chain.links(), first.previous(), last.next(), max_sizes => {
+    max_size = max_sizes.max() else 0
     bytes = report.memory_to_audit(max_size)
     turns.release(edit connection)
-    return turns.in_turn("overviews", report.memory_to_keep(max_size), () => {
+    turns.in_turn("overviews", report.memory_to_keep(max_size), () => {
       overview.of_range(chain, first, last, max_size, () => session.reserve(edit connection, bytes))
-    }) catch audit.TooLarge(_) {
-      continue
-    }
-  }
+    })
+  })
 }
 
 fn make_reconciliation(
