@@ -202,31 +202,27 @@ pub fn of_hour(link: Link, hour: Hour, max_size: Int) -> Audit {
   audit(previous, current, compare(link, hour.next(), max_size).difference)
 }
 
-// How long a walk through the hours goes on before it lets uploads and other requests have a turn.
-// If it did that at every hour, a month of small tables could wait for hundreds of others' turns.
-const turn_length = 100ms
-
-// Audits each hour from `first` to `last` in order. Each is decoded once, and only three are held
-// at a time. It fails with TooLarge if it comes to tables of more than `max_size` cells. `reserve`
-// is called before each turn, when at most two are held.
+// Audits each hour from `first` to `last` in order, as `of_hour` would, but decodes each only once.
+// `make_room` is called at the start and before each time slice, when at most two hours are held.
 pub fn each_hour<E>(
   link: Link,
   first: Hour,
   last: Hour,
-  max_size: Int,
-  reserve: fn() fails E,
+  max_size: Size,
+  time_slice: Duration,
+  make_room: fn(Size) fails E,
   visit: fn(Audit),
 ) {
-  reserve()
+  make_room(max_size)
   var previous = compare(link, first.previous(), max_size).difference
   var current = compare(link, first, max_size)
   while current.hour <= last {
     invariant was_found(link, current.hour.previous(), previous)
     invariant was_compared(link, current.hour, current)
 
-    reserve()
-    turn_end = Clock.monotonic() + turn_length
-    while current.hour <= last and Clock.monotonic() < turn_end {
+    make_room(max_size)
+    slice_end = Clock.monotonic() + time_slice
+    while current.hour <= last and Clock.monotonic() < slice_end {
       invariant was_found(link, current.hour.previous(), previous)
       invariant was_compared(link, current.hour, current)
 

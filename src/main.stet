@@ -16,7 +16,7 @@ import ./iblt { TableSize }
 import ./state { database }
 import ./summarize { EntryCount }
 import ./talk
-import ./turns
+import ./sessions
 
 // The claims on handle_connection say who may send and read, and there's no way round them.
 claim never uses saved_state.Database.change except [talk.handle_connection]
@@ -75,7 +75,7 @@ fn serve(options: Serve) {
   // No table is ever removed, so rewriting the files to erase removed ones would be wasted work.
   store_options = saved_state.Options { erase_within: forever }
   with saved_state.Store = saved_state_disk.open_in(database, data, store_options),
-      turns.Requests = turns.UnderWay {} {
+      sessions.Requests = sessions.UnderWay {} {
     database.upkeep().run(() => listen(options.listen, systems, tokens))
   }
 }

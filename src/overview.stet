@@ -17,16 +17,24 @@ spec fn is_line_for(link: Link, number: Int, line: Text) -> Bool {
   any audited: Audit {
     Int(audited.comparison.hour) == number
       and audit.is_audit(link, audited.comparison.hour, audited)
-      and line == report.link_line(audited)
+      and is_written_from(audited, line)
   }
 }
 
+spec fn is_written_from(audited: Audit, line: Text) -> Bool {
+  opaque
+  line == report.link_line(audited)
+}
+
+// `make_room` is called before each time slice, with the size of the largest tables that it may
+// compare.
 pub fn of_range<E>(
   chain: Chain,
   first: Hour,
   last: Hour,
-  max_size: Int,
-  reserve: fn() fails E,
+  max_size: Size,
+  time_slice: Duration,
+  make_room: fn(Size) fails E,
 ) -> List<Overview> {
   claim if succeeds {
     result.size == chain.links().size
@@ -39,7 +47,7 @@ pub fn of_range<E>(
     invariant overviews.size == done
       and every at in 0..done { is_overview(links[at], first, last, overviews[at]) }
 
-    overviews.push(of_link(link, first, last, max_size, reserve))
+    overviews.push(of_link(link, first, last, max_size, time_slice, make_room))
   }
 
   overviews
@@ -49,13 +57,14 @@ fn of_link<E>(
   link: Link,
   first: Hour,
   last: Hour,
-  max_size: Int,
-  reserve: fn() fails E,
+  max_size: Size,
+  time_slice: Duration,
+  make_room: fn(Size) fails E,
 ) -> Overview {
   claim if succeeds { is_overview(link, first, last, result) }
 
   var lines = List<Text>()
-  audit.each_hour(link, first, last, max_size, reserve, audited => {
+  audit.each_hour(link, first, last, max_size, time_slice, make_room, audited => {
     lines.push(report.link_line(audited))
   })
 

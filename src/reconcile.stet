@@ -7,24 +7,7 @@ import ./listing { Lines }
 import ./matching { Entry, History, Matcher, Offset, Outcome }
 
 // The most entries that one reply may list, over all of its links.
-const max_entries = 200_000
-
-// This leaves room to decode an hour that's as full as it can be, and to keep its strays. About a
-// quarter is to spare, since an upload beside it takes more than the listener reserves for one.
-const bytes_to_match_a_cell = 512
-
-pub fn memory_for_hour(max_size: Int) -> Int { bytes_to_match_a_cell * max_size }
-
-// This leaves room for a list or a map of them to grow.
-const bytes_to_keep_a_stray = 64
-
-// About the most that a reconciliation keeps from one hour to the next: its entries, and the latest
-// hour's strays. An hour has at most one stray for each cell of the tables that are there so far.
-pub fn memory_to_keep(chain: Chain, first: Hour, last: Hour) -> Size {
-  max_sizes = audit.largest_sizes(chain.links(), first.previous(), last.next())
-  entries = min(max_sizes.sum() * (Int(last) - Int(first) + 1), max_entries)
-  Size(bytes_to_keep_a_stray * (entries + (max_sizes.max() else 0)))
-}
+pub const max_entries = 200_000
 
 // What a reply says of one link. `gaps` has an overview's line for each of the outcome's undecoded
 // hours. The entries' lines are only written as they're sent.
@@ -47,12 +30,12 @@ spec fn were_found(link: Link, first: Hour, history: History) -> Bool {
   }
 }
 
-// `reserve` is given the memory that the next hour needs, beyond what's in use already.
+// `make_room` is called before each hour, with the size of the largest tables that it may compare.
 pub fn of_range<E>(
   chain: Chain,
   first: Hour,
   last: Hour,
-  reserve: fn(Int) fails E,
+  make_room: fn(Size) fails E,
 ) -> List<Reconciliation> {
   proved require first <= last
   claim if succeeds {
@@ -68,7 +51,7 @@ pub fn of_range<E>(
     invariant pairs.size == done
       and every at in 0..done { is_reconciled(links[at], first, last, pairs[at]) }
 
-    pair = of_link(link, first, last, room, reserve)
+    pair = of_link(link, first, last, room, make_room)
     room -= pair.outcome.entries.size
     pairs.push(pair)
   }
@@ -82,20 +65,20 @@ fn of_link<E>(
   first: Hour,
   last: Hour,
   room: Int,
-  reserve: fn(Int) fails E,
+  make_room: fn(Size) fails E,
 ) -> Reconciliation {
   proved require first <= last
   claim if succeeds {
     is_reconciled(link, first, last, result) and result.outcome.entries.size <= room
   }
 
-  var matcher = Matcher(compare(link, first.previous(), reserve).difference)
+  var matcher = Matcher(compare(link, first.previous(), make_room).difference)
   var gaps = List<Text>()
   while hour_at(first, matcher.hour) <= last {
     invariant matcher.hour <= Int(last) - Int(first) + 2
     invariant matcher.hour == 0 or matcher.entry_count() <= room
 
-    comparison = compare(link, hour_at(first, matcher.hour + 1), reserve)
+    comparison = compare(link, hour_at(first, matcher.hour + 1), make_room)
     if comparison.hour <= last and comparison.difference is not :decoded(_) {
       gaps.push(comparison.text())
     }
@@ -108,15 +91,13 @@ fn of_link<E>(
 
 fn hour_at(first: Hour, offset: Offset) -> Hour { Hour(Int(first) - 1 + offset) }
 
-// Memory is reserved an hour at a time. What a request holds counts on top of what it has reserved,
-// so one reservation for the whole range would keep uploads waiting until they got ERR busy.
-fn compare<E>(link: Link, hour: Hour, reserve: fn(Int) fails E) -> Comparison {
+fn compare<E>(link: Link, hour: Hour, make_room: fn(Size) fails E) -> Comparison {
   claim if succeeds {
     result.hour == hour and audit.was_found(link, hour, result.difference)
   }
 
   audit.with_largest_sizes([link], hour, hour, max_sizes => {
-    reserve(memory_for_hour(max_sizes[0]))
+    make_room(max_sizes[0])
     audit.compare(link, hour, max_sizes[0])
   })
 }

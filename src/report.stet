@@ -5,24 +5,6 @@ import ./findings { Adjacent, Finding }
 import ./hours { Hour }
 import ./listing { Lines }
 
-// These leave room for tables that are as full of differences as they can be.
-const bytes_to_audit_a_cell = 640
-const bytes_to_keep_a_finding = 96
-
-// The estimates go by the tables that are there, so that a request about small ones needn't wait
-// behind requests about large ones. Links are audited one at a time, and a report keeps the
-// findings of each, which are at most one for every cell.
-pub fn memory_for_hour(max_sizes: [Size]) -> Int {
-  claim every size in max_sizes { result >= memory_to_audit(size) }
-
-  memory_to_audit(max_sizes.max() else 0) + bytes_to_keep_a_finding * max_sizes.sum()
-}
-
-pub fn memory_to_audit(max_size: Int) -> Int { bytes_to_audit_a_cell * max_size }
-
-// An overview keeps two hours' strays from one hour to the next.
-pub fn memory_to_keep(max_size: Size) -> Size { Size(2 * bytes_to_keep_a_finding * max_size) }
-
 // What a report says of one link. The findings' lines take several times their memory,
 // so they're only written as they're sent.
 pub data Section { link: Link, hour: Hour, heading: Text, findings: List<Finding> }

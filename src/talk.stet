@@ -11,6 +11,7 @@ import ./difference
 import ./hours { Hour }
 import ./iblt { TableSize }
 import ./listing
+import ./memory
 import ./on_file { Statement }
 import ./overview { Overview }
 import ./protocol
@@ -18,7 +19,7 @@ import ./reconcile { Reconciliation }
 import ./rejection { Rejection }
 import ./report { Section }
 import ./state { database, State }
-import ./turns { Session }
+import ./sessions { Session }
 
 const max_line_size = 1_024
 
@@ -149,7 +150,7 @@ fn respond(
   // Tables are compared only while the memory for their size is reserved. A report or an overview
   // needs more than this, and has a claim of its own.
   claim before difference.between(sent, _) {
-    is_reserved(reconcile.memory_for_hour(sent.cells.size))
+    memory.is_reserved(memory.bytes_to_reconcile(sent.cells.size))
   }
 
   request = protocol.parse(connection.read_line(max_line_size))
@@ -166,15 +167,15 @@ fn respond(
     }
     :report(hour) => {
       if not caller.may_read() { fail Rejection.denied }
-      :report(make_report(edit connection, edit session, chain, hour))
+      :report(memory.run_report(edit connection, edit session, chain, hour))
     }
     :overview(first, last) => {
       if not caller.may_read() { fail Rejection.denied }
-      :overview(make_overview(edit connection, edit session, chain, first, last))
+      :overview(memory.run_overview(edit connection, edit session, chain, first, last))
     }
     :reconcile(first, last) => {
       if not caller.may_read() { fail Rejection.denied }
-      :reconciled(make_reconciliation(edit connection, edit session, chain, first, last))
+      :reconciled(memory.run_reconciliation(edit connection, edit session, chain, first, last))
     }
     :sent(system, first, last) => {
       if not caller.is_signed_in() { fail Rejection.denied }
@@ -184,64 +185,6 @@ fn respond(
     }
     :quit => :goodbye
   }
-}
-
-// A send gives up what was reserved before it.
-spec fn is_reserved(bytes: Int) -> Bool {
-  has_reserved(bytes) and after listener.Connection.send(_, _) returned _ { has_reserved(bytes) }
-}
-
-spec fn has_reserved(needed: Int) -> Bool {
-  any listener.Connection.reserve_memory(_, bytes) returned _ { bytes >= needed }
-}
-
-fn make_report(
-  edit connection: listener.Connection,
-  edit session: Session,
-  chain: Chain,
-  hour: Hour,
-) -> List<Section> {
-  claim before difference.between(sent, _) { is_reserved(report.memory_to_audit(sent.cells.size)) }
-
-  audit.with_largest_sizes(chain.links(), hour.previous(), hour.next(), max_sizes => {
-    session.reserve(edit connection, report.memory_for_hour(max_sizes))
-    report.of_hour(chain, hour, max_sizes)
-  })
-}
-
-fn make_overview(
-  edit connection: listener.Connection,
-  edit session: Session,
-  chain: Chain,
-  first: Hour,
-  last: Hour,
-) -> List<Overview> {
-  claim before difference.between(sent, _) { is_reserved(report.memory_to_audit(sent.cells.size)) }
-
-  audit.with_largest_sizes(chain.links(), first.previous(), last.next(), max_sizes => {
-    max_size = max_sizes.max() else 0
-    bytes = report.memory_to_audit(max_size)
-    turns.release(edit connection)
-    turns.in_turn("overviews", report.memory_to_keep(max_size), () => {
-      overview.of_range(chain, first, last, max_size, () => session.reserve(edit connection, bytes))
-    })
-  })
-}
-
-fn make_reconciliation(
-  edit connection: listener.Connection,
-  edit session: Session,
-  chain: Chain,
-  first: Hour,
-  last: Hour,
-) -> List<Reconciliation> {
-  proved require first <= last
-
-  kept = reconcile.memory_to_keep(chain, first, last)
-  turns.release(edit connection)
-  turns.in_turn("reconciliations", kept, () => {
-    reconcile.of_range(chain, first, last, bytes => session.reserve(edit connection, bytes))
-  })
 }
 
 fn receive_table(edit connection: listener.Connection, system: Str, hour: Hour, size: TableSize) {

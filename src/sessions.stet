@@ -1,11 +1,9 @@
-// Shares the server's memory and time among the requests that are under way.
+// How a request waits for a reservation, and when it gives way. memory.stet says what it reserves.
 //
 // A caller who has closed its sending side may have gone, or may still be reading, and only a reply
 // would show which. So its request goes on while it's the only one, and gives way to any other.
-import runtime
 import tasks { UnitId }
 import server/listener
-import server/slots
 import ./rejection { Rejection }
 
 // How long such a request may run beside another. Of two, the earlier gives way first, since the
@@ -16,8 +14,6 @@ const max_time_beside_earlier = 6s
 // The listener waits this long for memory, but not at all once the caller has closed its side.
 const max_wait_for_memory = 30s
 const retry_delay = 20ms
-
-const never_woken = tasks.Notify.new()
 
 pub shared port Requests = UnderWay { begin, end, is_in_the_way }
 
@@ -66,7 +62,10 @@ pub fn Session.reserve(edit self, edit connection: listener.Connection, bytes: I
   }
 }
 
-// The listener says so only once.
+const never_woken = tasks.Notify.new()
+
+// The listener tells of a close only as the result of a wait. So this waits for no time, on a key
+// that nothing wakes, just to get that result. It tells only once, so the answer is kept.
 fn Session.has_caller_closed(edit self, edit connection: listener.Connection) -> Bool {
   if connection.wait_for(never_woken, 0s, () => false) is :peer_closed { @has_closed = true }
   @has_closed
@@ -77,11 +76,4 @@ fn Session.has_caller_closed(edit self, edit connection: listener.Connection) ->
 pub fn release(edit connection: listener.Connection) {
   connection.send("")
   connection.flush()
-}
-
-// A long request keeps some memory while it waits for each hour's. Several could fill the memory
-// between them and all be stuck, so only as many of one kind start as fit in a sixth of it.
-pub fn in_turn<R, E>(kind: Str, kept: Size, work: fn() -> R fails E) -> R {
-  room = Size((runtime.read(:memory_limit) else Size.max_items()) / 6)
-  slots.run_when_free_by_size(kind, kept, room, forever, work) else fail Rejection.busy
 }
