@@ -23,14 +23,14 @@ None.
 - A count of 2^63 or more is a bad setting, since the command line's numbers have 64 bits.
 
 ### Tables
-- An hour is a whole UTC hour, from 1970 on.
+- Hours before 1970 are refused.
 - A system's tables for one hour all have to hold the same entries. So one at a new size is refused unless, for each earlier one, the larger of the two folds to exactly the smaller. Folding adds up the cells that would be one cell at the smaller size.
 - A larger table that's false in a way that the smaller ones can't show is accepted. It then shuts out that system's true tables for the hour, with `ERR conflict`: at its own size, at every larger one, and at each smaller one where it doesn't fold to the true table. That can be every size above the largest true one that was accepted. So with either neighbor, an hour that needed one of those sizes may stay unresolved for good, or, if the table was forged on purpose, name made-up entries in place of the real ones.
 - A table that an older version saved with a count of 2^32 or more is reported on, but sending it again gets `ERR damaged`.
 - A system has no quota, so one that runs wild can fill the disk and stop the others' uploads.
 
 ### Findings
-- An unresolved hour names no entries, even if some could be peeled out. One with more than about 50,000 differences, counting the delayed entries at both ends, is too much for the largest table. It's unresolved for good, and differences in the hours beside it may stay pending.
+- An unresolved hour names no entries, even if some could be peeled out.
 - A report lists a delayed entry in both of its hours, even if it was received in the hour before it was sent.
 - Entries that differ in the first hour ever sent stay pending until both systems send the hour before it, which may be an empty table.
 - An entry in the hour before or after a reconciliation's range can be the match of one in the range, even if a wider range would match it with another.

@@ -1,29 +1,33 @@
 # Missing Journal Entry Finder
 
-A TCP server that names the journal entries that went astray as they were copied down a chain of systems. Each system sends a small table that summarizes one hour's identifiers. The server subtracts neighbors' tables, and tells auditors which entries are missing, between which two systems, and which only crossed into an adjacent hour. Over a range of hours, it also matches those that came later than that.
+A bank copies its journal entries down a chain of systems, say from `branch` to `core` and on to `ledger`. This TCP server tells an auditor which entries went astray, between which two systems, and which were only late. The systems don't have to send it their millions of entries, but only a small summary of each hour.
 
-A table's size depends on how many differences it has to name, and not on how many entries there are. Count the delayed entries among those. Decoding is a matter of chance, and succeeds at least 99 times in 100 at these loads:
+## How it works
+Each entry has an *identifier*, such as `JE-4711`. When a UTC hour has ended, each system sums up the identifiers that it recorded in that hour in a *table*, and sends that to the server. A table is an invertible Bloom lookup table. It has a fixed number of *cells*, which is its *size*, and each cell holds a count and the sum of some of the identifiers.
 
-| Cells | 16 | 32 | 64 | 128 | 256 or more |
-|-|-|-|-|-|-|
-| Differences | 2 | 6 | 24 | 64 | two for every three cells |
+The server subtracts the tables of each *pair* of neighbors in the chain. The entries that both have cancel out, and the server *decodes* what's left into the identifiers that only one has. If too much is left to decode, it calls the hour *unresolved*, and both systems can send a [larger table](#choosing-a-tables-size).
 
-So the default of 1,024 cells, which takes 56 KB, names 682. Small tables need the extra room: with two differences for every three cells, only about 57% of hours decode at 16 cells, 70% at 32 and 90% at 64.
+The program has two commands. `serve` runs the server, and `summarize` turns a system's list of identifiers into the request that uploads their table.
 
 ## Try it
-Build the program with `stet build`, and start the server. Real tokens should be 16 or more random bytes.
+Build the program, and start a server for two systems and one auditor. Each of them signs in with a token. Leave the server running once it says that it's listening.
 
+    stet build
     export SYSTEM_TOKENS=branch:branch-token-for-a-demo,core:core-token-for-a-demo
     export AUDITOR_TOKENS=ann:ann-token-for-a-demo
     tmp/main serve --listen 127.0.0.1:7000 --chain branch,core --data data
 
-Then, in bash, send three hours from each system, and ask about the middle one. `summarize` reads an identifier from each line, and prints the request that uploads their table. `--entries` is the system's own count of that hour's entries.
+Open bash in another terminal, in the same folder, and define two helpers. `talk` signs in, sends its input and prints the replies. `send` takes a system, an hour and that system's own count of the hour's entries. It reads an identifier from each line of its input, and uploads their table.
 
     talk() { exec 3<> /dev/tcp/127.0.0.1/7000; { echo "$1"; cat; echo QUIT; } >&3; cat <&3; }
     send() {
       tmp/main summarize --system $1 --hour 2026-03-02T$2:00Z --entries "$3" > tmp/request &&
         talk "SYSTEM $1-token-for-a-demo" < tmp/request
     }
+
+**This `send` only prints the reply, and succeeds even after `ERR` or no reply. A real sender has to check that its table got `OK`.** That's the second `OK`, since the first is for signing in.
+
+Now send three hours from each system, and ask about the middle one. Of branch's million entries for 09:00, core never gets 4711, and gets 1001000 an hour late.
 
     seq 1 1000 | send branch 08 1000
     seq 1 1000 | send core 08 1000
@@ -33,14 +37,14 @@ Then, in bash, send three hours from each system, and ask about the middle one. 
     seq 1001000 1002000 | send core 10 1001
     echo REPORT 2026-03-02T09:00Z | talk "AUDITOR ann-token-for-a-demo"
 
-After the `OK` for signing in, the report is:
+Each `send` prints `OK` twice. After the auditor's `OK` for signing in, the report is:
 
     OK 3
     differ 2026-03-02T09:00Z branch>core entries=1000000/999998 cells=1024/1024 missing=1 extra=0 delayed=1 pending=0
     delayed 1001000 branch>core sent=2026-03-02T09:00Z received=2026-03-02T10:00Z
     missing 4711 branch>core
 
-The protocol isn't encrypted, so run it on a private network or through a TLS tunnel. Reports on the largest tables need about 128 MB of memory for three systems, and 20 MB more for each further one. An overview needs 128 MB for up to 16 systems, and 1 MB more for each further one. For a month of such tables it can take a minute for each pair. Uploads and reports get their turns between its hours, so an upload of any size gets `OK` within 10 seconds. With that little memory, large overviews run one at a time, and a crowd of large reports may get `ERR busy`.
+`OK 3` says that three lines follow. The first says that the pair's tables differ, and each of the others names an entry. [The protocol](#the-protocol) explains every kind of line.
 
 ## Reconciling an outage
 A report looks no further than the adjacent hours, so after an outage it calls the replayed entries `missing` in one hour and `extra` in another. `RECONCILE` follows them through a range of up to 31 days. To go on with the example, say that core is down at 12:00, and gets that hour's entries at 15:00, but for one:
@@ -61,10 +65,8 @@ The reply is:
 
 **`missing` and `extra` are relative to the range, so a wider range may find the match.** Here, one that ended at 14:00 would call all three missing.
 
-A month of the largest tables takes up to about a minute for each pair, and the reply begins only when all are done. The server needs 128 MB of memory for three systems, even for the longest reply, and while they upload a table a second each. That's with a month of such tables saved, which is 9 GB. The store's indexes grow, and with 37 GB it took 160 MB. In so little memory, large reconciliations take turns. With too little memory, or a flood of uploads, a reconciliation may get `ERR busy` partway through, and an upload may be cut off.
-
 ## Seeing what's on file
-`SENT system first last` gives a line for each hour of up to 31 days. An auditor may ask about any system in the chain, and a system only about itself. It reads no table's cells, so a month takes well under a second, however large the tables are. To go on with the example:
+`SENT system first last` gives a line for each hour of up to 31 days. An auditor may ask about any system in the chain, and a system only about itself. To go on with the example:
 
     echo SENT core 2026-03-02T15:00Z 2026-03-02T17:00Z | talk "SYSTEM core-token-for-a-demo"
 
@@ -95,7 +97,7 @@ The reply is whole if both `OK` lines and as many more as the second one gives h
 A `sent` hour may still be needed at another size, if an auditor finds it `unresolved` or a `mismatch`.
 
 ### An export's hash total
-`total=` is the hour's *hash total*, which is the same at every size. Take bytes 16 to 23 of each different identifier's SHA-256, counting from 0, as a big-endian number. Add these modulo 2^64, and write the sum as 16 lower-case hexadecimal digits. This does that for an export with an identifier on each line:
+An *export* is the list of identifiers that a system gives to `summarize`. A `sent` line lets you check one against what's on file. Its `total=` is the hour's *hash total*, which is the same at every size. Take bytes 16 to 23 of each different identifier's SHA-256, counting from 0, as a big-endian number. Add these modulo 2^64, and write the sum as 16 lower-case hexadecimal digits. This does that for an export with an identifier on each line:
 
     hash_total() {
       python3 -c '
@@ -109,6 +111,17 @@ A `sent` hour may still be needed at another size, if an auditor finds it `unres
 
 It prints `entries=2 total=d0fa9420bb98c24e`, as on core's line for 15:00. If either figure differs, the table isn't of that list. If both match, a wrong list is all but ruled out, unless it was made on purpose: the total has no key, so someone who can choose identifiers or forge a table can match it.
 
+## Choosing a table's size
+A table's size depends on how many differences it has to name, and not on how many entries there are. Count the delayed entries among those. `summarize --cells` sets the size, and neighbors have to send the same one. Decoding is a matter of chance, and succeeds at least 99 times in 100 at these loads:
+
+| Cells | 16 | 32 | 64 | 128 | 256 or more |
+|-|-|-|-|-|-|
+| Differences | 2 | 6 | 24 | 64 | two for every three cells |
+
+So the default of 1,024 cells, which takes 56 KB, names 682. Small tables need the extra room: with two differences for every three cells, only about 57% of hours decode at 16 cells, 70% at 32 and 90% at 64.
+
+The largest table has 65,536 cells. An hour with more than about 50,000 differences, counting the delayed entries at both ends, is too much for it. That hour is unresolved for good, and the entries that differ in the hours beside it may stay `pending`.
+
 ## Stopping a failed export
 An accepted table stands for good, so `summarize` has to stop a failed export before it's sent. With `--entries N`, it prints a table only if it read exactly N different identifiers, which is the figure that a report shows after `entries=`. Blank lines and repeats don't count. Without `--entries`, it refuses an input that has no identifier. With or without it, the last identifier has to be followed by LF or CR LF, since nothing else shows that it's whole. A refusal exits with 1, says why on standard error, and prints nothing on standard output. A count that isn't a whole number, 0 or more, exits with 2.
 
@@ -121,8 +134,32 @@ The check has limits:
 - A wrong list of the right length isn't noticed. Once it has been sent, its [hash total](#an-exports-hash-total) can show that it's wrong.
 - The server makes no such check, and accepts an empty table. So a sender that doesn't use `summarize` needs its own.
 
+## Running the server
+`--chain` lists the systems in order. SYSTEM_TOKENS and AUDITOR_TOKENS each hold `name:token` pairs, with commas between them. Real tokens should be 16 or more random bytes. **The protocol isn't encrypted,** so run it on a private network or through a TLS tunnel.
+
+### The data folder
+The server keeps every table in the folder that `--data` names.
+- **A mistyped `--data` starts an empty store, unless `DATA_THERE=1` is set.** With that environment variable, the server exits with 2 instead. So set it once the folder has been created.
+- **A plain copy of the folder is a backup if it's made while the server is stopped.** A running server's copy may be refused as damaged.
+- **Sending a table again doesn't mend damage on the disk,** and that upload may get no reply.
+- Only one server can use a folder at a time. A second one exits with 3.
+
+### Memory and time
+These figures are for the largest tables, with as many differences as they can name.
+
+| Request | Memory that the server needs | Time for a month |
+|-|-|-|
+| `REPORT` | About 128 MB for three systems, and 20 MB more for each further one | It covers just one hour |
+| `OVERVIEW` | 128 MB for up to 16 systems, and 1 MB more for each further one | Up to about a minute for each pair |
+| `RECONCILE` | 128 MB for three systems, even for the longest reply, and while they upload a table a second each | Up to about a minute for each pair |
+| `SENT` | Hardly any, since it reads no table's cells | Well under a second |
+
+The figure for `RECONCILE` is with a month of such tables saved, which is 9 GB. The store's indexes grow, and with 37 GB it took 160 MB. Its reply begins only when all pairs are done.
+
+Uploads and reports go ahead between an overview's hours, so an upload of any size gets `OK` within 10 seconds. With as little memory as above, large overviews run one at a time, large reconciliations take turns, and a crowd of large reports may get `ERR busy`. With too little memory, or a flood of uploads, a reconciliation may get `ERR busy` partway through, and an upload may be cut off.
+
 ## The protocol
-A request is a line of words. The reply is `OK`, or `OK n` and then n lines, or `ERR reason`, after which the server closes the connection. [src/rejection.stet](src/rejection.stet) explains each reason but `down`, which means that the store failed. After `ERR down`, `ERR busy` or no reply, send the request again, which is always safe.
+A request is a line of words, and an hour is written as in `2026-03-02T09:00Z`. The reply is `OK`, or `OK n` and then n lines, or `ERR reason`, after which the server closes the connection. [src/rejection.stet](src/rejection.stet) explains each reason but `down`, which means that the store failed. After `ERR down`, `ERR busy` or no reply, send the request again, which is always safe.
 
 **Keep your side of the connection open until a long reply has come.** The server can't tell a caller who has gone from one who has only closed its sending side, as `nc -N` does, so it has one rule for both. Such a caller's overview or reconciliation gets its reply if it's the only request. But it keeps no other request waiting for more than 10 seconds, and may get `ERR busy` instead, with no findings.
 
@@ -179,7 +216,7 @@ An identifier is 1 to 40 printable ASCII characters, with no spaces. A table has
 
 [test/sender.py](test/sender.py) does this in ten lines.
 
-A table gets `ERR damaged` if its quarters don't add up to the same total, or if any cell's first word is 2^32 or more, as it is with little-endian words. Other slips can get `OK`, and then stand for good. In particular, **the server can't tell if a `TABLE` line gives too small a size.** It reads only that many cells, which may well pass for an empty table. So before a new sender sends anything, compare its bytes with those that `summarize` prints for the same entries.
+A table gets `ERR damaged` if its quarters don't all have the same sum, or if any cell's first word is 2^32 or more, as it is with little-endian words. Other slips can get `OK`, and then stand for good. In particular, **the server can't tell if a `TABLE` line gives too small a size.** It reads only that many cells, which may well pass for an empty table. So before a new sender sends anything, compare its bytes with those that `summarize` prints for the same entries.
 
 ## How sure you can be
 ### Proved
@@ -236,27 +273,36 @@ The proofs cover what the program works out, and not the text that it reads and 
 - A saved table has all of its pages when it's read. If not, that request ends with no findings.
 
 ### Only tested
-- That a small enough difference does decode. The loads at the top are measured with drawn identifiers: on 1,000 pairs of tables at each size up to 128 cells, on at least 100 up to 1,024, and on 1 to 10 above that.
-- Reading a request's line, the settings and every line of `summarize`'s input, and working out whether an hour has ended. Also that each connection is given the server's tokens and chain.
-- That `summarize` refuses a last line with no line break, and doesn't just skip it.
-- That the command for the hours still to send gives them only from a whole reply.
-- The text of every reply: its words (including `sent` or `unsent`), its counts, hash totals, sizes and hours, and that every line is sent, in order. The same goes for the `TABLE` line that `summarize` prints, and its messages and exit codes.
-- That a reconciliation is `clear` whenever it should be, which other verdict it gets, and that it lists the hours that aren't decoded. Also that a reply within the limit isn't refused.
-- That a request sees every table that was confirmed before it began.
-- That a caller with the right token is served, and that a damaged table is noticed.
-- That no reply to a stranger or a system depends on another system's tables, over the whole server. Timing isn't covered.
-- That a confirmed table survives a crash, a power loss or a failing disk, and that of two conflicting tables that race, just one is accepted.
-- That the fullest reports fit in the memory given above, for chains of 3, 5 and 16 systems, and that an overview can go on for minutes while tables arrive, or meet larger ones than it began with.
-- That a month of the fullest tables is reconciled in the memory given above while tables arrive, for three systems.
-- That uploads get `OK` within 10 seconds during a month's overview of those tables.
-- That a request whose caller has closed its side gives way within 10 seconds, gives no findings if it does, changes no other request's, and is answered if it's alone.
-- That `SENT` lists a month of the largest tables in under a second, even during a reconciliation and uploads.
-- The whole server, against plain lists in small drawn cases, and against plain sets of two million entries.
+Tests check each of these, but no proof does.
+
+**Answers**
+- A small enough difference does decode. The [loads above](#choosing-a-tables-size) are measured with drawn identifiers: on 1,000 pairs of tables at each size up to 128 cells, on at least 100 up to 1,024, and on 1 to 10 above that.
+- The program correctly reads a request's line, the settings and every line of `summarize`'s input, and works out whether an hour has ended.
+- `summarize` refuses a last line with no line break, and doesn't just skip it. The `TABLE` line that it prints is right, and so are its messages and exit codes.
+- Every reply has the right words (including `sent` or `unsent`), counts, hash totals, sizes and hours, and every line is sent, in order.
+- A reconciliation is `clear` whenever it should be, otherwise gets the right verdict, and lists the hours that aren't decoded. A reply within the limit isn't refused.
+- A request sees every table that was confirmed before it began.
+- The whole server gives the answers that plain lists do in small drawn cases, and that plain sets of two million entries do.
+- The examples on this page print what's shown, and the command for the hours still to send gives them only from a whole reply.
+
+**Callers and saved tables**
+- Each connection is given the server's tokens and chain, and a caller with the right token is served.
+- No reply to a stranger or a system depends on another system's tables, over the whole server. Timing isn't covered.
+- A damaged table is noticed, and of two conflicting tables that race, just one is accepted.
+- A confirmed table survives a crash, a power loss or a failing disk, and is in a copy of the stopped server's folder.
+
+**Memory and time**
+- The fullest reports fit in the [memory given above](#memory-and-time), for chains of 3, 5 and 16 systems. An overview can go on for minutes while tables arrive, or meet larger ones than it began with.
+- A month of the fullest tables is reconciled in that memory while tables arrive, for three systems.
+- Uploads get `OK` within 10 seconds during a month's overview of those tables.
+- A request whose caller has closed its side gives way within 10 seconds, gives no findings if it does, changes no other request's, and is answered if it's alone.
+- `SENT` lists a month of the largest tables in under a second, even during a reconciliation and uploads.
 
 ### Assumed
-- That different sets of entries don't give the same table. That won't happen by chance. But the checksums have no key and are only added up, so someone who can choose identifiers can find such sets on purpose, in under a minute for the smallest table.
-- That a system has each identifier in just one hour. If not, a loss can pass for a delay, or an entry that turned up can be called missing.
-- That the libraries check a token, and save and return rows, as they say.
-- That a system's table is true to its own records, which the server can't tell.
+The rules above take these for granted.
+- Different sets of entries don't give the same table. It won't happen by chance. But the checksums have no key and are only added up, so someone who can choose identifiers can find such sets on purpose, in under a minute for the smallest table.
+- A system has each identifier in just one hour. If not, a loss can pass for a delay, or an entry that turned up can be called missing.
+- The libraries check a token, and save and return rows, as they say.
+- A system's table is true to its own records, which the server can't tell.
 
 The proofs say nothing of a request that panics, or runs out of time or memory, except that it can't get round the rules on callers and saved tables.
