@@ -25,7 +25,7 @@ Open bash in another terminal, in the same folder, and define two helpers. `talk
         talk "SYSTEM $1-token-for-a-demo" < tmp/request
     }
 
-**This `send` only prints the reply, and succeeds even after `ERR` or no reply. A real sender has to check that its table got `OK`.** That's the second `OK`, since the first is for signing in.
+**This `send` only prints the reply, and can succeed even after `ERR` or no reply. A real sender has to check that its table got `OK`.** That's the second `OK`, since the first is for signing in.
 
 Now send three hours from each system, and ask about the middle one. Of branch's million entries for 09:00, core never gets 4711, and gets 1001000 an hour late.
 

@@ -5,8 +5,8 @@ import ./findings { Adjacent, Finding }
 import ./hours { Hour }
 import ./listing { Lines }
 
-// What a report says of one link. The findings' lines take several times their memory,
-// so they're only written as they're sent.
+// What a report says of one link. The findings' lines take several times their memory, so they're
+// only written as they're sent.
 pub data Section { link: Link, hour: Hour, heading: Text, findings: List<Finding> }
 
 // Gives a line for each link, and after it a line for each entry that's at only one of its ends.

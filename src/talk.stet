@@ -18,8 +18,8 @@ import ./protocol
 import ./reconcile { Reconciliation }
 import ./rejection { Rejection }
 import ./report { Section }
-import ./state { database, State }
 import ./sessions { Session }
+import ./state { database, State }
 
 const max_line_size = 1_024
 
@@ -103,7 +103,7 @@ fn respond(
 ) -> Reply {
   claim before receive_table(_, sender, _, _) { last Caller.may_send_for(_, sender) returned true }
   claim before report.of_hour(_, _, _) { last Caller.may_read(_) returned true }
-  claim before overview.of_range(_, _, _, _, _) { last Caller.may_read(_) returned true }
+  claim before overview.of_range(_, _, _, _, _, _) { last Caller.may_read(_) returned true }
   claim before reconcile.of_range(_, _, _, _) { last Caller.may_read(_) returned true }
   claim before on_file.of_range(system, _, _) {
     last Caller.may_see_filings_of(_, system) returned true
@@ -125,7 +125,7 @@ fn respond(
     along == chain and last protocol.parse(_) returned :report(asked) and asked == hour
   }
 
-  claim before overview.of_range(along, first, final, _, _) {
+  claim before overview.of_range(along, first, final, _, _, _) {
     along == chain
       and last protocol.parse(_) returned :overview(from, to)
       and from == first
